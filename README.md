@@ -1,0 +1,3 @@
+# rpx
+
+A daemon that shares active multicast sources among anycast rendezvous points. SPEC.md describes it.

@@ -1,0 +1,37 @@
+// The command line and the config file, which are read once, at startup.
+import cli
+import json { Json }
+import net
+import settings
+import sha256
+import ./rp_id { RpId }
+
+pub data Options is cli.Cli {
+  listen: net.Address,  // where peers and operators connect
+  config: cli.File,     // this rendezvous point's id, its peers and their secrets, in JSON
+  routes: cli.File,     // the next hop toward each originator
+}
+
+// A secret is sent as one word, and has to be too long to guess.
+pub type Secret = Text
+  where 16 <= it.size <= 128 and it.bytes.all(byte => byte is '!'..='~'),
+    "must be 16 to 128 ASCII characters, with no spaces"
+
+pub data Peer is Json { id: RpId, secret: Secret }
+pub data Config is Json { id: RpId, operator_secret: Secret, peers: List<Peer> }
+
+pub fn load() -> Config {
+  config = settings.load(() => settings.read_json<Config>(cli.given<Options>().config.path()))
+  ids = config.peer_ids() + [config.id]
+  if Set.of(ids).size != ids.size { fail settings.invalid("--config", "an id is used twice") }
+  config
+}
+
+pub fn Config.peer_ids(self) -> List<RpId> { @peers.map(peer => peer.id) }
+
+pub fn Config.admits_operator(self, secret: Str) -> Bool { is_same(secret, @operator_secret) }
+
+// Compares hashes, so that the time taken gives away neither a secret's bytes nor its length.
+fn is_same(given: Str, secret: Secret) -> Bool {
+  sha256.constant_time_eq(sha256.sha256(given), sha256.sha256(secret))
+}
