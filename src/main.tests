@@ -1,5 +1,5 @@
 // These tests run the real main on a simulated network and clock. It's the rendezvous point "m".
-import server/scenarios { checkpoint, run_command, send_sigterm, write_bytes }
+import server/scenarios { checkpoint, reload_config, run_command, send_sigterm, wait, write_bytes }
 
 const config_json = """
   \{
@@ -40,6 +40,23 @@ test "an operator lists the routes, however the commands are split" with scenari
     expect send("operator", "ROU") == ""
     expect send("operator", "TES\r\nHELP\nROUTES\n")
       == "OK 3\na a\nb b\nfar a\nERR bad_command\nOK 3\na a\nb b\nfar a\n"
+  })
+}
+
+fn reload_routes(text: Str) {
+  reload_config([("routes", text)])
+  wait(1s)
+}
+
+test "SIGHUP reloads the routes, and a bad file leaves the old ones" with scenarios {
+  with_daemon(() => {
+    reload_routes("far b\n")
+    expect ask("ROUTES") == "OK 1\nfar b\n"
+
+    since = checkpoint()
+    reload_routes("near a\nfar x\n")
+    expect ask("ROUTES") == "OK 1\nfar b\n"
+    expect since.was_logged("line 2: the next hop isn't a configured peer")
   })
 }
 
