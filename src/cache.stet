@@ -1,0 +1,85 @@
+// What's known of one originator's sources. An entry stays after its source is withdrawn or has
+// expired, so that a late announcement can be told from a new one.
+import ./rp_id { RpId }
+import ./updates { Sequence, Source, Update }
+
+pub type State = active(until: MonotonicTime) | withdrawn
+
+// The latest accepted update of a source, and who sent it.
+pub data Entry { sequence: Sequence, state: State, sender: RpId }
+
+pub type Refusal =
+  | withdrawn  // The source was withdrawn at this number or a later one.
+  | duplicate  // This update has been accepted already.
+  | stale      // A later update has been accepted.
+
+pub type Cache {
+  pub readonly entries: Map<Source, Entry> = Map(),
+
+  // Every withdrawal that `apply` has ever been given.
+  pub readonly withdrawals: ProofOnly<List<Update>> = proof_only([]),
+}
+  // No withdrawn source is ever back in the cache, unless at a greater sequence number.
+  claim every withdrawal in @withdrawals {
+    @latest(withdrawal.source) >= withdrawal.sequence
+      and if @entries.get(withdrawal.source) is some(entry) and entry.state is :active(_) {
+        entry.sequence > withdrawal.sequence
+      }
+  }
+
+pub fn Cache.new() -> Cache { Cache {} }
+
+// The sequence number that an announcement of this source has to exceed.
+pub fn Cache.latest(self, source: Source) -> Int { @entries.get(source)?.sequence else 0 }
+
+// Expiry is decided here, by the time, so it doesn't depend on any timer having run.
+pub fn Entry.is_active(self, now: MonotonicTime) -> Bool {
+  @state is :active(until) and now < until
+}
+
+pub fn Cache.is_active(self, source: Source, now: MonotonicTime) -> Bool {
+  @entries.get(source) is some(entry) and entry.is_active(now)
+}
+
+fn Cache.refusal(self, update: Update) -> Refusal? {
+  if update.sequence > @latest(update.source) { return none }
+  entry = @entries.get(update.source) else return :stale
+  is_tie = update.sequence == entry.sequence
+  match (update.change, entry.state) {
+    (:announce(_), :withdrawn) => :withdrawn
+    (:withdraw, :active(_)) if is_tie => none
+    else => if is_tie { :duplicate } else { :stale }
+  }
+}
+
+// Records an update that's newer than all the others of its source, and refuses any other.
+pub fn Cache.apply(edit self, update: Update, sender: RpId, now: MonotonicTime) fails Refusal {
+  claim @withdrawals == old @withdrawals + if update.change is :withdraw { [update] } else { [] }
+  claim if fails { identical(@entries, old @entries) }
+  claim every other: Source {
+    other == update.source or @entries.get(other) == (old @entries).get(other)
+  }
+
+  // An announcement is accepted exactly when it's new, and then lasts for just its hold time.
+  claim if update.change is :announce(hold) {
+    succeeds == (update.sequence > (old self).latest(update.source))
+      and if succeeds {
+        every time: MonotonicTime { @is_active(update.source, time) == (time < now + hold * 1ms) }
+      }
+  }
+
+  claim if succeeds { @latest(update.source) == update.sequence }
+
+  refusal = @refusal(update)
+  if refusal is none {
+    state: State = match update.change {
+      :announce(hold) => :active(now + hold * 1ms)
+      :withdraw => :withdrawn
+    }
+
+    @entries[update.source] = Entry { sequence: update.sequence, state, sender }
+  }
+
+  if update.change is :withdraw { @withdrawals = proof_only(@withdrawals + [update]) }
+  if refusal is some(reason) { fail reason }
+}

@@ -1,0 +1,51 @@
+import ./samples { announcement, at, source, withdrawal }
+
+fn Cache.give(edit self, update: Update, now: MonotonicTime = at(0s)) fails Refusal {
+  @apply(update, "a", now)
+}
+
+test "an entry lasts for exactly its hold time, counted from its last refresh" {
+  var cache = Cache.new()
+  cache.give(announcement(1, hold: 10_000))
+  expect cache.is_active(source(1), at(10s - 1us)) and not cache.is_active(source(1), at(10s))
+
+  cache.give(announcement(2, hold: 3_000), at(5s))
+  expect cache.is_active(source(1), at(8s - 1us)) and not cache.is_active(source(1), at(8s))
+}
+
+test "a repeat neither refreshes an entry nor brings it back" {
+  var cache = Cache.new()
+  cache.give(announcement(5, hold: 10_000))
+  expect cache.give(announcement(5), at(each(9s, 11s))) fails :duplicate
+  expect cache.give(announcement(4), at(9s)) fails :stale
+  expect not cache.is_active(source(1), at(11s))
+}
+
+test "only a greater sequence number restores a withdrawn source" {
+  var cache = Cache.new()
+  if each(true, false) { cache.give(announcement(3)) }  // The withdrawal may arrive first.
+  cache.give(withdrawal(5))
+  expect cache.give(announcement(each(1, 4, 5)), at(each(0s, 10_000h))) fails :withdrawn
+  expect not cache.is_active(source(1), at(0s))
+
+  cache.give(announcement(6))
+  expect cache.is_active(source(1), at(0s))
+}
+
+test "a withdrawal wins a tie, but doesn't undo a later announcement" {
+  var cache = Cache.new()
+  cache.give(announcement(5))
+  expect cache.give(withdrawal(4)) fails :stale
+  expect cache.is_active(source(1), at(0s))
+
+  cache.give(withdrawal(5))
+  expect not cache.is_active(source(1), at(0s))
+  expect cache.give(withdrawal(5)) fails :duplicate
+}
+
+test "updates of different sources may arrive in any order" {
+  var cache = Cache.new()
+  cache.give(withdrawal(9, host: 2))
+  cache.give(announcement(8, host: 1))
+  expect cache.is_active(source(1), at(0s))
+}
