@@ -1,5 +1,6 @@
 // What's known of one originator's sources. An entry stays after its source is withdrawn or has
 // expired, so that a late announcement can be told from a new one.
+import ./reason { Reason }
 import ./rp_id { RpId }
 import ./updates { Sequence, Source, Update }
 
@@ -7,11 +8,6 @@ pub type State = active(until: MonotonicTime) | withdrawn
 
 // The latest accepted update of a source, and who sent it.
 pub data Entry { sequence: Sequence, state: State, sender: RpId }
-
-pub type Refusal =
-  | withdrawn  // The source was withdrawn at this number or a later one.
-  | duplicate  // This update has been accepted already.
-  | stale      // A later update has been accepted.
 
 pub type Cache {
   pub readonly entries: Map<Source, Entry> = Map(),
@@ -41,7 +37,7 @@ pub fn Cache.is_active(self, source: Source, now: MonotonicTime) -> Bool {
   @entries.get(source) is some(entry) and entry.is_active(now)
 }
 
-fn Cache.refusal(self, update: Update) -> Refusal? {
+fn Cache.refusal(self, update: Update) -> Reason? {
   if update.sequence > @latest(update.source) { return none }
   entry = @entries.get(update.source) else return :stale
   is_tie = update.sequence == entry.sequence
@@ -53,7 +49,7 @@ fn Cache.refusal(self, update: Update) -> Refusal? {
 }
 
 // Records an update that's newer than all the others of its source, and refuses any other.
-pub fn Cache.apply(edit self, update: Update, sender: RpId, now: MonotonicTime) fails Refusal {
+pub fn Cache.apply(edit self, update: Update, sender: RpId, now: MonotonicTime) fails Reason {
   claim @withdrawals == old @withdrawals + if update.change is :withdraw { [update] } else { [] }
   claim if fails { identical(@entries, old @entries) }
   claim every other: Source {

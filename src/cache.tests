@@ -1,6 +1,6 @@
 import ./samples { announcement, at, source, withdrawal }
 
-fn Cache.give(edit self, update: Update, now: MonotonicTime = at(0s)) fails Refusal {
+fn Cache.give(edit self, update: Update, now: MonotonicTime = at(0s)) fails Reason {
   @apply(update, "a", now)
 }
 

@@ -1,0 +1,8 @@
+// Why an update was dropped. Operators see these names.
+pub type Reason =
+  | own_source  // It names this rendezvous point as its originator.
+  | no_route    // The routes have no next hop toward its originator.
+  | wrong_peer  // The routes name another peer as the next hop.
+  | withdrawn   // Its source was withdrawn at this sequence number or a later one.
+  | duplicate   // It has been accepted already.
+  | stale       // A later update has been accepted.
