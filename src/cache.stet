@@ -2,7 +2,7 @@
 // expired, so that a late announcement can be told from a new one.
 import ./reason { Reason }
 import ./rp_id { RpId }
-import ./updates { Sequence, Source, Update }
+import ./updates { HoldMs, Sequence, Source, Update }
 
 pub type State = active(until: MonotonicTime) | withdrawn
 
@@ -31,6 +31,15 @@ pub fn Cache.latest(self, source: Source) -> Int { @entries.get(source)?.sequenc
 // Expiry is decided here, by the time, so it doesn't depend on any timer having run.
 pub fn Entry.is_active(self, now: MonotonicTime) -> Bool {
   @state is :active(until) and now < until
+}
+
+// Returns what's left of the entry's hold time, rounded up, or none if the source is gone.
+pub fn Entry.hold_left(self, now: MonotonicTime) -> HoldMs? {
+  claim (result is not none) == @is_active(now)
+
+  :active(until) = @state else return none
+  if now >= until { return none }
+  HoldMs((until - now).micros().ceil_div(1000))
 }
 
 pub fn Cache.is_active(self, source: Source, now: MonotonicTime) -> Bool {

@@ -1,20 +1,35 @@
 // The operators' commands. The answer to each is `OK …` or `ERR reason`, and a listing is `OK n`
 // followed by n lines.
+import ./exchange { Exchange }
 import ./routes { Routes }
 
-pub type Command = routes
+pub type Command = routes | sources
 
 pub fn parse(line: Str) -> Command? {
   match line.words().list() {
     ["ROUTES"] => :routes
+    ["SOURCES"] => :sources
     else => none
   }
 }
 
-pub fn run(routes: Routes, command: Command) -> Text {
-  match command {
-    :routes => listing(routes.map((originator, next_hop) => "{originator} {next_hop}").sorted())
+pub fn list_routes(routes: Routes) -> Text {
+  listing(routes.map((originator, next_hop) => "{originator} {next_hop}").sorted())
+}
+
+pub fn list_sources(exchange: Exchange, now: MonotonicTime) -> Text {
+  var lines = List<Text>()
+  for originator, known in exchange.caches {
+    for source, entry in known.entries {
+      left = entry.hold_left(now) else continue
+      lines.push(
+        "{originator} {source.address} {source.group} {entry.sequence} {entry.sender} {left}"
+      )
+    }
   }
+
+  lines.sort()
+  listing(lines)
 }
 
 fn listing(lines: [Text]) -> Text {

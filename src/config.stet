@@ -31,6 +31,12 @@ pub fn Config.peer_ids(self) -> List<RpId> { @peers.map(peer => peer.id) }
 
 pub fn Config.admits_operator(self, secret: Str) -> Bool { is_same(secret, @operator_secret) }
 
+// Returns the peer with this id, if that is its secret.
+pub fn Config.admitted_peer(self, id: Str, secret: Str) -> RpId? {
+  peer = try @peers.first_where(each => each.id == id)
+  if is_same(secret, peer.secret) { peer.id } else { none }
+}
+
 // Compares hashes, so that the time taken gives away neither a secret's bytes nor its length.
 fn is_same(given: Str, secret: Secret) -> Bool {
   sha256.constant_time_eq(sha256.sha256(given), sha256.sha256(secret))

@@ -1,5 +1,7 @@
 // These tests run the real main on a simulated network and clock. It's the rendezvous point "m".
-import server/scenarios { checkpoint, reload_config, run_command, send_sigterm, wait, write_bytes }
+import server/scenarios {
+  checkpoint, move_clock, reload_config, run_command, send_sigterm, wait, write_bytes,
+}
 
 const config_json = """
   \{
@@ -7,7 +9,8 @@ const config_json = """
     "operator_secret": "the-operators-secret",
     "peers": [
       \{"id": "a", "secret": "secret-of-a-and-m"},
-      \{"id": "b", "secret": "secret-of-b-and-m"}
+      \{"id": "b", "secret": "secret-of-b-and-m"},
+      \{"id": "c", "secret": "secret-of-c-and-m"}
     ]
   }
   """
@@ -32,6 +35,33 @@ fn send(connection: Str, text: Str) -> Text {
 fn sign_in(connection: Str) {
   expect send(connection, "LOGIN the-operators-secret\n") == "OK\n"
 }
+
+fn receive(connection: Str) -> Text { send(connection, "") }
+
+fn hello(peer: Str) -> Text { "HELLO {peer} secret-of-{peer}-and-m\n" }
+
+// Opens a session as each of these peers, on a connection with the peer's name.
+fn join(peers: [Str]) {
+  for peer in peers { expect send(peer, hello(peer)) == "WELCOME m\n" }
+}
+
+// The line that announces the host 10.0.0.1, or another, at the originator "far".
+fn announce(sequence: Int, host: Int = 1, hold: Int = 90_000) -> Text {
+  "ANNOUNCE far {sequence} 10.0.0.{host} 239.1.1.1 {hold}\n"
+}
+
+fn withdraw(sequence: Int, host: Int = 1) -> Text {
+  "WITHDRAW far {sequence} 10.0.0.{host} 239.1.1.1\n"
+}
+
+// The lines of a listing, each without its last word, which is a time.
+fn untimed(listing: Str) -> List<Text> {
+  lines = listing.lines()
+  expect lines[0] == "OK {lines.size - 1}"
+  lines[1..].map(line => copy line.cut_last(' ').0)
+}
+
+fn sources() -> List<Text> { untimed(ask("SOURCES")) }
 
 fn ask(command: Str) -> Text { send("operator", "{command}\n") }
 
@@ -60,9 +90,18 @@ test "SIGHUP reloads the routes, and a bad file leaves the old ones" with scenar
   })
 }
 
-test "nothing is answered without the operators' secret" with scenarios {
+test "nothing is answered without the right secret" with scenarios {
   with_daemon(() => {
-    first_line = each("ROUTES", "LOGIN", "LOGIN secret-of-a-and-m", "POST / HTTP/1.1", "")
+    first_line = each(
+      "ROUTES",
+      "LOGIN",
+      "LOGIN secret-of-a-and-m",
+      "HELLO a secret-of-b-and-m",
+      "HELLO a the-operators-secret",
+      "HELLO x secret-of-a-and-m",
+      "POST / HTTP/1.1",
+      "",
+    )
     reply = write_bytes("intruder", "{first_line}\nLOGIN the-operators-secret\nROUTES\n", 1s)
     expect reply.bytes() == "ERR denied\n" and reply.is_closed()
   })
@@ -95,5 +134,55 @@ test "a shutdown doesn't wait for an idle operator" with scenarios {
     send_sigterm()
     expect since.exit_codes() == [0]
     expect checkpoint().at - since.at < 1000
+  })
+}
+
+test "the next hop's updates are cached, and forwarded once to the other peers" with scenarios {
+  with_daemon(() => {
+    join(["a", "b", "c"])
+    expect send("a", announce(1) + announce(1) + announce(2, host: 2)) == ""
+    expect send("b", announce(3, host: 3)) == announce(1) + announce(2, host: 2)
+    expect receive("c") == announce(1) + announce(2, host: 2)
+    expect sources() == ["far 10.0.0.1 239.1.1.1 1 a", "far 10.0.0.2 239.1.1.1 2 a"]
+
+    expect send("a", withdraw(5) + announce(4) + announce(5)) == ""
+    expect receive("b") == withdraw(5) and receive("c") == withdraw(5)
+    expect sources() == ["far 10.0.0.2 239.1.1.1 2 a"]
+  })
+}
+
+test "a source that isn't refreshed is gone, whatever the date does" with scenarios {
+  with_daemon(() => {
+    join(["a"])
+    _ = send("a", announce(1, hold: 5000) + announce(2, host: 2, hold: 5000))
+    move_clock(each(-1h, 1h))
+    wait(4s)
+    expect sources().size == 2
+    _ = send("a", announce(3, host: 2, hold: 5000))
+    wait(1s)
+    expect sources() == ["far 10.0.0.2 239.1.1.1 3 a"]
+  })
+}
+
+test "a reload changes which peer is believed" with scenarios {
+  with_daemon(() => {
+    join(["a", "b"])
+    reload_routes("far b\n")
+    expect send("a", announce(1)) == ""
+    expect send("b", announce(2, host: 2)) == ""
+    expect receive("a") == announce(2, host: 2)
+    expect sources() == ["far 10.0.0.2 239.1.1.1 2 b"]
+  })
+}
+
+test "a peer's new session replaces its old one" with scenarios {
+  with_daemon(() => {
+    join(["a", "b"])
+    expect send("b again", hello("b")) == "WELCOME m\n"
+    _ = send("a", announce(1))
+    expect receive("b again") == announce(1)
+
+    old_session = write_bytes("b", "", 1s)
+    expect old_session.bytes().is_empty() and old_session.is_closed()
   })
 }

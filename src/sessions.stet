@@ -6,8 +6,12 @@ import tasks
 import ./commands
 import ./config { Config }
 import ./owner
+import ./rp_id { RpId }
 
 const max_line_bytes = 512
+
+// A peer that falls this far behind loses its session.
+const max_unsent_to_peer = 64 << 20
 
 const limits = conns.Limits {
   max_unsent_bytes: 1 << 20,
@@ -20,7 +24,7 @@ const limits = conns.Limits {
 type SessionId = Int
 
 // A :stranger hasn't said who it is yet, and nothing more is read from one that's :closing.
-type Role = stranger | operator | closing
+type Role = stranger | operator | peer(RpId) | closing
 
 type Session {
   role: Role,
@@ -32,6 +36,7 @@ type Sessions {
   config: Config,
   connections: Conns<SessionId>,
   sessions: Map<SessionId, Session> = Map(),
+  peers: Map<RpId, SessionId> = Map(),  // the sessions whose role is :peer
   next_id: SessionId = 0,
 }
 
@@ -56,7 +61,10 @@ fn Sessions.handle_events(edit self) {
       }
       :read_closed(id) => @close(id)
       :writable(_) => {}
-      :closed(id, _) => _ = @sessions.swap_remove(id)
+      :closed(id, _) => {
+        @retire(id)
+        _ = @sessions.swap_remove(id)
+      }
     }
   }
 }
@@ -67,10 +75,23 @@ fn Sessions.add(edit self, take connection: net.Conn, take role: Role) {
   if @connections.add(id, connection) { @sessions[id] = Session { role } }
 }
 
+// Takes away a session's role. Every way of ending one goes through here.
+fn Sessions.retire(edit self, id: SessionId) {
+  :peer(peer) = replace(edit @sessions[id].role, :closing) else return
+  Log.line("peer {peer} is down")
+  @peers.swap_remove(peer)
+  _ = owner.ask(:disconnect(peer))
+}
+
 // Closes a connection once its output has been sent.
 fn Sessions.close(edit self, id: SessionId) {
-  @sessions[id].role = :closing
+  @retire(id)
   @connections.close(id)
+}
+
+fn Sessions.abort(edit self, id: SessionId) {
+  @retire(id)
+  @connections.abort(id)
 }
 
 fn Sessions.refuse(edit self, id: SessionId, reason: Str) {
@@ -79,10 +100,21 @@ fn Sessions.refuse(edit self, id: SessionId, reason: Str) {
 }
 
 fn Sessions.send(edit self, id: SessionId, text: Str) {
-  if @connections.send(id, text) is :full {
-    @sessions[id].role = :closing
-    @connections.abort(id)
+  if @connections.send(id, text) is :full { @abort(id) }
+}
+
+// Passes a request to the owner, sends the updates that result, and returns its answer.
+fn Sessions.ask_owner(edit self, take request: owner.Request) -> Text {
+  reply = owner.ask(request)
+  for forward in reply.forwards {
+    line = "{forward.update.line()}\n"
+    for peer in forward.peers {
+      // An earlier line may have ended the peer's session.
+      if @peers.get(peer) is some(id) { @send(id, line) }
+    }
   }
+
+  take reply.answer
 }
 
 fn Sessions.read_lines(edit self, id: SessionId) {
@@ -98,6 +130,7 @@ fn Sessions.read_lines(edit self, id: SessionId) {
     match session.role {
       :stranger => @identify(id, line)
       :operator => @run_command(id, line)
+      :peer(peer) => _ = @ask_owner(:receive(peer, line))
       :closing => {}
     }
   }
@@ -109,11 +142,25 @@ fn Sessions.identify(edit self, id: SessionId, line: Str) {
       @sessions[id].role = :operator
       @send(id, "OK\n")
     }
+    ["HELLO", name, secret] if @config.admitted_peer(name, secret) is some(peer) => {
+      @send(id, "WELCOME {@config.id}\n")
+      @establish(id, peer)
+    }
     else => @refuse(id, "denied")
   }
 }
 
+// A peer has one session. It only opens another if it has lost the first, so the new one wins.
+fn Sessions.establish(edit self, id: SessionId, peer: RpId) {
+  if @peers.get(peer) is some(earlier) { @abort(earlier) }
+  Log.line("peer {peer} is up")
+  @sessions[id].role = :peer(peer)
+  @peers[peer] = id
+  @connections.set_max_unsent(id, max_unsent_to_peer)
+  _ = @ask_owner(:connect(peer))
+}
+
 fn Sessions.run_command(edit self, id: SessionId, line: Str) {
   command = commands.parse(line) else return @send(id, "ERR bad_command\n")
-  @send(id, owner.ask(:command(command)).answer)
+  @send(id, @ask_owner(:command(command)))
 }
