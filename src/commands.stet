@@ -1,14 +1,17 @@
 // The operators' commands. The answer to each is `OK …` or `ERR reason`, and a listing is `OK n`
 // followed by n lines.
+import ./drops { Drop }
 import ./exchange { Exchange }
 import ./routes { Routes }
 
-pub type Command = routes | sources
+pub type Command = routes | sources | drops(after: Int)
 
 pub fn parse(line: Str) -> Command? {
   match line.words().list() {
     ["ROUTES"] => :routes
     ["SOURCES"] => :sources
+    ["DROPS"] => :drops(0)
+    ["DROPS", after] => :drops(try after.parse_digits(10))
     else => none
   }
 }
@@ -30,6 +33,12 @@ pub fn list_sources(exchange: Exchange, now: MonotonicTime) -> Text {
 
   lines.sort()
   listing(lines)
+}
+
+pub fn list_drops(drops: [Drop]) -> Text {
+  listing(
+    drops.map(drop => "{drop.number} {drop.time} {drop.sender} {drop.reason.name} {drop.line}")
+  )
 }
 
 fn listing(lines: [Text]) -> Text {

@@ -63,6 +63,15 @@ fn untimed(listing: Str) -> List<Text> {
 
 fn sources() -> List<Text> { untimed(ask("SOURCES")) }
 
+// The lines of a listing of drops, each without its second word, which is a time.
+fn drops(command: Str = "DROPS") -> List<Text> {
+  ask(command).lines()[1..].map(line => {
+    var words = line.words().list()
+    _ = words.remove(1)
+    words.join(" ")
+  })
+}
+
 fn ask(command: Str) -> Text { send("operator", "{command}\n") }
 
 test "an operator lists the routes, however the commands are split" with scenarios {
@@ -184,5 +193,30 @@ test "a peer's new session replaces its old one" with scenarios {
 
     old_session = write_bytes("b", "", 1s)
     expect old_session.bytes().is_empty() and old_session.is_closed()
+  })
+}
+
+test "an operator can see why each update was dropped" with scenarios {
+  with_daemon(() => {
+    join(["a", "b"])
+    _ = send("b", announce(1))
+    _ = send("a", announce(2) + announce(2) + announce(1) + withdraw(3) + announce(3))
+    _ = send("a", announce(4).replace("far", "lost") + announce(4).replace("far", "m"))
+    _ = send("a", "ANNOUNCE far soon\n")
+    expect drops() == [
+      "1 b wrong_peer ANNOUNCE far 1 10.0.0.1 239.1.1.1 90000",
+      "2 a duplicate ANNOUNCE far 2 10.0.0.1 239.1.1.1 90000",
+      "3 a stale ANNOUNCE far 1 10.0.0.1 239.1.1.1 90000",
+      "4 a withdrawn ANNOUNCE far 3 10.0.0.1 239.1.1.1 90000",
+      "5 a no_route ANNOUNCE lost 4 10.0.0.1 239.1.1.1 90000",
+      "6 a own_source ANNOUNCE m 4 10.0.0.1 239.1.1.1 90000",
+      "7 a malformed ANNOUNCE far soon",
+    ]
+    expect drops("DROPS 6") == ["7 a malformed ANNOUNCE far soon"]
+    expect ask("DROPS 6").starts_with("OK 1\n7 2027-03-01T09:00:")
+
+    // Only the accepted updates went on, and a bad line didn't end the session.
+    _ = send("a", announce(4))
+    expect receive("b") == announce(2) + withdraw(3) + announce(4)
   })
 }

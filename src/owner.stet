@@ -2,7 +2,9 @@
 // mailbox.
 import server/mailbox
 import ./commands { Command }
+import ./drops { DropLog }
 import ./exchange { Exchange, Forward }
+import ./reason { Reason }
 import ./routes { Routes }
 import ./rp_id { RpId }
 import ./updates
@@ -19,7 +21,7 @@ pub data Reply { answer: Text = "", forwards: List<Forward> = [] }
 
 pub shared port Owner = mailbox.Mailbox<Request, Reply>
 
-pub data State { exchange: Exchange }
+pub data State { exchange: Exchange, drops: DropLog = DropLog.new() }
 
 pub fn ask(take request: Request) -> Reply { mailbox.call(Owner, request) }
 
@@ -43,12 +45,20 @@ pub fn State.handle(edit self, take request: Request) -> Reply {
 }
 
 fn State.receive(edit self, peer: RpId, line: Str, now: MonotonicTime) -> Forward? {
-  @exchange.receive(peer, try updates.parse(line), now) catch _ { return none }
+  {
+    update = updates.parse(line) else fail Reason.malformed
+    return @exchange.receive(peer, update, now)
+  } catch reason {
+    @drops.record(Clock.now(), peer, reason, line)
+  }
+
+  none
 }
 
 fn State.run_command(self, command: Command, now: MonotonicTime) -> Text {
   match command {
     :routes => commands.list_routes(@exchange.routes)
     :sources => commands.list_sources(@exchange, now)
+    :drops(after) => commands.list_drops(@drops.after(after))
   }
 }

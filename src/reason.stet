@@ -1,5 +1,6 @@
 // Why an update was dropped. Operators see these names.
 pub type Reason =
+  | malformed   // The line isn't an announcement or a withdrawal.
   | own_source  // It names this rendezvous point as its originator.
   | no_route    // The routes have no next hop toward its originator.
   | wrong_peer  // The routes name another peer as the next hop.

@@ -1,0 +1,17 @@
+test "a flood of one reason pushes out only its own oldest drops" {
+  var log = DropLog.new(room: 2)
+  for reason in [Reason.wrong_peer, :withdrawn, :wrong_peer, :wrong_peer, :stale, :wrong_peer] {
+    log.record(Moment.epoch(), "a", reason, "")
+  }
+
+  expect log.after(0).map(drop => (drop.number, drop.reason))
+    == [(2, :withdrawn), (4, :wrong_peer), (5, :stale), (6, :wrong_peer)]
+  expect log.after(4).map(drop => drop.number) == [5, 6]
+  expect log.after(6).is_empty()
+}
+
+test "a peer's line can't control an operator's terminal" {
+  var log = DropLog.new()
+  log.record(Moment.epoch(), "a", :malformed, "a\rb\u{1b}[2J")
+  expect log.after(0)[0].line.bytes.all(byte => byte is ' '..='~')
+}
