@@ -12,9 +12,17 @@ pub data Entry { sequence: Sequence, state: State, sender: RpId }
 pub type Cache {
   pub readonly entries: Map<Source, Entry> = Map(),
 
+  // What an update has to exceed if its source has no entry.
+  pub readonly floor: Int,
+
+  // The greatest sequence number that the originator is known to have used.
+  pub readonly highest: Int,
+
   // Every withdrawal that `apply` has ever been given.
   pub readonly withdrawals: ProofOnly<List<Update>> = proof_only([]),
 }
+  claim @floor <= @highest and every _, entry in @entries { entry.sequence <= @highest }
+
   // No withdrawn source is ever back in the cache, unless at a greater sequence number.
   claim every withdrawal in @withdrawals {
     @latest(withdrawal.source) >= withdrawal.sequence
@@ -23,10 +31,10 @@ pub type Cache {
       }
   }
 
-pub fn Cache.new() -> Cache { Cache {} }
+pub fn Cache.new(floor: Int = 0) -> Cache { Cache { floor, highest: floor } }
 
 // The sequence number that an announcement of this source has to exceed.
-pub fn Cache.latest(self, source: Source) -> Int { @entries.get(source)?.sequence else 0 }
+pub fn Cache.latest(self, source: Source) -> Int { @entries.get(source)?.sequence else @floor }
 
 // Expiry is decided here, by the time, so it doesn't depend on any timer having run.
 pub fn Entry.is_active(self, now: MonotonicTime) -> Bool {
@@ -61,6 +69,7 @@ fn Cache.refusal(self, update: Update) -> Reason? {
 pub fn Cache.apply(edit self, update: Update, sender: RpId, now: MonotonicTime) fails Reason {
   claim @withdrawals == old @withdrawals + if update.change is :withdraw { [update] } else { [] }
   claim if fails { identical(@entries, old @entries) }
+  claim @highest == if succeeds { max(old @highest, update.sequence) } else { old @highest }
   claim every other: Source {
     other == update.source or @entries.get(other) == (old @entries).get(other)
   }
@@ -83,6 +92,7 @@ pub fn Cache.apply(edit self, update: Update, sender: RpId, now: MonotonicTime) 
     }
 
     @entries[update.source] = Entry { sequence: update.sequence, state, sender }
+    @highest = max(@highest, update.sequence)
   }
 
   if update.change is :withdraw { @withdrawals = proof_only(@withdrawals + [update]) }

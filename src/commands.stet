@@ -3,11 +3,14 @@
 import ./drops { Drop }
 import ./exchange { Exchange }
 import ./routes { Routes }
+import ./updates { Source }
 
-pub type Command = routes | sources | drops(after: Int)
+pub type Command = announce(Source) | withdraw(Source) | routes | sources | drops(after: Int)
 
 pub fn parse(line: Str) -> Command? {
   match line.words().list() {
+    ["ANNOUNCE", address, group] => :announce(try updates.parse_source(address, group))
+    ["WITHDRAW", address, group] => :withdraw(try updates.parse_source(address, group))
     ["ROUTES"] => :routes
     ["SOURCES"] => :sources
     ["DROPS"] => :drops(0)

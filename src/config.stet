@@ -17,8 +17,17 @@ pub type Secret = Text
   where 16 <= it.size <= 128 and it.bytes.all(byte => byte is '!'..='~'),
     "must be 16 to 128 ASCII characters, with no spaces"
 
+// Refreshes go out on a tick of one second, and a hold time has to have room for three.
+pub type HoldSeconds = Int where 3 <= it <= 86_400
+
 pub data Peer is Json { id: RpId, secret: Secret }
-pub data Config is Json { id: RpId, operator_secret: Secret, peers: List<Peer> }
+
+pub data Config is Json {
+  id: RpId,
+  operator_secret: Secret,
+  peers: List<Peer>,
+  hold_seconds: HoldSeconds = 90,  // how long peers keep a local source that isn't refreshed
+}
 
 pub fn load() -> Config {
   config = settings.load(() => settings.read_json<Config>(cli.given<Options>().config.path()))

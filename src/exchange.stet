@@ -4,16 +4,21 @@ import ./cache { Cache }
 import ./reason { Reason }
 import ./routes { Routes }
 import ./rp_id { RpId }
-import ./updates { Source, Update }
+import ./updates { Change, HoldMs, Sequence, Source, Update }
+
+// A local source is announced three times in each hold time, so it survives a lost refresh.
+const refreshes_per_hold = 3
 
 // An update, and the peers to send it to.
 pub data Forward { update: Update, peers: Set<RpId> }
 
 pub type Exchange {
   pub readonly id: RpId,
+  pub readonly hold: HoldMs,  // for local sources
   pub readonly routes: Routes,
-  pub readonly caches: Map<RpId, Cache> = Map(),  // by originator
+  pub readonly caches: Map<RpId, Cache>,  // by originator, including this one
   pub readonly connected: Set<RpId> = Set(),
+  pub readonly local: Map<Source, MonotonicTime> = Map(),  // when each is due for a refresh
 }
   // Nothing lowers the sequence number that an announcement has to exceed. So none is accepted
   // twice, or after a withdrawal that has the same number or a greater one.
@@ -25,7 +30,13 @@ pub type Exchange {
     }
   }
 
-pub fn Exchange.new(id: RpId, take routes: Routes) -> Exchange { Exchange { id, routes } }
+// `used` has the sequence number that each originator, including this one, is known to have
+// reached.
+pub fn Exchange.new(id: RpId, hold: HoldMs, take routes: Routes, used: Map<RpId, Int>) -> Exchange {
+  var caches = Map<RpId, Cache>()
+  for originator, sequence in used { caches[originator] = Cache.new(floor: sequence) }
+  Exchange { id, hold, routes, caches }
+}
 
 pub spec fn Exchange.latest(self, originator: RpId, source: Source) -> Int {
   if @caches.get(originator) is some(known) { known.latest(source) } else { 0 }
@@ -82,4 +93,36 @@ pub fn Exchange.receive(edit self, sender: RpId, update: Update, now: MonotonicT
   var peers = copy @connected
   peers.swap_remove(sender)
   Forward { update, peers }
+}
+
+// Announces a local source, and goes on refreshing it until it's withdrawn.
+pub fn Exchange.announce(edit self, source: Source, now: MonotonicTime) -> Forward {
+  forward = @originate(source, :announce(@hold), now)
+  @local[source] = now + @hold * 1ms / refreshes_per_hold
+  forward
+}
+
+// The source needn't be known here, since peers may still have it from before a restart.
+pub fn Exchange.withdraw(edit self, source: Source, now: MonotonicTime) -> Forward {
+  claim not @local.has(source)
+
+  @local.swap_remove(source)
+  @originate(source, :withdraw, now)
+}
+
+// Announces each local source that's due for it again.
+pub fn Exchange.refresh(edit self, now: MonotonicTime) -> List<Forward> {
+  var forwards = List<Forward>()
+  for source in @local.filter((_, due) => due <= now).keys() {
+    forwards.push(@announce(source, now))
+  }
+
+  forwards
+}
+
+fn Exchange.originate(edit self, source: Source, change: Change, now: MonotonicTime) -> Forward {
+  edit own = @caches.get_or_insert(@id, Cache.new())
+  update = Update { originator: @id, sequence: Sequence(own.highest + 1), source, change }
+  own.apply(update, @id, now) catch _ { panic("no update has a greater number") }
+  Forward { update, peers: @connected }
 }

@@ -2,7 +2,7 @@ import ./samples { announcement, at, source, withdrawal }
 
 // The rendezvous point "m", which is connected to a, b and c, and reaches "far" by way of a.
 fn connected_exchange() -> Exchange {
-  var exchange = Exchange.new("m", Map.of_pairs([("far", "a"), ("m", "a")]))
+  var exchange = Exchange.new("m", 90_000, Map.of_pairs([("far", "a"), ("m", "a")]), Map())
   for peer in ["a", "b", "c"] { exchange.connect(peer) }
   exchange
 }
@@ -42,4 +42,18 @@ test "two originators of one source don't affect each other" {
   _ = exchange.receive("a", announcement(1, originator: "far"), at(0s))
   expect exchange.is_active("far", source(1), at(0s))
   expect not exchange.is_active("near", source(1), at(0s))
+}
+
+test "a local source goes to every peer, and is refreshed until it's withdrawn" {
+  var exchange = connected_exchange()
+  expect exchange.announce(source(1), at(0s))
+    == Forward { update: announcement(1, originator: "m"), peers: Set.of(["a", "b", "c"]) }
+  _ = exchange.announce(source(2), at(10s))
+
+  expect exchange.refresh(at(29s)).is_empty()
+  expect exchange.refresh(at(30s)).map(each => each.update) == [announcement(3, originator: "m")]
+
+  expect exchange.withdraw(source(1), at(31s)).update == withdrawal(4, originator: "m")
+  expect exchange.refresh(at(1h)).map(each => each.update)
+    == [announcement(5, host: 2, originator: "m")]
 }

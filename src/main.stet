@@ -8,7 +8,6 @@ import sockets
 import tasks
 import server/mailbox
 import ./config { Options }
-import ./exchange { Exchange }
 import ./owner { Owner }
 import ./routes
 import ./rp_id { RpId }
@@ -26,7 +25,7 @@ fn main() {
     _ = sockets.until_signal([:term, :int], 5s, () => {
       Console.line("listening on {options.listen}")
       tasks.all(
-        () => owner.run(owner.State { exchange: Exchange.new(configured.id, copy first_routes) }),
+        () => owner.run(owner.State.new(configured, copy first_routes)),
         () => sessions.run(configured, listener.id()),
         () => reload_on_sighup(routes_file, configured.peer_ids()),
       )

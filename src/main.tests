@@ -1,4 +1,5 @@
 // These tests run the real main on a simulated network and clock. It's the rendezvous point "m".
+import tasks
 import server/scenarios {
   checkpoint, move_clock, reload_config, run_command, send_sigterm, wait, write_bytes,
 }
@@ -7,6 +8,7 @@ const config_json = """
   \{
     "id": "m",
     "operator_secret": "the-operators-secret",
+    "hold_seconds": 9,
     "peers": [
       \{"id": "a", "secret": "secret-of-a-and-m"},
       \{"id": "b", "secret": "secret-of-b-and-m"},
@@ -59,6 +61,12 @@ fn untimed(listing: Str) -> List<Text> {
   lines = listing.lines()
   expect lines[0] == "OK {lines.size - 1}"
   lines[1..].map(line => copy line.cut_last(' ').0)
+}
+
+// Runs an ANNOUNCE or a WITHDRAW, and returns the sequence number that it was given.
+fn originate(command: Str) -> Int {
+  answer = ask(command)
+  answer.trim().strip_prefix("OK ")?.to_int() else panic("the answer was {answer}")
 }
 
 fn sources() -> List<Text> { untimed(ask("SOURCES")) }
@@ -218,5 +226,36 @@ test "an operator can see why each update was dropped" with scenarios {
     // Only the accepted updates went on, and a bad line didn't end the session.
     _ = send("a", announce(4))
     expect receive("b") == announce(2) + withdraw(3) + announce(4)
+  })
+}
+
+test "a local source is announced, refreshed and withdrawn, with rising numbers" with scenarios {
+  with_daemon(() => {
+    join(["a", "b"])
+    first = originate("ANNOUNCE 10.9.0.1 239.1.1.1")
+    expect receive(each("a", "b")) == "ANNOUNCE m {first} 10.9.0.1 239.1.1.1 9000\n"
+    expect sources() == ["m 10.9.0.1 239.1.1.1 {first} m"]
+
+    wait(4s)
+    expect sources() == ["m 10.9.0.1 239.1.1.1 {first + 1} m"]
+    expect originate("WITHDRAW 10.9.0.1 239.1.1.1") == first + 2
+    wait(4s)
+    expect sources().is_empty()
+    expect ask("ANNOUNCE 10.9.0.1 10.9.0.2") == "ERR bad_command\n"
+  })
+}
+
+test "operators who announce at once get different numbers, which a peer sees in order"
+    with scenarios {
+  with_daemon(() => {
+    join(["a"])
+    for i in 0..3 { sign_in("operator {i}") }
+    answers = simulate(
+      only: [],
+      () => tasks.map_index(3, i => send("operator {i}", "ANNOUNCE 10.9.0.{i} 239.1.1.1\n")),
+    )
+
+    expect Set.of(answers).size == 3
+    expect receive("a").lines().map(line => "OK {line.words().list()[2]}\n") == answers.sorted()
   })
 }

@@ -2,6 +2,7 @@
 // mailbox.
 import server/mailbox
 import ./commands { Command }
+import ./config { Config }
 import ./drops { DropLog }
 import ./exchange { Exchange, Forward }
 import ./reason { Reason }
@@ -15,6 +16,7 @@ pub type Request =
   | connect(peer: RpId)
   | disconnect(peer: RpId)
   | receive(peer: RpId, line: Text)
+  | tick
 
 // `answer` is for the operator who sent a command.
 pub data Reply { answer: Text = "", forwards: List<Forward> = [] }
@@ -22,6 +24,13 @@ pub data Reply { answer: Text = "", forwards: List<Forward> = [] }
 pub shared port Owner = mailbox.Mailbox<Request, Reply>
 
 pub data State { exchange: Exchange, drops: DropLog = DropLog.new() }
+
+// This rendezvous point's sequence numbers start from the date, in microseconds, so that they're
+// above those of its earlier runs.
+pub fn State.new(config: Config, take routes: Routes) -> State {
+  used = Map.of_pairs([(config.id, Clock.now().micros())])
+  State { exchange: Exchange.new(config.id, config.hold_seconds * 1000, routes, used) }
+}
 
 pub fn ask(take request: Request) -> Reply { mailbox.call(Owner, request) }
 
@@ -32,13 +41,14 @@ pub fn State.handle(edit self, take request: Request) -> Reply {
   now = Clock.monotonic()
   var reply = Reply {}
   match take request {
-    :command(command) => reply.answer = @run_command(command, now)
+    :command(command) => reply = @run_command(command, now)
     :set_routes(routes) => @exchange.set_routes(routes)
     :connect(peer) => @exchange.connect(peer)
     :disconnect(peer) => @exchange.disconnect(peer)
     :receive(peer, line) => if @receive(peer, line, now) is some(forward) {
       reply.forwards.push(forward)
     }
+    :tick => reply.forwards = @exchange.refresh(now)
   }
 
   reply
@@ -55,10 +65,16 @@ fn State.receive(edit self, peer: RpId, line: Str, now: MonotonicTime) -> Forwar
   none
 }
 
-fn State.run_command(self, command: Command, now: MonotonicTime) -> Text {
+fn State.run_command(edit self, command: Command, now: MonotonicTime) -> Reply {
   match command {
-    :routes => commands.list_routes(@exchange.routes)
-    :sources => commands.list_sources(@exchange, now)
-    :drops(after) => commands.list_drops(@drops.after(after))
+    :announce(source) => originated(@exchange.announce(source, now))
+    :withdraw(source) => originated(@exchange.withdraw(source, now))
+    :routes => Reply { answer: commands.list_routes(@exchange.routes) }
+    :sources => Reply { answer: commands.list_sources(@exchange, now) }
+    :drops(after) => Reply { answer: commands.list_drops(@drops.after(after)) }
   }
+}
+
+fn originated(take forward: Forward) -> Reply {
+  Reply { answer: "OK {forward.update.sequence}\n", forwards: [forward] }
 }

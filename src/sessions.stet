@@ -9,6 +9,7 @@ import ./owner
 import ./rp_id { RpId }
 
 const max_line_bytes = 512
+const tick_interval = 1s
 
 // A peer that falls this far behind loses its session.
 const max_unsent_to_peer = 64 << 20
@@ -37,17 +38,28 @@ type Sessions {
   connections: Conns<SessionId>,
   sessions: Map<SessionId, Session> = Map(),
   peers: Map<RpId, SessionId> = Map(),  // the sessions whose role is :peer
+  next_tick: MonotonicTime,
   next_id: SessionId = 0,
 }
 
 // Serves the listener's connections until this task is canceled.
 pub fn run(config: Config, listener: net.ConnId) {
-  var all = Sessions { config, connections: Conns.new(limits) }
+  var all = Sessions { config, connections: Conns.new(limits), next_tick: Clock.monotonic() }
   while not tasks.is_canceled() {
-    all.connections.wait_and_accept([listener])
-    all.handle_events() catch e {
+    all.run_round(listener) catch e {
       if not tasks.is_canceled() { fail e }
     }
+  }
+}
+
+fn Sessions.run_round(edit self, listener: net.ConnId) {
+  tasks.limit_waits(@next_tick - Clock.monotonic(), () => @connections.wait_and_accept([listener]))
+  @handle_events()
+
+  now = Clock.monotonic()
+  if now >= @next_tick {
+    @next_tick = now + tick_interval
+    _ = @ask_owner(:tick)
   }
 }
 
