@@ -20,7 +20,7 @@ pub type Secret = Text
 // Refreshes go out on a tick of one second, and a hold time has to have room for three.
 pub type HoldSeconds = Int where 3 <= it <= 86_400
 
-pub data Peer is Json { id: RpId, secret: Secret }
+pub data Peer is Json { id: RpId, host: net.Host, port: net.Port, secret: Secret }
 
 pub data Config is Json {
   id: RpId,
@@ -38,12 +38,15 @@ pub fn load() -> Config {
 
 pub fn Config.peer_ids(self) -> List<RpId> { @peers.map(peer => peer.id) }
 
+// Of two peers, the one with the lower id dials, so they never race to open two sessions.
+pub fn Config.dials(self, peer: RpId) -> Bool { @id < peer }
+
 pub fn Config.admits_operator(self, secret: Str) -> Bool { is_same(secret, @operator_secret) }
 
-// Returns the peer with this id, if that is its secret.
+// Returns the peer with this id, if that is its secret and it's the one to dial.
 pub fn Config.admitted_peer(self, id: Str, secret: Str) -> RpId? {
   peer = try @peers.first_where(each => each.id == id)
-  if is_same(secret, peer.secret) { peer.id } else { none }
+  if is_same(secret, peer.secret) and not @dials(peer.id) { peer.id } else { none }
 }
 
 // Compares hashes, so that the time taken gives away neither a secret's bytes nor its length.

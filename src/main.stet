@@ -8,6 +8,7 @@ import sockets
 import tasks
 import server/mailbox
 import ./config { Options }
+import ./dialer { Handover }
 import ./owner { Owner }
 import ./routes
 import ./rp_id { RpId }
@@ -21,12 +22,13 @@ fn main() {
   first_routes = routes.load(routes_file, configured.peer_ids())
   listener = net.listen(options.listen.host, options.listen.port)
 
-  with Owner = mailbox.new() {
+  with Owner = mailbox.new(), Handover = dialer.new_handover() {
     _ = sockets.until_signal([:term, :int], 5s, () => {
       Console.line("listening on {options.listen}")
       tasks.all(
         () => owner.run(owner.State.new(configured, copy first_routes)),
         () => sessions.run(configured, listener.id()),
+        () => dialer.run(configured),
         () => reload_on_sighup(routes_file, configured.peer_ids()),
       )
     })

@@ -1,7 +1,9 @@
-// These tests run the real main on a simulated network and clock. It's the rendezvous point "m".
+// These tests run the real main on a simulated network and clock. It's the rendezvous point "m", so
+// its peers a, b and c dial it, and it dials z.
 import tasks
 import server/scenarios {
-  checkpoint, move_clock, reload_config, run_command, send_sigterm, wait, write_bytes,
+  checkpoint, close, listen_at, move_clock, reload_config, run_command, send_sigterm, wait,
+  write_bytes,
 }
 
 const config_json = """
@@ -10,9 +12,10 @@ const config_json = """
     "operator_secret": "the-operators-secret",
     "hold_seconds": 9,
     "peers": [
-      \{"id": "a", "secret": "secret-of-a-and-m"},
-      \{"id": "b", "secret": "secret-of-b-and-m"},
-      \{"id": "c", "secret": "secret-of-c-and-m"}
+      \{"id": "a", "host": "127.0.0.1", "port": 9001, "secret": "secret-of-a-and-m"},
+      \{"id": "b", "host": "127.0.0.1", "port": 9002, "secret": "secret-of-b-and-m"},
+      \{"id": "c", "host": "127.0.0.1", "port": 9003, "secret": "secret-of-c-and-m"},
+      \{"id": "z", "host": "127.0.0.1", "port": 9026, "secret": "secret-of-m-and-z"}
     ]
   }
   """
@@ -116,6 +119,7 @@ test "nothing is answered without the right secret" with scenarios {
       "HELLO a secret-of-b-and-m",
       "HELLO a the-operators-secret",
       "HELLO x secret-of-a-and-m",
+      "HELLO z secret-of-m-and-z",
       "POST / HTTP/1.1",
       "",
     )
@@ -257,5 +261,36 @@ test "operators who announce at once get different numbers, which a peer sees in
 
     expect Set.of(answers).size == 3
     expect receive("a").lines().map(line => "OK {line.words().list()[2]}\n") == answers.sorted()
+  })
+}
+
+// Waits for the daemon to dial z, and to greet it.
+fn expect_greeting() {
+  expect write_bytes("z", "", 15s).bytes() == "HELLO m secret-of-m-and-z\n"
+}
+
+test "the daemon dials a peer that starts late, and again when the session is lost" with scenarios {
+  with_daemon(() => {
+    wait(1m)
+    listen_at("z", 9026)
+    for sequence in 1..=2 {
+      expect_greeting()
+      join(["a"])
+      _ = send("z", "WELCOME z\n")
+      _ = send("a", announce(sequence))
+      expect receive("z") == announce(sequence)
+      close("a")
+      close("z")
+    }
+  })
+}
+
+test "whoever answers at a peer's address has to be that peer" with scenarios {
+  with_daemon(() => {
+    reload_routes("far z\n")
+    listen_at("z", 9026)
+    expect_greeting()
+    expect write_bytes("z", each("WELCOME y\n", "ERR denied\n") + announce(1), 1s).is_closed()
+    expect sources().is_empty()
   })
 }

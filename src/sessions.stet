@@ -5,6 +5,7 @@ import streams { LineReader }
 import tasks
 import ./commands
 import ./config { Config }
+import ./dialer
 import ./owner
 import ./rp_id { RpId }
 
@@ -24,8 +25,12 @@ const limits = conns.Limits {
 // Identifies a connection, and is never used for another.
 type SessionId = Int
 
-// A :stranger hasn't said who it is yet, and nothing more is read from one that's :closing.
-type Role = stranger | operator | peer(RpId) | closing
+type Role =
+  | stranger      // It connected to us, and hasn't said who it is yet.
+  | dialed(RpId)  // We connected to this peer, and are waiting for its welcome.
+  | peer(RpId)
+  | operator
+  | closing  // Nothing more is read from it.
 
 type Session {
   role: Role,
@@ -53,8 +58,12 @@ pub fn run(config: Config, listener: net.ConnId) {
 }
 
 fn Sessions.run_round(edit self, listener: net.ConnId) {
-  tasks.limit_waits(@next_tick - Clock.monotonic(), () => @connections.wait_and_accept([listener]))
+  _ = tasks.limit_waits(
+    @next_tick - Clock.monotonic(),
+    () => tasks.race(() => @connections.wait_and_accept([listener]), dialer.wait_for_dialed),
+  )
   @handle_events()
+  for dialed in take dialer.take_dialed() { @greet(dialed) }
 
   now = Clock.monotonic()
   if now >= @next_tick {
@@ -66,7 +75,7 @@ fn Sessions.run_round(edit self, listener: net.ConnId) {
 fn Sessions.handle_events(edit self) {
   while @connections.next() is some(event) {
     match take event {
-      :accepted(connection, _) => @add(connection, :stranger)
+      :accepted(connection, _) => _ = @add(connection, :stranger)
       :data(id, bytes) => {
         @sessions[id].input.append(bytes)
         @read_lines(id)
@@ -81,10 +90,19 @@ fn Sessions.handle_events(edit self) {
   }
 }
 
-fn Sessions.add(edit self, take connection: net.Conn, take role: Role) {
+// Returns none, and closes the connection, if there's no room for it.
+fn Sessions.add(edit self, take connection: net.Conn, take role: Role) -> SessionId? {
   id = @next_id
   @next_id += 1
-  if @connections.add(id, connection) { @sessions[id] = Session { role } }
+  if not @connections.add(id, connection) { return none }
+  @sessions[id] = Session { role }
+  id
+}
+
+fn Sessions.greet(edit self, take dialed: dialer.Dialed) {
+  dialer.Dialed { peer, connection } = take dialed
+  id = @add(connection, :dialed(peer.id)) else return
+  @send(id, "HELLO {@config.id} {peer.secret}\n")
 }
 
 // Takes away a session's role. Every way of ending one goes through here.
@@ -141,6 +159,7 @@ fn Sessions.read_lines(edit self, id: SessionId) {
     line = session.lines.line().utf8_lossy()
     match session.role {
       :stranger => @identify(id, line)
+      :dialed(peer) => @expect_welcome(id, peer, line)
       :operator => @run_command(id, line)
       :peer(peer) => _ = @ask_owner(:receive(peer, line))
       :closing => {}
@@ -160,6 +179,12 @@ fn Sessions.identify(edit self, id: SessionId, line: Str) {
     }
     else => @refuse(id, "denied")
   }
+}
+
+fn Sessions.expect_welcome(edit self, id: SessionId, peer: RpId, line: Str) {
+  if line == "WELCOME {peer}" { return @establish(id, peer) }
+  Log.line("peer {peer} didn't welcome us, so check its address, its id and the secret")
+  @close(id)
 }
 
 // A peer has one session. It only opens another if it has lost the first, so the new one wins.
