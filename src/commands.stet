@@ -3,20 +3,32 @@
 import ./drops { Drop }
 import ./exchange { Exchange }
 import ./routes { Routes }
+import ./rp_id { RpId }
 import ./updates { Source }
 
-pub type Command = announce(Source) | withdraw(Source) | routes | sources | drops(after: Int)
+pub type Command =
+  | announce(Source)
+  | withdraw(Source)
+  | peers
+  | routes
+  | sources
+  | drops(after: Int)
 
 pub fn parse(line: Str) -> Command? {
   match line.words().list() {
     ["ANNOUNCE", address, group] => :announce(try updates.parse_source(address, group))
     ["WITHDRAW", address, group] => :withdraw(try updates.parse_source(address, group))
+    ["PEERS"] => :peers
     ["ROUTES"] => :routes
     ["SOURCES"] => :sources
     ["DROPS"] => :drops(0)
     ["DROPS", after] => :drops(try after.parse_digits(10))
     else => none
   }
+}
+
+pub fn list_peers(peers: [RpId], connected: Set<RpId>) -> Text {
+  listing(peers.map(peer => "{peer} {if connected.has(peer) { "up" } else { "down" }}"))
 }
 
 pub fn list_routes(routes: Routes) -> Text {

@@ -32,9 +32,10 @@ fn with_daemon(scene: fn()) {
   })
 }
 
-// Sends text on the named connection, which stays open, and returns what arrives soon after.
+// Sends text on the named connection, which stays open, and returns what arrives soon after, apart
+// from keepalives.
 fn send(connection: Str, text: Str) -> Text {
-  write_bytes(connection, text, 200ms).bytes().utf8_lossy()
+  write_bytes(connection, text, 200ms).bytes().utf8_lossy().replace("KEEPALIVE\n", "")
 }
 
 fn sign_in(connection: Str) {
@@ -292,5 +293,31 @@ test "whoever answers at a peer's address has to be that peer" with scenarios {
     expect_greeting()
     expect write_bytes("z", each("WELCOME y\n", "ERR denied\n") + announce(1), 1s).is_closed()
     expect sources().is_empty()
+  })
+}
+
+test "keepalives hold a quiet session open, and a silent one is ended" with scenarios {
+  with_daemon(() => {
+    join(["a", "b"])
+    for _ in 0..4 {
+      wait(10s)
+      expect write_bytes("a", "KEEPALIVE\n", 1s).bytes() == "KEEPALIVE\n"
+    }
+
+    expect ask("PEERS") == "OK 4\na up\nb down\nc down\nz down\n"
+    expect drops().is_empty()
+  })
+}
+
+test "a connection has five seconds to say who it is" with scenarios {
+  with_daemon(() => {
+    _ = send("slow", "HEL")
+    wait(4s)
+    expect not write_bytes("slow", "LO", 100ms).is_closed()
+    expect write_bytes("slow", "", 2s).is_closed()
+
+    listen_at("z", 9026)
+    expect_greeting()
+    expect write_bytes("z", "", 7s).is_closed()
   })
 }

@@ -23,13 +23,16 @@ pub data Reply { answer: Text = "", forwards: List<Forward> = [] }
 
 pub shared port Owner = mailbox.Mailbox<Request, Reply>
 
-pub data State { exchange: Exchange, drops: DropLog = DropLog.new() }
+pub data State { peers: List<RpId>, exchange: Exchange, drops: DropLog = DropLog.new() }
 
 // This rendezvous point's sequence numbers start from the date, in microseconds, so that they're
 // above those of its earlier runs.
 pub fn State.new(config: Config, take routes: Routes) -> State {
   used = Map.of_pairs([(config.id, Clock.now().micros())])
-  State { exchange: Exchange.new(config.id, config.hold_seconds * 1000, routes, used) }
+  State {
+    peers: config.peer_ids(),
+    exchange: Exchange.new(config.id, config.hold_seconds * 1000, routes, used),
+  }
 }
 
 pub fn ask(take request: Request) -> Reply { mailbox.call(Owner, request) }
@@ -69,6 +72,7 @@ fn State.run_command(edit self, command: Command, now: MonotonicTime) -> Reply {
   match command {
     :announce(source) => originated(@exchange.announce(source, now))
     :withdraw(source) => originated(@exchange.withdraw(source, now))
+    :peers => Reply { answer: commands.list_peers(@peers, @exchange.connected) }
     :routes => Reply { answer: commands.list_routes(@exchange.routes) }
     :sources => Reply { answer: commands.list_sources(@exchange, now) }
     :drops(after) => Reply { answer: commands.list_drops(@drops.after(after)) }

@@ -11,6 +11,7 @@ import ./rp_id { RpId }
 
 const max_line_bytes = 512
 const tick_interval = 1s
+const keepalive_interval = 10s
 
 // A peer that falls this far behind loses its session.
 const max_unsent_to_peer = 64 << 20
@@ -32,8 +33,16 @@ type Role =
   | operator
   | closing  // Nothing more is read from it.
 
+// How long a connection may go without sending a whole line. `limits` covers the last two.
+table max_silence(role: Role) -> Duration {
+  :stranger or :dialed(_) => 5s
+  :peer(_)                => 30s
+  :operator or :closing   => forever
+}
+
 type Session {
   role: Role,
+  last_heard: MonotonicTime,
   input: List<u8> = [],
   lines: LineReader = LineReader.new_fail_fast(max_line_bytes),
 }
@@ -44,12 +53,20 @@ type Sessions {
   sessions: Map<SessionId, Session> = Map(),
   peers: Map<RpId, SessionId> = Map(),  // the sessions whose role is :peer
   next_tick: MonotonicTime,
+  next_keepalive: MonotonicTime,
   next_id: SessionId = 0,
 }
 
 // Serves the listener's connections until this task is canceled.
 pub fn run(config: Config, listener: net.ConnId) {
-  var all = Sessions { config, connections: Conns.new(limits), next_tick: Clock.monotonic() }
+  now = Clock.monotonic()
+  var all = Sessions {
+    config,
+    connections: Conns.new(limits),
+    next_tick: now,
+    next_keepalive: now + keepalive_interval,
+  }
+
   while not tasks.is_canceled() {
     all.run_round(listener) catch e {
       if not tasks.is_canceled() { fail e }
@@ -62,14 +79,26 @@ fn Sessions.run_round(edit self, listener: net.ConnId) {
     @next_tick - Clock.monotonic(),
     () => tasks.race(() => @connections.wait_and_accept([listener]), dialer.wait_for_dialed),
   )
+
+  // Silence is judged as of this read, so a slow round isn't blamed on the peers.
+  now = Clock.monotonic()
   @handle_events()
   for dialed in take dialer.take_dialed() { @greet(dialed) }
+  if now >= @next_tick { @tick(now) }
+}
 
-  now = Clock.monotonic()
-  if now >= @next_tick {
-    @next_tick = now + tick_interval
-    _ = @ask_owner(:tick)
+fn Sessions.tick(edit self, now: MonotonicTime) {
+  @next_tick = now + tick_interval
+  for id in @sessions.keys() {
+    if now - @sessions[id].last_heard > max_silence(@sessions[id].role) { @abort(id) }
   }
+
+  if now >= @next_keepalive {
+    @next_keepalive = now + keepalive_interval
+    for id in @peers.values() { @send(id, "KEEPALIVE\n") }
+  }
+
+  _ = @ask_owner(:tick)
 }
 
 fn Sessions.handle_events(edit self) {
@@ -95,7 +124,7 @@ fn Sessions.add(edit self, take connection: net.Conn, take role: Role) -> Sessio
   id = @next_id
   @next_id += 1
   if not @connections.add(id, connection) { return none }
-  @sessions[id] = Session { role }
+  @sessions[id] = Session { role, last_heard: Clock.monotonic() }
   id
 }
 
@@ -156,12 +185,13 @@ fn Sessions.read_lines(edit self, id: SessionId) {
     }
 
     if not has_line { return }
+    session.last_heard = Clock.monotonic()
     line = session.lines.line().utf8_lossy()
     match session.role {
       :stranger => @identify(id, line)
       :dialed(peer) => @expect_welcome(id, peer, line)
       :operator => @run_command(id, line)
-      :peer(peer) => _ = @ask_owner(:receive(peer, line))
+      :peer(peer) => if line != "KEEPALIVE" { _ = @ask_owner(:receive(peer, line)) }
       :closing => {}
     }
   }
