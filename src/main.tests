@@ -321,3 +321,43 @@ test "a connection has five seconds to say who it is" with scenarios {
     expect write_bytes("z", "", 7s).is_closed()
   })
 }
+
+test "a crowd of silent strangers doesn't keep anyone out" with scenarios {
+  with_daemon(() => {
+    join(["a"])
+    for i in 0..700 { _ = write_bytes("stranger {i}", "x", 1ms) }
+    join(["b"])
+    _ = send("a", announce(1))
+    expect receive("b") == announce(1)
+    expect sources().size == 1
+  })
+}
+
+test "operators can't take all the room" with scenarios {
+  with_daemon(() => {
+    for i in 1..64 { sign_in("operator {i}") }
+    expect send("late", "LOGIN the-operators-secret\n") == "ERR too_many_operators\n"
+    join(["a"])
+
+    close("operator 1")
+    sign_in("later")
+  })
+}
+
+test "an operator who doesn't read holds up only its own commands" with scenarios {
+  with_daemon(() => {
+    join(["a"])
+    _ = send("a", List.filled_by(100, i => announce(i + 1, host: i)).join(""))
+    sign_in("slow")
+
+    // That's over 1 MB of answers, and then a command whose effect others can see.
+    var answers =
+      write_bytes("slow", "SOURCES\n".repeat(400) + "ANNOUNCE 10.9.0.1 239.1.1.1\n", 0s).bytes()
+    wait(2s)
+    expect sources().size == 100
+
+    answers.append(write_bytes("slow", "", 5s).bytes())
+    expect answers.utf8_lossy().lines().size == 400 * 101 + 1
+    expect sources().size == 101
+  })
+}

@@ -16,11 +16,18 @@ const keepalive_interval = 10s
 // A peer that falls this far behind loses its session.
 const max_unsent_to_peer = 64 << 20
 
-const limits = conns.Limits {
-  max_unsent_bytes: 1 << 20,
-  max_connections: 512,
-  idle_timeout: 10m,
-  write_timeout: 60s,
+// Strangers and operators have their own room, so neither can keep a peer out.
+const max_strangers = 256
+const max_operators = 64
+
+fn limits(config: Config) -> conns.Limits {
+  conns.Limits {
+    max_unsent_bytes: 1 << 20,
+    // The second half is for connections that are closing.
+    max_connections: 2 * (max_strangers + max_operators + config.peers.size),
+    idle_timeout: 10m,
+    write_timeout: 60s,
+  }
 }
 
 // Identifies a connection, and is never used for another.
@@ -45,6 +52,12 @@ type Session {
   last_heard: MonotonicTime,
   input: List<u8> = [],
   lines: LineReader = LineReader.new_fail_fast(max_line_bytes),
+  is_trusted: Bool = false,  // It has shown a secret, or we dialed it.
+  has_input_ended: Bool = false,
+
+  // An answer that's waiting for the operator to read the earlier ones. Until then no more of its
+  // commands are run, so it can't make us hold any number of large listings.
+  held_answer: Text? = none,
 }
 
 type Sessions {
@@ -62,7 +75,7 @@ pub fn run(config: Config, listener: net.ConnId) {
   now = Clock.monotonic()
   var all = Sessions {
     config,
-    connections: Conns.new(limits),
+    connections: Conns.new(limits(config)),
     next_tick: now,
     next_keepalive: now + keepalive_interval,
   }
@@ -104,13 +117,16 @@ fn Sessions.tick(edit self, now: MonotonicTime) {
 fn Sessions.handle_events(edit self) {
   while @connections.next() is some(event) {
     match take event {
-      :accepted(connection, _) => _ = @add(connection, :stranger)
+      :accepted(connection, _) => @accept(connection)
       :data(id, bytes) => {
         @sessions[id].input.append(bytes)
         @read_lines(id)
       }
-      :read_closed(id) => @close(id)
-      :writable(_) => {}
+      :read_closed(id) => {
+        @sessions[id].has_input_ended = true
+        @read_lines(id)
+      }
+      :writable(id) => @resume(id)
       :closed(id, _) => {
         @retire(id)
         _ = @sessions.swap_remove(id)
@@ -124,8 +140,15 @@ fn Sessions.add(edit self, take connection: net.Conn, take role: Role) -> Sessio
   id = @next_id
   @next_id += 1
   if not @connections.add(id, connection) { return none }
-  @sessions[id] = Session { role, last_heard: Clock.monotonic() }
+  @sessions[id] = Session { is_trusted: role is :dialed(_), role, last_heard: Clock.monotonic() }
   id
+}
+
+// A real client speaks at once, so it's the oldest stranger that makes room for a new one.
+fn Sessions.accept(edit self, take connection: net.Conn) {
+  strangers = @sessions.filter_map((id, session) => if session.is_trusted { none } else { id })
+  if strangers.size >= max_strangers and strangers.min() is some(oldest) { @abort(oldest) }
+  _ = @add(connection, :stranger)
 }
 
 fn Sessions.greet(edit self, take dialed: dialer.Dialed) {
@@ -179,12 +202,17 @@ fn Sessions.ask_owner(edit self, take request: owner.Request) -> Text {
 fn Sessions.read_lines(edit self, id: SessionId) {
   loop {
     edit session = @sessions[id]
-    if session.role is :closing { return }
+    if session.role is :closing or session.held_answer is not none { return }
     has_line = session.lines.next_from_buffer(edit session.input, ended: false) catch _ {
       return @refuse(id, "line_too_long")
     }
 
-    if not has_line { return }
+    if not has_line {
+      // An unfinished last line is ignored, since part of an update can look like a whole one.
+      if session.has_input_ended { @close(id) }
+      return
+    }
+
     session.last_heard = Clock.monotonic()
     line = session.lines.line().utf8_lossy()
     match session.role {
@@ -200,7 +228,11 @@ fn Sessions.read_lines(edit self, id: SessionId) {
 fn Sessions.identify(edit self, id: SessionId, line: Str) {
   match line.words().list() {
     ["LOGIN", secret] if @config.admits_operator(secret) => {
-      @sessions[id].role = :operator
+      if @sessions.count((_, session) => session.role is :operator) >= max_operators {
+        return @refuse(id, "too_many_operators")
+      }
+
+      @admit(id, :operator)
       @send(id, "OK\n")
     }
     ["HELLO", name, secret] if @config.admitted_peer(name, secret) is some(peer) => {
@@ -209,6 +241,11 @@ fn Sessions.identify(edit self, id: SessionId, line: Str) {
     }
     else => @refuse(id, "denied")
   }
+}
+
+fn Sessions.admit(edit self, id: SessionId, take role: Role) {
+  @sessions[id].role = role
+  @sessions[id].is_trusted = true
 }
 
 fn Sessions.expect_welcome(edit self, id: SessionId, peer: RpId, line: Str) {
@@ -221,13 +258,27 @@ fn Sessions.expect_welcome(edit self, id: SessionId, peer: RpId, line: Str) {
 fn Sessions.establish(edit self, id: SessionId, peer: RpId) {
   if @peers.get(peer) is some(earlier) { @abort(earlier) }
   Log.line("peer {peer} is up")
-  @sessions[id].role = :peer(peer)
+  @admit(id, :peer(peer))
   @peers[peer] = id
   @connections.set_max_unsent(id, max_unsent_to_peer)
   _ = @ask_owner(:connect(peer))
 }
 
 fn Sessions.run_command(edit self, id: SessionId, line: Str) {
-  command = commands.parse(line) else return @send(id, "ERR bad_command\n")
-  @send(id, @ask_owner(:command(command)))
+  command = commands.parse(line) else return @answer(id, "ERR bad_command\n")
+  @answer(id, @ask_owner(:command(command)))
+}
+
+fn Sessions.answer(edit self, id: SessionId, take text: Text) {
+  if @connections.send(id, text) is not :full { return }
+  @sessions[id].held_answer = text
+  @connections.pause(id, true)
+}
+
+// Carries on with an operator who has caught up.
+fn Sessions.resume(edit self, id: SessionId) {
+  text = @sessions[id].held_answer.take() else return
+  @connections.pause(id, false)
+  @answer(id, text)
+  @read_lines(id)
 }
