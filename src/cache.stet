@@ -2,12 +2,15 @@
 // expired, so that a late announcement can be told from a new one.
 import ./reason { Reason }
 import ./rp_id { RpId }
-import ./updates { HoldMs, Sequence, Source, Update }
+import ./updates { Change, HoldMs, Sequence, Source, Update }
 
 pub type State = active(until: MonotonicTime) | withdrawn
 
-// The latest accepted update of a source, and who sent it.
-pub data Entry { sequence: Sequence, state: State, sender: RpId }
+// Who sent an update, when it came, and how many had been accepted before it, from any originator.
+pub data Arrival { sender: RpId, time: MonotonicTime, serial: Int }
+
+// The latest accepted update of a source.
+pub data Entry { sequence: Sequence, state: State, arrival: Arrival }
 
 pub type Cache {
   pub readonly entries: Map<Source, Entry> = Map(),
@@ -50,6 +53,15 @@ pub fn Entry.hold_left(self, now: MonotonicTime) -> HoldMs? {
   HoldMs((until - now).micros().ceil_div(1000))
 }
 
+// What to tell a peer that missed this entry's update, or none if the entry has expired. The delay
+// comes out of the hold time, so it doesn't make the source last longer.
+pub fn Entry.late_change(self, now: MonotonicTime) -> Change? {
+  claim (result is some(:announce(_))) == @is_active(now)
+  claim (result is some(:withdraw)) == (@state is :withdrawn)
+
+  if @state is :withdrawn { :withdraw } else { :announce(try @hold_left(now)) }
+}
+
 pub fn Cache.is_active(self, source: Source, now: MonotonicTime) -> Bool {
   @entries.get(source) is some(entry) and entry.is_active(now)
 }
@@ -66,7 +78,7 @@ fn Cache.refusal(self, update: Update) -> Reason? {
 }
 
 // Records an update that's newer than all the others of its source, and refuses any other.
-pub fn Cache.apply(edit self, update: Update, sender: RpId, now: MonotonicTime) fails Reason {
+pub fn Cache.apply(edit self, update: Update, arrival: Arrival) fails Reason {
   claim @withdrawals == old @withdrawals + if update.change is :withdraw { [update] } else { [] }
   claim if fails { identical(@entries, old @entries) }
   claim @highest == if succeeds { max(old @highest, update.sequence) } else { old @highest }
@@ -78,7 +90,9 @@ pub fn Cache.apply(edit self, update: Update, sender: RpId, now: MonotonicTime) 
   claim if update.change is :announce(hold) {
     succeeds == (update.sequence > (old self).latest(update.source))
       and if succeeds {
-        every time: MonotonicTime { @is_active(update.source, time) == (time < now + hold * 1ms) }
+        every time: MonotonicTime {
+          @is_active(update.source, time) == (time < arrival.time + hold * 1ms)
+        }
       }
   }
 
@@ -87,11 +101,11 @@ pub fn Cache.apply(edit self, update: Update, sender: RpId, now: MonotonicTime) 
   refusal = @refusal(update)
   if refusal is none {
     state: State = match update.change {
-      :announce(hold) => :active(now + hold * 1ms)
+      :announce(hold) => :active(arrival.time + hold * 1ms)
       :withdraw => :withdrawn
     }
 
-    @entries[update.source] = Entry { sequence: update.sequence, state, sender }
+    @entries[update.source] = Entry { sequence: update.sequence, state, arrival }
     @highest = max(@highest, update.sequence)
   }
 

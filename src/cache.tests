@@ -1,7 +1,7 @@
 import ./samples { announcement, at, source, withdrawal }
 
 fn Cache.give(edit self, update: Update, now: MonotonicTime = at(0s)) fails Reason {
-  @apply(update, "a", now)
+  @apply(update, Arrival { sender: "a", time: now, serial: 0 })
 }
 
 test "an entry lasts for exactly its hold time, counted from its last refresh" {

@@ -40,9 +40,8 @@ pub fn list_sources(exchange: Exchange, now: MonotonicTime) -> Text {
   for originator, known in exchange.caches {
     for source, entry in known.entries {
       left = entry.hold_left(now) else continue
-      lines.push(
-        "{originator} {source.address} {source.group} {entry.sequence} {entry.sender} {left}"
-      )
+      sender = entry.arrival.sender
+      lines.push("{originator} {source.address} {source.group} {entry.sequence} {sender} {left}")
     }
   }
 

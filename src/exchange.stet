@@ -1,6 +1,6 @@
 // The rules of the exchange: which updates are accepted, and who is told of them. Nothing here
 // waits or reads the clock.
-import ./cache { Cache }
+import ./cache { Arrival, Cache }
 import ./reason { Reason }
 import ./routes { Routes }
 import ./rp_id { RpId }
@@ -19,6 +19,11 @@ pub type Exchange {
   pub readonly caches: Map<RpId, Cache>,  // by originator, including this one
   pub readonly connected: Set<RpId> = Set(),
   pub readonly local: Map<Source, MonotonicTime> = Map(),  // when each is due for a refresh
+
+  // The serial of the next update to be accepted, and of the first that each peer missed when it
+  // last went down. A peer that has never been up has missed them all.
+  next_serial: Int = 0,
+  first_missed: Map<RpId, Int> = Map(),
 }
   // Nothing lowers the sequence number that an announcement has to exceed. So none is accepted
   // twice, or after a withdrawal that has the same number or a greater one.
@@ -49,9 +54,27 @@ pub fn Exchange.is_active(self, originator: RpId, source: Source, now: Monotonic
 // Sources that came by an old route stay until they expire or are refreshed by the new one.
 pub fn Exchange.set_routes(edit self, take routes: Routes) { @routes = routes }
 
-pub fn Exchange.connect(edit self, peer: RpId) { @connected.add(peer) }
+// Returns the updates that were accepted while the peer was down, and still stand. It has been sent
+// the others already, so it doesn't get them again, even if it has restarted since.
+pub fn Exchange.connect(edit self, peer: RpId, now: MonotonicTime) -> List<Update> {
+  var missed = List<Update>()
+  if not @connected.add(peer) { return missed }
 
-pub fn Exchange.disconnect(edit self, peer: RpId) { @connected.swap_remove(peer) }
+  first_missed = @first_missed.get(peer) else 0
+  for originator, known in @caches {
+    for source, entry in known.entries {
+      if entry.arrival.serial < first_missed or entry.arrival.sender == peer { continue }
+      change = entry.late_change(now) else continue
+      missed.push(Update { originator, sequence: entry.sequence, source, change })
+    }
+  }
+
+  missed
+}
+
+pub fn Exchange.disconnect(edit self, peer: RpId) {
+  if @connected.swap_remove(peer) { @first_missed[peer] = @next_serial }
+}
 
 // Accepts an update from a peer, or fails with the reason to drop it.
 pub fn Exchange.receive(edit self, sender: RpId, update: Update, now: MonotonicTime) -> Forward
@@ -89,7 +112,16 @@ pub fn Exchange.receive(edit self, sender: RpId, update: Update, now: MonotonicT
   next_hop = @routes.get(update.originator) else fail :no_route
   if next_hop != sender { fail :wrong_peer }
 
-  @caches.get_or_insert(update.originator, Cache.new()).apply(update, sender, now)
+  @accept(sender, update, now)
+}
+
+// Every update, whether a peer's or our own, enters the cache here.
+fn Exchange.accept(edit self, sender: RpId, update: Update, now: MonotonicTime) -> Forward
+    fails Reason {
+  arrival = Arrival { sender, time: now, serial: @next_serial }
+  @caches.get_or_insert(update.originator, Cache.new()).apply(update, arrival)
+  @next_serial += 1
+
   var peers = copy @connected
   peers.swap_remove(sender)
   Forward { update, peers }
@@ -121,8 +153,8 @@ pub fn Exchange.refresh(edit self, now: MonotonicTime) -> List<Forward> {
 }
 
 fn Exchange.originate(edit self, source: Source, change: Change, now: MonotonicTime) -> Forward {
-  edit own = @caches.get_or_insert(@id, Cache.new())
-  update = Update { originator: @id, sequence: Sequence(own.highest + 1), source, change }
-  own.apply(update, @id, now) catch _ { panic("no update has a greater number") }
-  Forward { update, peers: @connected }
+  sequence = Sequence((@caches.get(@id)?.highest else 0) + 1)
+  @accept(@id, Update { originator: @id, sequence, source, change }, now) catch _ {
+    panic("no update has a greater number")
+  }
 }

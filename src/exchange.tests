@@ -3,7 +3,7 @@ import ./samples { announcement, at, source, withdrawal }
 // The rendezvous point "m", which is connected to a, b and c, and reaches "far" by way of a.
 fn connected_exchange() -> Exchange {
   var exchange = Exchange.new("m", 90_000, Map.of_pairs([("far", "a"), ("m", "a")]), Map())
-  for peer in ["a", "b", "c"] { exchange.connect(peer) }
+  for peer in ["a", "b", "c"] { _ = exchange.connect(peer, at(0s)) }
   exchange
 }
 
@@ -56,4 +56,21 @@ test "a local source goes to every peer, and is refreshed until it's withdrawn" 
   expect exchange.withdraw(source(1), at(31s)).update == withdrawal(4, originator: "m")
   expect exchange.refresh(at(1h)).map(each => each.update)
     == [announcement(5, host: 2, originator: "m")]
+}
+
+test "a peer that was down gets what it missed and still stands, and nothing twice" {
+  var exchange = connected_exchange()
+  _ = exchange.receive("a", announcement(1, host: 1), at(0s))
+  _ = exchange.receive("a", announcement(2, host: 2), at(0s))
+
+  exchange.disconnect("b")
+  expect exchange.receive("a", withdrawal(3, host: 2), at(0s)).peers == Set.of(["c"])
+  _ = exchange.receive("a", announcement(4, host: 3), at(0s))
+  _ = exchange.receive("a", announcement(5, host: 3, hold: 10_000), at(0s))
+  _ = exchange.receive("a", announcement(6, host: 4, hold: 4_000), at(0s))
+  expect exchange.connect("b", at(4s))
+    == [withdrawal(3, host: 2), announcement(5, host: 3, hold: 6_000)]
+
+  exchange.disconnect("b")
+  expect exchange.connect("b", at(5s)).is_empty()
 }

@@ -277,7 +277,7 @@ test "the daemon dials a peer that starts late, and again when the session is lo
     for sequence in 1..=2 {
       expect_greeting()
       join(["a"])
-      _ = send("z", "WELCOME z\n")
+      expect send("z", "WELCOME z\n") == ""
       _ = send("a", announce(sequence))
       expect receive("z") == announce(sequence)
       close("a")
@@ -359,5 +359,21 @@ test "an operator who doesn't read holds up only its own commands" with scenario
     answers.append(write_bytes("slow", "", 5s).bytes())
     expect answers.utf8_lossy().lines().size == 400 * 101 + 1
     expect sources().size == 101
+  })
+}
+
+test "a peer that connects late is told what it missed, once" with scenarios {
+  with_daemon(() => {
+    join(["a"])
+    _ = send("a", announce(1) + withdraw(2, host: 2))
+    wait(5s)
+
+    [welcome, announced, withdrawn] = send("b", hello("b")).lines()[..] else panic("not 3 lines")
+    expect welcome == "WELCOME m" and "{withdrawn}\n" == withdraw(2, host: 2)
+    expect announced.strip_prefix("ANNOUNCE far 1 10.0.0.1 239.1.1.1 ")?.to_int() is some(hold)
+      and 84_000 < hold <= 85_000
+
+    close("b")
+    join(["b"])
   })
 }

@@ -18,7 +18,7 @@ pub type Request =
   | receive(peer: RpId, line: Text)
   | tick
 
-// `answer` is for the operator who sent a command.
+// `answer` is for the operator who sent a command, or the peer that has connected.
 pub data Reply { answer: Text = "", forwards: List<Forward> = [] }
 
 pub shared port Owner = mailbox.Mailbox<Request, Reply>
@@ -46,7 +46,9 @@ pub fn State.handle(edit self, take request: Request) -> Reply {
   match take request {
     :command(command) => reply = @run_command(command, now)
     :set_routes(routes) => @exchange.set_routes(routes)
-    :connect(peer) => @exchange.connect(peer)
+    :connect(peer) => for update in @exchange.connect(peer, now) {
+      reply.answer.add("{update.line()}\n")
+    }
     :disconnect(peer) => @exchange.disconnect(peer)
     :receive(peer, line) => if @receive(peer, line, now) is some(forward) {
       reply.forwards.push(forward)

@@ -13,7 +13,7 @@ const max_line_bytes = 512
 const tick_interval = 1s
 const keepalive_interval = 10s
 
-// A peer that falls this far behind loses its session.
+// A peer that falls this far behind, on top of what it had missed, loses its session.
 const max_unsent_to_peer = 64 << 20
 
 // Strangers and operators have their own room, so neither can keep a peer out.
@@ -260,8 +260,10 @@ fn Sessions.establish(edit self, id: SessionId, peer: RpId) {
   Log.line("peer {peer} is up")
   @admit(id, :peer(peer))
   @peers[peer] = id
-  @connections.set_max_unsent(id, max_unsent_to_peer)
-  _ = @ask_owner(:connect(peer))
+
+  missed = @ask_owner(:connect(peer))
+  @connections.set_max_unsent(id, missed.size + max_unsent_to_peer)
+  @send(id, missed)
 }
 
 fn Sessions.run_command(edit self, id: SessionId, line: Str) {
