@@ -4,6 +4,10 @@ import ./reason { Reason }
 import ./rp_id { RpId }
 import ./updates { Change, HoldMs, Sequence, Source, Update }
 
+// How many active sources an originator can count on having cached. There's as much room again for
+// entries that have ended.
+pub const max_sources = 100_000
+
 pub type State = active(until: MonotonicTime) | withdrawn
 
 // Who sent an update, when it came, and how many had been accepted before it, from any originator.
@@ -14,8 +18,10 @@ pub data Entry { sequence: Sequence, state: State, arrival: Arrival }
 
 pub type Cache {
   pub readonly entries: Map<Source, Entry> = Map(),
+  pub readonly room: Size,  // the most entries that it holds
 
-  // What an update has to exceed if its source has no entry.
+  // What an update has to exceed if its source has no entry. It stands in for forgotten entries,
+  // which is how a withdrawal lasts forever in a limited space.
   pub readonly floor: Int,
 
   // The greatest sequence number that the originator is known to have used.
@@ -24,6 +30,7 @@ pub type Cache {
   // Every withdrawal that `apply` has ever been given.
   pub readonly withdrawals: ProofOnly<List<Update>> = proof_only([]),
 }
+  claim @entries.size <= @room
   claim @floor <= @highest and every _, entry in @entries { entry.sequence <= @highest }
 
   // No withdrawn source is ever back in the cache, unless at a greater sequence number.
@@ -34,7 +41,9 @@ pub type Cache {
       }
   }
 
-pub fn Cache.new(floor: Int = 0) -> Cache { Cache { floor, highest: floor } }
+pub fn Cache.new(floor: Int = 0, room: Size = 2 * max_sources) -> Cache {
+  Cache { room, floor, highest: floor }
+}
 
 // The sequence number that an announcement of this source has to exceed.
 pub fn Cache.latest(self, source: Source) -> Int { @entries.get(source)?.sequence else @floor }
@@ -66,8 +75,19 @@ pub fn Cache.is_active(self, source: Source, now: MonotonicTime) -> Bool {
   @entries.get(source) is some(entry) and entry.is_active(now)
 }
 
+pub fn Cache.has_room_for(self, source: Source) -> Bool {
+  @entries.size < @room or @entries.has(source)
+}
+
 fn Cache.refusal(self, update: Update) -> Reason? {
-  if update.sequence > @latest(update.source) { return none }
+  if update.sequence > @latest(update.source) {
+    return if update.change is :withdraw or @has_room_for(update.source) {
+      none
+    } else {
+      :cache_full
+    }
+  }
+
   entry = @entries.get(update.source) else return :stale
   is_tie = update.sequence == entry.sequence
   match (update.change, entry.state) {
@@ -86,9 +106,12 @@ pub fn Cache.apply(edit self, update: Update, arrival: Arrival) fails Reason {
     other == update.source or @entries.get(other) == (old @entries).get(other)
   }
 
-  // An announcement is accepted exactly when it's new, and then lasts for just its hold time.
+  // An announcement is accepted exactly when it's new and fits, and then lasts for just its hold
+  // time.
   claim if update.change is :announce(hold) {
-    succeeds == (update.sequence > (old self).latest(update.source))
+    succeeds
+        == (update.sequence > (old self).latest(update.source)
+          and (old self).has_room_for(update.source))
       and if succeeds {
         every time: MonotonicTime {
           @is_active(update.source, time) == (time < arrival.time + hold * 1ms)
@@ -105,10 +128,36 @@ pub fn Cache.apply(edit self, update: Update, arrival: Arrival) fails Reason {
       :withdraw => :withdrawn
     }
 
-    @entries[update.source] = Entry { sequence: update.sequence, state, arrival }
+    if @has_room_for(update.source) {
+      @entries[update.source] = Entry { sequence: update.sequence, state, arrival }
+    } else {
+      @floor = update.sequence  // Only a withdrawal gets here, and it mustn't be lost.
+    }
+
     @highest = max(@highest, update.sequence)
   }
 
   if update.change is :withdraw { @withdrawals = proof_only(@withdrawals + [update]) }
   if refusal is some(reason) { fail reason }
+}
+
+// Once over half of the room is used, replaces the entries that have ended by a higher floor. That
+// may also refuse a late announcement of a new source, which then waits for its next refresh.
+pub fn Cache.forget_ended(edit self, now: MonotonicTime) {
+  claim every source: Source { @latest(source) >= (old self).latest(source) }
+  claim every source: Source { @is_active(source, now) == (old self).is_active(source, now) }
+
+  if @entries.size <= @room / 2 { return }
+  var floor = @floor
+  for _, entry in @entries {
+    invariant @floor <= floor <= @highest
+    invariant every source, seen in @entries {
+      _rest.has(source) or seen.is_active(now) or seen.sequence <= floor
+    }
+
+    if not entry.is_active(now) { floor = max(floor, entry.sequence) }
+  }
+
+  @entries.retain((_, entry) => entry.is_active(now))
+  @floor = floor
 }

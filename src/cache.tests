@@ -49,3 +49,32 @@ test "updates of different sources may arrive in any order" {
   cache.give(announcement(8, host: 1))
   expect cache.is_active(source(1), at(0s))
 }
+
+test "a full cache refuses new sources, but not refreshes or withdrawals" {
+  var cache = Cache.new(room: 2)
+  cache.give(announcement(1, host: 1))
+  cache.give(announcement(2, host: 2))
+  expect cache.give(announcement(3, host: 3)) fails :cache_full
+  cache.give(announcement(4, host: 1))
+  cache.give(withdrawal(6, host: 4))
+  cache.give(withdrawal(5, host: 2))
+
+  cache.forget_ended(at(0s))
+  expect cache.give(announcement(6, host: 4)) fails :stale
+  cache.give(announcement(7, host: 3))
+}
+
+test "an entry that's forgotten still can't be brought back by an old announcement" {
+  var cache = Cache.new(room: 4)
+  cache.give(announcement(1, host: 1))
+  cache.give(withdrawal(5, host: 2))
+  cache.forget_ended(at(2s))
+  expect cache.entries.size == 2
+
+  cache.give(announcement(6, host: 3, hold: 1000))
+  cache.forget_ended(at(2s))
+  expect cache.entries.keys() == [source(1)]
+  expect cache.give(each(announcement(5, host: 2), announcement(6, host: 3))) fails :stale
+  cache.give(announcement(2, host: 1))
+  cache.give(announcement(7, host: 2))
+}

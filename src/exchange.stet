@@ -82,6 +82,7 @@ pub fn Exchange.receive(edit self, sender: RpId, update: Update, now: MonotonicT
   spec is_from_next_hop =
     update.originator != old @id and (old @routes).get(update.originator) == sender
   spec is_new = update.sequence > (old self).latest(update.originator, update.source)
+  spec fits = (old @caches).get(update.originator)?.has_room_for(update.source) else true
 
   // Only the next hop toward an originator can change what's known of its sources.
   claim if not is_from_next_hop { fails and identical(self, old self) }
@@ -89,9 +90,9 @@ pub fn Exchange.receive(edit self, sender: RpId, update: Update, now: MonotonicT
     other == update.originator or identical(@caches.get(other), (old @caches).get(other))
   }
 
-  // An announcement from the next hop is accepted exactly when it's new, and then lasts for just
-  // its hold time.
-  claim if is_from_next_hop and update.change is :announce(_) { succeeds == is_new }
+  // An announcement from the next hop is accepted exactly when it's new and fits, and then lasts
+  // for just its hold time.
+  claim if is_from_next_hop and update.change is :announce(_) { succeeds == (is_new and fits) }
   claim if succeeds { @latest(update.originator, update.source) == update.sequence }
   claim if succeeds {
     every time: MonotonicTime {
@@ -128,7 +129,8 @@ fn Exchange.accept(edit self, sender: RpId, update: Update, now: MonotonicTime) 
 }
 
 // Announces a local source, and goes on refreshing it until it's withdrawn.
-pub fn Exchange.announce(edit self, source: Source, now: MonotonicTime) -> Forward {
+pub fn Exchange.announce(edit self, source: Source, now: MonotonicTime) -> Forward fails Reason {
+  if @local.size >= cache.max_sources and not @local.has(source) { fail :cache_full }
   forward = @originate(source, :announce(@hold), now)
   @local[source] = now + @hold * 1ms / refreshes_per_hold
   forward
@@ -139,22 +141,26 @@ pub fn Exchange.withdraw(edit self, source: Source, now: MonotonicTime) -> Forwa
   claim not @local.has(source)
 
   @local.swap_remove(source)
-  @originate(source, :withdraw, now)
+  @originate(source, :withdraw, now) catch _ { panic("a new withdrawal is never refused") }
 }
 
 // Announces each local source that's due for it again.
 pub fn Exchange.refresh(edit self, now: MonotonicTime) -> List<Forward> {
   var forwards = List<Forward>()
   for source in @local.filter((_, due) => due <= now).keys() {
-    forwards.push(@announce(source, now))
+    // This only fails if the entry has expired and lost its room, and then the source stays due.
+    forwards.push(@announce(source, now) catch _ { continue })
   }
 
   forwards
 }
 
-fn Exchange.originate(edit self, source: Source, change: Change, now: MonotonicTime) -> Forward {
+fn Exchange.originate(edit self, source: Source, change: Change, now: MonotonicTime) -> Forward
+    fails Reason {
   sequence = Sequence((@caches.get(@id)?.highest else 0) + 1)
-  @accept(@id, Update { originator: @id, sequence, source, change }, now) catch _ {
-    panic("no update has a greater number")
-  }
+  @accept(@id, Update { originator: @id, sequence, source, change }, now)
+}
+
+pub fn Exchange.forget_ended(edit self, now: MonotonicTime) {
+  for _, edit known in @caches { known.forget_ended(now) }
 }

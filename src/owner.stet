@@ -53,7 +53,10 @@ pub fn State.handle(edit self, take request: Request) -> Reply {
     :receive(peer, line) => if @receive(peer, line, now) is some(forward) {
       reply.forwards.push(forward)
     }
-    :tick => reply.forwards = @exchange.refresh(now)
+    :tick => {
+      @exchange.forget_ended(now)
+      reply.forwards = @exchange.refresh(now)
+    }
   }
 
   reply
@@ -72,7 +75,13 @@ fn State.receive(edit self, peer: RpId, line: Str, now: MonotonicTime) -> Forwar
 
 fn State.run_command(edit self, command: Command, now: MonotonicTime) -> Reply {
   match command {
-    :announce(source) => originated(@exchange.announce(source, now))
+    :announce(source) => {
+      forward = @exchange.announce(source, now) catch reason {
+        return Reply { answer: "ERR {reason.name}\n" }
+      }
+
+      originated(forward)
+    }
     :withdraw(source) => originated(@exchange.withdraw(source, now))
     :peers => Reply { answer: commands.list_peers(@peers, @exchange.connected) }
     :routes => Reply { answer: commands.list_routes(@exchange.routes) }

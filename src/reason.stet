@@ -7,3 +7,4 @@ pub type Reason =
   | withdrawn   // Its source was withdrawn at this sequence number or a later one.
   | duplicate   // It has been accepted already.
   | stale       // A later update has been accepted.
+  | cache_full  // Its originator has too many sources.
