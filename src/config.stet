@@ -10,6 +10,7 @@ pub data Options is cli.Cli {
   listen: net.Address,  // where peers and operators connect
   config: cli.File,     // this rendezvous point's id, its peers and their secrets, in JSON
   routes: cli.File,     // the next hop toward each originator
+  data: cli.File,       // the folder where sequence numbers are saved
 }
 
 // A secret is sent as one word, and has to be too long to guess.

@@ -1,4 +1,4 @@
-// rpx --listen HOST:PORT --config FILE --routes FILE
+// rpx --listen HOST:PORT --config FILE --routes FILE --data FOLDER
 //
 // Shares active multicast sources among rendezvous points. README.md describes the protocol.
 import cli
@@ -7,31 +7,42 @@ import settings
 import sockets
 import tasks
 import server/mailbox
-import ./config { Options }
+import server/saved_state
+import ./config { Config, Options }
 import ./dialer { Handover }
 import ./owner { Owner }
-import ./routes
+import ./routes { Routes }
 import ./rp_id { RpId }
+import ./saved { Saver, Writer, database }
 import ./sessions
 
-// The exit code is 2 for a bad setting, and 1 for any other failure.
+// The exit code is 2 for a bad setting, 3 if the data folder is in use, 4 if it's damaged, and 1
+// for any other failure.
 fn main() {
   options = cli.read<Options>("rpx")
   configured = config.load()
   routes_file = options.routes.path()
   first_routes = routes.load(routes_file, configured.peer_ids())
-  listener = net.listen(options.listen.host, options.listen.port)
 
-  with Owner = mailbox.new(), Handover = dialer.new_handover() {
-    _ = sockets.until_signal([:term, :int], 5s, () => {
+  with saved_state.Store = database.open_in(options.data.path()) {
+    listener = net.listen(options.listen.host, options.listen.port)
+    _ = database.upkeep().run(() => sockets.until_signal([:term, :int], 5s, () => {
       Console.line("listening on {options.listen}")
-      tasks.all(
-        () => owner.run(owner.State.new(configured, copy first_routes)),
-        () => sessions.run(configured, listener.id()),
-        () => dialer.run(configured),
-        () => reload_on_sighup(routes_file, configured.peer_ids()),
-      )
-    })
+      serve(configured, listener.id(), routes_file, first_routes)
+    }))
+  }
+}
+
+// Runs the daemon's tasks until they're canceled.
+fn serve(configured: Config, listener: net.ConnId, routes_file: Path, first_routes: Routes) {
+  with Owner = mailbox.new(), Writer = mailbox.new(), Handover = dialer.new_handover() {
+    tasks.all(
+      () => owner.run(owner.State.new(configured, copy first_routes, Saver.load())),
+      () => sessions.run(configured, listener),
+      () => dialer.run(configured),
+      saved.run_writer,
+      () => reload_on_sighup(routes_file, configured.peer_ids()),
+    )
   }
 }
 

@@ -2,8 +2,8 @@
 // its peers a, b and c dial it, and it dials z.
 import tasks
 import server/scenarios {
-  checkpoint, close, listen_at, move_clock, reload_config, run_command, send_sigterm, wait,
-  write_bytes,
+  checkpoint, close, listen_at, move_clock, power_loss, reload_config, run_command, send_sigterm,
+  set_disk_fault, start, wait, write_bytes,
 }
 
 const config_json = """
@@ -21,7 +21,7 @@ const config_json = """
   """
 
 const routes_text = "far a\na a\nb b\n"
-const arguments = "--listen 127.0.0.1:8090 --config config.json --routes routes"
+const arguments = "--listen 127.0.0.1:8090 --config config.json --routes routes --data data"
 
 // Starts the daemon, signs the connection "operator" in, and runs the scene.
 fn with_daemon(scene: fn()) {
@@ -375,5 +375,62 @@ test "a peer that connects late is told what it missed, once" with scenarios {
 
     close("b")
     join(["b"])
+  })
+}
+
+// Cuts the power, starts the daemon again, and drops these peers' dead connections.
+fn restart(peers: [Str]) {
+  power_loss()
+  start([])
+  for peer in peers { close(peer) }
+  close("operator")
+  sign_in("operator")
+}
+
+test "a withdrawal that anyone has heard of outlasts any failure" with scenarios {
+  with_daemon(() => {
+    join(["a", "b"])
+    heard = simulate(only: [:crash, :power_loss], () => {
+      _ = send("a", announce(4) + withdraw(5))
+      receive("b")
+    })
+
+    restart(["a", "b"])
+    join(["a", "b"])
+    _ = send("a", announce(4) + announce(5) + announce(6, host: 2))
+    if heard.contains("WITHDRAW") {
+      expect receive("b") == announce(6, host: 2)
+      expect sources() == ["far 10.0.0.2 239.1.1.1 6 a"]
+    }
+  })
+}
+
+test "our sequence numbers keep rising after a restart, even if the date goes back" with scenarios {
+  with_daemon(() => {
+    before = originate("ANNOUNCE 10.9.0.1 239.1.1.1")
+    expect before > checkpoint().at * 1000 - 60_000_000
+    move_clock(-24h)
+    restart([])
+    expect sources().is_empty()
+    expect originate("WITHDRAW 10.9.0.1 239.1.1.1") == before + 1
+  })
+}
+
+test "updates still flow while the disk is bad, and are saved once it's better" with scenarios {
+  with_daemon(() => {
+    join(["a", "b"])
+    since = checkpoint()
+    set_disk_fault(each(:full, :slow(4s)))
+    _ = send("a", withdraw(5))
+    wait(2s)
+    expect receive("b") == withdraw(5)
+    expect since.was_logged("weren't saved")
+
+    set_disk_fault(:ok)
+    wait(15s)
+    restart(["a", "b"])
+    join(["a"])
+    _ = send("a", announce(5))
+    expect drops() == ["1 a stale {announce(5).trim()}"]
   })
 }

@@ -8,6 +8,7 @@ import ./exchange { Exchange, Forward }
 import ./reason { Reason }
 import ./routes { Routes }
 import ./rp_id { RpId }
+import ./saved { Saver }
 import ./updates
 
 pub type Request =
@@ -17,21 +18,29 @@ pub type Request =
   | disconnect(peer: RpId)
   | receive(peer: RpId, line: Text)
   | tick
+  | save
 
 // `answer` is for the operator who sent a command, or the peer that has connected.
 pub data Reply { answer: Text = "", forwards: List<Forward> = [] }
 
 pub shared port Owner = mailbox.Mailbox<Request, Reply>
 
-pub data State { peers: List<RpId>, exchange: Exchange, drops: DropLog = DropLog.new() }
+pub data State {
+  peers: List<RpId>,
+  exchange: Exchange,
+  saver: Saver,
+  drops: DropLog = DropLog.new(),
+}
 
-// This rendezvous point's sequence numbers start from the date, in microseconds, so that they're
-// above those of its earlier runs.
-pub fn State.new(config: Config, take routes: Routes) -> State {
-  used = Map.of_pairs([(config.id, Clock.now().micros())])
+pub fn State.new(config: Config, take routes: Routes, take saver: Saver) -> State {
+  // Our own numbers also start above the date in microseconds, so that peers still accept them if
+  // the data folder has been lost.
+  var used = copy saver.on_disk
+  used[config.id] = max(used.get(config.id) else 0, Clock.now().micros())
   State {
     peers: config.peer_ids(),
     exchange: Exchange.new(config.id, config.hold_seconds * 1000, routes, used),
+    saver,
   }
 }
 
@@ -53,6 +62,7 @@ pub fn State.handle(edit self, take request: Request) -> Reply {
     :receive(peer, line) => if @receive(peer, line, now) is some(forward) {
       reply.forwards.push(forward)
     }
+    :save => @saver.save(@exchange)
     :tick => {
       @exchange.forget_ended(now)
       reply.forwards = @exchange.refresh(now)

@@ -98,6 +98,9 @@ fn Sessions.run_round(edit self, listener: net.ConnId) {
   @handle_events()
   for dialed in take dialer.take_dialed() { @greet(dialed) }
   if now >= @next_tick { @tick(now) }
+
+  // Output is only written during the next wait, so nobody hears of an update before this.
+  _ = owner.ask(:save)
 }
 
 fn Sessions.tick(edit self, now: MonotonicTime) {
