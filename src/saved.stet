@@ -29,10 +29,12 @@ pub shared port Writer = mailbox.Mailbox<List<(RpId, Int)>, error.Error?>
 // Keeps the disk up to date with an Exchange.
 pub type Saver { pub readonly on_disk: Map<RpId, Int>, retry_at: MonotonicTime? = none }
 
+pub fn Saver.new(take on_disk: Map<RpId, Int>) -> Saver { Saver { on_disk } }
+
 pub fn Saver.load() -> Saver {
   var on_disk = Map<RpId, Int>()
   for row in database.state().originators.all() { on_disk[RpId(row.key())] = row.value().sequence }
-  Saver { on_disk }
+  Saver.new(on_disk)
 }
 
 // If the disk fails, the exchange carries on from memory, since holding back withdrawals would do

@@ -1,0 +1,195 @@
+// These tests run the daemon's tasks against scripted peers, on a network that delays, splits and
+// breaks their connections. The daemon is "m", its peers a and b dial it, and it dials z.
+import fake_net
+import sim { always }
+import test_peers { Client, PeerEvent, Server, Step, with_peers }
+import server/mailbox
+import ./dialer { Handover }
+import ./exchange { Exchange }
+import ./owner { Owner }
+import ./samples { announcement, source, withdrawal }
+import ./saved { Saver, Writer }
+import ./updates { Update }
+
+const secret = "a-secret-for-tests"
+
+fn test_config() -> Config {
+  Config {
+    id: "m",
+    operator_secret: secret,
+    peers: [
+      config.Peer { id: "a", host: "127.0.0.1", port: 9001, secret },
+      config.Peer { id: "b", host: "127.0.0.1", port: 9002, secret },
+      config.Peer { id: "z", host: "127.0.0.1", port: 9026, secret },
+    ],
+  }
+}
+
+// What has happened so far, inside the daemon and at its peers.
+shared type Observations {
+  exchange: Exchange? = none,
+  withdrawals: List<Update> = [],    // all that the cache has ever shown
+  heard: List<(Text, Update)> = [],  // each update that has reached a peer, with the peer's id
+}
+
+shared port Watch = Observations { see_exchange, see_heard, withdrawn_stay_withdrawn, heard_by }
+
+fn Observations.see_exchange(edit self, exchange: Exchange) {
+  for originator, known in exchange.caches {
+    for source, entry in known.entries {
+      update = Update { originator, sequence: entry.sequence, source, change: :withdraw }
+      if entry.state is :withdrawn { @withdrawals.push_unique(update) }
+    }
+  }
+
+  @exchange = exchange
+}
+
+fn Observations.see_heard(edit self, peer: Str, update: Update) { @heard.push((peer, update)) }
+
+fn Observations.heard_by(self, peer: Str) -> List<Update> {
+  @heard.filter(((hearer, _)) => hearer == peer).map(((_, update)) => update)
+}
+
+fn undoes(update: Update, withdrawn: Update) -> Bool {
+  withdrawn.change is :withdraw
+    and update.change is :announce(_)
+    and update.source == withdrawn.source
+    and update.sequence <= withdrawn.sequence
+}
+
+// The rule has to hold in the cache, and in the order in which each peer hears things.
+fn Observations.withdrawn_stay_withdrawn(self) -> Bool {
+  for withdrawn in @withdrawals {
+    entry =
+      @exchange?.caches.get(withdrawn.originator)?.entries.get(withdrawn.source) else return false
+    if entry.state is :active(_) and entry.sequence <= withdrawn.sequence { return false }
+  }
+
+  for at, (peer, update) in @heard {
+    if @heard[..at].any(((hearer, earlier)) => hearer == peer and undoes(update, earlier)) {
+      return false
+    }
+  }
+
+  true
+}
+
+with fake_net,
+  Watch = Observations {},
+  Owner = mailbox.new(),
+  Writer = mailbox.new(),
+  Handover = dialer.new_handover()
+
+// Runs the daemon with no disk. The next hop toward "far" is a, and after five seconds it's b.
+fn run_daemon() {
+  listener = net.listen("127.0.0.1", 8090)
+  _ = tasks.all(
+    () => run(test_config(), listener.id()),
+    () => dialer.run(test_config()),
+    () => {
+      var state = owner.State.new(test_config(), Map.of_pairs([("far", "a")]), Saver.new(Map()))
+      mailbox.serve(Owner, request => {
+        reply = state.handle(request)
+        Watch.see_exchange(state.exchange)
+        reply
+      })
+    },
+    () => mailbox.serve(Writer, _ => none),
+    () => if tasks.sleep(5s) is :woke { _ = owner.ask(:set_routes(Map.of_pairs([("far", "b")]))) },
+  )
+}
+
+// A peer that connects, and then sends each update after its delay in milliseconds.
+fn scripted(peer: Str, script: [(Int, Update)]) -> Client {
+  opening = [
+    Step { after_ms: 10, action: :dial(8090) },
+    test_peers.send(0, "HELLO {peer} {secret}\n"),
+  ]
+  steps = script.map(((delay, update)) => test_peers.send(delay, "{update.line()}\n"))
+  Client { name: peer, steps: opening + steps }
+}
+
+// Every peer notes the updates that it hears, and z also answers the daemon's greeting.
+fn hear(event: PeerEvent, edit received: List<u8>) -> List<Step> {
+  var steps = List<Step>()
+  while test_peers.read_line(edit received) is some(bytes) {
+    line = bytes.utf8_lossy()
+    if line.starts_with("HELLO") { steps.push(test_peers.send(0, "WELCOME z\n")) }
+    if updates.parse(line) is some(update) {
+      Watch.see_heard(if event.port == 9026 { "z" } else { event.peer }, update)
+    }
+  }
+
+  steps
+}
+
+// Returns whether every step of the scripts was taken.
+fn play(a: [(Int, Update)], b: [(Int, Update)]) -> Bool {
+  outcome = always(
+    () => Watch.withdrawn_stay_withdrawn(),
+    () => with_peers(
+      12s,
+      [Server { port: 9026 }],
+      [scripted("a", a), scripted("b", b)],
+      (event, received) => hear(event, edit received),
+      () => run_daemon() catch _ {},
+    ),
+  )
+
+  for peer in ["a", "b", "z"] {
+    heard = Watch.heard_by(peer)
+      .map(update => (update.source, update.sequence, update.change is :withdraw))
+    expect Set.of(heard).size == heard.size
+  }
+
+  outcome.unfinished_steps.is_empty()
+}
+
+// The originator's updates come quickly by way of a. The way through b is so slow that its first
+// announcement arrives after the withdrawal, and after b has become the next hop.
+fn play_slow_path() -> Bool {
+  play(a: [(1000, announcement(1)), (1000, withdrawal(2))], b: [
+    (6000, announcement(1)),
+    (1000, withdrawal(2)),
+    (1000, announcement(3)),
+  ])
+}
+
+test "an announcement that took a slow path doesn't restore its source" {
+  expect play_slow_path()
+  expect Watch.heard_by("z") == [announcement(1), withdrawal(2), announcement(3)]
+  expect Watch.heard_by("b") == [announcement(1), withdrawal(2)]
+  expect Watch.heard_by("a") == [announcement(3)]
+}
+
+test "whatever the network does, nothing is restored or heard twice" {
+  _ = simulate(play_slow_path)
+}
+
+// With so few values, updates often collide.
+data Move { delay: Delay, sequence: SmallSequence, is_second_host: Bool, is_withdrawal: Bool }
+type Delay = Int where 0 <= it <= 6
+type SmallSequence = Int where 1 <= it <= 4
+type Moves = List<Move> where it.size <= 6
+
+fn script(start: Int, moves: Moves) -> List<(Int, Update)> {
+  List.filled_by(moves.size, at => {
+    move = moves[at]
+    host: u16 = if move.is_second_host { 2 } else { 1 }
+    update = if move.is_withdrawal {
+      withdrawal(move.sequence, host)
+    } else {
+      announcement(move.sequence, host)
+    }
+
+    (move.delay * 150 + if at == 0 { start } else { 0 }, update)
+  })
+}
+
+test "whatever two peers send around a change of route, nothing is restored or heard twice" (
+  a: Moves,
+  b: Moves,
+) {
+  expect play(script(3000, a), script(4500, b))
+}
