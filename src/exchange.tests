@@ -74,3 +74,104 @@ test "a peer that was down gets what it missed and still stands, and nothing twi
   exchange.disconnect("b")
   expect exchange.connect("b", at(5s)).is_empty()
 }
+
+// ## A model
+// It keeps the whole history, and answers from SPEC.md's words. There's one originator, "far".
+
+type Peer = a | b | c
+type Host = u16 where 1 <= it <= 2
+type Small = Int where 1 <= it <= 4
+
+type Step =
+  | announce(Peer, Host, sequence: Small, hold_seconds: Small)
+  | withdraw(Peer, Host, sequence: Small)
+  | route(Peer)
+  | toggle(Peer)
+  | wait(seconds: Small)
+
+data Accepted { update: Update, time: MonotonicTime, told: List<Peer> }
+
+data Model {
+  next_hop: Peer = :a,
+  up: List<Peer> = [:a, :b, :c],
+  now: MonotonicTime = at(0s),
+  history: List<Accepted> = [],
+}
+
+// Returns the peers that should be told, or none if the update should be dropped.
+fn Model.receive(edit self, sender: Peer, update: Update) -> List<Peer>? {
+  rank = (update.sequence, update.change is :withdraw)
+  is_old = @history.any(
+    past => past.update.source == update.source
+      and (past.update.sequence, past.update.change is :withdraw) >= rank
+  )
+  if sender != @next_hop or is_old { return none }
+
+  @history.push(Accepted { update, time: @now, told: @up })
+  @up.filter(peer => peer != sender)
+}
+
+// The position in the history of a host's last update, and that update as it stands now.
+fn Model.standing(self, host: Host) -> (Int, Update)? {
+  index = try @history.find_last_where(past => past.update.source == source(host))
+  past = @history[index]
+  :announce(hold) = past.update.change else return (index, past.update)
+  left = try HoldMs.of(hold - (@now - past.time).ms())
+  (index, Update { ..past.update, change: :announce(left) })
+}
+
+// Returns what the peer hasn't been told yet.
+fn Model.connect(edit self, peer: Peer) -> List<Update> {
+  @up.push(peer)
+  var news = List<Update>()
+  for host in [Host(1), 2] {
+    (index, update) = @standing(host) else continue
+    if @history[index].told.has(peer) { continue }
+    @history[index].told.push(peer)
+    news.push(update)
+  }
+
+  news
+}
+
+fn expect_same_verdict(edit exchange: Exchange, edit model: Model, sender: Peer, update: Update) {
+  if not model.up.has(sender) { return }
+  told = model.receive(sender, update) else {
+    expect exchange.receive(RpId(sender.name), update, model.now) fails Reason
+    return
+  }
+
+  expect exchange.receive(RpId(sender.name), update, model.now).peers
+    == Set.of(told.map(peer => RpId(peer.name)))
+}
+
+test "the exchange agrees with a plain history" (steps: List<Step>) {
+  var exchange = connected_exchange(), model = Model {}
+  for step in steps {
+    match step {
+      :announce(peer, host, sequence, seconds) => {
+        update = announcement(sequence, host, seconds * 1000)
+        expect_same_verdict(edit exchange, edit model, peer, update)
+      }
+      :withdraw(peer, host, sequence) =>
+        expect_same_verdict(edit exchange, edit model, peer, withdrawal(sequence, host))
+      :route(peer) => {
+        model.next_hop = peer
+        exchange.set_routes(Map.of_pairs([("far", RpId(peer.name))]))
+      }
+      :toggle(peer) => if model.up.has(peer) {
+        model.up.retain(other => other != peer)
+        exchange.disconnect(RpId(peer.name))
+      } else {
+        news = exchange.connect(RpId(peer.name), model.now).map(update => update.line())
+        expect news.sorted() == model.connect(peer).map(update => update.line()).sorted()
+      }
+      :wait(seconds) => model.now += seconds * 1s
+    }
+
+    for host in [Host(1), 2] {
+      expect exchange.is_active("far", source(host), model.now)
+        == (model.standing(host) is some((_, update)) and update.change is :announce(_))
+    }
+  }
+}

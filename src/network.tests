@@ -1,0 +1,92 @@
+// Three copies of the real main, each on its own simulated machine, and each a peer of the others.
+import net
+import server/scenarios { becomes_true, host, partition, heal_network, wait }
+import ./main
+
+const ids: List<Text> = ["a", "b", "c"]
+const secret = "a-secret-for-tests"
+
+fn start_daemon(id: Str, routes: Str) {
+  peers = ids
+    .filter(other => other != id)
+    .map(
+      other => "\{\"id\": \"{other}\", \"host\": \"{other}\", \"port\": 7000, \"secret\": \"{secret}\"}"
+    )
+  host(id).write_file(
+    "config.json",
+    "\{\"id\": \"{id}\", \"hold_seconds\": 9, \"operator_secret\": \"{secret}\", \"peers\": [{peers.join(",")}]}",
+  )
+  host(id).write_file("routes", routes)
+  host(id).start_service("--listen 0.0.0.0:7000 --config config.json --routes routes --data data")
+}
+
+// Runs an operator's command on a machine, and returns the lines of its answer.
+fn ask(id: Str, command: Str) -> List<Text> {
+  host(id).run_function(() => {
+    connection = net.connect("127.0.0.1", 7000)
+    connection.add("LOGIN {secret}\n{command}\n")
+    Net.shutdown(connection)
+    var answer = List<u8>()
+    while connection.next() is some(bytes) { answer.append(bytes) }
+    answer.utf8_lossy().lines()[1..].map(line => copy line)
+  })
+}
+
+fn has_source(id: Str) -> Bool {
+  ask(id, "SOURCES").any(line => line.starts_with("a 10.9.0.1 239.1.1.1 "))
+}
+
+// The route from c toward a is by way of b.
+fn with_triangle(scene: fn()) {
+  scenarios.run(main.main, autostart: false, () => {
+    for id in ids { _ = host(id) }
+    start_daemon("a", "b b\nc c\n")
+    start_daemon("b", "a a\nc c\n")
+    start_daemon("c", "a b\nb b\n")
+    wait(5s)
+    _ = ask("a", "ANNOUNCE 10.9.0.1 239.1.1.1")
+    wait(1s)
+    scene()
+  })
+}
+
+test "a source spreads along the routes, stays while it's refreshed, and goes when withdrawn"
+    with scenarios {
+  with_triangle(() => {
+    // The announcement went around the triangle once, and then stopped.
+    expect ask("a", "DROPS")[1].contains(" c own_source ANNOUNCE a ")
+    expect ask("b", "DROPS") == ["OK 0"]
+    expect ask("c", "DROPS")[1].contains(" a wrong_peer ANNOUNCE a ")
+    expect ask("a", "DROPS").size == 2 and ask("c", "DROPS").size == 2
+
+    for _ in 0..20 {
+      wait(2s)
+      expect ids.all(id => has_source(id))
+    }
+
+    _ = ask("a", "WITHDRAW 10.9.0.1 239.1.1.1")
+    wait(1s)
+    expect not ids.any(id => has_source(id))
+  })
+}
+
+test "a source expires while its next hop is cut off, and comes back afterward" with scenarios {
+  with_triangle(() => {
+    partition([host("b")])
+    wait(10s)
+    expect has_source("a") and not has_source("b") and not has_source("c")
+
+    wait(40s)
+    heal_network()
+    expect becomes_true(40s, () => ids.all(id => has_source(id)))
+  })
+}
+
+test "a rendezvous point that restarts has its sources back by the next refresh" with scenarios {
+  with_triangle(() => {
+    host("b").kill()
+    host("b").start()
+    wait(7s)
+    expect ids.all(id => has_source(id))
+  })
+}
