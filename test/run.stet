@@ -1,0 +1,112 @@
+// Runs two copies of the built daemon on real sockets, with as many sources as one may announce.
+//
+// It starts in an empty folder, with the program's path in PROGRAM and a free port in PORT.
+import exec
+import io
+import net
+import settings
+import streams { LineReader }
+import tasks
+
+const secret = "a-secret-for-tests"
+const max_sources = 100_000
+
+type Daemon { process: exec.Child, connection: net.Conn, lines: LineReader = LineReader.new(512) }
+
+fn start(id: Literal, port: net.Port, peer: Literal, peer_port: net.Port) -> Daemon {
+  io.save("{id}.routes", "{peer} {peer}\n")
+  io.save(
+    "{id}.json",
+    """
+      \{
+        "id": "{id}",
+        "operator_secret": "{secret}",
+        "peers": [\{"id": "{peer}", "host": "127.0.0.1", "port": {peer_port}, "secret": "{secret}"}]
+      }
+      """,
+  )
+
+  program = Env.get("PROGRAM") else panic("PROGRAM isn't set")
+  command = exec.any_program(program, [
+    "--listen=127.0.0.1:{port}",
+    "--config={id}.json",
+    "--routes={id}.routes",
+    "--data={id}",
+  ])
+  :started(process) = exec.start(command, exec.Start { output: :pipe, error: :inherit })
+    else panic("{id} didn't start")
+  if Exec.stream(process, :output)?.next() is none { panic("{id} didn't listen") }
+
+  var daemon = Daemon { process, connection: net.connect("127.0.0.1", port) }
+  check(daemon.ask("LOGIN {secret}") == "OK", "the operator signs in")
+  daemon
+}
+
+fn check(holds: Bool, rule: Str) {
+  if not holds { panic("it isn't true that {rule}") }
+}
+
+fn Daemon.read_line(edit self) -> Text {
+  has_line = tasks.limit_waits(30s, () => @connection.next_line(edit @lines))
+  check(has_line, "the connection stays open")
+  @lines.line().utf8_lossy()
+}
+
+fn Daemon.ask(edit self, command: Str) -> Text {
+  @connection.add("{command}\n")
+  @read_line()
+}
+
+fn Daemon.list(edit self, command: Str) -> List<Text> {
+  count = @ask(command).strip_prefix("OK ")?.to_int() else panic("{command} was refused")
+  var lines = List<Text>()
+  for _ in 0..count { lines.push(@read_line()) }
+  lines
+}
+
+fn Daemon.await_size(edit self, command: Str, size: Int) {
+  deadline = Clock.monotonic() + 30s
+  while @list(command).size != size {
+    check(Clock.monotonic() < deadline, "{command} comes to list {size}")
+    _ = tasks.sleep(100ms)
+  }
+}
+
+// Sends a command for each source without waiting for the answers, which all have to be OK.
+fn Daemon.run_for_all_sources(edit self, verb: Str) {
+  socket = @connection.id()
+  commands =
+    List.filled_by(max_sources, i => "{verb} 10.{i >> 16}.{(i >> 8) & 255}.{i & 255} 239.1.1.1\n")
+  _ = tasks.all(
+    () => for _ in 0..max_sources { check(@read_line().starts_with("OK "), "{verb} works") },
+    () => socket.add(commands.join("")),
+  )
+}
+
+fn main() {
+  port = settings.port("PORT") else panic("PORT isn't set")
+  next_port = net.Port.of(port.number() + 1) else panic("there's no next port")
+
+  // b starts late, so it gets all of a's sources at once.
+  var a = start("a", port, "b", next_port)
+  a.run_for_all_sources("ANNOUNCE")
+  check(a.ask("ANNOUNCE 10.9.0.1 239.1.1.1") == "ERR cache_full", "one more is refused")
+  var b = start("b", next_port, "a", port)
+  b.await_size("SOURCES", max_sources)
+
+  a.run_for_all_sources("WITHDRAW")
+  b.await_size("SOURCES", 0)
+  check(b.list("DROPS").is_empty(), "nothing is dropped")
+
+  // Once b has no route toward a, it drops all that a says.
+  io.save("b.routes", "# none\n")
+  _ = Exec.signal(b.process, :hup, group: false)
+  b.await_size("ROUTES", 0)
+  a.run_for_all_sources("ANNOUNCE")
+  b.await_size("DROPS", max_sources)
+  check(b.list("DROPS").all(line => line.contains(" a no_route ")), "each drop has its reason")
+  check(b.list("SOURCES").is_empty(), "nothing is cached without a route")
+
+  check(exec.stop(a.process, :term, 10s) is :exited(0), "a stops cleanly")
+  check(exec.stop(b.process, :term, 10s) is :exited(0), "b stops cleanly")
+}
