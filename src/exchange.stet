@@ -101,6 +101,22 @@ pub fn Exchange.receive(edit self, sender: RpId, update: Update, now: MonotonicT
     }
   }
 
+  // After a withdrawal from the next hop, the source is gone, unless it has a greater number.
+  claim if is_from_next_hop and update.change is :withdraw {
+    @latest(update.originator, update.source) > update.sequence
+      or (@latest(update.originator, update.source) == update.sequence
+        and not @is_active(update.originator, update.source, now))
+  }
+
+  // No source starts, ends or is refreshed by an update that's dropped, or is about another one.
+  claim every source: Source {
+    every time: MonotonicTime {
+      (succeeds and source == update.source)
+        or @is_active(update.originator, source, time)
+          == (old self).is_active(update.originator, source, time)
+    }
+  }
+
   // It goes to each connected peer but its sender.
   claim if succeeds { result.update == update }
   claim if succeeds {

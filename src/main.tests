@@ -434,3 +434,13 @@ test "updates still flow while the disk is bad, and are saved once it's better" 
     expect drops() == ["1 a stale {announce(5).trim()}"]
   })
 }
+
+test "an update that's cut off by the end of its session is ignored" with scenarios {
+  with_daemon(() => {
+    join(["a"])
+    _ = send("a", announce(1) + announce(2, host: 2).trim_suffix("0\n"))
+    close("a")
+    expect ask("PEERS").contains("a down")
+    expect sources() == ["far 10.0.0.1 239.1.1.1 1 a"]
+  })
+}

@@ -6,5 +6,5 @@ pub type Reason =
   | wrong_peer  // The routes name another peer as the next hop.
   | withdrawn   // Its source was withdrawn at this sequence number or a later one.
   | duplicate   // It has been accepted already.
-  | stale       // A later update has been accepted.
+  | stale       // Its originator is known to have got this far already.
   | cache_full  // Its originator has too many sources.
