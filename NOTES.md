@@ -3,6 +3,8 @@
 ## Open questions
 - **Is a withdrawal also accepted only from the next hop?** SPEC.md says so only of announcements. Here it is, or any peer could remove any source.
 - **Does a repeat of an announcement refresh its entry?** Here it doesn't, since it would then have to be forwarded twice. An originator refreshes a source by announcing it with a new sequence number.
+- **Does "to no peer twice" span a peer's sessions?** Here it does. A peer that connects gets only what was accepted while it was down and still stands. So if it has restarted, or a broken session lost some updates, it learns of those sources at their next refresh, and a source whose withdrawal was lost stays there until it expires.
+- **What should happen when the disk fails?** Sequence numbers are saved before anyone hears of an update. If a save fails or takes over 2 seconds, the daemon logs that, carries on from memory and tries again after 5 seconds, so that withdrawals keep flowing. A restart before a save succeeds can then break rules 2 and 4 for the unsaved updates.
 
 ## Rules that must always hold
 1. An announcement is accepted only from the peer that the current routes name as the next hop toward its originator.
@@ -10,4 +12,19 @@
 3. A source that isn't refreshed within its hold time is gone.
 4. An accepted announcement is forwarded to every peer except the one that sent it, and to no peer twice.
 5. An operator can find out why an announcement was dropped.
-6. Nobody can speak as a peer or an operator without that one's secret.
+6. Nobody can speak as a peer or an operator without that one's secret, apart from whoever answers at the configured address of a peer that we dial.
+
+## Other rules
+- A source is a host, a multicast group of the same IP version, and an originator. Two originators of one host and group have separate entries.
+- A withdrawal wins over an announcement with the same number. It's recorded and forwarded even if its source isn't known.
+- A reload, or the loss of a session, removes no sources. They stay until they expire.
+- An announcement that's forwarded late carries only what's left of its hold time.
+- A rendezvous point may have 100,000 local sources, and then `ANNOUNCE` answers `ERR cache_full`. Each originator has room for 200,000 entries, counting those that have ended.
+- Each originator has a floor, which an update has to exceed if its source has no entry. Past 100,000 entries, the ended ones are cleared and the floor rises to their highest number. A withdrawal that finds no room raises it too. At a restart it becomes the highest number ever accepted from that originator.
+- Our own sequence numbers start above both the saved one and the date in microseconds. An originator whose numbers go back is ignored until they catch up, or until its peers' data folders are removed.
+- Stopping the daemon doesn't withdraw its local sources, and it doesn't remember them. They expire at its peers unless they're announced again.
+- The latest 100,000 drops of each reason are kept, in memory. A gap in their numbers shows that some were forgotten.
+- An id is 1 to 63 letters, digits, dots, colons or dashes, and is case-sensitive.
+- A line over 512 bytes, or a first line without the right secret, closes its connection. Any other bad line doesn't. An unfinished last line is ignored.
+- A connection has 5 seconds to say who it is, and if 256 haven't yet, the oldest makes room. At most 64 operators are signed in at once, and one that's idle for 10 minutes is disconnected.
+- A peer's new session replaces its old one. A peer that falls 64 MB behind loses its session, and so does any connection that reads nothing of its output for a minute. A peer that can't be reached is dialed at least every 10 seconds or so.
