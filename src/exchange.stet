@@ -35,9 +35,15 @@ pub type Exchange {
     }
   }
 
+  // Only a reload changes the routes.
+  claim every method except [set_routes] { identical(@routes, old @routes) }
+  claim every method { @id == old @id and @hold == old @hold }
+
 // `used` has the sequence number that each originator, including this one, is known to have
 // reached.
 pub fn Exchange.new(id: RpId, hold: HoldMs, take routes: Routes, used: Map<RpId, Int>) -> Exchange {
+  claim result.id == id and result.hold == hold and identical(result.routes, old routes)
+
   var caches = Map<RpId, Cache>()
   for originator, sequence in used { caches[originator] = Cache.new(floor: sequence) }
   Exchange { id, hold, routes, caches }
@@ -52,7 +58,11 @@ pub fn Exchange.is_active(self, originator: RpId, source: Source, now: Monotonic
 }
 
 // Sources that came by an old route stay until they expire or are refreshed by the new one.
-pub fn Exchange.set_routes(edit self, take routes: Routes) { @routes = routes }
+pub fn Exchange.set_routes(edit self, take routes: Routes) {
+  claim identical(self, Exchange { ..old self, routes: old routes })
+
+  @routes = routes
+}
 
 // Returns the updates that were accepted while the peer was down, and still stand. It has been sent
 // the others already, so it doesn't get them again, even if it has restarted since.

@@ -33,6 +33,8 @@ pub data State {
 }
 
 pub fn State.new(config: Config, take routes: Routes, take saver: Saver) -> State {
+  claim result.exchange.id == config.id and identical(result.exchange.routes, old routes)
+
   // Our own numbers also start above the date in microseconds, so that peers still accept them if
   // the data folder has been lost.
   var used = copy saver.on_disk
@@ -50,6 +52,12 @@ pub fn ask(take request: Request) -> Reply { mailbox.call(Owner, request) }
 pub fn run(take state: State) { mailbox.serve(Owner, request => state.handle(request)) }
 
 pub fn State.handle(edit self, take request: Request) -> Reply {
+  // A reload installs its routes, and no other request changes them.
+  claim identical(
+    @exchange.routes,
+    if old request is :set_routes(routes) { routes } else { old @exchange.routes },
+  )
+
   now = Clock.monotonic()
   var reply = Reply {}
   match take request {
