@@ -56,6 +56,9 @@ pub fn Entry.is_active(self, now: MonotonicTime) -> Bool {
 // Returns what's left of the entry's hold time, rounded up, or none if the source is gone.
 pub fn Entry.hold_left(self, now: MonotonicTime) -> HoldMs? {
   claim (result is not none) == @is_active(now)
+  claim if result is some(left) {
+    @is_active(now + (left - 1) * 1ms) and not @is_active(now + left * 1ms)
+  }
 
   :active(until) = @state else return none
   if now >= until { return none }
@@ -146,6 +149,9 @@ pub fn Cache.apply(edit self, update: Update, arrival: Arrival) fails Reason {
 pub fn Cache.forget_ended(edit self, now: MonotonicTime) {
   claim every source: Source { @latest(source) >= (old self).latest(source) }
   claim every source: Source { @is_active(source, now) == (old self).is_active(source, now) }
+
+  // The entries that stay are untouched.
+  claim every source, entry in @entries { (old @entries).get(source) == entry }
 
   if @entries.size <= @room / 2 { return }
   var floor = @floor

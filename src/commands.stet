@@ -1,10 +1,11 @@
 // The operators' commands. The answer to each is `OK …` or `ERR reason`, and a listing is `OK n`
 // followed by n lines.
+import ./cache { Entry }
 import ./drops { Drop }
 import ./exchange { Exchange }
 import ./routes { Routes }
 import ./rp_id { RpId }
-import ./updates { Source }
+import ./updates { HoldMs, Source }
 
 pub type Command =
   | announce(Source)
@@ -36,17 +37,41 @@ pub fn list_routes(routes: Routes) -> Text {
 }
 
 pub fn list_sources(exchange: Exchange, now: MonotonicTime) -> Text {
+  listing(source_lines(exchange, now))
+}
+
+fn source_lines(exchange: Exchange, now: MonotonicTime) -> List<Text> {
+  // Each active source is listed, and nothing else is.
+  claim every originator, known in exchange.caches {
+    every source, entry in known.entries {
+      if entry.hold_left(now) is some(left) {
+        result.has(source_line(originator, source, entry, left))
+      }
+    }
+  }
+
+  claim every line in result {
+    any originator, known in exchange.caches {
+      any source, entry in known.entries {
+        entry.hold_left(now) is some(left) and line == source_line(originator, source, entry, left)
+      }
+    }
+  }
+
   var lines = List<Text>()
   for originator, known in exchange.caches {
     for source, entry in known.entries {
       left = entry.hold_left(now) else continue
-      sender = entry.arrival.sender
-      lines.push("{originator} {source.address} {source.group} {entry.sequence} {sender} {left}")
+      lines.push(source_line(originator, source, entry, left))
     }
   }
 
   lines.sort()
-  listing(lines)
+  lines
+}
+
+fn source_line(originator: RpId, source: Source, entry: Entry, left: HoldMs) -> Text {
+  "{originator} {source.address} {source.group} {entry.sequence} {entry.arrival.sender} {left}"
 }
 
 pub fn list_drops(drops: [Drop]) -> Text {

@@ -39,6 +39,13 @@ pub type Exchange {
   claim every method except [set_routes] { identical(@routes, old @routes) }
   claim every method { @id == old @id and @hold == old @hold }
 
+  // A reload, a connect, a disconnect and our own sources leave other originators' sources alone.
+  claim every method except [receive, accept, forget_ended] {
+    every originator: RpId {
+      originator == @id or identical(@caches.get(originator), (old @caches).get(originator))
+    }
+  }
+
 // `used` has the sequence number that each originator, including this one, is known to have
 // reached.
 pub fn Exchange.new(id: RpId, hold: HoldMs, take routes: Routes, used: Map<RpId, Int>) -> Exchange {
@@ -55,6 +62,21 @@ pub spec fn Exchange.latest(self, originator: RpId, source: Source) -> Int {
 
 pub fn Exchange.is_active(self, originator: RpId, source: Source, now: MonotonicTime) -> Bool {
   @caches.get(originator) is some(known) and known.is_active(source, now)
+}
+
+// From now on, each of the originator's sources is active for just as long as it would have been.
+pub spec fn Exchange.keeps_hold_times(
+  self,
+  before: Exchange,
+  originator: RpId,
+  now: MonotonicTime,
+) -> Bool {
+  every source: Source {
+    every time: MonotonicTime {
+      time < now
+        or @is_active(originator, source, time) == before.is_active(originator, source, time)
+    }
+  }
 }
 
 // Sources that came by an old route stay until they expire or are refreshed by the new one.
@@ -188,5 +210,7 @@ fn Exchange.originate(edit self, source: Source, change: Change, now: MonotonicT
 }
 
 pub fn Exchange.forget_ended(edit self, now: MonotonicTime) {
+  claim every originator: RpId { @keeps_hold_times(old self, originator, now) }
+
   for _, edit known in @caches { known.forget_ended(now) }
 }

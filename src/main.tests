@@ -186,6 +186,21 @@ test "a source that isn't refreshed is gone, whatever the date does" with scenar
   })
 }
 
+test "a reload, a lost session or a new one neither shortens nor extends a hold time"
+    with scenarios {
+  with_daemon(() => {
+    join(["a"])
+    _ = send("a", announce(1, hold: 8000))
+    reload_routes("far b\n")
+    close("a")
+    join(["a"])
+    wait(5s)
+    expect sources() == ["far 10.0.0.1 239.1.1.1 1 a"]
+    wait(2s)
+    expect sources().is_empty()
+  })
+}
+
 test "a reload changes which peer is believed" with scenarios {
   with_daemon(() => {
     join(["a", "b"])

@@ -9,7 +9,7 @@ import ./reason { Reason }
 import ./routes { Routes }
 import ./rp_id { RpId }
 import ./saved { Saver }
-import ./updates
+import ./updates { Source }
 
 pub type Request =
   | command(Command)
@@ -52,13 +52,43 @@ pub fn ask(take request: Request) -> Reply { mailbox.call(Owner, request) }
 pub fn run(take state: State) { mailbox.serve(Owner, request => state.handle(request)) }
 
 pub fn State.handle(edit self, take request: Request) -> Reply {
+  @handle_at(request, Clock.monotonic())
+}
+
+fn State.handle_at(edit self, take request: Request, now: MonotonicTime) -> Reply {
   // A reload installs its routes, and no other request changes them.
   claim identical(
     @exchange.routes,
     if old request is :set_routes(routes) { routes } else { old @exchange.routes },
   )
 
-  now = Clock.monotonic()
+  // Only a line from the next hop starts, ends or refreshes another originator's sources.
+  claim every originator: RpId {
+    originator == @exchange.id
+      or (old request is :receive(peer, _) and (old @exchange.routes).get(originator) == peer)
+      or @exchange.keeps_hold_times(old @exchange, originator, now)
+  }
+
+  // Such a line only affects its own source, which then lasts for just the hold time that it gives.
+  claim if old request is :receive(_, line) {
+    every originator: RpId {
+      every source: Source {
+        every time: MonotonicTime {
+          is_active = @exchange.is_active(originator, source, time)
+          is_active == (old @exchange).is_active(originator, source, time)
+            or (updates.parse(line) is some(update)
+              and update.originator == originator
+              and update.source == source
+              and is_active == (update.change is :announce(hold) and time < now + hold * 1ms))
+        }
+      }
+    }
+  }
+
+  claim if old request is :command(:sources) {
+    result.answer == commands.list_sources(@exchange, now)
+  }
+
   var reply = Reply {}
   match take request {
     :command(command) => reply = @run_command(command, now)
