@@ -69,6 +69,7 @@ pub fn Entry.hold_left(self, now: MonotonicTime) -> HoldMs? {
 // comes out of the hold time, so it doesn't make the source last longer.
 pub fn Entry.late_change(self, now: MonotonicTime) -> Change? {
   claim (result is some(:announce(_))) == @is_active(now)
+  claim if result is some(:announce(left)) { @hold_left(now) == left }
   claim (result is some(:withdraw)) == (@state is :withdrawn)
 
   if @state is :withdrawn { :withdraw } else { :announce(try @hold_left(now)) }

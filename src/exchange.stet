@@ -1,6 +1,6 @@
 // The rules of the exchange: which updates are accepted, and who is told of them. Nothing here
 // waits or reads the clock.
-import ./cache { Arrival, Cache }
+import ./cache { Arrival, Cache, Entry }
 import ./reason { Reason }
 import ./routes { Routes }
 import ./rp_id { RpId }
@@ -25,6 +25,11 @@ pub type Exchange {
   next_serial: Int = 0,
   first_missed: Map<RpId, Int> = Map(),
 }
+  claim @next_serial >= 0 and every _, serial in @first_missed { serial <= @next_serial }
+  claim every _, known in @caches {
+    every _, entry in known.entries { 0 <= entry.arrival.serial < @next_serial }
+  }
+
   // Nothing lowers the sequence number that an announcement has to exceed. So none is accepted
   // twice, or after a withdrawal that has the same number or a greater one.
   claim every method {
@@ -34,6 +39,8 @@ pub type Exchange {
       }
     }
   }
+
+  claim every method except [connect, disconnect] { identical(@connected, old @connected) }
 
   // Only a reload changes the routes.
   claim every method except [set_routes] { identical(@routes, old @routes) }
@@ -46,10 +53,27 @@ pub type Exchange {
     }
   }
 
+  // A new entry is owed to the peers that are down, apart from its sender. It stays owed to each
+  // until that one connects, and is never owed to it again.
+  claim every method {
+    every originator, known in @caches {
+      every source, entry in known.entries {
+        every peer: RpId {
+          is_new = (old self).entry(originator, source) != entry
+          @owes(peer, entry)
+            == (not @connected.has(peer)
+              and entry.arrival.sender != peer
+              and (is_new or (old self).owes(peer, entry)))
+        }
+      }
+    }
+  }
+
 // `used` has the sequence number that each originator, including this one, is known to have
 // reached.
 pub fn Exchange.new(id: RpId, hold: HoldMs, take routes: Routes, used: Map<RpId, Int>) -> Exchange {
   claim result.id == id and result.hold == hold and identical(result.routes, old routes)
+  claim result.connected.is_empty() and result.local.is_empty()
 
   var caches = Map<RpId, Cache>()
   for originator, sequence in used { caches[originator] = Cache.new(floor: sequence) }
@@ -58,6 +82,33 @@ pub fn Exchange.new(id: RpId, hold: HoldMs, take routes: Routes, used: Map<RpId,
 
 pub spec fn Exchange.latest(self, originator: RpId, source: Source) -> Int {
   if @caches.get(originator) is some(known) { known.latest(source) } else { 0 }
+}
+
+pub spec fn Exchange.entry(self, originator: RpId, source: Source) -> Entry? {
+  @caches.get(originator)?.entries.get(source)
+}
+
+// Whether the peer is down, and has yet to be told of this entry.
+pub spec fn Exchange.owes(self, peer: RpId, entry: Entry) -> Bool {
+  not @connected.has(peer)
+    and entry.arrival.sender != peer
+    and entry.arrival.serial >= (@first_missed.get(peer) else 0)
+}
+
+// Whether the update is an entry that's owed to the peer, with what's left of its hold time.
+pub spec fn Exchange.owes_update(self, peer: RpId, update: Update, now: MonotonicTime) -> Bool {
+  @entry(update.originator, update.source) is some(entry)
+    and @owes(peer, entry)
+    and update.sequence == entry.sequence
+    and entry.late_change(now) == update.change
+}
+
+pub spec fn has_no_source_twice(list: [Update]) -> Bool {
+  every i in 0..list.size {
+    every j in 0..i {
+      list[i].originator != list[j].originator or list[i].source != list[j].source
+    }
+  }
 }
 
 pub fn Exchange.is_active(self, originator: RpId, source: Source, now: MonotonicTime) -> Bool {
@@ -89,12 +140,45 @@ pub fn Exchange.set_routes(edit self, take routes: Routes) {
 // Returns the updates that were accepted while the peer was down, and still stand. It has been sent
 // the others already, so it doesn't get them again, even if it has restarted since.
 pub fn Exchange.connect(edit self, peer: RpId, now: MonotonicTime) -> List<Update> {
+  claim every other: RpId {
+    @connected.has(other) == (other == peer or (old @connected).has(other))
+  }
+
+  // The peer is told of all that it's owed and that hasn't expired, of nothing else, and of nothing
+  // twice.
+  claim every originator, known in @caches {
+    every source, entry in known.entries {
+      if (old self).owes(peer, entry) and entry.late_change(now) is some(change) {
+        result.has(Update { originator, sequence: entry.sequence, source, change })
+      }
+    }
+  }
+
+  claim every update in result { (old self).owes_update(peer, update, now) }
+  claim has_no_source_twice(result)
+
   var missed = List<Update>()
   if not @connected.add(peer) { return missed }
 
   first_missed = @first_missed.get(peer) else 0
   for originator, known in @caches {
+    invariant has_no_source_twice(missed)
+    invariant every update in missed {
+      (old self).owes_update(peer, update, now) and not _rest.has(update.originator)
+    }
+
+    spec earlier = missed
     for source, entry in known.entries {
+      invariant has_no_source_twice(missed)
+      invariant every update in missed {
+        (old self).owes_update(peer, update, now)
+          and if update.originator == originator {
+            not _rest.has(update.source)
+          } else {
+            earlier.has(update)
+          }
+      }
+
       if entry.arrival.serial < first_missed or entry.arrival.sender == peer { continue }
       change = entry.late_change(now) else continue
       missed.push(Update { originator, sequence: entry.sequence, source, change })
@@ -105,6 +189,10 @@ pub fn Exchange.connect(edit self, peer: RpId, now: MonotonicTime) -> List<Updat
 }
 
 pub fn Exchange.disconnect(edit self, peer: RpId) {
+  claim every other: RpId {
+    @connected.has(other) == (other != peer and (old @connected).has(other))
+  }
+
   if @connected.swap_remove(peer) { @first_missed[peer] = @next_serial }
 }
 
@@ -155,6 +243,14 @@ pub fn Exchange.receive(edit self, sender: RpId, update: Update, now: MonotonicT
     every peer: RpId {
       result.peers.has(peer) == (@connected.has(peer) and peer != sender)
     }
+  }
+
+  // It's kept for the peers that are down, unless it's a withdrawal that finds no room.
+  claim if succeeds and fits {
+    @entry(update.originator, update.source) is some(entry)
+      and (old self).entry(update.originator, update.source) != entry
+      and entry.arrival.sender == sender
+      and (entry.state is :withdrawn) == (update.change is :withdraw)
   }
 
   if update.originator == @id { fail :own_source }
