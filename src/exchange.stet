@@ -88,6 +88,17 @@ pub spec fn Exchange.entry(self, originator: RpId, source: Source) -> Entry? {
   @caches.get(originator)?.entries.get(source)
 }
 
+pub spec fn Exchange.has_room(self, originator: RpId, source: Source) -> Bool {
+  @caches.get(originator)?.has_room_for(source) else true
+}
+
+// Whether it's an update of our own, addressed to every connected peer.
+pub spec fn Exchange.is_local_forward(self, forward: Forward) -> Bool {
+  forward.update.originator == @id and every peer: RpId {
+    forward.peers.has(peer) == (@connected.has(peer) and peer != @id)
+  }
+}
+
 // Whether the peer is down, and has yet to be told of this entry.
 pub spec fn Exchange.owes(self, peer: RpId, entry: Entry) -> Bool {
   not @connected.has(peer)
@@ -202,7 +213,7 @@ pub fn Exchange.receive(edit self, sender: RpId, update: Update, now: MonotonicT
   spec is_from_next_hop =
     update.originator != old @id and (old @routes).get(update.originator) == sender
   spec is_new = update.sequence > (old self).latest(update.originator, update.source)
-  spec fits = (old @caches).get(update.originator)?.has_room_for(update.source) else true
+  spec fits = (old self).has_room(update.originator, update.source)
 
   // Only the next hop toward an originator can change what's known of its sources.
   claim if not is_from_next_hop { fails and identical(self, old self) }
@@ -274,6 +285,33 @@ fn Exchange.accept(edit self, sender: RpId, update: Update, now: MonotonicTime) 
 
 // Announces a local source, and goes on refreshing it until it's withdrawn.
 pub fn Exchange.announce(edit self, source: Source, now: MonotonicTime) -> Forward fails Reason {
+  // It's only refused for lack of room.
+  claim succeeds
+    == ((old @local.size < 100_000 or (old @local).has(source))
+      and (old self).has_room(old @id, source))
+  claim if succeeds {
+    @is_local_forward(result)
+      and result.update.source == source
+      and result.update.change == :announce(@hold)
+  }
+
+  claim if succeeds {
+    every time: MonotonicTime { @is_active(@id, source, time) == (time < now + @hold * 1ms) }
+  }
+
+  // It's next due when a third of its hold time has passed.
+  claim if succeeds {
+    @local.get(source) == now + @hold * 1ms / 3
+  } else {
+    identical(@local, old @local)
+  }
+
+  claim every other: Source {
+    other == source
+      or (@local.get(other) == (old @local).get(other)
+        and @entry(@id, other) == (old self).entry(@id, other))
+  }
+
   if @local.size >= cache.max_sources and not @local.has(source) { fail :cache_full }
   forward = @originate(source, :announce(@hold), now)
   @local[source] = now + @hold * 1ms / refreshes_per_hold
@@ -282,7 +320,15 @@ pub fn Exchange.announce(edit self, source: Source, now: MonotonicTime) -> Forwa
 
 // The source needn't be known here, since peers may still have it from before a restart.
 pub fn Exchange.withdraw(edit self, source: Source, now: MonotonicTime) -> Forward {
-  claim not @local.has(source)
+  claim @is_local_forward(result)
+    and result.update.source == source
+    and result.update.change is :withdraw
+  claim not @local.has(source) and not @is_active(@id, source, now)
+  claim every other: Source {
+    other == source
+      or (@local.get(other) == (old @local).get(other)
+        and @entry(@id, other) == (old self).entry(@id, other))
+  }
 
   @local.swap_remove(source)
   @originate(source, :withdraw, now) catch _ { panic("a new withdrawal is never refused") }
@@ -290,8 +336,36 @@ pub fn Exchange.withdraw(edit self, source: Source, now: MonotonicTime) -> Forwa
 
 // Announces each local source that's due for it again.
 pub fn Exchange.refresh(edit self, now: MonotonicTime) -> List<Forward> {
+  // A source that has been withdrawn isn't refreshed.
+  claim every forward in result {
+    @is_local_forward(forward)
+      and forward.update.change == :announce(@hold)
+      and (old @local).has(forward.update.source)
+  }
+
+  claim every source: Source { @local.has(source) == (old @local).has(source) }
+
+  // Each source that's due is refreshed, unless it has expired and lost its room.
+  claim every source, due in old @local {
+    if due <= now and (old self).entry(@id, source) is not none {
+      any forward in result { forward.update.source == source }
+    }
+  }
+
   var forwards = List<Forward>()
-  for source in @local.filter((_, due) => due <= now).keys() {
+  due_sources = @local.filter((_, due) => due <= now).keys()
+  for at, source in due_sources {
+    invariant every other: Source { @local.has(other) == (old @local).has(other) }
+    invariant every due in due_sources { (old @local).has(due) }
+    invariant every other: Source {
+      (old self).entry(@id, other) is none or @entry(@id, other) is not none
+    }
+
+    invariant every done in due_sources[..at] {
+      (old self).entry(@id, done) is none
+        or any forward in forwards { forward.update.source == done }
+    }
+
     // This only fails if the entry has expired and lost its room, and then the source stays due.
     forwards.push(@announce(source, now) catch _ { continue })
   }

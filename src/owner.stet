@@ -89,13 +89,37 @@ fn State.handle_at(edit self, take request: Request, now: MonotonicTime) -> Repl
     result.answer == commands.list_sources(@exchange, now)
   }
 
+  // Whatever is accepted is passed on to be sent, once, and nothing else is.
+  claim every Exchange.receive returned forward { identical(result.forwards, [forward]) }
+  claim every Exchange.withdraw returned forward { identical(result.forwards, [forward]) }
+  claim every Exchange.refresh returned forwards { identical(result.forwards, forwards) }
+  claim if old request is :command(_) {
+    every Exchange.announce returned forward { identical(result.forwards, [forward]) }
+  }
+
+  claim result.forwards.is_empty()
+    or Exchange.receive returned _
+    or Exchange.announce returned _
+    or Exchange.withdraw returned _
+    or Exchange.refresh returned _
+
+  // A peer that connects is answered with a line for each update that it missed.
+  claim every Exchange.connect returned missed { result.answer == updates.lines(missed) }
+
+  claim match old request {
+    :connect(peer) => Exchange.connect(peer: peer, now: now) called
+    :disconnect(peer) => Exchange.disconnect(peer: peer) called
+    :tick => Exchange.refresh(now: now) called
+    :command(:announce(source)) => Exchange.announce(source: source, now: now) called
+    :command(:withdraw(source)) => Exchange.withdraw(source: source, now: now) called
+    else => true
+  }
+
   var reply = Reply {}
   match take request {
     :command(command) => reply = @run_command(command, now)
     :set_routes(routes) => @exchange.set_routes(routes)
-    :connect(peer) => for update in @exchange.connect(peer, now) {
-      reply.answer.add("{update.line()}\n")
-    }
+    :connect(peer) => reply.answer = updates.lines(@exchange.connect(peer, now))
     :disconnect(peer) => @exchange.disconnect(peer)
     :receive(peer, line) => if @receive(peer, line, now) is some(forward) {
       reply.forwards.push(forward)

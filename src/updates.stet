@@ -51,3 +51,9 @@ pub fn Update.line(self) -> Text {
     :withdraw => "WITHDRAW {subject}"
   }
 }
+
+pub fn lines(updates: [Update]) -> Text {
+  var text = ""
+  for update in updates { text.add("{update.line()}\n") }
+  text
+}
