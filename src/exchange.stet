@@ -69,6 +69,16 @@ pub type Exchange {
     }
   }
 
+  // Each method that addresses an announcement to a peer `uses_up` its one chance to go there, and
+  // no method gives that back. So however sessions come and go, no peer gets it twice.
+  claim every method {
+    every peer: RpId {
+      every update: Update {
+        not @may_tell(peer, update) or (old self).may_tell(peer, update)
+      }
+    }
+  }
+
 // `used` has the sequence number that each originator, including this one, is known to have
 // reached.
 pub fn Exchange.new(id: RpId, hold: HoldMs, take routes: Routes, used: Map<RpId, Int>) -> Exchange {
@@ -112,6 +122,21 @@ pub spec fn Exchange.owes_update(self, peer: RpId, update: Update, now: Monotoni
     and @owes(peer, entry)
     and update.sequence == entry.sequence
     and entry.late_change(now) == update.change
+}
+
+// Whether an announcement with this one's source and number can still be sent to the peer, either
+// because it has yet to be accepted or because the peer was down at the time.
+pub spec fn Exchange.may_tell(self, peer: RpId, update: Update) -> Bool {
+  update.sequence > @latest(update.originator, update.source)
+    or (@entry(update.originator, update.source) is some(entry)
+      and entry.sequence == update.sequence
+      and entry.state is :active(_)
+      and @owes(peer, entry))
+}
+
+// Whether an announcement could be sent to the peer before, and no longer can.
+pub spec fn Exchange.uses_up(self, before: Exchange, peer: RpId, update: Update) -> Bool {
+  update.change is :withdraw or (before.may_tell(peer, update) and not @may_tell(peer, update))
 }
 
 pub spec fn has_no_source_twice(list: [Update]) -> Bool {
@@ -167,6 +192,7 @@ pub fn Exchange.connect(edit self, peer: RpId, now: MonotonicTime) -> List<Updat
 
   claim every update in result { (old self).owes_update(peer, update, now) }
   claim has_no_source_twice(result)
+  claim every update in result { @uses_up(old self, peer, update) }
 
   var missed = List<Update>()
   if not @connected.add(peer) { return missed }
@@ -256,6 +282,10 @@ pub fn Exchange.receive(edit self, sender: RpId, update: Update, now: MonotonicT
     }
   }
 
+  claim if succeeds {
+    every peer in result.peers { @uses_up(old self, peer, update) }
+  }
+
   // It's kept for the peers that are down, unless it's a withdrawal that finds no room.
   claim if succeeds and fits {
     @entry(update.originator, update.source) is some(entry)
@@ -297,6 +327,10 @@ pub fn Exchange.announce(edit self, source: Source, now: MonotonicTime) -> Forwa
 
   claim if succeeds {
     every time: MonotonicTime { @is_active(@id, source, time) == (time < now + @hold * 1ms) }
+  }
+
+  claim if succeeds {
+    every peer in result.peers { @uses_up(old self, peer, result.update) }
   }
 
   // It's next due when a third of its hold time has passed.
@@ -345,6 +379,14 @@ pub fn Exchange.refresh(edit self, now: MonotonicTime) -> List<Forward> {
 
   claim every source: Source { @local.has(source) == (old @local).has(source) }
 
+  claim every i in 0..result.size {
+    every j in 0..i { result[j].update.sequence < result[i].update.sequence }
+  }
+
+  claim every forward in result {
+    every peer in forward.peers { @uses_up(old self, peer, forward.update) }
+  }
+
   // Each source that's due is refreshed, unless it has expired and lost its room.
   claim every source, due in old @local {
     if due <= now and (old self).entry(@id, source) is not none {
@@ -355,6 +397,18 @@ pub fn Exchange.refresh(edit self, now: MonotonicTime) -> List<Forward> {
   var forwards = List<Forward>()
   due_sources = @local.filter((_, due) => due <= now).keys()
   for at, source in due_sources {
+    invariant every i in 0..forwards.size {
+      every j in 0..i { forwards[j].update.sequence < forwards[i].update.sequence }
+    }
+
+    invariant every other: Source { @latest(@id, other) >= (old self).latest(@id, other) }
+    invariant every forward in forwards {
+      update = forward.update
+      (old self).latest(@id, update.source) < update.sequence <= @latest(@id, update.source)
+        and update.sequence <= (@caches.get(@id)?.highest else 0)
+        and @is_local_forward(forward)
+    }
+
     invariant every other: Source { @local.has(other) == (old @local).has(other) }
     invariant every due in due_sources { (old @local).has(due) }
     invariant every other: Source {
