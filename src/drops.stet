@@ -13,11 +13,34 @@ const max_line_bytes = 256
 // Drops are numbered from 1, so a gap in a listing shows that some have been forgotten.
 pub data Drop { number: Int, time: Moment, sender: RpId, reason: Reason, line: Text }
 
-pub type DropLog { room: Size, count: Int = 0, by_reason: Map<Reason, Deque<Drop>> = Map() }
+pub type DropLog {
+  pub readonly room: Size,
+  pub readonly count: Int = 0,
+  by_reason: Map<Reason, Deque<Drop>> = Map(),
+}
+  claim every _, drops in @by_reason { drops.size <= @room }
 
 pub fn DropLog.new(room: Size = max_drops_per_reason) -> DropLog { DropLog { room } }
 
+// The drops with this reason that haven't been forgotten, oldest first.
+pub spec fn DropLog.kept(self, reason: Reason) -> [Drop] {
+  if @by_reason.get(reason) is some(drops) { drops.items() } else { [] }
+}
+
 pub fn DropLog.record(edit self, time: Moment, sender: RpId, reason: Reason, line: Str) {
+  // The drop is kept under the next number. All that it can push out is the oldest of its reason.
+  spec drop = Drop {
+    number: old @count + 1,
+    time,
+    sender,
+    reason,
+    line: error.printable(line, max_line_bytes),
+  }
+
+  claim @count == old @count + 1 and @room == old @room
+  claim @kept(reason) == ((old self).kept(reason) + [drop]).last_items(@room)
+  claim every other: Reason { other == reason or @kept(other) == (old self).kept(other) }
+
   @count += 1
   edit drops = @by_reason.get_or_insert(reason, Deque())
   drops.push_back(Drop {
@@ -33,9 +56,28 @@ pub fn DropLog.record(edit self, time: Moment, sender: RpId, reason: Reason, lin
 
 // Returns the drops that came after the one with this number, oldest first.
 pub fn DropLog.after(self, number: Int) -> List<Drop> {
+  claim every reason: Reason {
+    every drop in @kept(reason) { drop.number <= number or result.has(drop) }
+  }
+
+  claim every drop in result {
+    drop.number > number and any reason: Reason { @kept(reason).has(drop) }
+  }
+
   var found = List<Drop>()
   for _, drops in @by_reason {
-    for drop in drops {
+    invariant every reason, done in @by_reason {
+      _rest.has(reason) or every drop in done.items() { drop.number <= number or found.has(drop) }
+    }
+
+    invariant every drop in found {
+      drop.number > number and any reason: Reason { @kept(reason).has(drop) }
+    }
+
+    spec earlier = found
+    for at, drop in drops {
+      invariant found == earlier + drops.items()[..at].filter(each => each.number > number)
+
       if drop.number > number { found.push(drop) }
     }
   }

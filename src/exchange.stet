@@ -294,6 +294,30 @@ pub fn Exchange.receive(edit self, sender: RpId, update: Update, now: MonotonicT
       and (entry.state is :withdrawn) == (update.change is :withdraw)
   }
 
+  // A drop gets the reason that README.md gives for it.
+  spec next_hop_before = (old @routes).get(update.originator)
+  spec known = (old self).entry(update.originator, update.source)
+  spec is_announcement = update.change is :announce(_)
+  spec is_withdrawn = known is some(entry) and entry.state is :withdrawn
+  spec is_tie = known is some(entry) and entry.sequence == update.sequence
+  claim if update.originator == @id {
+    fails :own_source
+  } else if next_hop_before is none {
+    fails :no_route
+  } else if next_hop_before != sender {
+    fails :wrong_peer
+  } else if is_new {
+    if is_announcement and not fits { fails :cache_full } else { succeeds }
+  } else if is_announcement and is_withdrawn {
+    fails :withdrawn
+  } else if not is_tie {
+    fails :stale
+  } else if is_announcement or is_withdrawn {
+    fails :duplicate
+  } else {
+    succeeds  // A withdrawal wins a tie.
+  }
+
   if update.originator == @id { fail :own_source }
   next_hop = @routes.get(update.originator) else fail :no_route
   if next_hop != sender { fail :wrong_peer }

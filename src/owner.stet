@@ -115,6 +115,25 @@ fn State.handle_at(edit self, take request: Request, now: MonotonicTime) -> Repl
     else => true
   }
 
+  // A peer's line is either accepted, or recorded once as a drop, with the reason that it got.
+  claim if old request is :receive(peer, line) {
+    DropLog.record.calls.size + result.forwards.size == 1
+      and if updates.parse(line) is some(update) {
+        Exchange.receive(sender: peer, update: update, now: now) called
+          and after Exchange.receive failed reason {
+            DropLog.record(sender: peer, reason: reason, line: line) called
+          }
+      } else {
+        DropLog.record(sender: peer, reason: :malformed, line: line) called
+      }
+  } else {
+    identical(@drops, old @drops)
+  }
+
+  claim if old request is :command(:drops(after)) {
+    result.answer == commands.list_drops(@drops.after(after))
+  }
+
   var reply = Reply {}
   match take request {
     :command(command) => reply = @run_command(command, now)
