@@ -25,6 +25,6 @@
 - Stopping the daemon doesn't withdraw its local sources, and it doesn't remember them. They expire at its peers unless they're announced again.
 - The latest 100,000 drops of each reason are kept, in memory. A gap in their numbers shows that some were forgotten.
 - An id is 1 to 63 letters, digits, dots, colons or dashes, and is case-sensitive.
-- A line over 512 bytes, or a first line without the right secret, closes its connection. Any other bad line doesn't. An unfinished last line is ignored.
+- A line may have 512 bytes, counting its LF or CR LF. A longer one closes its connection, and if a peer sent it, it's listed as a `malformed` drop. A first line without the right secret closes its connection too. Any other bad line doesn't. An unfinished last line is ignored.
 - A connection has 5 seconds to say who it is, and if 256 haven't yet, the oldest makes room. At most 64 operators are signed in at once, and one that's idle for 10 minutes is disconnected.
 - A peer's new session replaces its old one. A peer that falls 64 MB behind loses its session, and so does any connection that reads nothing of its output for a minute. A peer that can't be reached is dialed at least every 10 seconds or so.

@@ -136,6 +136,32 @@ test "an endless line closes its connection" with scenarios {
   })
 }
 
+test "the longest line has 512 bytes, counting its ending, however it's split" with scenarios {
+  with_daemon(() => {
+    ending = each("\n", "\r\n")
+    first_part = each(0, 511)
+    longest = "PEERS".pad_end(512 - ending.size) + ending
+    expect send("operator", longest[..first_part]) == ""
+    expect send("operator", longest[first_part..]).starts_with("OK 4\n")
+
+    too_long = " " + longest
+    expect send("operator", too_long[..first_part]) == ""
+    reply = write_bytes("operator", too_long[first_part..], 1s)
+    expect reply.bytes() == "ERR line_too_long\n" and reply.is_closed()
+  })
+}
+
+test "an announcement that's too long ends its session, and is listed as a drop" with scenarios {
+  with_daemon(() => {
+    join(["a"])
+    expect send("a", announce(1).pad_start(512)) == ""
+    reply = write_bytes("a", announce(2, host: 2).pad_start(513), 1s)
+    expect reply.bytes() == "ERR line_too_long\n" and reply.is_closed()
+    expect sources() == ["far 10.0.0.1 239.1.1.1 1 a"]
+    expect drops() == ["1 a malformed (a line that was too long)"]
+  })
+}
+
 test "a bad config or routes file stops the daemon from starting" with scenarios {
   (config_text, routes_file, reason) = each(
     (config_json.replace(`"id": "b"`, `"id": "m"`), "", "an id is used twice"),

@@ -9,7 +9,7 @@ import ./dialer
 import ./owner
 import ./rp_id { RpId }
 
-const max_line_bytes = 512
+const max_line_bytes = 512  // counting the line's ending
 const tick_interval = 1s
 const keepalive_interval = 10s
 
@@ -207,7 +207,7 @@ fn Sessions.read_lines(edit self, id: SessionId) {
     edit session = @sessions[id]
     if session.role is :closing or session.held_answer is not none { return }
     has_line = session.lines.next_from_buffer(edit session.input, ended: false) catch _ {
-      return @refuse(id, "line_too_long")
+      return @refuse_long_line(id)
     }
 
     if not has_line {
@@ -226,6 +226,15 @@ fn Sessions.read_lines(edit self, id: SessionId) {
       :closing => {}
     }
   }
+}
+
+// A peer's line may have been an update, so a stand-in for it is dropped, for operators to find.
+fn Sessions.refuse_long_line(edit self, id: SessionId) {
+  if copy @sessions[id].role is :peer(peer) {
+    _ = @ask_owner(:receive(peer, "(a line that was too long)"))
+  }
+
+  @refuse(id, "line_too_long")
 }
 
 fn Sessions.identify(edit self, id: SessionId, line: Str) {
