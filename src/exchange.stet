@@ -84,6 +84,12 @@ pub type Exchange {
 pub fn Exchange.new(id: RpId, hold: HoldMs, take routes: Routes, used: Map<RpId, Int>) -> Exchange {
   claim result.id == id and result.hold == hold and identical(result.routes, old routes)
   claim result.connected.is_empty() and result.local.is_empty()
+  claim every originator: RpId {
+    every source: Source {
+      result.entry(originator, source) is none
+        and result.latest(originator, source) == (used.get(originator) else 0)
+    }
+  }
 
   var caches = Map<RpId, Cache>()
   for originator, sequence in used { caches[originator] = Cache.new(floor: sequence) }

@@ -16,6 +16,9 @@ import ./rp_id { RpId }
 import ./saved { Saver, Writer, database }
 import ./sessions
 
+// Only the sessions' loop writes to a socket.
+claim never uses Net.write except [sessions.run]
+
 // The exit code is 2 for a bad setting, 3 if the data folder is in use, 4 if it's damaged, and 1
 // for any other failure.
 fn main() {

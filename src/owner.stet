@@ -34,6 +34,20 @@ pub data State {
 
 pub fn State.new(config: Config, take routes: Routes, take saver: Saver) -> State {
   claim result.exchange.id == config.id and identical(result.exchange.routes, old routes)
+  claim identical(result.saver, old saver)
+
+  // What an earlier run accepted and saved can't be accepted or sent again, and nor can an
+  // announcement that one of its withdrawals would have refused.
+  claim every earlier: Exchange {
+    if (old saver).has_saved(earlier) {
+      every originator, known in earlier.caches {
+        every source: Source {
+          result.exchange.entry(originator, source) is none
+            and result.exchange.latest(originator, source) >= known.latest(source)
+        }
+      }
+    }
+  }
 
   // Our own numbers also start above the date in microseconds, so that peers still accept them if
   // the data folder has been lost.
@@ -110,6 +124,7 @@ fn State.handle_at(edit self, take request: Request, now: MonotonicTime) -> Repl
     :connect(peer) => Exchange.connect(peer: peer, now: now) called
     :disconnect(peer) => Exchange.disconnect(peer: peer) called
     :tick => Exchange.refresh(now: now) called
+    :save => any Saver.save(_, exchange) returned _ { identical(exchange, @exchange) }
     :command(:announce(source)) => Exchange.announce(source: source, now: now) called
     :command(:withdraw(source)) => Exchange.withdraw(source: source, now: now) called
     else => true

@@ -37,9 +37,29 @@ pub fn Saver.load() -> Saver {
   Saver.new(on_disk)
 }
 
+pub spec fn Saver.has_saved(self, exchange: Exchange) -> Bool {
+  every originator, known in exchange.caches { known.highest <= (@on_disk.get(originator) else 0) }
+}
+
 // If the disk fails, the exchange carries on from memory, since holding back withdrawals would do
 // more harm than what a crash could then lose.
 pub fn Saver.save(edit self, exchange: Exchange) {
+  // Every number is saved, unless a write has just failed, or it's too soon after one that did.
+  claim @has_saved(exchange)
+    or write_in_time returned some(_)
+    or (old @retry_at is some(time) and any Clock.monotonic returned now { now < time })
+  claim @retry_at == old @retry_at or write_in_time returned some(_)
+
+  // A number only counts as saved once it has been written, and none is lowered.
+  claim every originator, sequence in @on_disk {
+    (old @on_disk).get(originator) == sequence
+      or any write_in_time(changes) returned none { changes.has((originator, sequence)) }
+  }
+
+  claim before write_in_time(changes) {
+    every (originator, sequence) in changes { sequence > ((old @on_disk).get(originator) else 0) }
+  }
+
   if @retry_at is some(time) and Clock.monotonic() < time { return }
   changes = exchange.caches.filter_map((originator, known) => {
     if known.highest > (@on_disk.get(originator) else 0) {
@@ -51,19 +71,39 @@ pub fn Saver.save(edit self, exchange: Exchange) {
 
   if changes.is_empty() { return }
 
-  problem = tasks.limit_waits(save_timeout, () => mailbox.call(Writer, changes)) catch e { e }
-  if problem is some(e) {
+  if write_in_time(changes) is some(e) {
     Log.line("the sequence numbers weren't saved, so a restart could accept old updates: {e}")
     @retry_at = Clock.monotonic() + retry_delay
     return
   }
 
-  for (originator, sequence) in changes { @on_disk[originator] = sequence }
+  for at, (originator, sequence) in changes {
+    invariant every (changed, highest) in changes {
+      exchange.caches.get(changed)?.highest == highest
+    }
+
+    invariant every other, known in exchange.caches {
+      known.highest <= (@on_disk.get(other) else 0) or changes[at..].has((other, known.highest))
+    }
+
+    @on_disk[originator] = sequence
+  }
+}
+
+// Returns what went wrong, if anything did.
+fn write_in_time(changes: List<(RpId, Int)>) -> error.Error? {
+  claim if result is none {
+    mailbox.call<List<(RpId, Int)>, error.Error?>(request: changes) returned none
+  }
+
+  tasks.limit_waits(save_timeout, () => mailbox.call(Writer, changes)) catch e { e }
 }
 
 // Serves `Writer` until this task is canceled.
 pub fn run_writer() {
   mailbox.serve(Writer, changes => {
+    claim if result is none { write(changes) returned _ }
+
     write(changes) catch e { return e }
     none
   })

@@ -72,6 +72,10 @@ type Sessions {
 
 // Serves the listener's connections until this task is canceled.
 pub fn run(config: Config, listener: net.ConnId) {
+  // Nobody hears of an update before it's saved: the owner's last job before any output is a save.
+  claim before Conns.wait_and_accept { last owner.ask(request) returned _ and request is :save }
+  claim never uses network.io except [Conns.wait_and_accept, Conns.add, Conns.abort]
+
   now = Clock.monotonic()
   var all = Sessions {
     config,
@@ -88,6 +92,8 @@ pub fn run(config: Config, listener: net.ConnId) {
 }
 
 fn Sessions.run_round(edit self, listener: net.ConnId) {
+  // The last round's output is written during this wait.
+  _ = owner.ask(:save)
   _ = tasks.limit_waits(
     @next_tick - Clock.monotonic(),
     () => tasks.race(() => @connections.wait_and_accept([listener]), dialer.wait_for_dialed),
@@ -98,9 +104,6 @@ fn Sessions.run_round(edit self, listener: net.ConnId) {
   @handle_events()
   for dialed in take dialer.take_dialed() { @greet(dialed) }
   if now >= @next_tick { @tick(now) }
-
-  // Output is only written during the next wait, so nobody hears of an update before this.
-  _ = owner.ask(:save)
 }
 
 fn Sessions.tick(edit self, now: MonotonicTime) {
