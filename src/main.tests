@@ -457,6 +457,31 @@ test "our sequence numbers keep rising after a restart, even if the date goes ba
   })
 }
 
+test "no peer or operator hears of an update while it's being saved" with scenarios {
+  with_daemon(() => {
+    join(["a", "b"])
+    set_disk_fault(:slow(1500ms))
+    (sender, line) = each(("a", withdraw(5)), ("operator", "WITHDRAW 10.9.0.1 239.1.1.1\n"))
+    expect send(sender, line) == "" and receive("b") == ""
+
+    wait(1500ms)
+    expect receive("b").starts_with("WITHDRAW ")
+    expect receive("operator").starts_with("OK ") == (sender == "operator")
+  })
+}
+
+test "each originator's own number outlasts a restart" with scenarios {
+  with_daemon(() => {
+    join(["a"])
+    _ = send("a", withdraw(9) + withdraw(5).replace("far", "a"))
+    restart(["a"])
+    restart([])
+    join(["a"])
+    _ = send("a", announce(9) + (announce(5) + announce(6, host: 2)).replace("far", "a"))
+    expect sources() == ["a 10.0.0.2 239.1.1.1 6 a"]
+  })
+}
+
 test "updates still flow while the disk is bad, and are saved once it's better" with scenarios {
   with_daemon(() => {
     join(["a", "b"])

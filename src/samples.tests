@@ -1,4 +1,5 @@
 // Values that several modules' tests use.
+import ./config { Config }
 import ./rp_id { RpId }
 import ./updates { HoldMs, Sequence, Source, Update }
 
@@ -21,4 +22,27 @@ pub fn announcement(
 
 pub fn withdrawal(sequence: Sequence, host: u16 = 1, originator: RpId = "far") -> Update {
   Update { originator, sequence, source: source(host), change: :withdraw }
+}
+
+// Whether the update would restore a source that the other one withdrew.
+pub fn undoes(update: Update, withdrawn: Update) -> Bool {
+  withdrawn.change is :withdraw
+    and update.change is :announce(_)
+    and update.source == withdrawn.source
+    and update.sequence <= withdrawn.sequence
+}
+
+pub const secret = "a-secret-for-tests"
+
+// The rendezvous point "m". Its peers a and b dial it, and it dials z.
+pub fn test_config() -> Config {
+  Config {
+    id: "m",
+    operator_secret: secret,
+    peers: [
+      config.Peer { id: "a", host: "127.0.0.1", port: 9001, secret },
+      config.Peer { id: "b", host: "127.0.0.1", port: 9002, secret },
+      config.Peer { id: "z", host: "127.0.0.1", port: 9026, secret },
+    ],
+  }
 }

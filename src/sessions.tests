@@ -7,23 +7,9 @@ import server/mailbox
 import ./dialer { Handover }
 import ./exchange { Exchange }
 import ./owner { Owner }
-import ./samples { announcement, source, withdrawal }
+import ./samples { announcement, secret, source, test_config, undoes, withdrawal }
 import ./saved { Saver, Writer }
 import ./updates { Update }
-
-const secret = "a-secret-for-tests"
-
-fn test_config() -> Config {
-  Config {
-    id: "m",
-    operator_secret: secret,
-    peers: [
-      config.Peer { id: "a", host: "127.0.0.1", port: 9001, secret },
-      config.Peer { id: "b", host: "127.0.0.1", port: 9002, secret },
-      config.Peer { id: "z", host: "127.0.0.1", port: 9026, secret },
-    ],
-  }
-}
 
 // What has happened so far, inside the daemon and at its peers.
 shared type Observations {
@@ -49,13 +35,6 @@ fn Observations.see_heard(edit self, peer: Str, update: Update) { @heard.push((p
 
 fn Observations.heard_by(self, peer: Str) -> List<Update> {
   @heard.filter(((hearer, _)) => hearer == peer).map(((_, update)) => update)
-}
-
-fn undoes(update: Update, withdrawn: Update) -> Bool {
-  withdrawn.change is :withdraw
-    and update.change is :announce(_)
-    and update.source == withdrawn.source
-    and update.sequence <= withdrawn.sequence
 }
 
 // The rule has to hold in the cache, and in the order in which each peer hears things.
