@@ -12,7 +12,7 @@
 3. A source that isn't refreshed within its hold time is gone.
 4. An accepted announcement is forwarded to every peer except the one that sent it, and to no peer twice.
 5. An operator can find out why an announcement was dropped.
-6. Nobody can speak as a peer or an operator without that one's secret, apart from whoever answers at the configured address of a peer that we dial.
+6. Nobody can speak as a peer or an operator without that one's secret, apart from whoever answers at the configured address of a peer that we dial. No reply, listing or log line gives a secret away.
 
 ## Other rules
 - A source is a host, a multicast group of the same IP version, and an originator. Two originators of one host and group have separate entries.
@@ -24,6 +24,7 @@
 - Our own sequence numbers start above both the saved one and the date in microseconds. An originator whose numbers go back is ignored until they catch up, or until its peers' data folders are removed.
 - Stopping the daemon doesn't withdraw its local sources, and it doesn't remember them. They expire at its peers unless they're announced again.
 - The latest 100,000 drops of each reason are kept, in memory. A gap in their numbers shows that some were forgotten.
+- A `malformed` drop's line is cut off after `HELLO` or `LOGIN`, in any case, since a secret may follow.
 - An id is 1 to 63 letters, digits, dots, colons or dashes, and is case-sensitive.
 - A line may have 512 bytes, counting its LF or CR LF. A longer one closes its connection, and if a peer sent it, it's listed as a `malformed` drop. A first line without the right secret closes its connection too. Any other bad line doesn't. An unfinished last line is ignored.
 - A connection has 5 seconds to say who it is, and if 256 haven't yet, the oldest makes room. At most 64 operators are signed in at once, and one that's idle for 10 minutes is disconnected.

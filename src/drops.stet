@@ -29,13 +29,7 @@ pub spec fn DropLog.kept(self, reason: Reason) -> [Drop] {
 
 pub fn DropLog.record(edit self, time: Moment, sender: RpId, reason: Reason, line: Str) {
   // The drop is kept under the next number. All that it can push out is the oldest of its reason.
-  spec drop = Drop {
-    number: old @count + 1,
-    time,
-    sender,
-    reason,
-    line: error.printable(line, max_line_bytes),
-  }
+  spec drop = Drop { number: old @count + 1, time, sender, reason, line: shown(line, reason) }
 
   claim @count == old @count + 1 and @room == old @room
   claim @kept(reason) == ((old self).kept(reason) + [drop]).last_items(@room)
@@ -43,15 +37,21 @@ pub fn DropLog.record(edit self, time: Moment, sender: RpId, reason: Reason, lin
 
   @count += 1
   edit drops = @by_reason.get_or_insert(reason, Deque())
-  drops.push_back(Drop {
-    number: @count,
-    time,
-    sender,
-    reason,
-    line: error.printable(line, max_line_bytes),
-  })
+  drops.push_back(Drop { number: @count, time, sender, reason, line: shown(line, reason) })
 
   if drops.size > @room { _ = drops.pop_front() }
+}
+
+// What operators are shown of a line. A peer that signs in again on its open session sends a
+// secret, so a malformed line is cut off after the word that would come before one.
+fn shown(line: Str, reason: Reason) -> Text {
+  if reason is :malformed {
+    capitals = line.upper_ascii()
+    ends = ["HELLO", "LOGIN"].filter_map(word => (try capitals.find_bytes(word)) + word.size)
+    if ends.min() is some(end) { return error.printable(line[..end], max_line_bytes) + " ..." }
+  }
+
+  error.printable(line, max_line_bytes)
 }
 
 // Returns the drops that came after the one with this number, oldest first.

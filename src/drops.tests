@@ -15,3 +15,10 @@ test "a peer's line can't control an operator's terminal" {
   log.record(Moment.epoch(), "a", :malformed, "a\rb\u{1b}[2J")
   expect log.after(0)[0].line.bytes.all(byte => byte is ' '..='~')
 }
+
+test shown {
+  "HELLO a secret-of-a-and-m", :malformed              => "HELLO ..."
+  "é login the-secret HELLO a b", :malformed           => "é login ..."
+  "ANNOUNCE far soon", :malformed                      => "ANNOUNCE far soon"
+  "WITHDRAW login-1 1 10.0.0.1 239.1.1.1", :wrong_peer => "WITHDRAW login-1 1 10.0.0.1 239.1.1.1"
+}

@@ -2,8 +2,8 @@
 // its peers a, b and c dial it, and it dials z.
 import tasks
 import server/scenarios {
-  checkpoint, close, listen_at, move_clock, power_loss, reload_config, run_command, send_sigterm,
-  set_disk_fault, start, wait, write_bytes,
+  checkpoint, count_writes_containing, close, listen_at, move_clock, power_loss, reload_config,
+  run_command, send_sigterm, set_disk_fault, start, wait, write_bytes,
 }
 
 const config_json = """
@@ -508,5 +508,67 @@ test "an update that's cut off by the end of its session is ignored" with scenar
     close("a")
     expect ask("PEERS").contains("a down")
     expect sources() == ["far 10.0.0.1 239.1.1.1 1 a"]
+  })
+}
+
+const secrets: List<Text> = [
+  "the-operators-secret",
+  "secret-of-a-and-m",
+  "secret-of-b-and-m",
+  "secret-of-c-and-m",
+  "secret-of-m-and-z",
+]
+
+test "a secret that's sent at the wrong time reaches no reply, listing, log or file"
+    with scenarios {
+  with_daemon(() => {
+    since = checkpoint()
+    join(["a", "b"])
+    listen_at("z", 9026)
+    expect_greeting()
+
+    // These go to a stranger's, an operator's, a peer's and a dialed connection.
+    line = each(
+      "HELLO c secret-of-c-and-m",
+      "HELLO c secret-of-c-and-m extra",
+      "HELLO a secret-of-c-and-m",
+      "hello c secret-of-c-and-m",
+      "LOGIN the-operators-secret",
+      "\tLogin\tthe-operators-secret",
+      "ANNOUNCE far 1HELLO c secret-of-c-and-m",
+      "LOGIN the-operators-secret".pad_end(600),
+    )
+    var said = ""
+    for connection in ["stranger", "operator", "a", "z"] { said.add(send(connection, "{line}\n")) }
+    reload_routes("{line}\n")
+
+    sign_in("auditor")
+    said.add(send("auditor", "DROPS\nSOURCES\nROUTES\nPEERS\n") + receive("b"))
+    expect said.contains(" a malformed ")
+    expect since.places_reached("peer a is up") == [:log]
+    for secret in secrets {
+      expect not said.contains(secret)
+      expect since.places_reached(secret).is_empty() and count_writes_containing(secret) == 0
+    }
+  })
+}
+
+test "a complaint about the config doesn't quote a secret" with scenarios {
+  (good, bad) = each(
+    (`"the-operators-secret"`, `"hunter2"`),
+    (`"the-operators-secret"`, `"hunter2 with some spaces"`),
+    (`"the-operators-secret"`, `hunter2-without-quotes`),
+    (`"the-operators-secret"`, `"hunter2-without-its-end`),
+    (`"the-operators-secret"`, `"hunter2-with-a-bad-\escape"`),
+    (`"the-operators-secret"`, `["hunter2-in-a-long-list"]`),
+    (`"secret-of-b-and-m"`, `"hunter2"`),
+    (`"secret": "secret-of-b-and-m"`, `"secert": "hunter2-is-misplaced"`),
+    (`"id": "b"`, `"id": "b", "secret": "hunter2-is-given-twice"`),
+  )
+  files: List<(Str, [u8])> = [("config.json", config_json.replace(good, bad)), ("routes", "")]
+  scenarios.run(main, autostart: false, files: files, () => {
+    result = run_command(arguments)
+    expect result.exit_code == 2 and result.stderr.contains("config.json")
+    expect not (result.stdout + result.stderr).contains("hunter2")
   })
 }
