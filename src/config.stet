@@ -21,17 +21,50 @@ pub type Secret = Text
 // Refreshes go out on a tick of one second, and a hold time has to have room for three.
 pub type HoldSeconds = Int where 3 <= it <= 86_400
 
-pub data Peer is Json { id: RpId, host: net.Host, port: net.Port, secret: Secret }
+pub data PeerInFile is Json { id: RpId, host: net.Host, port: net.Port, secret: Secret }
 
-pub data Config is Json {
+pub data ConfigFile is Json {
   id: RpId,
   operator_secret: Secret,
-  peers: List<Peer>,
+  peers: List<PeerInFile>,
   hold_seconds: HoldSeconds = 90,  // how long peers keep a local source that isn't refreshed
 }
 
+// These two have no format and keep their secrets private, so no other module can read, print or
+// encode one. All that it can do is check a guess, or ask for a greeting.
+pub type Peer {
+  pub readonly id: RpId,
+  pub readonly host: net.Host,
+  pub readonly port: net.Port,
+  secret: Secret,
+}
+
+pub type Config {
+  pub readonly id: RpId,
+  pub readonly peers: List<Peer>,
+  pub readonly hold_seconds: HoldSeconds,
+  operator_secret: Secret,
+}
+
+pub fn Config.new(file: ConfigFile) -> Config {
+  peers = file.peers.map(peer => Peer {
+    id: peer.id,
+    host: peer.host,
+    port: peer.port,
+    secret: peer.secret,
+  })
+
+  Config {
+    id: file.id,
+    peers,
+    hold_seconds: file.hold_seconds,
+    operator_secret: file.operator_secret,
+  }
+}
+
 pub fn load() -> Config {
-  config = settings.load(() => settings.read_json<Config>(cli.given<Options>().config.path()))
+  file = settings.load(() => settings.read_json<ConfigFile>(cli.given<Options>().config.path()))
+  config = Config.new(file)
   ids = config.peer_ids() + [config.id]
   if Set.of(ids).size != ids.size { fail settings.invalid("--config", "an id is used twice") }
   config
@@ -42,10 +75,23 @@ pub fn Config.peer_ids(self) -> List<RpId> { @peers.map(peer => peer.id) }
 // Of two peers, the one with the lower id dials, so they never race to open two sessions.
 pub fn Config.dials(self, peer: RpId) -> Bool { @id < peer }
 
-pub fn Config.admits_operator(self, secret: Str) -> Bool { is_same(secret, @operator_secret) }
+// The first line to send to a peer that we've dialed, which has its secret.
+pub fn Config.greeting(self, peer: Peer) -> Text { "HELLO {@id} {peer.secret}\n" }
+
+pub fn Config.admits_operator(self, secret: Str) -> Bool {
+  claim result == (sha256.sha256(secret) == sha256.sha256(@operator_secret))
+
+  is_same(secret, @operator_secret)
+}
 
 // Returns the peer with this id, if that is its secret and it's the one to dial.
 pub fn Config.admitted_peer(self, id: Str, secret: Str) -> RpId? {
+  claim if result is some(admitted) {
+    admitted == id and any each in @peers {
+      each.id == id and sha256.sha256(secret) == sha256.sha256(each.secret)
+    }
+  }
+
   peer = try @peers.first_where(each => each.id == id)
   if is_same(secret, peer.secret) and not @dials(peer.id) { peer.id } else { none }
 }

@@ -1,5 +1,5 @@
 // Values that several modules' tests use.
-import ./config { Config }
+import ./config { Config, ConfigFile, PeerInFile }
 import ./rp_id { RpId }
 import ./updates { HoldMs, Sequence, Source, Update }
 
@@ -36,13 +36,13 @@ pub const secret = "a-secret-for-tests"
 
 // The rendezvous point "m". Its peers a and b dial it, and it dials z.
 pub fn test_config() -> Config {
-  Config {
+  Config.new(ConfigFile {
     id: "m",
     operator_secret: secret,
     peers: [
-      config.Peer { id: "a", host: "127.0.0.1", port: 9001, secret },
-      config.Peer { id: "b", host: "127.0.0.1", port: 9002, secret },
-      config.Peer { id: "z", host: "127.0.0.1", port: 9026, secret },
+      PeerInFile { id: "a", host: "127.0.0.1", port: 9001, secret },
+      PeerInFile { id: "b", host: "127.0.0.1", port: 9002, secret },
+      PeerInFile { id: "z", host: "127.0.0.1", port: 9026, secret },
     ],
-  }
+  })
 }

@@ -75,6 +75,7 @@ pub fn run(config: Config, listener: net.ConnId) {
   // Nobody hears of an update before it's saved: the owner's last job before any output is a save.
   claim before Conns.wait_and_accept { last owner.ask(request) returned _ and request is :save }
   claim never uses network.io except [Conns.wait_and_accept, Conns.add, Conns.abort]
+  claim never uses Sessions.admit except [Sessions.handle_line]
 
   now = Clock.monotonic()
   var all = Sessions {
@@ -158,9 +159,13 @@ fn Sessions.accept(edit self, take connection: net.Conn) {
 }
 
 fn Sessions.greet(edit self, take dialed: dialer.Dialed) {
+  // A peer's secret only goes to the new session that was dialed for that peer.
+  claim before Config.greeting(_, peer) { identical(peer, old dialed.peer) }
+  claim before Sessions.send(_, id, _) { Sessions.add returned some(id) }
+
   dialer.Dialed { peer, connection } = take dialed
   id = @add(connection, :dialed(peer.id)) else return
-  @send(id, "HELLO {@config.id} {peer.secret}\n")
+  @send(id, @config.greeting(peer))
 }
 
 // Takes away a session's role. Every way of ending one goes through here.
@@ -221,13 +226,38 @@ fn Sessions.read_lines(edit self, id: SessionId) {
 
     session.last_heard = Clock.monotonic()
     line = session.lines.line().utf8_lossy()
-    match session.role {
-      :stranger => @identify(id, line)
-      :dialed(peer) => @expect_welcome(id, peer, line)
-      :operator => @run_command(id, line)
-      :peer(peer) => if line != "KEEPALIVE" { _ = @ask_owner(:receive(peer, line)) }
-      :closing => {}
+    @handle_line(id, line)
+  }
+}
+
+fn Sessions.handle_line(edit self, id: SessionId, line: Str) {
+  spec role = (old @sessions).get(id)?.role
+
+  // A line only gives a role to its own session, for the right secret or because we dialed it.
+  claim before Sessions.admit(_, admitted, new_role) {
+    admitted == id and match new_role {
+      :operator => Config.admits_operator returned true
+      :peer(peer) => role == :dialed(peer) or Config.admitted_peer returned some(peer)
+      else => false
     }
+  }
+
+  // Only an operator's line is run as a command, and a peer's only counts as that peer's.
+  claim before owner.ask(request) {
+    match request {
+      :command(_) => role == :operator
+      :receive(peer, _) => role == :peer(peer)
+      :set_routes(_) => false
+      else => true
+    }
+  }
+
+  match @sessions[id].role {
+    :stranger => @identify(id, line)
+    :dialed(peer) => @expect_welcome(id, peer, line)
+    :operator => @run_command(id, line)
+    :peer(peer) => if line != "KEEPALIVE" { _ = @ask_owner(:receive(peer, line)) }
+    :closing => {}
   }
 }
 
