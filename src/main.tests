@@ -403,6 +403,14 @@ test "an operator who doesn't read holds up only its own commands" with scenario
   })
 }
 
+test "an operator is disconnected after ten idle minutes" with scenarios {
+  with_daemon(() => {
+    wait(10m - 5s)
+    expect not write_bytes("operator", "", 1s).is_closed()
+    expect write_bytes("operator", "", 10s).is_closed()
+  })
+}
+
 test "a peer that connects late is told what it missed, once" with scenarios {
   with_daemon(() => {
     join(["a"])

@@ -18,7 +18,13 @@ shared type Observations {
   heard: List<(Text, Update)> = [],  // each update that has reached a peer, with the peer's id
 }
 
-shared port Watch = Observations { see_exchange, see_heard, withdrawn_stay_withdrawn, heard_by }
+shared port Watch = Observations {
+  see_exchange,
+  see_heard,
+  withdrawn_stay_withdrawn,
+  heard_by,
+  is_up,
+}
 
 fn Observations.see_exchange(edit self, exchange: Exchange) {
   for originator, known in exchange.caches {
@@ -30,6 +36,8 @@ fn Observations.see_exchange(edit self, exchange: Exchange) {
 
   @exchange = exchange
 }
+
+fn Observations.is_up(self, peer: RpId) -> Bool { @exchange?.connected.has(peer) else false }
 
 fn Observations.see_heard(edit self, peer: Str, update: Update) { @heard.push((peer, update)) }
 
@@ -144,6 +152,22 @@ test "an announcement that took a slow path doesn't restore its source" {
 
 test "whatever the network does, nothing is restored or heard twice" {
   _ = simulate(play_slow_path)
+}
+
+test "a peer that reads nothing for a minute loses its session, even if it keeps talking" {
+  duration = each(55s, 65s)
+  var deaf = scripted("b", []), feeder = scripted("a", [])
+  deaf.steps.push(Step { action: :limit_reads(0, 1000) })
+  feeder.steps.push(
+    test_peers.send(100, updates.lines(List.filled_by(5000, i => announcement(i + 1))))
+  )
+  for _ in 0..6 {
+    deaf.steps.push(test_peers.send(10_000, "KEEPALIVE\n"))
+    feeder.steps.push(test_peers.send(10_000, "KEEPALIVE\n"))
+  }
+
+  _ = with_peers(duration, [], [feeder, deaf], (_, _) => [], () => run_daemon() catch _ {})
+  expect Watch.is_up("a") and Watch.is_up("b") == (duration < 60s)
 }
 
 // With so few values, updates often collide.

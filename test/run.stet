@@ -1,4 +1,5 @@
-// Runs two copies of the built daemon on real sockets, with as many sources as one may announce.
+// Runs the built daemon on real sockets, with as many sources as one may announce, and with a peer
+// that falls as far behind as one may.
 //
 // It starts in an empty folder, with the program's path in PROGRAM and a free port in PORT.
 import exec
@@ -13,15 +14,19 @@ const max_sources = 100_000
 
 type Daemon { process: exec.Child, connection: net.Conn, lines: LineReader = LineReader.new(512) }
 
-fn start(id: Literal, port: net.Port, peer: Literal, peer_port: net.Port) -> Daemon {
-  io.save("{id}.routes", "{peer} {peer}\n")
+// Each peer is the next hop toward itself.
+fn start(id: Literal, port: net.Port, peers: [Str], peer_port: net.Port) -> Daemon {
+  io.save("{id}.routes", peers.map(peer => "{peer} {peer}\n").join(""))
+  entries = peers.map(peer => """
+    \{"id": "{peer}", "host": "127.0.0.1", "port": {peer_port}, "secret": "{secret}"}
+    """)
   io.save(
     "{id}.json",
     """
       \{
         "id": "{id}",
         "operator_secret": "{secret}",
-        "peers": [\{"id": "{peer}", "host": "127.0.0.1", "port": {peer_port}, "secret": "{secret}"}]
+        "peers": [{entries.join(", ")}]
       }
       """,
   )
@@ -86,12 +91,16 @@ fn Daemon.run_for_all_sources(edit self, verb: Str) {
 fn main() {
   port = settings.port("PORT") else panic("PORT isn't set")
   next_port = net.Port.of(port.number() + 1) else panic("there's no next port")
+  pass_the_most_sources(port, next_port)
+  leave_a_peer_behind(port, next_port)
+}
 
+fn pass_the_most_sources(port: net.Port, next_port: net.Port) {
   // b starts late, so it gets all of a's sources at once.
-  var a = start("a", port, "b", next_port)
+  var a = start("a", port, ["b"], next_port)
   a.run_for_all_sources("ANNOUNCE")
   check(a.ask("ANNOUNCE 10.9.0.1 239.1.1.1") == "ERR cache_full", "one more is refused")
-  var b = start("b", next_port, "a", port)
+  var b = start("b", next_port, ["a"], port)
   b.await_size("SOURCES", max_sources)
 
   a.run_for_all_sources("WITHDRAW")
@@ -109,4 +118,61 @@ fn main() {
 
   check(exec.stop(a.process, :term, 10s) is :exited(0), "a stops cleanly")
   check(exec.stop(b.process, :term, 10s) is :exited(0), "b stops cleanly")
+}
+
+// With long names and addresses, it takes fewer updates to fill a buffer.
+const long_id = "a-rendezvous-point-whose-id-is-about-as-long-as-any-id-can-be"
+const long_source = "2001:db8:1111:2222:3333:4444:5555:6666 ff0e:1111:2222:3333:4444:5555:6666:7777"
+
+fn join(port: net.Port, peer: Str) -> net.Conn {
+  connection = net.connect("127.0.0.1", port)
+  connection.add("HELLO {peer} {secret}\n")
+  connection
+}
+
+// Refreshes one source for just over a megabyte, and waits until the daemon has taken it all.
+fn Daemon.feed_megabyte(edit self, feeder: net.Conn, edit sequence: Int) {
+  var text = ""
+  while text.size < 1 << 20 {
+    sequence += 1
+    text.add("ANNOUNCE {long_id} {sequence} {long_source} 90000\n")
+  }
+
+  feeder.add(text)
+  @await_line("SOURCES", " {sequence} ")
+}
+
+fn Daemon.await_line(edit self, command: Str, part: Str) {
+  deadline = Clock.monotonic() + 30s
+  while not @list(command).any(line => line.contains(part)) {
+    check(Clock.monotonic() < deadline, "{command} comes to list {part}")
+    _ = tasks.sleep(5ms)
+  }
+}
+
+fn leave_a_peer_behind(port: net.Port, unused_port: net.Port) {
+  var daemon = start("m", port, [long_id, "deaf"], unused_port), sequence = 0
+  (feeder, deaf) = (join(port, long_id), join(port, "deaf"))
+  daemon.await_line("PEERS", "deaf up")
+
+  // It keeps talking, so that its session doesn't end for silence.
+  for _ in 0..63 {
+    deaf.add("KEEPALIVE\n")
+    daemon.feed_megabyte(feeder, edit sequence)
+  }
+
+  check(daemon.list("PEERS") == ["{long_id} up", "deaf up"], "a peer may be 63 MB behind")
+
+  // The sockets hold a few more megabytes than the daemon does.
+  for _ in 63..80 { daemon.feed_megabyte(feeder, edit sequence) }
+  check(daemon.list("PEERS") == ["{long_id} up", "deaf down"], "only that peer loses its session")
+
+  again = join(port, "deaf")
+  var lines = LineReader.new(512)
+  for start in ["WELCOME m", "ANNOUNCE {long_id} {sequence} "] {
+    has_line = tasks.limit_waits(30s, () => again.next_line(edit lines))
+    check(has_line and lines.line().starts_with(start), "it's told what it missed when it's back")
+  }
+
+  check(exec.stop(daemon.process, :term, 10s) is :exited(0), "m stops cleanly")
 }
