@@ -22,3 +22,11 @@ test shown {
   "ANNOUNCE far soon", :malformed                      => "ANNOUNCE far soon"
   "WITHDRAW login-1 1 10.0.0.1 239.1.1.1", :wrong_peer => "WITHDRAW login-1 1 10.0.0.1 239.1.1.1"
 }
+
+test "the latest 100,000 drops of a reason are kept" { expect DropLog.new().room == 100_000 }
+
+test "the longest update is shown whole" {
+  source = "2001:db8:1111:2222:3333:4444:5555:6666 ff0e:1111:2222:3333:4444:5555:6666:7777"
+  line = "ANNOUNCE {"x".repeat(63)} {Int.max_value()} {source} 86400000"
+  expect shown(line, :no_route) == line
+}

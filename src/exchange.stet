@@ -30,6 +30,8 @@ pub type Exchange {
     every _, entry in known.entries { 0 <= entry.arrival.serial < @next_serial }
   }
 
+  claim every _, known in @caches { known.room == 200_000 }
+
   // Nothing lowers the sequence number that an announcement has to exceed. So none is accepted
   // twice, or after a withdrawal that has the same number or a greater one.
   claim every method {

@@ -75,6 +75,18 @@ test "a peer that was down gets what it missed and still stands, and nothing twi
   expect exchange.connect("b", at(5s)).is_empty()
 }
 
+test "an originator that has used over half of its room gets back what has ended" {
+  var exchange = connected_exchange()
+  for i in 0..=100_000 {
+    host = Source { ..source(0), address: :v4(u32(i)) }
+    _ = exchange.receive("a", Update { ..withdrawal(i + 1), source: host }, at(0s))
+  }
+
+  exchange.forget_ended(at(0s))
+  expect exchange.caches["far"].entries.is_empty()
+  expect exchange.receive("a", announcement(100_001), at(0s)) fails :stale
+}
+
 // ## A model
 // It keeps the whole history, and answers from SPEC.md's words. There's one originator, "far".
 

@@ -291,6 +291,33 @@ test "a local source is announced, refreshed and withdrawn, with rising numbers"
   })
 }
 
+test "local sources that are due together are each refreshed once at every peer" with scenarios {
+  with_daemon(() => {
+    join(["a", "b"])
+    first = originate("ANNOUNCE 10.9.0.1 239.1.1.1")
+    _ = originate("ANNOUNCE 10.9.0.2 239.1.1.1")
+    wait(4s)
+    expect receive(each("a", "b"))
+      == List
+        .filled_by(4, i => "ANNOUNCE m {first + i} 10.9.0.{i % 2 + 1} 239.1.1.1 9000\n")
+        .join("")
+  })
+}
+
+test "a local source is held for 90 seconds by default, and is listed with what's left"
+    with scenarios {
+  files: List<(Str, [u8])> = [
+    ("config.json", config_json.replace(`"hold_seconds": 9,`, "")),
+    ("routes", ""),
+  ]
+  scenarios.run(main, settings: arguments.words().list(), files: files, () => {
+    sign_in("operator")
+    _ = originate("ANNOUNCE 10.9.0.1 239.1.1.1")
+    wait(10s)
+    expect ask("SOURCES").words().last()?.to_int() is some(left) and 79_500 < left <= 80_000
+  })
+}
+
 test "operators who announce at once get different numbers, which a peer sees in order"
     with scenarios {
   with_daemon(() => {
@@ -506,6 +533,19 @@ test "updates still flow while the disk is bad, and are saved once it's better" 
     join(["a"])
     _ = send("a", announce(5))
     expect drops() == ["1 a stale {announce(5).trim()}"]
+  })
+}
+
+test "a failed save is tried again after five seconds" with scenarios {
+  with_daemon(() => {
+    join(["a"])
+    since = checkpoint()
+    set_disk_fault(:full)
+    _ = send("a", withdraw(5))
+    wait(4s)
+    expect since.log_lines().count(line => line.contains("weren't saved")) == 1
+    wait(2s)
+    expect since.log_lines().count(line => line.contains("weren't saved")) == 2
   })
 }
 

@@ -66,6 +66,8 @@ pub fn ask(take request: Request) -> Reply { mailbox.call(Owner, request) }
 pub fn run(take state: State) { mailbox.serve(Owner, request => state.handle(request)) }
 
 pub fn State.handle(edit self, take request: Request) -> Reply {
+  claim before State.handle_at(_, _, now) { last Clock.monotonic returned time and time == now }
+
   @handle_at(request, Clock.monotonic())
 }
 
@@ -123,7 +125,7 @@ fn State.handle_at(edit self, take request: Request, now: MonotonicTime) -> Repl
   claim match old request {
     :connect(peer) => Exchange.connect(peer: peer, now: now) called
     :disconnect(peer) => Exchange.disconnect(peer: peer) called
-    :tick => Exchange.refresh(now: now) called
+    :tick => Exchange.forget_ended(now: now) called and Exchange.refresh(now: now) called
     :save => any Saver.save(_, exchange) returned _ { identical(exchange, @exchange) }
     :command(:announce(source)) => Exchange.announce(source: source, now: now) called
     :command(:withdraw(source)) => Exchange.withdraw(source: source, now: now) called

@@ -122,7 +122,8 @@ fn pass_the_most_sources(port: net.Port, next_port: net.Port) {
 
 // With long names and addresses, it takes fewer updates to fill a buffer.
 const long_id = "a-rendezvous-point-whose-id-is-about-as-long-as-any-id-can-be"
-const long_source = "2001:db8:1111:2222:3333:4444:5555:6666 ff0e:1111:2222:3333:4444:5555:6666:7777"
+const long_group = "ff0e:1111:2222:3333:4444:5555:6666:7777"
+const long_source = "2001:db8:1111:2222:3333:4444:5555:6666 {long_group}"
 
 fn join(port: net.Port, peer: Str) -> net.Conn {
   connection = net.connect("127.0.0.1", port)
@@ -152,7 +153,17 @@ fn Daemon.await_line(edit self, command: Str, part: Str) {
 
 fn leave_a_peer_behind(port: net.Port, unused_port: net.Port) {
   var daemon = start("m", port, [long_id, "deaf"], unused_port), sequence = 0
-  (feeder, deaf) = (join(port, long_id), join(port, "deaf"))
+  feeder = join(port, long_id)
+
+  // What it misses before it connects, which is about 14 MB, doesn't count against it.
+  for _ in 0..90_000 {
+    sequence += 1
+    address = "2001:db8:1111:2222:3333:4444:{(sequence >> 16).hex(4)}:{(sequence & 0xffff).hex(4)}"
+    feeder.add("WITHDRAW {long_id} {sequence} {address} {long_group}\n")
+  }
+
+  daemon.feed_megabyte(feeder, edit sequence)
+  deaf = join(port, "deaf")
   daemon.await_line("PEERS", "deaf up")
 
   // It keeps talking, so that its session doesn't end for silence.
