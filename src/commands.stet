@@ -43,11 +43,7 @@ pub fn list_sources(exchange: Exchange, now: MonotonicTime) -> Text {
 fn source_lines(exchange: Exchange, now: MonotonicTime) -> List<Text> {
   // Each active source is listed, and nothing else is.
   claim every originator, known in exchange.caches {
-    every source, entry in known.entries {
-      if entry.hold_left(now) is some(left) {
-        result.has(source_line(originator, source, entry, left))
-      }
-    }
+    every source, entry in known.entries { is_listed(result, originator, source, entry, now) }
   }
 
   claim every line in result {
@@ -60,7 +56,18 @@ fn source_lines(exchange: Exchange, now: MonotonicTime) -> List<Text> {
 
   var lines = List<Text>()
   for originator, known in exchange.caches {
+    invariant every done, cache in exchange.caches {
+      _rest.has(done)
+        or every source, entry in cache.entries { is_listed(lines, done, source, entry, now) }
+    }
+
+    spec earlier = lines
     for source, entry in known.entries {
+      invariant every line in earlier { lines.has(line) }
+      invariant every done, seen in known.entries {
+        _rest.has(done) or is_listed(lines, originator, done, seen, now)
+      }
+
       left = entry.hold_left(now) else continue
       lines.push(source_line(originator, source, entry, left))
     }
@@ -68,6 +75,21 @@ fn source_lines(exchange: Exchange, now: MonotonicTime) -> List<Text> {
 
   lines.sort()
   lines
+}
+
+// Whether the lines have this entry, if it's active.
+spec fn is_listed(
+  lines: [Text],
+  originator: RpId,
+  source: Source,
+  entry: Entry,
+  now: MonotonicTime,
+) -> Bool {
+  if entry.hold_left(now) is some(left) {
+    lines.has(source_line(originator, source, entry, left))
+  } else {
+    true
+  }
 }
 
 fn source_line(originator: RpId, source: Source, entry: Entry, left: HoldMs) -> Text {

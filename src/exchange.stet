@@ -25,11 +25,13 @@ pub type Exchange {
   next_serial: Int = 0,
   first_missed: Map<RpId, Int> = Map(),
 }
+  // So a peer that goes down now has missed nothing, and will miss whatever is accepted next.
   claim @next_serial >= 0 and every _, serial in @first_missed { serial <= @next_serial }
   claim every _, known in @caches {
     every _, entry in known.entries { 0 <= entry.arrival.serial < @next_serial }
   }
 
+  // Each originator has the room that NOTES.md gives.
   claim every _, known in @caches { known.room == 200_000 }
 
   // Nothing lowers the sequence number that an announcement has to exceed. So none is accepted
@@ -43,6 +45,7 @@ pub type Exchange {
   }
 
   claim every method except [connect, disconnect] { identical(@connected, old @connected) }
+  claim every method except [announce, withdraw, refresh] { identical(@local, old @local) }
 
   // Only a reload changes the routes.
   claim every method except [set_routes] { identical(@routes, old @routes) }
@@ -115,6 +118,15 @@ pub spec fn Exchange.is_local_forward(self, forward: Forward) -> Bool {
   forward.update.originator == @id and every peer: RpId {
     forward.peers.has(peer) == (@connected.has(peer) and peer != @id)
   }
+}
+
+// Whether the update has just become its source's entry, as one from this sender.
+pub spec fn Exchange.has_new_entry(self, before: Exchange, update: Update, sender: RpId) -> Bool {
+  @entry(update.originator, update.source) is some(entry)
+    and before.entry(update.originator, update.source) != entry
+    and entry.sequence == update.sequence
+    and entry.arrival.sender == sender
+    and (entry.state is :withdrawn) == (update.change is :withdraw)
 }
 
 // Whether the peer is down, and has yet to be told of this entry.
@@ -295,12 +307,7 @@ pub fn Exchange.receive(edit self, sender: RpId, update: Update, now: MonotonicT
   }
 
   // It's kept for the peers that are down, unless it's a withdrawal that finds no room.
-  claim if succeeds and fits {
-    @entry(update.originator, update.source) is some(entry)
-      and (old self).entry(update.originator, update.source) != entry
-      and entry.arrival.sender == sender
-      and (entry.state is :withdrawn) == (update.change is :withdraw)
-  }
+  claim if succeeds and fits { @has_new_entry(old self, update, sender) }
 
   // A drop gets the reason that README.md gives for it.
   spec next_hop_before = (old @routes).get(update.originator)
@@ -365,6 +372,8 @@ pub fn Exchange.announce(edit self, source: Source, now: MonotonicTime) -> Forwa
     every peer in result.peers { @uses_up(old self, peer, result.update) }
   }
 
+  claim if succeeds { @has_new_entry(old self, result.update, @id) }
+
   // It's next due when a third of its hold time has passed.
   claim if succeeds {
     @local.get(source) == now + @hold * 1ms / 3
@@ -390,6 +399,7 @@ pub fn Exchange.withdraw(edit self, source: Source, now: MonotonicTime) -> Forwa
     and result.update.source == source
     and result.update.change is :withdraw
   claim not @local.has(source) and not @is_active(@id, source, now)
+  claim if (old self).has_room(@id, source) { @has_new_entry(old self, result.update, @id) }
   claim every other: Source {
     other == source
       or (@local.get(other) == (old @local).get(other)

@@ -9,7 +9,7 @@ import ./reason { Reason }
 import ./routes { Routes }
 import ./rp_id { RpId }
 import ./saved { Saver }
-import ./updates { Source }
+import ./updates { Source, Update }
 
 pub type Request =
   | command(Command)
@@ -77,6 +77,15 @@ fn State.handle_at(edit self, take request: Request, now: MonotonicTime) -> Repl
     @exchange.routes,
     if old request is :set_routes(routes) { routes } else { old @exchange.routes },
   )
+
+  // No request makes it possible again to accept an old announcement, or to send one a second time.
+  claim every peer: RpId {
+    every update: Update {
+      @exchange.latest(update.originator, update.source)
+          >= (old @exchange).latest(update.originator, update.source)
+        and (not @exchange.may_tell(peer, update) or (old @exchange).may_tell(peer, update))
+    }
+  }
 
   // Only a line from the next hop starts, ends or refreshes another originator's sources.
   claim every originator: RpId {
