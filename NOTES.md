@@ -18,6 +18,7 @@
 - A source is a host, a multicast group of the same IP version, and an originator. Two originators of one host and group have separate entries.
 - A withdrawal wins over an announcement with the same number. It's recorded and forwarded even if its source isn't known.
 - A reload, or the loss of a session, removes no sources. They stay until they expire.
+- A peer that was down isn't told of a withdrawal that found no room or has been cleared since. The source expires there.
 - An announcement that's forwarded late carries only what's left of its hold time.
 - A rendezvous point may have 100,000 local sources, and then `ANNOUNCE` answers `ERR cache_full`. Each originator has room for 200,000 entries, counting those that have ended.
 - Each originator has a floor, which an update has to exceed if its source has no entry. Past 100,000 entries, the ended ones are cleared and the floor rises to their highest number. A withdrawal that finds no room raises it too. At a restart it becomes the highest number ever accepted from that originator.
@@ -28,4 +29,4 @@
 - An id is 1 to 63 letters, digits, dots, colons or dashes, and is case-sensitive.
 - A line may have 512 bytes, counting its LF or CR LF. A longer one closes its connection, and if a peer sent it, it's listed as a `malformed` drop. A first line without the right secret closes its connection too. Any other bad line doesn't. An unfinished last line is ignored.
 - A connection has 5 seconds to say who it is, and if 256 haven't yet, the oldest makes room. At most 64 operators are signed in at once, and one that's idle for 10 minutes is disconnected.
-- A peer's new session replaces its old one. A peer that falls 64 MB behind loses its session, and so does any connection that reads nothing of its output for a minute. A peer that can't be reached is dialed at least every 10 seconds or so.
+- A peer's new session replaces its old one. A peer that falls 64 MB behind, on top of what it had missed when it connected, loses its session, and so does any connection that reads nothing of its output for a minute. A peer that can't be reached is dialed at least every 10 seconds or so.

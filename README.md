@@ -53,9 +53,9 @@ Peers and operators use the same port, and send lines of words. An operator star
 | `own_source` | This rendezvous point is the originator |
 | `withdrawn` | The source was withdrawn at this sequence number or a greater one |
 | `duplicate` | It has been accepted already |
-| `stale` | A later update of the source was accepted, or the number is under the originator's floor (NOTES.md) |
+| `stale` | A later update of the source was accepted, or the number doesn't exceed the originator's floor (NOTES.md) |
 | `cache_full` | The originator has too many sources |
-| `malformed` | The line isn't an update |
+| `malformed` | The line isn't an update, or is too long |
 
 ## Between peers
 The peer whose id sorts first dials, and sends `HELLO its-id secret`. The other answers `WELCOME its-id`. Then either may send:
@@ -67,11 +67,18 @@ The peer whose id sorts first dials, and sends `HELLO its-id secret`. The other 
 An originator numbers all its updates from one rising counter, and each refresh has a new number. A keepalive goes out every 10 seconds, and 30 seconds of silence end a session.
 
 ## What's proved, and what's tested
-These are proved of the rules in src/exchange.stet and src/cache.stet, within one run of the daemon:
-- An update from a peer that isn't the next hop is refused, and changes nothing. An announcement from the next hop is accepted exactly when its number is new and there's room for it.
-- A withdrawal from the next hop removes its source, unless that has a greater number. No announcement whose number is no greater restores it, even after its entry has been cleared to make room.
-- An accepted announcement makes its source active for exactly its hold time. An update that's dropped, or is about another source, doesn't extend that.
-- An announcement from a peer is accepted at most once, and is then addressed to just the connected peers other than its sender.
-- An originator's cache never grows past its limit.
+The numbers are those of the rules in NOTES.md. Most of the proofs are about the task that owns the cache (src/owner.stet and what it calls), from a peer's line or an operator's command to the updates and answers that result. They take parsing and the wording of each line as given.
 
-The rest is only tested. That includes the secrets, parsing and reloading, writing each update to the right sockets, what a peer is told when it connects late, local sources, the listings and the reasons for drops, timeouts, and that a withdrawal outlasts a restart. The tests compare the rules with a plain model, script peers on a faulty network while checking at every step that withdrawn sources stay withdrawn, run three daemons on simulated machines, and pass 100,000 sources between two real ones.
+| Rule | Proved | Only tested |
+|-|-|-|
+| 1. Next hop | An update from any other peer is refused, and changes no source. An announcement from the next hop is accepted exactly when its number is new and there's room. The owner uses the routes that it was last given, and nothing else changes them | Reading the routes file, and handing it to the owner on SIGHUP |
+| 2. Withdrawals | A withdrawal from the next hop removes its source, unless that has a greater number. No announcement whose number is no greater restores it, even after its entry has been cleared. A withdrawn local source isn't refreshed | |
+| 2 and 4, across a restart | The last thing that the sessions' loop asks of the owner before it writes to any socket is a save. That has every originator's number written, unless a write fails, times out or recently did. A run that starts from those numbers refuses all the announcements that the last one would have refused as old | That the store keeps what's written and that startup reads it back, and what happens when the disk fails |
+| 3. Hold times | A peer's accepted announcement makes its source active for exactly its hold time. Only another accepted update of that source changes that, and no reload, connect, disconnect, tick or command does. `SOURCES` has a line for each active source, and for no other. A tick refreshes each local source that's due and still has its entry | That ticks come every second, and the columns of a listing |
+| 4. Forwarding | An accepted update is addressed to just the connected peers other than its sender, and a local one to all of them. A peer that connects is given just the cached updates that came from others while it was down and haven't expired, with what's left of their hold times. No announcement is addressed to a peer twice, in any number of sessions | Writing each update to the right sockets, and telling the owner when a session starts or ends |
+| 5. Drops | Each line of a peer's that reaches the owner is either accepted or recorded once, with the reason in the table above. A drop is only pushed out by newer ones of its reason, once they fill their room. `DROPS` lists just those that are kept and come after its number | Their order, what's shown of the line, and lines that are too long |
+| 6. Secrets | A line only signs its session in if a secret's check has passed, or if we dialed that peer. A check only passes for a word that has that one's SHA-256. Only an operator's line is run as a command, and a peer's line only counts as that peer's. The compiler also checks that only src/config.stet can read a loaded secret, and that its greeting is only used on a connection that we've dialed | That a session starts as a stranger and keeps its role between lines, and that no reply, listing, log line or saved file quotes a secret that was sent or a bad config |
+
+It's also proved that an originator's cache never has over 200,000 entries. Timeouts and the limits on lines, connections and unsent output are only tested. The proofs assume that Stet's libraries work as they say, and don't rule out a panic.
+
+The tests compare the rules with a plain model, and run three daemons on simulated machines. They script peers on a faulty network, and on a disk that loses power, while checking at every step that nothing is restored and, with the disk, that nothing is heard before it's saved. The gate tries only a sample of those faults, and `stet test --for 5m` tries more. test/run.stet passes 100,000 sources between two real daemons, and lets a peer fall 64 MB behind.
