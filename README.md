@@ -67,7 +67,7 @@ The peer whose id sorts first dials, and sends `HELLO its-id secret`. The other 
 An originator numbers all its updates from one rising counter, and each refresh has a new number. A keepalive goes out every 10 seconds, and 30 seconds of silence end a session.
 
 ## What's proved, and what's tested
-The numbers are those of the rules in NOTES.md. Most of the proofs are about the task that owns the cache (src/owner.stet and what it calls), from a peer's line or an operator's command to the updates and answers that result. They take parsing and the wording of each line as given.
+The numbers are those of the rules in NOTES.md. Most of the proofs are about the task that owns the cache (src/owner.stet and what it calls), from a peer's line or an operator's command to the updates and answers that result. Parsing a line, and writing updates and listings out as text, are only tested.
 
 | Rule | Proved | Only tested |
 |-|-|-|

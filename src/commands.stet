@@ -36,11 +36,7 @@ pub fn list_routes(routes: Routes) -> Text {
   listing(routes.map((originator, next_hop) => "{originator} {next_hop}").sorted())
 }
 
-pub fn list_sources(exchange: Exchange, now: MonotonicTime) -> Text {
-  listing(source_lines(exchange, now))
-}
-
-fn source_lines(exchange: Exchange, now: MonotonicTime) -> List<Text> {
+pub fn source_lines(exchange: Exchange, now: MonotonicTime) -> List<Text> {
   // Each active source is listed, and nothing else is.
   claim every originator, known in exchange.caches {
     every source, entry in known.entries { is_listed(result, originator, source, entry, now) }
@@ -102,7 +98,7 @@ pub fn list_drops(drops: [Drop]) -> Text {
   )
 }
 
-fn listing(lines: [Text]) -> Text {
+pub fn listing(lines: [Text]) -> Text {
   var text = "OK {lines.size}\n"
   for line in lines { text.add("{line}\n") }
   text

@@ -111,7 +111,7 @@ fn State.handle_at(edit self, take request: Request, now: MonotonicTime) -> Repl
   }
 
   claim if old request is :command(:sources) {
-    result.answer == commands.list_sources(@exchange, now)
+    result.answer == commands.listing(commands.source_lines(@exchange, now))
   }
 
   // Whatever is accepted is passed on to be sent, once, and nothing else is.
@@ -202,7 +202,7 @@ fn State.run_command(edit self, command: Command, now: MonotonicTime) -> Reply {
     :withdraw(source) => originated(@exchange.withdraw(source, now))
     :peers => Reply { answer: commands.list_peers(@peers, @exchange.connected) }
     :routes => Reply { answer: commands.list_routes(@exchange.routes) }
-    :sources => Reply { answer: commands.list_sources(@exchange, now) }
+    :sources => Reply { answer: commands.listing(commands.source_lines(@exchange, now)) }
     :drops(after) => Reply { answer: commands.list_drops(@drops.after(after)) }
   }
 }

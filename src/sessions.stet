@@ -170,6 +170,8 @@ fn Sessions.greet(edit self, take dialed: dialer.Dialed) {
 
 // Takes away a session's role. Every way of ending one goes through here.
 fn Sessions.retire(edit self, id: SessionId) {
+  claim @only_closes_since(old self)
+
   :peer(peer) = replace(edit @sessions[id].role, :closing) else return
   Log.line("peer {peer} is down")
   @peers.swap_remove(peer)
@@ -183,25 +185,53 @@ fn Sessions.close(edit self, id: SessionId) {
 }
 
 fn Sessions.abort(edit self, id: SessionId) {
+  claim @only_closes_since(old self)
+
   @retire(id)
   @connections.abort(id)
 }
 
 fn Sessions.refuse(edit self, id: SessionId, reason: Str) {
+  claim @only_closes_since(old self)
+
   @send(id, "ERR {reason}\n")
   @close(id)
 }
 
 fn Sessions.send(edit self, id: SessionId, text: Str) {
+  claim @only_closes_since(old self)
+
   if @connections.send(id, text) is :full { @abort(id) }
+}
+
+// Whether each session has kept its role, or is closing.
+spec fn Sessions.only_closes_since(self, before: Sessions) -> Bool {
+  every id, session in @sessions {
+    session.role is :closing or before.sessions.get(id)?.role == session.role
+  }
+}
+
+// The same, apart from the roles that `admit` has given.
+spec fn Sessions.only_admits_since(self, before: Sessions) -> Bool {
+  every id, session in @sessions {
+    session.role is :closing
+      or before.sessions.get(id)?.role == session.role
+      or Sessions.admit(id: id, role: session.role) called
+  }
 }
 
 // Passes a request to the owner, sends the updates that result, and returns its answer.
 fn Sessions.ask_owner(edit self, take request: owner.Request) -> Text {
+  claim @only_closes_since(old self)
+
   reply = owner.ask(request)
   for forward in reply.forwards {
+    invariant @only_closes_since(old self)
+
     line = "{forward.update.line()}\n"
     for peer in forward.peers {
+      invariant @only_closes_since(old self)
+
       // An earlier line may have ended the peer's session.
       if @peers.get(peer) is some(id) { @send(id, line) }
     }
@@ -242,6 +272,8 @@ fn Sessions.handle_line(edit self, id: SessionId, line: Str) {
     }
   }
 
+  claim @only_admits_since(old self)
+
   // Only an operator's line is run as a command, and a peer's only counts as that peer's.
   claim before owner.ask(request) {
     match request {
@@ -271,6 +303,8 @@ fn Sessions.refuse_long_line(edit self, id: SessionId) {
 }
 
 fn Sessions.identify(edit self, id: SessionId, line: Str) {
+  claim @only_admits_since(old self)
+
   match line.words().list() {
     ["LOGIN", secret] if @config.admits_operator(secret) => {
       if @sessions.count((_, session) => session.role is :operator) >= max_operators {
@@ -289,6 +323,10 @@ fn Sessions.identify(edit self, id: SessionId, line: Str) {
 }
 
 fn Sessions.admit(edit self, id: SessionId, take role: Role) {
+  claim every other, session in @sessions {
+    session.role == if other == id { old role } else { (old @sessions)[other].role }
+  }
+
   @sessions[id].role = role
   @sessions[id].is_trusted = true
 }
@@ -301,10 +339,17 @@ fn Sessions.expect_welcome(edit self, id: SessionId, peer: RpId, line: Str) {
 
 // A peer has one session. It only opens another if it has lost the first, so the new one wins.
 fn Sessions.establish(edit self, id: SessionId, peer: RpId) {
+  claim @only_admits_since(old self)
+
   if @peers.get(peer) is some(earlier) { @abort(earlier) }
   Log.line("peer {peer} is up")
   @admit(id, :peer(peer))
   @peers[peer] = id
+  @send_missed(id, peer)
+}
+
+fn Sessions.send_missed(edit self, id: SessionId, peer: RpId) {
+  claim @only_closes_since(old self)
 
   missed = @ask_owner(:connect(peer))
   @connections.set_max_unsent(id, missed.size + max_unsent_to_peer)
