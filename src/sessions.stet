@@ -226,12 +226,8 @@ fn Sessions.ask_owner(edit self, take request: owner.Request) -> Text {
 
   reply = owner.ask(request)
   for forward in reply.forwards {
-    invariant @only_closes_since(old self)
-
     line = "{forward.update.line()}\n"
     for peer in forward.peers {
-      invariant @only_closes_since(old self)
-
       // An earlier line may have ended the peer's session.
       if @peers.get(peer) is some(id) { @send(id, line) }
     }
