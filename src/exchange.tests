@@ -87,6 +87,29 @@ test "an originator that has used over half of its room gets back what has ended
   expect exchange.receive("a", announcement(100_001), at(0s)) fails :stale
 }
 
+test "a peer that clears its ended entries while it catches up still takes every source" {
+  var far = Exchange.new("far", 90_000, Map(), Map())
+  var near = Exchange.new("m", 90_000, Map.of_pairs([("far", "far")]), Map())
+  _ = far.connect("m", at(0s))
+  _ = near.receive("far", far.announce(source(1), at(0s)).update, at(0s))
+  for i in 1..100_000 {
+    host = Source { ..source(0), address: :v4(u32(i)) }
+    _ = near.receive("far", far.withdraw(host, at(0s)).update, at(0s))
+  }
+
+  // The oldest entry gets the newest number, and the next new one makes the peer clear its cache.
+  far.disconnect("m")
+  _ = far.announce(source(2), at(0s))
+  _ = far.announce(source(3), at(0s))
+  _ = far.withdraw(source(1), at(0s))
+  for update in far.connect("m", at(0s)) {
+    expect near.receive("far", update, at(0s)) succeeds
+    near.forget_ended(at(0s))
+  }
+
+  expect [u16(1), 2, 3].filter(host => near.is_active("far", source(host), at(0s))) == [2, 3]
+}
+
 // ## A model
 // It keeps the whole history, and answers from SPEC.md's words. There's one originator, "far".
 
