@@ -167,6 +167,16 @@ pub spec fn has_no_source_twice(list: [Update]) -> Bool {
   }
 }
 
+// Whether each originator's updates come in the order of their numbers. A peer's floor may rise to
+// any number that it has been sent, and it would then refuse a lower one that came later.
+pub spec fn is_in_order(list: [Update]) -> Bool {
+  every i in 0..list.size {
+    every j in 0..i {
+      list[j].originator != list[i].originator or list[j].sequence <= list[i].sequence
+    }
+  }
+}
+
 pub fn Exchange.is_active(self, originator: RpId, source: Source, now: MonotonicTime) -> Bool {
   @caches.get(originator) is some(known) and known.is_active(source, now)
 }
@@ -213,6 +223,7 @@ pub fn Exchange.connect(edit self, peer: RpId, now: MonotonicTime) -> List<Updat
   claim every update in result { (old self).owes_update(peer, update, now) }
   claim has_no_source_twice(result)
   claim every update in result { @uses_up(old self, peer, update) }
+  claim is_in_order(result)
 
   var missed = List<Update>()
   if not @connected.add(peer) { return missed }
