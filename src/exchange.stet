@@ -253,6 +253,7 @@ pub fn Exchange.connect(edit self, peer: RpId, now: MonotonicTime) -> List<Updat
     }
   }
 
+  missed.sort_by_int(update => update.sequence)
   missed
 }
 
