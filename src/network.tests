@@ -90,3 +90,25 @@ test "a rendezvous point that restarts has its sources back by the next refresh"
     expect ids.all(id => has_source(id))
   })
 }
+
+// Runs a command at a for each of so many sources, which all have to be answered with OK.
+fn run_for_sources(verb: Str, count: Size) {
+  commands = List.filled_by(count, i => "{verb} 10.8.{i >> 8}.{i & 255} 239.1.1.1")
+  expect ask("a", commands.join("\n")).count(line => line.starts_with("OK ")) == count
+}
+
+test "sources that are withdrawn just before a stop are gone at a peer that was busy"
+    with scenarios {
+  with_triangle(() => {
+    run_for_sources("ANNOUNCE", 2000)
+    wait(100ms)
+    expect ask("b", "SOURCES")[0] == "OK 2001"
+
+    // That's more withdrawals than a socket holds.
+    host("b").pause(1s)
+    run_for_sources("WITHDRAW", 2000)
+    host("a").send_sigterm()
+    wait(2s)
+    expect ask("b", "SOURCES")[0] == "OK 1" and ask("c", "SOURCES")[0] == "OK 1"
+  })
+}
