@@ -3,7 +3,7 @@
 import tasks
 import server/scenarios {
   checkpoint, count_writes_containing, close, listen_at, move_clock, power_loss, reload_config,
-  run_command, send_sigterm, set_disk_fault, start, wait, write_bytes,
+  run_command, send_sigterm, set_disk_fault, start, wait, write_bytes, write_bytes_until,
 }
 
 const config_json = """
@@ -478,6 +478,49 @@ test "a withdrawal that anyone has heard of outlasts any failure" with scenarios
       expect receive("b") == announce(6, host: 2)
       expect sources() == ["far 10.0.0.2 239.1.1.1 6 a"]
     }
+  })
+}
+
+// A socket holds about 1,500 updates, and a save may take up to 2 seconds.
+type Hundreds = Int where 1 <= it <= 30
+type Tenths = Int where 0 <= it <= 15
+
+// Stops the daemon, and returns all that b is sent, if it only starts to read after the delay.
+fn stop_while_b_is_busy(delay: Duration) -> Text {
+  (_, reply) = tasks.all(send_sigterm, () => {
+    _ = tasks.sleep(delay)
+    write_bytes_until("b", "", 20s, so_far => so_far.is_closed())
+  })
+
+  reply.bytes().utf8_lossy().replace("KEEPALIVE\n", "")
+}
+
+test "whenever the daemon is stopped, a peer is sent all that it had accepted" (
+  size: Hundreds,
+  save_time: Tenths,
+  stop_after: Tenths,
+  read_after: Tenths,
+) with scenarios {
+  with_daemon(() => {
+    join(["a", "b"])
+    set_disk_fault(:slow(save_time * 100ms), optional: true)
+    script = List
+      .filled_by(size * 100, i => if i % 3 == 0 { withdraw(i + 1) } else { announce(i + 1) })
+      .join("")
+    _ = write_bytes("a", script, 0s)
+    wait(stop_after * 100ms)
+    since = checkpoint()
+    heard = stop_while_b_is_busy(read_after * 100ms)
+    expect since.exit_codes() == [0]
+
+    // The next run only accepts the updates that the first one didn't.
+    set_disk_fault(:ok)
+    start([])
+    for peer in ["a", "b"] { close(peer) }
+    join(["a", "b"])
+    _ = send("a", script)
+    rest = receive("b")
+    expect heard.size + rest.size == script.size and heard + rest == script
   })
 }
 
