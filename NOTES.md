@@ -23,6 +23,7 @@
 - A rendezvous point may have 100,000 local sources, and then `ANNOUNCE` answers `ERR cache_full`. Each originator has room for 200,000 entries, counting those that have ended.
 - Each originator has a floor, which an update has to exceed if its source has no entry. Past 100,000 entries, the ended ones are cleared and the floor rises to their highest number. A withdrawal that finds no room raises it too. At a restart it becomes the highest number ever accepted from that originator.
 - Our own sequence numbers start above both the saved one and the date in microseconds. An originator whose numbers go back is ignored until they catch up, or until its peers' data folders are removed.
+- At SIGTERM or SIGINT, the daemon takes no more updates, and gives its peers 5 seconds to read those that it has accepted. It logs each peer that hasn't closed its session by then.
 - Stopping the daemon doesn't withdraw its local sources, and it doesn't remember them. They expire at its peers unless they're announced again.
 - The latest 100,000 drops of each reason are kept, in memory. A gap in their numbers shows that some were forgotten.
 - A `malformed` drop's line is cut off after `HELLO` or `LOGIN`, in any case, since a secret may follow.

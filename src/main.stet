@@ -32,22 +32,33 @@ fn main() {
 
   with saved_state.Store = database.open_in(options.data.path()) {
     listener = net.listen(options.listen.host, options.listen.port)
-    _ = database.upkeep().run(() => sockets.until_signal([:term, :int], 5s, () => {
-      Console.line("listening on {options.listen}")
-      serve(configured, listener.id(), routes_file, first_routes)
-    }))
+    database.upkeep()
+      .run(() => serve(configured, options.listen, listener.id(), routes_file, first_routes))
   }
 }
 
-// Runs the daemon's tasks until they're canceled.
-fn serve(configured: Config, listener: net.ConnId, routes_file: Path, first_routes: Routes) {
+// Runs the daemon's tasks until a signal stops the sessions, which need the others to the last.
+fn serve(
+  configured: Config,
+  address: net.Address,
+  listener: net.ConnId,
+  routes_file: Path,
+  first_routes: Routes,
+) {
   with Owner = mailbox.new(), Writer = mailbox.new(), Handover = dialer.new_handover() {
-    tasks.all(
-      () => owner.run(owner.State.new(configured, copy first_routes, Saver.load())),
-      () => sessions.run(configured, listener),
-      () => dialer.run(configured),
-      saved.run_writer,
-      () => reload_on_sighup(routes_file, configured.peer_ids()),
+    _ = tasks.cancel_when(
+      () => sockets.until_signal([:term, :int], 10s, () => {
+        Console.line("listening on {address}")
+        sessions.run(configured, listener)
+      }),
+      () => {
+        _ = tasks.all(
+          () => owner.run(owner.State.new(configured, copy first_routes, Saver.load())),
+          () => dialer.run(configured),
+          saved.run_writer,
+          () => reload_on_sighup(routes_file, configured.peer_ids()),
+        )
+      },
     )
   }
 }

@@ -524,6 +524,26 @@ test "whenever the daemon is stopped, a peer is sent all that it had accepted" (
   })
 }
 
+test "a stop waits for a peer to close its side, but only for five seconds" with scenarios {
+  with_daemon(() => {
+    join(["a", "b"])
+    _ = send("a", announce(1))
+    does_close = each(true, false)
+    since = checkpoint()
+    _ = tasks.all(send_sigterm, () => {
+      expect write_bytes("a", "", 1s).is_closed()
+      close("a")
+      _ = tasks.sleep(3s)
+      if does_close { close("b") }
+    })
+
+    expect since.exit_codes() == [0]
+    expect (checkpoint().at - since.at) / 1000 == if does_close { 3 } else { 5 }
+    expect not since.was_logged("peer a is slow")
+    expect since.was_logged("peer b is slow") == not does_close
+  })
+}
+
 test "our sequence numbers keep rising after a restart, even if the date goes back" with scenarios {
   with_daemon(() => {
     before = originate("ANNOUNCE 10.9.0.1 239.1.1.1")

@@ -13,6 +13,9 @@ const max_line_bytes = 512  // counting the line's ending
 const tick_interval = 1s
 const keepalive_interval = 10s
 
+// How long a stop waits for the peers to take what they haven't been sent yet.
+const max_time_to_finish = 5s
+
 // A peer that falls this far behind, on top of what it had missed, loses its session.
 const max_unsent_to_peer = 64 << 20
 
@@ -70,7 +73,8 @@ type Sessions {
   next_id: SessionId = 0,
 }
 
-// Serves the listener's connections until this task is canceled.
+// Serves the listener's connections until this task is canceled, and then sends the peers the rest
+// of their updates. The owner has to keep running until this returns.
 pub fn run(config: Config, listener: net.ConnId) {
   // Nobody hears of an update before it's saved: the owner's last job before any output is a save.
   claim before Conns.wait_and_accept { last owner.ask(request) returned _ and request is :save }
@@ -85,16 +89,14 @@ pub fn run(config: Config, listener: net.ConnId) {
     next_keepalive: now + keepalive_interval,
   }
 
-  while not tasks.is_canceled() {
-    all.run_round(listener) catch e {
-      if not tasks.is_canceled() { fail e }
-    }
-  }
+  while not tasks.is_canceled() { all.run_round(listener) }
+  tasks.uncanceled(forever, () => all.finish())
 }
 
+// A cancel only interrupts the wait, so an update that has been accepted is always passed on.
 fn Sessions.run_round(edit self, listener: net.ConnId) {
   // The last round's output is written during this wait.
-  _ = owner.ask(:save)
+  _ = tasks.uncanceled(forever, () => owner.ask(:save))
   _ = tasks.limit_waits(
     @next_tick - Clock.monotonic(),
     () => tasks.race(() => @connections.wait_and_accept([listener]), dialer.wait_for_dialed),
@@ -102,9 +104,30 @@ fn Sessions.run_round(edit self, listener: net.ConnId) {
 
   // Silence is judged as of this read, so a slow round isn't blamed on the peers.
   now = Clock.monotonic()
-  @handle_events()
-  for dialed in take dialer.take_dialed() { @greet(dialed) }
-  if now >= @next_tick { @tick(now) }
+  tasks.uncanceled(forever, () => {
+    @handle_events()
+    for dialed in take dialer.take_dialed() { @greet(dialed) }
+    if now >= @next_tick { @tick(now) }
+  })
+}
+
+// Ends every connection after its output, which the next run wouldn't send. A peer closes its side
+// once it has read it all, so that's what is waited for.
+fn Sessions.finish(edit self) {
+  _ = owner.ask(:save)
+  for id in @sessions.keys() { @connections.shutdown(id) }
+  tasks.limit_waits(max_time_to_finish, () => {
+    while not tasks.is_canceled() and @peers.any((_, id) => @connections.has(id)) {
+      @connections.wait_and_accept([])
+      while @connections.next() is not none {}
+    }
+  })
+
+  for peer, id in @peers {
+    if @connections.has(id) {
+      Log.line("peer {peer} is slow, and may miss the last updates")
+    }
+  }
 }
 
 fn Sessions.tick(edit self, now: MonotonicTime) {
