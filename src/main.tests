@@ -647,6 +647,8 @@ test "a secret that's sent at the wrong time reaches no reply, listing, log or f
       "LOGIN the-operators-secret",
       "\tLogin\tthe-operators-secret",
       "ANNOUNCE far 1HELLO c secret-of-c-and-m",
+      "HELO c secret-of-c-and-m",
+      "the-operators-secret",
       "LOGIN the-operators-secret".pad_end(600),
     )
     var said = ""
