@@ -666,6 +666,30 @@ test "a secret that's sent at the wrong time reaches no reply, listing, log or f
   })
 }
 
+type SecretIndex = Int where 0 <= it < 5
+type Offset = Int where 0 <= it <= 40
+
+test "wherever a peer puts a secret in a line, it isn't listed" (
+  index: SecretIndex,
+  offset: Offset,
+  is_twice: Bool,
+) with scenarios {
+  with_daemon(() => {
+    join(["b"])
+    secret = secrets[index].repeat(if is_twice { 2 } else { 1 })
+
+    // In the originator's name, it leaves the update well formed.
+    lines = [announce(1), withdraw(1), "AUTH b secret=\"é\"\n"].map(line => {
+      at = line.first_bytes(min(offset, line.size - 1)).size
+      line[..at] + secret + line[at..]
+    })
+
+    _ = send("b", lines.join("") + announce(1).replace("far", secret))
+    listing = ask("DROPS")
+    expect listing.starts_with("OK 4\n") and not listing.contains(secrets[index])
+  })
+}
+
 test "a complaint about the config doesn't quote a secret" with scenarios {
   (good, bad) = each(
     (`"the-operators-secret"`, `"hunter2"`),
