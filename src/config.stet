@@ -31,7 +31,7 @@ pub data ConfigFile is Json {
 }
 
 // These two have no format and keep their secrets private, so no other module can read, print or
-// encode one. All that it can do is check a guess, or ask for a greeting.
+// encode one. All that it can do is check a guess, hide them in a line, or ask for a greeting.
 pub type Peer {
   pub readonly id: RpId,
   pub readonly host: net.Host,
@@ -99,4 +99,22 @@ pub fn Config.admitted_peer(self, id: Str, secret: Str) -> RpId? {
 // Compares hashes, so that the time taken gives away neither a secret's bytes nor its length.
 fn is_same(given: Str, secret: Secret) -> Bool {
   sha256.constant_time_eq(sha256.sha256(given), sha256.sha256(secret))
+}
+
+// Returns the line with a stand-in for each word that has one of the secrets in it.
+pub fn Config.without_secrets(self, line: Str) -> Text {
+  line.split(' ').map(word => if @is_given_away_by(word) { "(secret)" } else { word }).join(" ")
+}
+
+fn Config.is_given_away_by(self, word: Str) -> Bool {
+  has_secret(word, @operator_secret) or @peers.any(peer => has_secret(word, peer.secret))
+}
+
+// Unlike `contains`, it takes no longer for a near miss, so a peer can't time its guesses.
+fn has_secret(word: [u8], secret: Secret) -> Bool {
+  for end in secret.size..=word.size {
+    if sha256.constant_time_eq(word[end - secret.size..end], secret) { return true }
+  }
+
+  false
 }

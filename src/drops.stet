@@ -42,8 +42,8 @@ pub fn DropLog.record(edit self, time: Moment, sender: RpId, reason: Reason, lin
   if drops.size > @room { _ = drops.pop_front() }
 }
 
-// What operators are shown of a line. A peer that signs in again on its open session sends a
-// secret, so a malformed line is cut off after the word that would come before one.
+// What operators are shown of a line. A peer that signs in again on its open session may send a
+// secret that we don't know, so a malformed line is cut off after the word that comes before one.
 fn shown(line: Str, reason: Reason) -> Text {
   if reason is :malformed {
     capitals = line.upper_ascii()

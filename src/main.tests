@@ -690,6 +690,14 @@ test "wherever a peer puts a secret in a line, it isn't listed" (
   })
 }
 
+test "only the word that has a secret is hidden" with scenarios {
+  with_daemon(() => {
+    join(["a"])
+    _ = send("a", "HELO a key=secret-of-a-and-m, some-other-long-word\n")
+    expect drops() == ["1 a malformed HELO a (secret) some-other-long-word"]
+  })
+}
+
 test "a complaint about the config doesn't quote a secret" with scenarios {
   (good, bad) = each(
     (`"the-operators-secret"`, `"hunter2"`),

@@ -25,12 +25,7 @@ pub data Reply { answer: Text = "", forwards: List<Forward> = [] }
 
 pub shared port Owner = mailbox.Mailbox<Request, Reply>
 
-pub data State {
-  peers: List<RpId>,
-  exchange: Exchange,
-  saver: Saver,
-  drops: DropLog = DropLog.new(),
-}
+pub data State { config: Config, exchange: Exchange, saver: Saver, drops: DropLog = DropLog.new() }
 
 pub fn State.new(config: Config, take routes: Routes, take saver: Saver) -> State {
   claim result.exchange.id == config.id and identical(result.exchange.routes, old routes)
@@ -54,7 +49,7 @@ pub fn State.new(config: Config, take routes: Routes, take saver: Saver) -> Stat
   var used = copy saver.on_disk
   used[config.id] = max(used.get(config.id) else 0, Clock.now().micros())
   State {
-    peers: config.peer_ids(),
+    config,
     exchange: Exchange.new(config.id, config.hold_seconds * 1000, routes, used),
     saver,
   }
@@ -147,10 +142,10 @@ fn State.handle_at(edit self, take request: Request, now: MonotonicTime) -> Repl
       and if updates.parse(line) is some(update) {
         Exchange.receive(sender: peer, update: update, now: now) called
           and after Exchange.receive failed reason {
-            DropLog.record(sender: peer, reason: reason, line: line) called
+            DropLog.record(sender: peer, reason: reason, line: @config.without_secrets(line)) called
           }
       } else {
-        DropLog.record(sender: peer, reason: :malformed, line: line) called
+        DropLog.record(sender: peer, reason: :malformed, line: @config.without_secrets(line)) called
       }
   } else {
     identical(@drops, old @drops)
@@ -184,7 +179,7 @@ fn State.receive(edit self, peer: RpId, line: Str, now: MonotonicTime) -> Forwar
     update = updates.parse(line) else fail Reason.malformed
     return @exchange.receive(peer, update, now)
   } catch reason {
-    @drops.record(Clock.now(), peer, reason, line)
+    @drops.record(Clock.now(), peer, reason, @config.without_secrets(line))
   }
 
   none
@@ -200,7 +195,7 @@ fn State.run_command(edit self, command: Command, now: MonotonicTime) -> Reply {
       originated(forward)
     }
     :withdraw(source) => originated(@exchange.withdraw(source, now))
-    :peers => Reply { answer: commands.list_peers(@peers, @exchange.connected) }
+    :peers => Reply { answer: commands.list_peers(@config.peer_ids(), @exchange.connected) }
     :routes => Reply { answer: commands.list_routes(@exchange.routes) }
     :sources => Reply { answer: commands.listing(commands.source_lines(@exchange, now)) }
     :drops(after) => Reply { answer: commands.list_drops(@drops.after(after)) }
