@@ -318,6 +318,26 @@ test "a local source is held for 90 seconds by default, and is listed with what'
   })
 }
 
+fn with_hold_time(seconds: Int, scene: fn()) {
+  config_text = config_json.replace(`"hold_seconds": 9`, "\"hold_seconds\": {seconds}")
+  files: List<(Str, [u8])> = [("config.json", config_text), ("routes", "")]
+  scenarios.run(main, settings: arguments.words().list(), files: files, () => {
+    sign_in("operator")
+    scene()
+  })
+}
+
+test "a source with a hold time of 4 seconds is refreshed three times in that period"
+    with scenarios {
+  with_hold_time(4, () => {
+    join(["a"])
+    _ = originate("ANNOUNCE 10.9.0.1 239.1.1.1")
+    _ = receive("a")
+    wait(12s)
+    expect receive("a").lines().size >= 9
+  })
+}
+
 test "operators who announce at once get different numbers, which a peer sees in order"
     with scenarios {
   with_daemon(() => {
