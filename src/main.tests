@@ -338,6 +338,24 @@ test "a source with a hold time of 4 seconds is refreshed three times in that pe
   })
 }
 
+type ShortHold = Int where 3 <= it <= 12
+
+test "a local source always has two thirds of its hold time left" (
+  seconds: ShortHold,
+  announce_after: Tenths,
+) with scenarios {
+  with_hold_time(seconds, () => {
+    wait(announce_after * 100ms)
+    _ = originate("ANNOUNCE 10.9.0.1 239.1.1.1")
+
+    // Each listing takes a tenth of a second. The spare 10 ms are for ticks that come late.
+    for _ in 0..seconds * 10 {
+      expect ask("SOURCES").words().last()?.to_int() is some(left)
+        and left >= seconds * 2000 / 3 - 10
+    }
+  })
+}
+
 test "operators who announce at once get different numbers, which a peer sees in order"
     with scenarios {
   with_daemon(() => {
