@@ -9,6 +9,9 @@ import ./updates { Change, HoldMs, Sequence, Source, Update }
 // A local source is announced three times in each hold time, so it survives a lost refresh.
 const refreshes_per_hold = 3
 
+// How often `refresh` is to be called.
+pub const tick_interval = 1s
+
 // An update, and the peers to send it to.
 pub data Forward { update: Update, peers: Set<RpId> }
 
@@ -422,7 +425,7 @@ pub fn Exchange.withdraw(edit self, source: Source, now: MonotonicTime) -> Forwa
   @originate(source, :withdraw, now) catch _ { panic("a new withdrawal is never refused") }
 }
 
-// Announces each local source that's due for it again.
+// Announces each local source again that would be overdue by the next tick.
 pub fn Exchange.refresh(edit self, now: MonotonicTime) -> List<Forward> {
   // A source that has been withdrawn isn't refreshed.
   claim every forward in result {
@@ -441,15 +444,15 @@ pub fn Exchange.refresh(edit self, now: MonotonicTime) -> List<Forward> {
     every peer in forward.peers { @uses_up(old self, peer, forward.update) }
   }
 
-  // Each source that's due is refreshed, unless it has expired and lost its room.
+  // Each source that's due within a second is refreshed, unless it has expired and lost its room.
   claim every source, due in old @local {
-    if due <= now and (old self).entry(@id, source) is not none {
+    if due < now + 1s and (old self).entry(@id, source) is not none {
       any forward in result { forward.update.source == source }
     }
   }
 
   var forwards = List<Forward>()
-  due_sources = @local.filter((_, due) => due <= now).keys()
+  due_sources = @local.filter((_, due) => due < now + tick_interval).keys()
   for at, source in due_sources {
     invariant every i in 0..forwards.size {
       every j in 0..i { forwards[j].update.sequence < forwards[i].update.sequence }

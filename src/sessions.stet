@@ -6,11 +6,11 @@ import tasks
 import ./commands
 import ./config { Config }
 import ./dialer
+import ./exchange { tick_interval }
 import ./owner
 import ./rp_id { RpId }
 
 const max_line_bytes = 512  // counting the line's ending
-const tick_interval = 1s
 const keepalive_interval = 10s
 
 // How long a stop waits for the peers to take what they haven't been sent yet.
