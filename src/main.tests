@@ -450,6 +450,22 @@ test "operators can't take all the room" with scenarios {
   })
 }
 
+test "operators who leave without reading their answers don't keep a peer out" with scenarios {
+  with_daemon(() => {
+    join(["a"])
+    _ = send("a", List.filled_by(100, i => announce(i + 1, host: i)).join(""))
+
+    // That's more answers than a socket holds, and then a line that ends the session.
+    script = "LOGIN the-operators-secret\n" + "SOURCES\n".repeat(20) + "x".repeat(600)
+    for i in 0..700 {
+      _ = write_bytes("leaver {i}", script, 0s)
+      wait(10ms)
+    }
+
+    expect send("b", hello("b")).starts_with("WELCOME m\n")
+  })
+}
+
 test "an operator who doesn't read holds up only its own commands" with scenarios {
   with_daemon(() => {
     join(["a"])
