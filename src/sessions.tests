@@ -16,6 +16,7 @@ shared type Observations {
   exchange: Exchange? = none,
   withdrawals: List<Update> = [],    // all that the cache has ever shown
   heard: List<(Text, Update)> = [],  // each update that has reached a peer, with the peer's id
+  refused: List<Text> = [],          // each operator who has been told that there's no room
 }
 
 shared port Watch = Observations {
@@ -24,6 +25,8 @@ shared port Watch = Observations {
   withdrawn_stay_withdrawn,
   heard_by,
   is_up,
+  see_refusal,
+  refusals,
 }
 
 fn Observations.see_exchange(edit self, exchange: Exchange) {
@@ -40,6 +43,10 @@ fn Observations.see_exchange(edit self, exchange: Exchange) {
 fn Observations.is_up(self, peer: RpId) -> Bool { @exchange?.connected.has(peer) else false }
 
 fn Observations.see_heard(edit self, peer: Str, update: Update) { @heard.push((peer, update)) }
+
+fn Observations.see_refusal(edit self, operator: Str) { @refused.push(operator) }
+
+fn Observations.refusals(self) -> List<Text> { @refused }
 
 fn Observations.heard_by(self, peer: Str) -> List<Update> {
   @heard.filter(((hearer, _)) => hearer == peer).map(((_, update)) => update)
@@ -103,6 +110,7 @@ fn hear(event: PeerEvent, edit received: List<u8>) -> List<Step> {
   while test_peers.read_line(edit received) is some(bytes) {
     line = bytes.utf8_lossy()
     if line.starts_with("HELLO") { steps.push(test_peers.send(0, "WELCOME z\n")) }
+    if line == "ERR too_many_operators" { Watch.see_refusal(event.peer) }
     if updates.parse(line) is some(update) {
       Watch.see_heard(if event.port == 9026 { "z" } else { event.peer }, update)
     }
@@ -168,6 +176,43 @@ test "a peer that reads nothing for a minute loses its session, even if it keeps
 
   _ = with_peers(duration, [], [feeder, deaf], (_, _) => [], () => run_daemon() catch _ {})
   expect Watch.is_up("a") and Watch.is_up("b") == (duration < 60s)
+}
+
+// What an operator does after it has asked for more than its socket holds.
+type Ending = stays | shuts_down | sends_long_line
+
+fn deaf_operator(name: Str, ending: Ending) -> Client {
+  steps: List<Step> = [
+    Step { after_ms: 500, action: :dial(8090) },
+    Step { action: :limit_reads(0, 1000) },
+    test_peers.send(0, "LOGIN {secret}\n" + "SOURCES\n".repeat(20)),
+  ]
+  last: List<Step> = match ending {
+    :stays => []
+    :shuts_down => [Step { action: :shutdown }]
+    :sends_long_line => [test_peers.send(0, "x".repeat(600))]
+  }
+
+  Client { name, steps: steps + last }
+}
+
+test "an operator takes up its room for as long as its connection is open" (endings: [Ending; 4]) {
+  set_time_limit(120s)
+  sources = List.filled_by(100, i => (0, announcement(i + 1, host: u16(i))))
+  operators = List.filled_by(64, i => deaf_operator("operator {i}", endings[i % 4]))
+  late = Client {
+    name: "late",
+    steps: [Step { after_ms: 2000, action: :dial(8090) }, test_peers.send(0, "LOGIN {secret}\n")],
+  }
+
+  _ = with_peers(
+    3s,
+    [],
+    operators + [scripted("a", sources), late],
+    (event, received) => hear(event, edit received),
+    () => run_daemon() catch _ {},
+  )
+  expect Watch.refusals() == ["late"]
 }
 
 // With so few values, updates often collide.
