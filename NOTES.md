@@ -29,5 +29,5 @@
 - In a drop's line, a word that has one of the config's secrets in it is shown as `(secret)`. A `malformed` line is also cut off after `HELLO` or `LOGIN`, in any case, since some other secret may follow. Anywhere else, a misspelled secret is shown.
 - An id is 1 to 63 letters, digits, dots, colons or dashes, and is case-sensitive.
 - A line may have 512 bytes, counting its LF or CR LF. A longer one closes its connection, and if a peer sent it, it's listed as a `malformed` drop. A first line without the right secret closes its connection too. Any other bad line doesn't. An unfinished last line is ignored.
-- A connection has 5 seconds to say who it is, and if 256 haven't yet, the oldest makes room. At most 64 operators are signed in at once, and one that's idle for 10 minutes is disconnected.
+- A connection has 5 seconds to say who it is, and if 256 haven't yet, the oldest makes room. At most 64 operators are signed in at once, counting those whose connections are still closing, and one that's idle for 10 minutes is disconnected.
 - A peer's new session replaces its old one. A peer that falls 64 MB behind, on top of what it had missed when it connected, loses its session, and so does any connection that reads nothing of its output for a minute. A peer that can't be reached is dialed at least every 10 seconds or so.

@@ -26,7 +26,7 @@ const max_operators = 64
 fn limits(config: Config) -> conns.Limits {
   conns.Limits {
     max_unsent_bytes: 1 << 20,
-    // The second half is for connections that are closing.
+    // The second half is spare, as for peers' old sessions that are closing.
     max_connections: 2 * (max_strangers + max_operators + config.peers.size),
     idle_timeout: 10m,
     write_timeout: 60s,
@@ -50,12 +50,15 @@ table max_silence(role: Role) -> Duration {
   :operator or :closing   => forever
 }
 
+// Whose room a connection takes up. That stays the same while it's closing.
+type Room = strangers | peers | operators
+
 type Session {
   role: Role,
+  room: Room,
   last_heard: MonotonicTime,
   input: List<u8> = [],
   lines: LineReader = LineReader.new_fail_fast(max_line_bytes),
-  is_trusted: Bool = false,  // It has shown a secret, or we dialed it.
   has_input_ended: Bool = false,
 
   // An answer that's waiting for the operator to read the earlier ones. Until then no more of its
@@ -170,13 +173,15 @@ fn Sessions.add(edit self, take connection: net.Conn, take role: Role) -> Sessio
   id = @next_id
   @next_id += 1
   if not @connections.add(id, connection) { return none }
-  @sessions[id] = Session { is_trusted: role is :dialed(_), role, last_heard: Clock.monotonic() }
+  room: Room = if role is :dialed(_) { :peers } else { :strangers }
+  @sessions[id] = Session { role, room, last_heard: Clock.monotonic() }
   id
 }
 
 // A real client speaks at once, so it's the oldest stranger that makes room for a new one.
 fn Sessions.accept(edit self, take connection: net.Conn) {
-  strangers = @sessions.filter_map((id, session) => if session.is_trusted { none } else { id })
+  strangers =
+    @sessions.filter_map((id, session) => if session.room is :strangers { id } else { none })
   if strangers.size >= max_strangers and strangers.min() is some(oldest) { @abort(oldest) }
   _ = @add(connection, :stranger)
 }
@@ -326,7 +331,7 @@ fn Sessions.identify(edit self, id: SessionId, line: Str) {
 
   match line.words().list() {
     ["LOGIN", secret] if @config.admits_operator(secret) => {
-      if @sessions.count((_, session) => session.role is :operator) >= max_operators {
+      if @sessions.count((_, session) => session.room is :operators) >= max_operators {
         return @refuse(id, "too_many_operators")
       }
 
@@ -346,8 +351,8 @@ fn Sessions.admit(edit self, id: SessionId, take role: Role) {
     session.role == if other == id { old role } else { (old @sessions)[other].role }
   }
 
+  @sessions[id].room = if role is :operator { :operators } else { :peers }
   @sessions[id].role = role
-  @sessions[id].is_trusted = true
 }
 
 fn Sessions.expect_welcome(edit self, id: SessionId, peer: RpId, line: Str) {
