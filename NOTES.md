@@ -3,8 +3,10 @@
 ## Open questions
 - **Is a withdrawal also accepted only from the next hop?** SPEC.md says so only of announcements. Here it is, or any peer could remove any source.
 - **Does a repeat of an announcement refresh its entry?** Here it doesn't, since it would then have to be forwarded twice. An originator refreshes a source by announcing it with a new sequence number.
-- **Does "to no peer twice" span a peer's sessions?** Here it does. A peer that connects gets only what was accepted while it was down and still stands. So if it has restarted, or a broken session lost some updates, it learns of those sources at their next refresh, and a source whose withdrawal was lost stays there until it expires.
-- **What should happen when the disk fails?** Sequence numbers are saved before anyone hears of an update. If a save fails or takes over 2 seconds, the daemon logs that, carries on from memory and tries again after 5 seconds, so that withdrawals keep flowing. A restart before a save succeeds can then break rules 2 and 4 for the unsaved updates.
+- **Does "to no peer twice" span a peer's sessions?** Here it does. A peer that connects gets only what was accepted while it was down and still stands. So if it has restarted, or a broken session lost some updates, it learns of those sources at their next refresh, and a source whose withdrawal was lost stays there until it expires, which may take a day. SPEC.md only forbids repeating announcements, so each new session could be sent all the cached withdrawals. That would cost up to 200,000 lines for each originator, most of them dropped as `duplicate`.
+- **What should happen when the disk fails?** Sequence numbers are saved before anyone hears of an update. If a save fails or takes over 2 seconds, the daemon logs that, carries on from memory and tries again after 5 seconds, so that withdrawals keep flowing. A restart before a save succeeds can then break rules 2 and 4 for the unsaved updates. The alternative is to accept nothing until a save works.
+- **Should a sequence number that's far too high be refused?** Here it's accepted, saved and forwarded. So one bad update from a next hop, or an originator whose date was once far ahead and whose data folder is then lost, can leave that originator ignored everywhere downstream. The only cure is to remove those data folders, which forgets every originator's withdrawals.
+- **Should a peer that we dial prove who it is?** Here it doesn't. Whoever answers at its address is believed, and is sent the secret, with which it can then speak as us to the real peer. A challenge and response would prevent that, but would change the protocol.
 
 ## Rules that must always hold
 1. An announcement is accepted only from the peer that the current routes name as the next hop toward its originator.
@@ -19,13 +21,13 @@
 - A withdrawal wins over an announcement with the same number. It's recorded and forwarded even if its source isn't known.
 - A reload, or the loss of a session, removes no sources. They stay until they expire.
 - A peer that was down isn't told of a withdrawal that found no room or has been cleared since. The source expires there.
-- An announcement that's forwarded late carries only what's left of its hold time.
+- An announcement that a peer missed while it was down carries only what's left of its hold time. Any other is forwarded as it came, so time spent waiting for a save or a slow peer makes its source last that much longer there.
 - A rendezvous point may have 100,000 local sources, and then `ANNOUNCE` answers `ERR cache_full`. Each originator has room for 200,000 entries, counting those that have ended.
 - Each originator has a floor, which an update has to exceed if its source has no entry. Past 100,000 entries, the ended ones are cleared and the floor rises to their highest number. A withdrawal that finds no room raises it too. At a restart it becomes the highest number ever accepted from that originator.
 - Our own sequence numbers start above both the saved one and the date in microseconds. An originator whose numbers go back is ignored until they catch up, or until its peers' data folders are removed.
 - At SIGTERM or SIGINT, the daemon takes no more updates, and gives its peers 5 seconds to read those that it has accepted. It logs each peer that hasn't closed its session by then.
 - Stopping the daemon doesn't withdraw its local sources, and it doesn't remember them. They expire at its peers unless they're announced again.
-- The latest 100,000 drops of each reason are kept, in memory. A gap in their numbers shows that some were forgotten.
+- The latest 100,000 drops of each reason are kept, in memory. A gap in their numbers shows that some were forgotten. The numbers start again from 1 at a restart.
 - In a drop's line, a word that has one of the config's secrets in it is shown as `(secret)`. A `malformed` line is also cut off after `HELLO` or `LOGIN`, in any case, since some other secret may follow. Anywhere else, a misspelled secret is shown.
 - An id is 1 to 63 letters, digits, dots, colons or dashes, and is case-sensitive.
 - A line may have 512 bytes, counting its LF or CR LF. A longer one closes its connection, and if a peer sent it, it's listed as a `malformed` drop. A first line without the right secret closes its connection too. Any other bad line doesn't. An unfinished last line is ignored.

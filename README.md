@@ -29,8 +29,8 @@ kill $east $west
 ```
 
 - **The config** is read at startup. Give each peer's own address, and not the anycast one. Two peers share a secret of 16 to 128 characters. `hold_seconds` (3 to 86,400, and 90 by default) is how long others keep this one's sources, which it refreshes at least three times in that period.
-- **The routes file** has `ORIGINATOR NEXT-HOP` on each line, and `#` starts a comment. A peer's own sources need a line too. SIGHUP reloads it. If any line is bad, that's logged and the old routes stay.
-- **The data folder** holds the highest sequence number accepted from each originator. The cache itself is in memory.
+- **The routes file** has `ORIGINATOR NEXT-HOP` on each line, and `#` starts a comment. A peer's own sources need a line too. SIGHUP reloads it. If any line is bad, or the file has become empty, that's logged and the old routes stay. To remove every route, leave a blank line or a comment in it.
+- **The data folder** holds the highest sequence number accepted from each originator. The cache itself is in memory. If the folder is lost, the daemon warns and starts afresh, and could then accept old updates. To have it refuse to start instead, set `DATA_THERE=1` after the first run.
 
 Nothing is encrypted, including the secrets, so peer over a trusted network or a tunnel, and sign in over loopback.
 
@@ -67,7 +67,7 @@ The peer whose id sorts first dials, and sends `HELLO its-id secret`. The other 
 An originator numbers all its updates from one rising counter, and each refresh has a new number. A keepalive goes out every 10 seconds, and 30 seconds of silence end a session.
 
 ## What's proved, and what's tested
-The numbers are those of the rules in NOTES.md. Most of the proofs are about the task that owns the cache (src/owner.stet and what it calls), from a peer's line or an operator's command to the updates and answers that result. Parsing a line, and writing updates and listings out as text, are only tested.
+The numbers are those of the rules in NOTES.md. Most of the proofs are about the task that owns the cache (src/owner.stet and what it calls), from a peer's line or an operator's command to the updates and answers that result. Getting a line from its socket to that task, parsing it, and writing updates and listings out as text are only tested.
 
 | Rule | Proved | Only tested |
 |-|-|-|
@@ -75,7 +75,7 @@ The numbers are those of the rules in NOTES.md. Most of the proofs are about the
 | 2. Withdrawals | A withdrawal from the next hop removes its source, unless that has a greater number. No announcement whose number is no greater restores it, even after its entry has been cleared. A withdrawn local source isn't refreshed | |
 | 2 and 4, across a restart | The last thing that the sessions' loop asks of the owner before it writes to any socket is a save. That has every originator's number written, unless a write fails, times out or recently did. A run that starts from those numbers refuses all the announcements that the last one would have refused as old | That the store keeps what's written and that startup reads it back, and what happens when the disk fails |
 | 3. Hold times | A peer's accepted announcement makes its source active for exactly its hold time. Only another accepted update of that source changes that, and no reload, connect, disconnect, tick or command does. `SOURCES` has a line for each active source, and for no other. A tick refreshes each local source that's due within a second and still has its entry | That ticks come every second, and the columns of a listing |
-| 4. Forwarding | An accepted update is addressed to just the connected peers other than its sender, and a local one to all of them. A peer that connects is given just the cached updates that came from others while it was down and haven't expired, in the order of their numbers, with what's left of their hold times. No announcement is addressed to a peer twice, in any number of sessions | Writing each update to the right sockets, and telling the owner when a session starts or ends |
+| 4. Forwarding | An accepted update is addressed to just the connected peers other than its sender, and a local one to all of them. A peer that connects is given just the cached updates that came from others while it was down and haven't expired, in the order of their numbers, with what's left of their hold times. No announcement is addressed to a peer twice, in any number of sessions | Writing each update to the right sockets, even when the daemon is being stopped, and telling the owner when a session starts or ends |
 | 5. Drops | Each line of a peer's that reaches the owner is either accepted or recorded once, with the reason in the table above. A drop is only pushed out by newer ones of its reason, once they fill their room. `DROPS` lists just those that are kept and come after its number | Their order, what's shown of the line, and lines that are too long |
 | 6. Secrets | A line only signs its session in if a secret's check has passed, or if we dialed that peer. A check only passes for a word that has that one's SHA-256. Only an operator's line is run as a command, and a peer's line only counts as that peer's. The compiler also checks that only src/config.stet can read a loaded secret, and that its greeting is only used on a connection that we've dialed | That a session starts as a stranger and keeps its role between lines, and that no reply, listing, log line or saved file quotes a secret that was sent or a bad config |
 
