@@ -147,6 +147,23 @@ pub spec fn Exchange.owes_update(self, peer: RpId, update: Update, now: Monotoni
     and entry.late_change(now) == update.change
 }
 
+// Whether the list has this entry's update, if it's owed to the peer and hasn't expired.
+spec fn Exchange.is_told(
+  self,
+  peer: RpId,
+  list: [Update],
+  originator: RpId,
+  source: Source,
+  entry: Entry,
+  now: MonotonicTime,
+) -> Bool {
+  if @owes(peer, entry) and entry.late_change(now) is some(change) {
+    list.has(Update { originator, sequence: entry.sequence, source, change })
+  } else {
+    true
+  }
+}
+
 // Whether an announcement with this one's source and number can still be sent to the peer, either
 // because it has yet to be accepted or because the peer was down at the time.
 pub spec fn Exchange.may_tell(self, peer: RpId, update: Update) -> Bool {
@@ -238,8 +255,20 @@ pub fn Exchange.connect(edit self, peer: RpId, now: MonotonicTime) -> List<Updat
       (old self).owes_update(peer, update, now) and not _rest.has(update.originator)
     }
 
+    // The invariants about `is_told` make it quick to prove that nothing is left out.
+    invariant every done, cache in @caches {
+      _rest.has(done) or every source, entry in cache.entries {
+        (old self).is_told(peer, missed, done, source, entry, now)
+      }
+    }
+
     spec earlier = missed
     for source, entry in known.entries {
+      invariant every update in earlier { missed.has(update) }
+      invariant every done, seen in known.entries {
+        _rest.has(done) or (old self).is_told(peer, missed, originator, done, seen, now)
+      }
+
       invariant has_no_source_twice(missed)
       invariant every update in missed {
         (old self).owes_update(peer, update, now)
