@@ -508,6 +508,65 @@ test "a peer that connects late is told what it missed, once" with scenarios {
   })
 }
 
+// Opens a session as the peer on a new connection, and returns what follows the welcome.
+fn catch_up(peer: Str, connection: Str) -> Text {
+  reply = send(connection, hello(peer))
+  reply.strip_prefix("WELCOME m\n") else panic("the reply was {reply}")
+}
+
+test "each new session begins with the cached withdrawals, apart from the peer's own"
+    with scenarios {
+  with_daemon(() => {
+    join(["a", "b"])
+    script = announce(1) + announce(2, host: 2) + withdraw(3)
+    _ = send("a", script)
+    expect receive("b") == script
+
+    expect catch_up("b", "b's second") == withdraw(3)
+    expect catch_up("b", "b's third") == withdraw(3)
+    expect catch_up("a", "a's second") == ""
+  })
+}
+
+test "withdrawals are sent again in order with what was missed, which is only sent once"
+    with scenarios {
+  with_daemon(() => {
+    join(["a", "b"])
+    _ = send("a", withdraw(4))
+    expect receive("b") == withdraw(4)
+    close("b")
+    _ = send("a", announce(5, host: 2) + withdraw(6, host: 3))
+    wait(5s)
+
+    told = catch_up("b", "b's second")
+    hold = told.lines().get(1)?.words().last()?.to_int() else 0
+    expect told == withdraw(4) + announce(5, host: 2, hold: hold) + withdraw(6, host: 3)
+    expect 84_000 < hold <= 85_000
+    expect catch_up("b", "b's third") == withdraw(4) + withdraw(6, host: 3)
+  })
+}
+
+test "a withdrawal that an announcement has replaced isn't sent again" with scenarios {
+  with_daemon(() => {
+    join(["a", "b"])
+    _ = send("a", withdraw(1) + announce(2))
+    expect receive("b") == withdraw(1) + announce(2)
+    expect catch_up("b", "b's second") == ""
+    expect sources() == ["far 10.0.0.1 239.1.1.1 2 a"]
+  })
+}
+
+test "a withdrawal that a new session repeats is dropped, and goes no further" with scenarios {
+  with_daemon(() => {
+    join(["a", "b"])
+    _ = send("a", withdraw(7))
+    expect catch_up("a", "a's second") == ""
+    _ = send("a's second", withdraw(7))
+    expect receive("b") == withdraw(7)
+    expect drops() == ["1 a duplicate {withdraw(7).trim()}"]
+  })
+}
+
 // Cuts the power, starts the daemon again, and drops these peers' dead connections.
 fn restart(peers: [Str]) {
   power_loss()

@@ -1,5 +1,5 @@
-// Runs the built daemon on real sockets, with as many sources as one may announce, and with a peer
-// that falls as far behind as one may.
+// Runs the built daemon on real sockets, with as many sources as one may announce, with a peer that
+// falls as far behind as one may, and with a link that fails.
 //
 // It starts in an empty folder, with the program's path in PROGRAM and a free port in PORT.
 import exec
@@ -93,6 +93,9 @@ fn main() {
   next_port = net.Port.of(port.number() + 1) else panic("there's no next port")
   pass_the_most_sources(port, next_port)
   leave_a_peer_behind(port, next_port)
+
+  link_port = net.Port.of(port.number() + 2) else panic("there's no port for the link")
+  lose_a_withdrawal(port, next_port, link_port)
 }
 
 fn pass_the_most_sources(port: net.Port, next_port: net.Port) {
@@ -186,4 +189,49 @@ fn leave_a_peer_behind(port: net.Port, unused_port: net.Port) {
   }
 
   check(exec.stop(daemon.process, :term, 10s) is :exited(0), "m stops cleanly")
+}
+
+// Passes lines from one end of a link to the other, up to the first that has this verb. That one is
+// passed on too, unless it's to be lost.
+fn pass_lines(from: net.Conn, to: net.Conn, verb: Str, loses_last: Bool = false) {
+  var lines = LineReader.new(512)
+  loop {
+    check(tasks.limit_waits(30s, () => from.next_line(edit lines)), "{verb} is sent")
+    is_last = lines.line().starts_with(verb)
+    if not (is_last and loses_last) { to.add(concat([lines.line(), "\n"])) }
+    if is_last { return }
+  }
+}
+
+// Waits for east to dial, and carries its greeting and west's welcome. Returns both ends.
+fn open_link(link: net.Conn, west_port: net.Port) -> (net.Conn, net.Conn) {
+  :ok(east) = tasks.limit_waits(30s, () => link.next_client()) else panic("east didn't dial")
+  west = net.connect("127.0.0.1", west_port)
+  pass_lines(east, west, "HELLO")
+  pass_lines(west, east, "WELCOME")
+  (east, west)
+}
+
+fn lose_a_withdrawal(east_port: net.Port, west_port: net.Port, link_port: net.Port) {
+  link = net.listen("127.0.0.1", link_port)
+  var west = start("west", west_port, ["east"], east_port)
+  var east = start("east", east_port, ["west"], link_port)
+
+  (from_east, to_west) = open_link(link, west_port)
+  check(east.ask("ANNOUNCE 10.0.0.1 239.1.1.1").starts_with("OK "), "ANNOUNCE works")
+  pass_lines(from_east, to_west, "ANNOUNCE")
+  west.await_size("SOURCES", 1)
+
+  check(east.ask("WITHDRAW 10.0.0.1 239.1.1.1").starts_with("OK "), "WITHDRAW works")
+  pass_lines(from_east, to_west, "WITHDRAW", loses_last: true)
+  _ = Net.close(from_east)
+  _ = Net.close(to_west)
+  check(west.list("SOURCES").size == 1, "the withdrawal was lost")
+
+  (from_east_again, to_west_again) = open_link(link, west_port)
+  pass_lines(from_east_again, to_west_again, "WITHDRAW")
+  west.await_size("SOURCES", 0)
+
+  check(exec.stop(east.process, :term, 10s) is :exited(0), "east stops cleanly")
+  check(exec.stop(west.process, :term, 10s) is :exited(0), "west stops cleanly")
 }
