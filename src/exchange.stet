@@ -240,6 +240,15 @@ pub fn Exchange.connect(edit self, peer: RpId, now: MonotonicTime) -> List<Updat
     }
   }
 
+  // Whatever it was sent before, it's told of every cached withdrawal that it didn't send us.
+  claim every originator, known in @caches {
+    every source, entry in known.entries {
+      if entry.state is :withdrawn and entry.arrival.sender != peer {
+        result.has(Update { originator, sequence: entry.sequence, source, change: :withdraw })
+      }
+    }
+  }
+
   claim every update in result { (old self).owes_update(peer, update, now) }
   claim has_no_source_twice(result)
   claim every update in result { @uses_up(old self, peer, update) }

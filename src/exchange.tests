@@ -124,7 +124,7 @@ type Step =
   | toggle(Peer)
   | wait(seconds: Small)
 
-data Accepted { update: Update, time: MonotonicTime, told: List<Peer> }
+data Accepted { update: Update, sender: Peer, time: MonotonicTime, told: List<Peer> }
 
 data Model {
   next_hop: Peer = :a,
@@ -142,7 +142,7 @@ fn Model.receive(edit self, sender: Peer, update: Update) -> List<Peer>? {
   )
   if sender != @next_hop or is_old { return none }
 
-  @history.push(Accepted { update, time: @now, told: @up })
+  @history.push(Accepted { update, sender, time: @now, told: @up })
   @up.filter(peer => peer != sender)
 }
 
@@ -155,13 +155,14 @@ fn Model.standing(self, host: Host) -> (Int, Update)? {
   (index, Update { ..past.update, change: :announce(left) })
 }
 
-// Returns what the peer hasn't been told yet.
+// Returns the announcements that the peer hasn't been told yet, and the others' withdrawals.
 fn Model.connect(edit self, peer: Peer) -> List<Update> {
   @up.push(peer)
   var news = List<Update>()
   for host in [Host(1), 2] {
     (index, update) = @standing(host) else continue
-    if @history[index].told.has(peer) { continue }
+    if @history[index].sender == peer { continue }
+    if update.change is :announce(_) and @history[index].told.has(peer) { continue }
     @history[index].told.push(peer)
     news.push(update)
   }

@@ -567,6 +567,44 @@ test "a withdrawal that a new session repeats is dropped, and goes no further" w
   })
 }
 
+type Ending = replaced | closed | silent | long_line
+type Host = Int where 1 <= it <= 3
+
+// What a sends during one of b's sessions, whether b reads it, and how that session ends.
+data Round { changes: [(Host, Bool); 2], is_read: Bool, ending: Ending }
+
+test "however a session ends, the next repeats every withdrawal and no announcement" (
+  rounds: [Round; 3],
+) with scenarios {
+  set_time_limit(120s)
+  with_daemon(() => {
+    own = "WITHDRAW m {originate("WITHDRAW 10.9.0.1 239.1.1.1")} 10.9.0.1 239.1.1.1\n"
+    var standing = List<(Host, Text)>(), sequence = 0
+    expect catch_up("b", "b 0") == own
+    for at, round in rounds {
+      expect catch_up("a", "a {at}") == own
+      for (host, is_withdrawal) in round.changes {
+        sequence += 1
+        line = if is_withdrawal { withdraw(sequence, host) } else { announce(sequence, host) }
+        _ = send("a {at}", line)
+        standing.retain(((other, _)) => other != host)
+        if is_withdrawal { standing.push((host, line)) }
+      }
+
+      session = "b {at}"
+      if round.is_read { expect receive(session).lines().size == round.changes.size }
+      match round.ending {
+        :replaced => {}
+        :closed => close(session)
+        :silent => wait(32s)
+        :long_line => { _ = write_bytes(session, "x".repeat(600), 0s) }
+      }
+
+      expect catch_up("b", "b {at + 1}") == standing.map(((_, line)) => line).join("") + own
+    }
+  })
+}
+
 // Cuts the power, starts the daemon again, and drops these peers' dead connections.
 fn restart(peers: [Str]) {
   power_loss()
