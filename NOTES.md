@@ -3,7 +3,6 @@
 ## Open questions
 - **Is a withdrawal also accepted only from the next hop?** SPEC.md says so only of announcements. Here it is, or any peer could remove any source.
 - **Does a repeat of an announcement refresh its entry?** Here it doesn't, since it would then have to be forwarded twice. An originator refreshes a source by announcing it with a new sequence number.
-- **Does "to no peer twice" span a peer's sessions?** Here it does. A peer that connects gets only what was accepted while it was down and still stands. So if it has restarted, or a broken session lost some updates, it learns of those sources at their next refresh, and a source whose withdrawal was lost stays there until it expires, which may take a day. SPEC.md only forbids repeating announcements, so each new session could be sent all the cached withdrawals. That would cost up to 200,000 lines for each originator, most of them dropped as `duplicate`.
 - **What should happen when the disk fails?** Sequence numbers are saved before anyone hears of an update. If a save fails or takes over 2 seconds, the daemon logs that, carries on from memory and tries again after 5 seconds, so that withdrawals keep flowing. A restart before a save succeeds can then break rules 2 and 4 for the unsaved updates. The alternative is to accept nothing until a save works.
 - **Should a sequence number that's far too high be refused?** Here it's accepted, saved and forwarded. So one bad update from a next hop, or an originator whose date was once far ahead and whose data folder is then lost, can leave that originator ignored everywhere downstream. The only cure is to remove those data folders, which forgets every originator's withdrawals.
 - **Should a peer that we dial prove who it is?** Here it doesn't. Whoever answers at its address is believed, and is sent the secret, with which it can then speak as us to the real peer. A challenge and response would prevent that, but would change the protocol.
@@ -12,15 +11,16 @@
 1. An announcement is accepted only from the peer that the current routes name as the next hop toward its originator.
 2. A source withdrawn at some sequence number is never restored by an announcement whose number is no greater.
 3. A source that isn't refreshed within its hold time is gone.
-4. An accepted announcement is forwarded to every peer except the one that sent it, and to no peer twice.
+4. An accepted announcement is forwarded to every peer except the one that sent it, and to no peer twice, in any number of sessions. That's about announcements only.
 5. An operator can find out why an announcement was dropped.
 6. Nobody can speak as a peer or an operator without that one's secret, apart from whoever answers at the configured address of a peer that we dial. No reply, listing or log line gives a secret away.
+7. However a peer's last session ended, its new one is sent every withdrawal that's still cached and didn't come from that peer.
 
 ## Other rules
 - A source is a host, a multicast group of the same IP version, and an originator. Two originators of one host and group have separate entries.
 - A withdrawal wins over an announcement with the same number. It's recorded and forwarded even if its source isn't known.
 - A reload, or the loss of a session, removes no sources. They stay until they expire.
-- A peer that was down isn't told of a withdrawal that found no room or has been cleared since. The source expires there.
+- A peer that has restarted, or whose broken session lost an announcement, learns of the source at its next refresh.
 - An announcement that a peer missed while it was down carries only what's left of its hold time. Any other is forwarded as it came, so time spent waiting for a save or a slow peer makes its source last that much longer there.
 - A rendezvous point may have 100,000 local sources, and then `ANNOUNCE` answers `ERR cache_full`. Each originator has room for 200,000 entries, counting those that have ended.
 - Each originator has a floor, which an update has to exceed if its source has no entry. Past 100,000 entries, the ended ones are cleared and the floor rises to their highest number. A withdrawal that finds no room raises it too. At a restart it becomes the highest number ever accepted from that originator.
@@ -32,4 +32,4 @@
 - An id is 1 to 63 letters, digits, dots, colons or dashes, and is case-sensitive.
 - A line may have 512 bytes, counting its LF or CR LF. A longer one closes its connection, and if a peer sent it, it's listed as a `malformed` drop. A first line without the right secret closes its connection too. Any other bad line doesn't. An unfinished last line is ignored.
 - A connection has 5 seconds to say who it is, and if 256 haven't yet, the oldest makes room. At most 64 operators are signed in at once, counting those whose connections are still closing, and one that's idle for 10 minutes is disconnected.
-- A peer's new session replaces its old one. A peer that falls 64 MB behind, on top of what it had missed when it connected, loses its session, and so does any connection that reads nothing of its output for a minute. A peer that can't be reached is dialed at least every 10 seconds or so.
+- A peer's new session replaces its old one. A peer that falls 64 MB behind, on top of what its session began with, loses its session, and so does any connection that reads nothing of its output for a minute. A peer that can't be reached is dialed at least every 10 seconds or so.

@@ -66,6 +66,10 @@ The peer whose id sorts first dials, and sends `HELLO its-id secret`. The other 
 
 An originator numbers all its updates from one rising counter, and each refresh has a new number. A keepalive goes out every 10 seconds, and 30 seconds of silence end a session.
 
+Each session, including one that replaces an open one, begins with the announcements that the peer missed while it was down, and with every withdrawal in the cache that didn't come from that peer, whether or not it was sent before. Each originator's updates come in the order of their numbers. The receiver treats them like any others, so a burst of `duplicate`, `stale` or `wrong_peer` drops at the start of a session is routine.
+
+Only a withdrawal that's still in the cache can be sent. It isn't there if an announcement has replaced it, if it found no room, if it was cleared when its originator passed 100,000 entries, or if the daemon has restarted since. In the last three cases, a peer that missed it keeps the source until its hold time ends. To remove it sooner, run `WITHDRAW` again at its originator.
+
 ## What's proved, and what's tested
 The numbers are those of the rules in NOTES.md. Most of the proofs are about the task that owns the cache (src/owner.stet and what it calls), from a peer's line or an operator's command to the updates and answers that result. Getting a line from its socket to that task, parsing it, and writing updates and listings out as text are only tested.
 
@@ -75,10 +79,10 @@ The numbers are those of the rules in NOTES.md. Most of the proofs are about the
 | 2. Withdrawals | A withdrawal from the next hop removes its source, unless that has a greater number. No announcement whose number is no greater restores it, even after its entry has been cleared. A withdrawn local source isn't refreshed | |
 | 2 and 4, across a restart | The last thing that the sessions' loop asks of the owner before it writes to any socket is a save. That has every originator's number written, unless a write fails, times out or recently did. A run that starts from those numbers refuses all the announcements that the last one would have refused as old | That the store keeps what's written and that startup reads it back, and what happens when the disk fails |
 | 3. Hold times | A peer's accepted announcement makes its source active for exactly its hold time. Only another accepted update of that source changes that, and no reload, connect, disconnect, tick or command does. `SOURCES` has a line for each active source, and for no other. A tick refreshes each local source that's due within a second and still has its entry | That ticks come every second, and the columns of a listing |
-| 4. Forwarding | An accepted update is addressed to just the connected peers other than its sender, and a local one to all of them. A peer that connects is given just the cached updates that came from others while it was down and haven't expired, in the order of their numbers, with what's left of their hold times. No announcement is addressed to a peer twice, in any number of sessions | Writing each update to the right sockets, even when the daemon is being stopped, and telling the owner when a session starts or ends |
+| 4 and 7. Forwarding | An accepted update is addressed to just the connected peers other than its sender, and a local one to all of them. A peer that connects is given every cached withdrawal that came from others, and the cached announcements that came from others while it was down and haven't expired, with what's left of their hold times. It's given nothing else, and each originator's updates are in the order of their numbers. No announcement is addressed to a peer twice, in any number of sessions | Writing each update to the right sockets, even when the daemon is being stopped, and telling the owner when a session starts or ends |
 | 5. Drops | Each line of a peer's that reaches the owner is either accepted or recorded once, with the reason in the table above. A drop is only pushed out by newer ones of its reason, once they fill their room. `DROPS` lists just those that are kept and come after its number | Their order, what's shown of the line, and lines that are too long |
 | 6. Secrets | A line only signs its session in if a secret's check has passed, or if we dialed that peer. A check only passes for a word that has that one's SHA-256. Only an operator's line is run as a command, and a peer's line only counts as that peer's. The compiler also checks that only src/config.stet can read a loaded secret, and that its greeting is only used on a connection that we've dialed | That a session starts as a stranger and keeps its role between lines, and that no reply, listing, log line or saved file quotes a secret that was sent or a bad config |
 
 It's also proved that an originator's cache never has over 200,000 entries. Timeouts and the limits on lines, connections and unsent output are only tested. The proofs assume that Stet's libraries work as they say, and don't rule out a panic.
 
-The tests compare the rules with a plain model, and run three daemons on simulated machines. They script peers on a faulty network, and on a disk that loses power, while checking at every step that nothing is restored and, with the disk, that nothing is heard before it's saved. The gate tries only a sample of those faults, and `stet test --for 5m` tries more. test/run.stet passes 100,000 sources between two real daemons, and lets a peer fall 64 MB behind.
+The tests compare the rules with a plain model, and run three daemons on simulated machines. They script peers on a faulty network, and on a disk that loses power, while checking at every step that nothing is restored and, with the disk, that nothing is heard before it's saved. The gate tries only a sample of those faults, and `stet test --for 5m` tries more. test/run.stet passes 100,000 sources between two real daemons, lets a peer fall 64 MB behind, and loses a withdrawal on a link that breaks.

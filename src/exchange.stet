@@ -139,15 +139,21 @@ pub spec fn Exchange.owes(self, peer: RpId, entry: Entry) -> Bool {
     and entry.arrival.serial >= (@first_missed.get(peer) else 0)
 }
 
-// Whether the update is an entry that's owed to the peer, with what's left of its hold time.
-pub spec fn Exchange.owes_update(self, peer: RpId, update: Update, now: MonotonicTime) -> Bool {
+// Whether the entry belongs at the start of the peer's next session. A withdrawal does even if it
+// has been sent before, since it may have been lost and no refresh would make up for that.
+pub spec fn Exchange.is_for_new_session(self, peer: RpId, entry: Entry) -> Bool {
+  @owes(peer, entry) or (entry.state is :withdrawn and entry.arrival.sender != peer)
+}
+
+// Whether the update is such an entry, with what's left of its hold time.
+pub spec fn Exchange.is_catch_up(self, peer: RpId, update: Update, now: MonotonicTime) -> Bool {
   @entry(update.originator, update.source) is some(entry)
-    and @owes(peer, entry)
+    and @is_for_new_session(peer, entry)
     and update.sequence == entry.sequence
     and entry.late_change(now) == update.change
 }
 
-// Whether the list has this entry's update, if it's owed to the peer and hasn't expired.
+// Whether the list has this entry's update, if it's for the peer's new session and hasn't expired.
 spec fn Exchange.is_told(
   self,
   peer: RpId,
@@ -157,7 +163,7 @@ spec fn Exchange.is_told(
   entry: Entry,
   now: MonotonicTime,
 ) -> Bool {
-  if @owes(peer, entry) and entry.late_change(now) is some(change) {
+  if @is_for_new_session(peer, entry) and entry.late_change(now) is some(change) {
     list.has(Update { originator, sequence: entry.sequence, source, change })
   } else {
     true
@@ -223,15 +229,15 @@ pub fn Exchange.set_routes(edit self, take routes: Routes) {
   @routes = routes
 }
 
-// Returns the updates that were accepted while the peer was down, and still stand. It has been sent
-// the others already, so it doesn't get them again, even if it has restarted since.
+// Returns what the peer's new session begins with: every cached withdrawal that it didn't send us,
+// and the announcements that were accepted while it was down and still stand. It has been sent the
+// other announcements already, so it doesn't get them again, even if it has restarted since.
 pub fn Exchange.connect(edit self, peer: RpId, now: MonotonicTime) -> List<Update> {
   claim every other: RpId {
     @connected.has(other) == (other == peer or (old @connected).has(other))
   }
 
-  // The peer is told of all that it's owed and that hasn't expired, of nothing else, and of nothing
-  // twice.
+  // The peer is told of all that it's owed and that hasn't expired.
   claim every originator, known in @caches {
     every source, entry in known.entries {
       if (old self).owes(peer, entry) and entry.late_change(now) is some(change) {
@@ -249,19 +255,20 @@ pub fn Exchange.connect(edit self, peer: RpId, now: MonotonicTime) -> List<Updat
     }
   }
 
-  claim every update in result { (old self).owes_update(peer, update, now) }
+  // It's told of nothing else, and of nothing twice.
+  claim every update in result { (old self).is_catch_up(peer, update, now) }
   claim has_no_source_twice(result)
   claim every update in result { @uses_up(old self, peer, update) }
   claim is_in_order(result)
 
-  var missed = List<Update>()
-  if not @connected.add(peer) { return missed }
+  was_down = @connected.add(peer)
+  first_missed = if was_down { @first_missed.get(peer) else 0 } else { @next_serial }
 
-  first_missed = @first_missed.get(peer) else 0
+  var missed = List<Update>()
   for originator, known in @caches {
     invariant has_no_source_twice(missed)
     invariant every update in missed {
-      (old self).owes_update(peer, update, now) and not _rest.has(update.originator)
+      (old self).is_catch_up(peer, update, now) and not _rest.has(update.originator)
     }
 
     // The invariants about `is_told` make it quick to prove that nothing is left out.
@@ -280,7 +287,7 @@ pub fn Exchange.connect(edit self, peer: RpId, now: MonotonicTime) -> List<Updat
 
       invariant has_no_source_twice(missed)
       invariant every update in missed {
-        (old self).owes_update(peer, update, now)
+        (old self).is_catch_up(peer, update, now)
           and if update.originator == originator {
             not _rest.has(update.source)
           } else {
@@ -288,7 +295,8 @@ pub fn Exchange.connect(edit self, peer: RpId, now: MonotonicTime) -> List<Updat
           }
       }
 
-      if entry.arrival.serial < first_missed or entry.arrival.sender == peer { continue }
+      if entry.arrival.sender == peer { continue }
+      if entry.state is :active(_) and entry.arrival.serial < first_missed { continue }
       change = entry.late_change(now) else continue
       missed.push(Update { originator, sequence: entry.sequence, source, change })
     }

@@ -492,7 +492,8 @@ test "an operator is disconnected after ten idle minutes" with scenarios {
   })
 }
 
-test "a peer that connects late is told what it missed, once" with scenarios {
+test "a peer that connects late is told what it missed, and an announcement only once"
+    with scenarios {
   with_daemon(() => {
     join(["a"])
     _ = send("a", announce(1) + withdraw(2, host: 2))
@@ -504,7 +505,7 @@ test "a peer that connects late is told what it missed, once" with scenarios {
       and 84_000 < hold <= 85_000
 
     close("b")
-    join(["b"])
+    expect catch_up("b", "b") == withdraw(2, host: 2)
   })
 }
 

@@ -123,7 +123,7 @@ fn State.handle_at(edit self, take request: Request, now: MonotonicTime) -> Repl
     or Exchange.withdraw returned _
     or Exchange.refresh returned _
 
-  // A peer that connects is answered with a line for each update that it missed.
+  // A peer that connects is answered with a line for each update that it may have missed.
   claim every Exchange.connect returned missed { result.answer == updates.lines(missed) }
 
   claim match old request {

@@ -16,7 +16,7 @@ const keepalive_interval = 10s
 // How long a stop waits for the peers to take what they haven't been sent yet.
 const max_time_to_finish = 5s
 
-// A peer that falls this far behind, on top of what it had missed, loses its session.
+// A peer that falls this far behind, on top of what its session began with, loses its session.
 const max_unsent_to_peer = 64 << 20
 
 // Strangers and operators have their own room, so neither can keep a peer out.
