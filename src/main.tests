@@ -466,6 +466,25 @@ test "operators who leave without reading their answers don't keep a peer out" w
   })
 }
 
+test "a peer that leaves its sessions unread doesn't keep another peer out" with scenarios {
+  set_time_limit(120s)
+  with_daemon(() => {
+    // With so long a name, that's more withdrawals than a socket holds.
+    name = "x".repeat(63)
+    reload_routes("{name} a\n")
+    join(["a"])
+    withdrawals = List.filled_by(750, i => "WITHDRAW {name} 1 10.0.{i >> 8}.{i & 255} 239.1.1.1\n")
+    _ = send("a", withdrawals.join(""))
+
+    for i in 0..700 {
+      _ = write_bytes("leaver {i}", hello("b") + "x".repeat(600), 0s)
+      wait(10ms)
+    }
+
+    expect send("c", hello("c")).starts_with("WELCOME m\n")
+  })
+}
+
 test "an operator who doesn't read holds up only its own commands" with scenarios {
   with_daemon(() => {
     join(["a"])
