@@ -32,4 +32,4 @@
 - An id is 1 to 63 letters, digits, dots, colons or dashes, and is case-sensitive.
 - A line may have 512 bytes, counting its LF or CR LF. A longer one closes its connection, and if a peer sent it, it's listed as a `malformed` drop. A first line without the right secret closes its connection too. Any other bad line doesn't. An unfinished last line is ignored.
 - A connection has 5 seconds to say who it is, and if 256 haven't yet, the oldest makes room. At most 64 operators are signed in at once, counting those whose connections are still closing, and one that's idle for 10 minutes is disconnected.
-- A peer's new session replaces its old one. A peer that falls 64 MB behind, on top of what its session began with, loses its session, and so does any connection that reads nothing of its output for a minute. A peer that can't be reached is dialed at least every 10 seconds or so.
+- A peer's new session replaces its old one, even if that's closing and has output left. A peer that falls 64 MB behind, on top of what its session began with, loses its session, and so does any connection that reads nothing of its output for a minute. A peer that can't be reached is dialed at least every 10 seconds or so.

@@ -26,7 +26,7 @@ const max_operators = 64
 fn limits(config: Config) -> conns.Limits {
   conns.Limits {
     max_unsent_bytes: 1 << 20,
-    // The second half is spare, as for peers' old sessions that are closing.
+    // The second half is spare, as for peers' old sessions that have just been replaced.
     max_connections: 2 * (max_strangers + max_operators + config.peers.size),
     idle_timeout: 10m,
     write_timeout: 60s,
@@ -51,7 +51,7 @@ table max_silence(role: Role) -> Duration {
 }
 
 // Whose room a connection takes up. That stays the same while it's closing.
-type Room = strangers | peers | operators
+type Room = strangers | peer(RpId) | operators
 
 type Session {
   role: Role,
@@ -173,7 +173,7 @@ fn Sessions.add(edit self, take connection: net.Conn, take role: Role) -> Sessio
   id = @next_id
   @next_id += 1
   if not @connections.add(id, connection) { return none }
-  room: Room = if role is :dialed(_) { :peers } else { :strangers }
+  room: Room = if role is :dialed(peer) { :peer(peer) } else { :strangers }
   @sessions[id] = Session { role, room, last_heard: Clock.monotonic() }
   id
 }
@@ -351,7 +351,7 @@ fn Sessions.admit(edit self, id: SessionId, take role: Role) {
     session.role == if other == id { old role } else { (old @sessions)[other].role }
   }
 
-  @sessions[id].room = if role is :operator { :operators } else { :peers }
+  @sessions[id].room = if role is :peer(peer) { :peer(peer) } else { :operators }
   @sessions[id].role = role
 }
 
@@ -365,7 +365,11 @@ fn Sessions.expect_welcome(edit self, id: SessionId, peer: RpId, line: Str) {
 fn Sessions.establish(edit self, id: SessionId, peer: RpId) {
   claim @only_admits_since(old self)
 
-  if @peers.get(peer) is some(earlier) { @abort(earlier) }
+  // That includes a session that's closing, which may still hold all the cached withdrawals.
+  for earlier in @sessions.keys() {
+    if earlier != id and @sessions[earlier].room == :peer(peer) { @abort(earlier) }
+  }
+
   Log.line("peer {peer} is up")
   @admit(id, :peer(peer))
   @peers[peer] = id
