@@ -626,9 +626,9 @@ test "however a session ends, the next repeats every withdrawal and no announcem
 }
 
 // Cuts the power, starts the daemon again, and drops these peers' dead connections.
-fn restart(peers: [Str]) {
+fn restart(peers: [Str], settings: [Text] = []) {
   power_loss()
-  start([])
+  start(settings)
   for peer in peers { close(peer) }
   close("operator")
   sign_in("operator")
@@ -790,6 +790,73 @@ test "an update that's cut off by the end of its session is ignored" with scenar
     close("a")
     expect ask("PEERS").contains("a down")
     expect sources() == ["far 10.0.0.1 239.1.1.1 1 a"]
+  })
+}
+
+test "a number that's far too high is dropped, and doesn't silence its originator" with scenarios {
+  with_daemon(() => {
+    join(["a", "b"])
+    huge = withdraw(9_223_372_036_854_775_807)
+    _ = send("a", announce(1) + huge)
+    expect send("b", huge) == announce(1)
+    expect drops() == ["1 a too_high {huge.trim()}", "2 b wrong_peer {huge.trim()}"]
+    expect sources() == ["far 10.0.0.1 239.1.1.1 1 a"]
+
+    restart(["a", "b"])
+    join(["a"])
+    _ = send("a", announce(2, host: 2))
+    expect sources() == ["far 10.0.0.2 239.1.1.1 2 a"]
+  })
+}
+
+// A clock whose date stands still, while time passes as usual.
+shared type StoppedDate { date: Moment }
+
+StoppedDate is Clock {
+  fn now(self) -> Moment { @date }
+
+  fn monotonic(self) -> MonotonicTime { Clock.monotonic() }
+
+  fn monotonic_micros(self) -> Int { Clock.monotonic_micros() }
+}
+
+fn main_at_stopped_date() -> u8 {
+  micros = Env.get("DATE")?.to_int() else panic("DATE isn't set")
+  with Clock = StoppedDate { date: Moment.epoch() + micros * 1us } { main() }
+}
+
+// Like `with_daemon`, but the daemon's date stands at so many microseconds.
+fn with_date(micros: Int, scene: fn()) {
+  files: List<(Str, [u8])> = [("config.json", config_json), ("routes", routes_text)]
+  date = "DATE={micros}"
+  scenarios.run(
+    main_at_stopped_date,
+    settings: arguments.words().list() + [date[..]],
+    files: files,
+    () => {
+      sign_in("operator")
+      scene()
+    },
+  )
+}
+
+const some_date = 1_800_000_000_000_000
+const day_micros = 86_400_000_000
+
+test "a number may be just a day above the date, or above the highest that was accepted"
+    with scenarios {
+  with_date(some_date, () => {
+    join(["a"])
+    _ = send("a", announce(1_800_086_400_000_001) + announce(1_800_086_400_000_000))
+    expect drops() == ["1 a too_high {announce(1_800_086_400_000_001).trim()}"]
+    expect sources() == ["far 10.0.0.1 239.1.1.1 1800086400000000 a"]
+
+    restart(["a"], ["DATE={some_date - 365 * day_micros}"])
+    join(["a"])
+    _ = send("a", announce(1_800_172_800_000_001, 2) + announce(1_800_086_400_000_001, 2))
+    expect drops() == ["1 a too_high {announce(1_800_172_800_000_001, 2).trim()}"]
+    expect sources() == ["far 10.0.0.2 239.1.1.1 1800086400000001 a"]
+    expect ask("DROPS").contains(" 2026-01-15T08:00:00")
   })
 }
 
