@@ -108,6 +108,13 @@ pub spec fn Exchange.latest(self, originator: RpId, source: Source) -> Int {
   if @caches.get(originator) is some(known) { known.latest(source) } else { 0 }
 }
 
+// What's saved for the originator. None of its announcements has to exceed more than that.
+pub spec fn Exchange.highest(self, originator: RpId) -> Int {
+  claim every source: Source { @latest(originator, source) <= result }
+
+  @caches.get(originator)?.highest else 0
+}
+
 pub spec fn Exchange.entry(self, originator: RpId, source: Source) -> Entry? {
   @caches.get(originator)?.entries.get(source)
 }

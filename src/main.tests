@@ -860,6 +860,48 @@ test "a number may be just a day above the date, or above the highest that was a
   })
 }
 
+type Days = Int where -2 <= it <= 2
+type Nudge = Int where -1 <= it <= 1
+
+// An update is numbered about so many days above the date, or above the highest so far.
+type Move =
+  | update(from_date: Bool, days: Days, nudge: Nudge, is_withdrawal: Bool)
+  | restart(date_moves: Days)
+
+test "whatever the date does, numbers that are too high are dropped as if they had never come" (
+  moves: [Move; 8],
+) with scenarios {
+  set_time_limit(120s)
+  with_date(some_date, () => {
+    var date = some_date, highest = 0, floor = 0
+    join(["a", "b"])
+    for host, move in moves {
+      match move {
+        :restart(days) => {
+          date += days * day_micros
+          floor = highest
+          restart(["a", "b"], ["DATE={date}"])
+          join(["a", "b"])
+        }
+        :update(from_date, days, nudge, is_withdrawal) => {
+          sequence = max((if from_date { date } else { highest }) + days * day_micros + nudge, 1)
+          line = if is_withdrawal { withdraw(sequence, host) } else { announce(sequence, host) }
+          _ = send("a", line)
+          is_too_high = sequence > max(date, highest) + day_micros
+          if is_too_high or sequence <= floor {
+            reason = if is_too_high { "too_high" } else { "stale" }
+            expect receive("b") == ""
+            expect drops().last() is some(drop) and drop.ends_with(" a {reason} {line.trim()}")
+          } else {
+            expect receive("b") == line
+            highest = max(highest, sequence)
+          }
+        }
+      }
+    }
+  })
+}
+
 const secrets: List<Text> = [
   "the-operators-secret",
   "secret-of-a-and-m",

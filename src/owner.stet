@@ -82,6 +82,15 @@ fn State.handle_at(edit self, take request: Request, now: MonotonicTime) -> Repl
     }
   }
 
+  // No request silences another originator: none puts its number over a day above both the date
+  // and what it was.
+  claim every originator: RpId {
+    day_before = @exchange.highest(originator) - 86_400_000_000
+    originator == @exchange.id
+      or day_before <= (old @exchange).highest(originator)
+      or any Clock.now returned date { day_before <= date.micros() }
+  }
+
   // Only a line from the next hop starts, ends or refreshes another originator's sources.
   claim every originator: RpId {
     originator == @exchange.id
