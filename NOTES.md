@@ -4,7 +4,6 @@
 - **Is a withdrawal also accepted only from the next hop?** SPEC.md says so only of announcements. Here it is, or any peer could remove any source.
 - **Does a repeat of an announcement refresh its entry?** Here it doesn't, since it would then have to be forwarded twice. An originator refreshes a source by announcing it with a new sequence number.
 - **What should happen when the disk fails?** Sequence numbers are saved before anyone hears of an update. If a save fails or takes over 2 seconds, the daemon logs that, carries on from memory and tries again after 5 seconds, so that withdrawals keep flowing. A restart before a save succeeds can then break rules 2 and 4 for the unsaved updates. The alternative is to accept nothing until a save works.
-- **Should a sequence number that's far too high be refused?** Here it's accepted, saved and forwarded. So one bad update from a next hop, or an originator whose date was once far ahead and whose data folder is then lost, can leave that originator ignored everywhere downstream. The only cure is to remove those data folders, which forgets every originator's withdrawals.
 - **Should a peer that we dial prove who it is?** Here it doesn't. Whoever answers at its address is believed, and is sent the secret, with which it can then speak as us to the real peer. A challenge and response would prevent that, but would change the protocol.
 
 ## Rules that must always hold
@@ -15,6 +14,7 @@
 5. An operator can find out why an announcement was dropped.
 6. Nobody can speak as a peer or an operator without that one's secret, apart from whoever answers at the configured address of a peer that we dial. No reply, listing or log line gives a secret away.
 7. However a peer's last session ended, its new one is sent every withdrawal that's still cached and didn't come from that peer.
+8. An update that's dropped as `too_high` changes nothing about what's accepted afterwards, even across a restart.
 
 ## Other rules
 - A source is a host, a multicast group of the same IP version, and an originator. Two originators of one host and group have separate entries.
@@ -24,7 +24,9 @@
 - An announcement that a peer missed while it was down carries only what's left of its hold time. Any other is forwarded as it came, so time spent waiting for a save or a slow peer makes its source last that much longer there.
 - A rendezvous point may have 100,000 local sources, and then `ANNOUNCE` answers `ERR cache_full`. Each originator has room for 200,000 entries, counting those that have ended.
 - Each originator has a floor, which an update has to exceed if its source has no entry. Past 100,000 entries, the ended ones are cleared and the floor rises to their highest number. A withdrawal that finds no room raises it too. At a restart it becomes the highest number ever accepted from that originator.
-- Our own sequence numbers start above both the saved one and the date in microseconds. An originator whose numbers go back is ignored until they catch up, or until its peers' data folders are removed.
+- A peer's update is `too_high` if its number is more than 86,400,000,000 above both our date in microseconds and the highest number accepted from its originator, in this run or a saved one. Exactly that much is allowed. `own_source`, `no_route` and `wrong_peer` come first, and a number over 9,223,372,036,854,775,807 is `malformed`. Such a withdrawal withdraws nothing, so rule 2 doesn't apply to it.
+- That limit is on each step, so a next hop can still raise a number by a day with each update. It doesn't apply to our own updates, and lowers no number that's saved already.
+- Our own sequence numbers start above both the saved one and the date in microseconds. They then rise by one for each update, whatever the date does. An originator whose numbers go back is ignored until they pass those that its peers hold.
 - At SIGTERM or SIGINT, the daemon takes no more updates, and gives its peers 5 seconds to read those that it has accepted. It logs each peer that hasn't closed its session by then.
 - Stopping the daemon doesn't withdraw its local sources, and it doesn't remember them. They expire at its peers unless they're announced again.
 - The latest 100,000 drops of each reason are kept, in memory. A gap in their numbers shows that some were forgotten. The numbers start again from 1 at a restart.

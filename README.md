@@ -51,6 +51,7 @@ Peers and operators use the same port, and send lines of words. An operator star
 | `wrong_peer` | The routes name another next hop. That's routine if the peers form a loop |
 | `no_route` | The routes have no line for the originator |
 | `own_source` | This rendezvous point is the originator |
+| `too_high` | Its number is over a day above both our date and the highest number accepted from its originator (see Clocks and sequence numbers). It changed nothing, and wasn't saved or forwarded |
 | `withdrawn` | The source was withdrawn at this sequence number or a greater one |
 | `duplicate` | It has been accepted already |
 | `stale` | A later update of the source was accepted, or the number doesn't exceed the originator's floor (NOTES.md) |
@@ -70,18 +71,35 @@ Each session, including one that replaces an open one, begins with the announcem
 
 Only a withdrawal that's still in the cache can be sent. It isn't there if an announcement has replaced it, if it found no room, if it was cleared when its originator passed 100,000 entries, or if the daemon has restarted since. In the last three cases, a peer that missed it keeps the source until its hold time ends. To remove it sooner, run `WITHDRAW` again at its originator.
 
+## Clocks and sequence numbers
+At startup, an originator's counter begins above both its date, in microseconds since 1970, and the number in its data folder. After that it only counts updates. A receiver drops an update as `too_high` if its number is more than 86,400,000,000 (a day) above the greater of its own date and the highest number that it has accepted from that originator, including before a restart.
+
+**So keep all the clocks within a day of each other,** and don't start a daemon until its date has been set. Hold times and timeouts don't depend on the date.
+
+**If `DROPS` shows `too_high`,** read the line's number as a date, and compare it with the drop's time, which is the receiver's date.
+- If the receiver's clock is behind, set it. It needs no restart, and the sources come back at their next refresh.
+- If the originator was started with its clock ahead, setting the clock and restarting isn't enough, since it has saved that number. It's heard again once the receivers' date is within a day of the number. To be heard sooner, stop it, set its clock, remove its data folder, start it without `DATA_THERE=1`, and announce its sources again. It then forgets the other originators' numbers too.
+- If the originator never used that number, the fault is in the sender or in a hop before it. The drop did no harm, so there's nothing to undo here.
+
+A withdrawal that was dropped leaves its source listed until it expires or the sender's next session repeats it. Once the cause is mended, `WITHDRAW` at the originator removes it at once.
+
+**If the peers hold a higher number than the originator's own,** they drop its new updates as `stale` or `withdrawn`. That can follow a bad number that was within the limit, or the loss of the originator's data folder after its clock was ahead.
+- Wait until the originator's date has passed that number, restart it, and announce its sources again. Waiting alone doesn't help, since the counter only takes the date at startup. After a single bad number, a day is long enough.
+- A number can be too far off to wait for, if it was raised a day at a time or saved before there was a limit. Then give the originator a new id, in every config and routes file that names it. Or stop all the daemons that hold the number, remove their data folders and start them again, which makes them forget every originator's withdrawals.
+
 ## What's proved, and what's tested
 The numbers are those of the rules in NOTES.md. Most of the proofs are about the task that owns the cache (src/owner.stet and what it calls), from a peer's line or an operator's command to the updates and answers that result. Getting a line from its socket to that task, parsing it, and writing updates and listings out as text are only tested.
 
 | Rule | Proved | Only tested |
 |-|-|-|
-| 1. Next hop | An update from any other peer is refused, and changes no source. An announcement from the next hop is accepted exactly when its number is new and there's room. The owner uses the routes that it was last given, and nothing else changes them | Reading the routes file, and handing it to the owner on SIGHUP |
-| 2. Withdrawals | A withdrawal from the next hop removes its source, unless that has a greater number. No announcement whose number is no greater restores it, even after its entry has been cleared. A withdrawn local source isn't refreshed | |
+| 1. Next hop | An update from any other peer is refused, and changes no source. An announcement from the next hop is accepted exactly when its number is new and not too high, and there's room. The owner uses the routes that it was last given, and nothing else changes them | Reading the routes file, and handing it to the owner on SIGHUP |
+| 2. Withdrawals | A withdrawal from the next hop removes its source, unless that has a greater number or the withdrawal's is too high. No announcement whose number is no greater restores it, even after its entry has been cleared. A withdrawn local source isn't refreshed | |
 | 2 and 4, across a restart | The last thing that the sessions' loop asks of the owner before it writes to any socket is a save. That has every originator's number written, unless a write fails, times out or recently did. A run that starts from those numbers refuses all the announcements that the last one would have refused as old | That the store keeps what's written and that startup reads it back, and what happens when the disk fails |
 | 3. Hold times | A peer's accepted announcement makes its source active for exactly its hold time. Only another accepted update of that source changes that, and no reload, connect, disconnect, tick or command does. `SOURCES` has a line for each active source, and for no other. A tick refreshes each local source that's due within a second and still has its entry | That ticks come every second, and the columns of a listing |
 | 4 and 7. Forwarding | An accepted update is addressed to just the connected peers other than its sender, and a local one to all of them. A peer that connects is given every cached withdrawal that came from others, and the cached announcements that came from others while it was down and haven't expired, with what's left of their hold times. It's given nothing else, and each originator's updates are in the order of their numbers. No announcement is addressed to a peer twice, in any number of sessions | Writing each update to the right sockets, even when the daemon is being stopped, and telling the owner when a session starts or ends |
 | 5. Drops | Each line of a peer's that reaches the owner is either accepted or recorded once, with the reason in the table above. A drop is only pushed out by newer ones of its reason, once they fill their room. `DROPS` lists just those that are kept and come after its number | Their order, what's shown of the line, and lines that are too long |
 | 6. Secrets | A line only signs its session in if a secret's check has passed, or if we dialed that peer. A check only passes for a word that has that one's SHA-256. Only an operator's line is run as a command, and a peer's line only counts as that peer's. The compiler also checks that only src/config.stet can read a loaded secret, and that its greeting is only used on a connection that we've dialed | That a session starts as a stranger and keeps its role between lines, and that no reply, listing, log line or saved file quotes a secret that was sent or a bad config |
+| 8. Numbers that are too high | The next hop's update is dropped as `too_high` exactly when it's over a day above both the date and its originator's highest number. That changes nothing in the owner but the list of drops, so it leaves nothing to save or forward. A run takes each other originator's highest number from the saved ones, and nothing puts it over a day above both the date and what it was | That the saved numbers are read back after a restart |
 
 It's also proved that an originator's cache never has over 200,000 entries. Timeouts and the limits on lines, connections and unsent output are only tested. The proofs assume that Stet's libraries work as they say, and don't rule out a panic.
 

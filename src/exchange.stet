@@ -12,6 +12,10 @@ const refreshes_per_hold = 3
 // How often `refresh` is to be called.
 pub const tick_interval = 1s
 
+// How far a peer's update may be numbered above both our date and its originator's highest number.
+// An originator's numbers start from its date in microseconds, so this is a day.
+const max_lead = 86_400_000_000
+
 // An update, and the peers to send it to.
 pub data Forward { update: Update, peers: Set<RpId> }
 
@@ -98,6 +102,8 @@ pub fn Exchange.new(id: RpId, hold: HoldMs, take routes: Routes, used: Map<RpId,
         and result.latest(originator, source) == (used.get(originator) else 0)
     }
   }
+
+  claim every originator: RpId { result.highest(originator) == (used.get(originator) else 0) }
 
   var caches = Map<RpId, Cache>()
   for originator, sequence in used { caches[originator] = Cache.new(floor: sequence) }
@@ -322,12 +328,19 @@ pub fn Exchange.disconnect(edit self, peer: RpId) {
 }
 
 // Accepts an update from a peer, or fails with the reason to drop it.
-pub fn Exchange.receive(edit self, sender: RpId, update: Update, now: MonotonicTime) -> Forward
-    fails Reason {
+pub fn Exchange.receive(
+  edit self,
+  sender: RpId,
+  update: Update,
+  now: MonotonicTime,
+  date: Moment,
+) -> Forward fails Reason {
   spec is_from_next_hop =
     update.originator != old @id and (old @routes).get(update.originator) == sender
   spec is_new = update.sequence > (old self).latest(update.originator, update.source)
   spec fits = (old self).has_room(update.originator, update.source)
+  spec highest_before = (old self).highest(update.originator)
+  spec is_too_high = update.sequence > max(date.micros(), highest_before) + 86_400_000_000
 
   // Only the next hop toward an originator can change what's known of its sources.
   claim if not is_from_next_hop { fails and identical(self, old self) }
@@ -335,9 +348,17 @@ pub fn Exchange.receive(edit self, sender: RpId, update: Update, now: MonotonicT
     other == update.originator or identical(@caches.get(other), (old @caches).get(other))
   }
 
-  // An announcement from the next hop is accepted exactly when it's new and fits, and then lasts
-  // for just its hold time.
-  claim if is_from_next_hop and update.change is :announce(_) { succeeds == (is_new and fits) }
+  // A number that's too high leaves no trace, and only one that's accepted counts as the highest.
+  claim if is_too_high { fails and identical(self, old self) }
+  claim @highest(update.originator)
+    == if succeeds { max(highest_before, update.sequence) } else { highest_before }
+
+  // An announcement from the next hop is accepted exactly when it's new, fits and isn't too high,
+  // and then lasts for just its hold time.
+  claim if is_from_next_hop and update.change is :announce(_) {
+    succeeds == (is_new and fits and not is_too_high)
+  }
+
   claim if succeeds { @latest(update.originator, update.source) == update.sequence }
   claim if succeeds {
     every time: MonotonicTime {
@@ -346,8 +367,9 @@ pub fn Exchange.receive(edit self, sender: RpId, update: Update, now: MonotonicT
     }
   }
 
-  // After a withdrawal from the next hop, the source is gone, unless it has a greater number.
-  claim if is_from_next_hop and update.change is :withdraw {
+  // After a withdrawal from the next hop that isn't too high, the source is gone, unless it has a
+  // greater number.
+  claim if is_from_next_hop and update.change is :withdraw and not is_too_high {
     @latest(update.originator, update.source) > update.sequence
       or (@latest(update.originator, update.source) == update.sequence
         and not @is_active(update.originator, update.source, now))
@@ -389,6 +411,8 @@ pub fn Exchange.receive(edit self, sender: RpId, update: Update, now: MonotonicT
     fails :no_route
   } else if next_hop_before != sender {
     fails :wrong_peer
+  } else if is_too_high {
+    fails :too_high
   } else if is_new {
     if is_announcement and not fits { fails :cache_full } else { succeeds }
   } else if is_announcement and is_withdrawn {
@@ -404,6 +428,10 @@ pub fn Exchange.receive(edit self, sender: RpId, update: Update, now: MonotonicT
   if update.originator == @id { fail :own_source }
   next_hop = @routes.get(update.originator) else fail :no_route
   if next_hop != sender { fail :wrong_peer }
+
+  // A saved number may be the greatest Int, so nothing is added to it.
+  highest = @caches.get(update.originator)?.highest else 0
+  if update.sequence - max_lead > max(date.micros(), highest) { fail :too_high }
 
   @accept(sender, update, now)
 }
@@ -545,6 +573,7 @@ fn Exchange.originate(edit self, source: Source, change: Change, now: MonotonicT
 
 pub fn Exchange.forget_ended(edit self, now: MonotonicTime) {
   claim every originator: RpId { @keeps_hold_times(old self, originator, now) }
+  claim every originator: RpId { @highest(originator) == (old self).highest(originator) }
 
   for _, edit known in @caches { known.forget_ended(now) }
 }

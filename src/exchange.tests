@@ -1,5 +1,9 @@
 import ./samples { announcement, at, source, withdrawal }
 
+// At this date, no number may be over a day above its originator's highest.
+const today = Moment.epoch()
+const day = 86_400_000_000
+
 // The rendezvous point "m", which is connected to a, b and c, and reaches "far" by way of a.
 fn connected_exchange() -> Exchange {
   var exchange = Exchange.new("m", 90_000, Map.of_pairs([("far", "a"), ("m", "a")]), Map())
@@ -10,36 +14,67 @@ fn connected_exchange() -> Exchange {
 test "an update from the next hop goes to the other peers, once" {
   var exchange = connected_exchange()
   update = each(announcement(1), withdrawal(1))
-  expect exchange.receive("a", update, at(0s)) == Forward { update, peers: Set.of(["b", "c"]) }
-  expect exchange.receive("a", update, at(0s)) fails Reason
+  expect exchange.receive("a", update, at(0s), today)
+    == Forward { update, peers: Set.of(["b", "c"]) }
+  expect exchange.receive("a", update, at(0s), today) fails Reason
 }
 
 test "an update from anywhere else is dropped, and leaves no trace" {
   var exchange = connected_exchange()
-  expect exchange.receive("b", each(announcement(9), withdrawal(9)), at(0s)) fails :wrong_peer
-  expect exchange.receive("a", announcement(9, originator: "a"), at(0s)) fails :no_route
-  expect exchange.receive("a", announcement(9, originator: "m"), at(0s)) fails :own_source
-  expect exchange.receive("a", announcement(1), at(0s)) succeeds
+  expect exchange.receive(
+    "b",
+    each(announcement(9), withdrawal(9)),
+    at(0s),
+    today,
+  ) fails :wrong_peer
+  expect exchange.receive("a", announcement(9, originator: "a"), at(0s), today) fails :no_route
+  expect exchange.receive("a", announcement(9, originator: "m"), at(0s), today) fails :own_source
+  expect exchange.receive("a", announcement(1), at(0s), today) succeeds
 }
 
 test "after a change of route, the new next hop can't repeat or undo what the old one said" {
   var exchange = connected_exchange()
-  _ = exchange.receive("a", announcement(1, host: 1), at(0s))
-  _ = exchange.receive("a", withdrawal(3, host: 2), at(0s))
+  _ = exchange.receive("a", announcement(1, host: 1), at(0s), today)
+  _ = exchange.receive("a", withdrawal(3, host: 2), at(0s), today)
 
   exchange.set_routes(Map.of_pairs([("far", "b")]))
   expect exchange.is_active("far", source(1), at(1s))
-  expect exchange.receive("a", announcement(4), at(1s)) fails :wrong_peer
-  expect exchange.receive("b", announcement(1, host: 1), at(1s)) fails :duplicate
-  expect exchange.receive("b", announcement(2, host: 2), at(1s)) fails :withdrawn
-  expect exchange.receive("b", announcement(4), at(1s)).peers == Set.of(["a", "c"])
+  expect exchange.receive("a", announcement(4), at(1s), today) fails :wrong_peer
+  expect exchange.receive("b", announcement(1, host: 1), at(1s), today) fails :duplicate
+  expect exchange.receive("b", announcement(2, host: 2), at(1s), today) fails :withdrawn
+  expect exchange.receive("b", announcement(4), at(1s), today).peers == Set.of(["a", "c"])
+}
+
+test "a number that's too high is only called that if the sender and the route are right" {
+  var exchange = connected_exchange()
+  update = each(announcement(day + 1), withdrawal(day + 1))
+  expect exchange.receive("b", update, at(0s), today) fails :wrong_peer
+  expect exchange.receive("a", Update { ..update, originator: "a" }, at(0s), today) fails :no_route
+  expect exchange.receive(
+    "a",
+    Update { ..update, originator: "m" },
+    at(0s),
+    today,
+  ) fails :own_source
+  expect exchange.receive("a", update, at(0s), today) fails :too_high
+  expect exchange.receive("a", update, at(0s), today + 1us) succeeds
+}
+
+test "a number that's saved already stays, however high it is, and so does our own" {
+  huge = Int.max_value() - 1
+  used = Map<RpId, Int>.of_pairs([("far", huge), ("m", huge)])
+  var exchange = Exchange.new("m", 90_000, Map.of_pairs([("far", "a")]), used)
+  expect exchange.receive("a", announcement(each(1, huge)), at(0s), today) fails :stale
+  expect exchange.receive("a", announcement(huge + 1), at(0s), today) succeeds
+  expect exchange.receive("a", withdrawal(huge + 1), at(0s), today) succeeds
+  expect exchange.announce(source(1), at(0s)).update.sequence == huge + 1
 }
 
 test "two originators of one source don't affect each other" {
   var exchange = connected_exchange()
   exchange.set_routes(Map.of_pairs([("far", "a"), ("near", "a")]))
-  _ = exchange.receive("a", withdrawal(9, originator: "near"), at(0s))
-  _ = exchange.receive("a", announcement(1, originator: "far"), at(0s))
+  _ = exchange.receive("a", withdrawal(9, originator: "near"), at(0s), today)
+  _ = exchange.receive("a", announcement(1, originator: "far"), at(0s), today)
   expect exchange.is_active("far", source(1), at(0s))
   expect not exchange.is_active("near", source(1), at(0s))
 }
@@ -60,14 +95,14 @@ test "a local source goes to every peer, and is refreshed until it's withdrawn" 
 
 test "a peer that was down gets what it missed and still stands, and no announcement twice" {
   var exchange = connected_exchange()
-  _ = exchange.receive("a", announcement(1, host: 1), at(0s))
-  _ = exchange.receive("a", announcement(2, host: 2), at(0s))
+  _ = exchange.receive("a", announcement(1, host: 1), at(0s), today)
+  _ = exchange.receive("a", announcement(2, host: 2), at(0s), today)
 
   exchange.disconnect("b")
-  expect exchange.receive("a", withdrawal(3, host: 2), at(0s)).peers == Set.of(["c"])
-  _ = exchange.receive("a", announcement(4, host: 3), at(0s))
-  _ = exchange.receive("a", announcement(5, host: 3, hold: 10_000), at(0s))
-  _ = exchange.receive("a", announcement(6, host: 4, hold: 4_000), at(0s))
+  expect exchange.receive("a", withdrawal(3, host: 2), at(0s), today).peers == Set.of(["c"])
+  _ = exchange.receive("a", announcement(4, host: 3), at(0s), today)
+  _ = exchange.receive("a", announcement(5, host: 3, hold: 10_000), at(0s), today)
+  _ = exchange.receive("a", announcement(6, host: 4, hold: 4_000), at(0s), today)
   expect exchange.connect("b", at(4s))
     == [withdrawal(3, host: 2), announcement(5, host: 3, hold: 6_000)]
 
@@ -79,12 +114,12 @@ test "an originator that has used over half of its room gets back what has ended
   var exchange = connected_exchange()
   for i in 0..=100_000 {
     host = Source { ..source(0), address: :v4(u32(i)) }
-    _ = exchange.receive("a", Update { ..withdrawal(i + 1), source: host }, at(0s))
+    _ = exchange.receive("a", Update { ..withdrawal(i + 1), source: host }, at(0s), today)
   }
 
   exchange.forget_ended(at(0s))
   expect exchange.caches["far"].entries.is_empty()
-  expect exchange.receive("a", announcement(100_001), at(0s)) fails :stale
+  expect exchange.receive("a", announcement(100_001), at(0s), today) fails :stale
 
   exchange.disconnect("b")
   expect exchange.connect("b", at(0s)).is_empty()
@@ -94,10 +129,10 @@ test "a peer that clears its ended entries while it catches up still takes every
   var far = Exchange.new("far", 90_000, Map(), Map())
   var near = Exchange.new("m", 90_000, Map.of_pairs([("far", "far")]), Map())
   _ = far.connect("m", at(0s))
-  _ = near.receive("far", far.announce(source(1), at(0s)).update, at(0s))
+  _ = near.receive("far", far.announce(source(1), at(0s)).update, at(0s), today)
   for i in 1..100_000 {
     host = Source { ..source(0), address: :v4(u32(i)) }
-    _ = near.receive("far", far.withdraw(host, at(0s)).update, at(0s))
+    _ = near.receive("far", far.withdraw(host, at(0s)).update, at(0s), today)
   }
 
   // The oldest entry gets the newest number, and the next new one makes the peer clear its cache.
@@ -107,9 +142,9 @@ test "a peer that clears its ended entries while it catches up still takes every
   _ = far.withdraw(source(1), at(0s))
   for update in far.connect("m", at(0s)) {
     if update.sequence <= 100_000 {
-      expect near.receive("far", update, at(0s)) fails :duplicate
+      expect near.receive("far", update, at(0s), today) fails :duplicate
     } else {
-      expect near.receive("far", update, at(0s)) succeeds
+      expect near.receive("far", update, at(0s), today) succeeds
     }
 
     near.forget_ended(at(0s))
@@ -124,10 +159,13 @@ test "a peer that clears its ended entries while it catches up still takes every
 type Peer = a | b | c
 type Host = u16 where 1 <= it <= 2
 type Small = Int where 1 <= it <= 4
+type Days = Int where 0 <= it <= 2
 
 type Step =
   | announce(Peer, Host, sequence: Small, hold_seconds: Small)
   | withdraw(Peer, Host, sequence: Small)
+  | shift_numbers(Days)
+  | set_date(micros: Small)
   | route(Peer)
   | toggle(Peer)
   | wait(seconds: Small)
@@ -138,6 +176,7 @@ data Model {
   next_hop: Peer = :a,
   up: List<Peer> = [:a, :b, :c],
   now: MonotonicTime = at(0s),
+  date: Moment = today,
   history: List<Accepted> = [],
 }
 
@@ -148,7 +187,9 @@ fn Model.receive(edit self, sender: Peer, update: Update) -> List<Peer>? {
     past => past.update.source == update.source
       and (past.update.sequence, past.update.change is :withdraw) >= rank
   )
-  if sender != @next_hop or is_old { return none }
+  is_too_high = update.sequence > @date.micros() + day
+    and @history.all(past => update.sequence > past.update.sequence + day)
+  if sender != @next_hop or is_old or is_too_high { return none }
 
   @history.push(Accepted { update, sender, time: @now, told: @up })
   @up.filter(peer => peer != sender)
@@ -181,24 +222,26 @@ fn Model.connect(edit self, peer: Peer) -> List<Update> {
 fn expect_same_verdict(edit exchange: Exchange, edit model: Model, sender: Peer, update: Update) {
   if not model.up.has(sender) { return }
   told = model.receive(sender, update) else {
-    expect exchange.receive(RpId(sender.name), update, model.now) fails Reason
+    expect exchange.receive(RpId(sender.name), update, model.now, model.date) fails Reason
     return
   }
 
-  expect exchange.receive(RpId(sender.name), update, model.now).peers
+  expect exchange.receive(RpId(sender.name), update, model.now, model.date).peers
     == Set.of(told.map(peer => RpId(peer.name)))
 }
 
 test "the exchange agrees with a plain history" (steps: List<Step>) {
-  var exchange = connected_exchange(), model = Model {}
+  var exchange = connected_exchange(), model = Model {}, shift = 0
   for step in steps {
     match step {
       :announce(peer, host, sequence, seconds) => {
-        update = announcement(sequence, host, seconds * 1000)
+        update = announcement(shift + sequence, host, seconds * 1000)
         expect_same_verdict(edit exchange, edit model, peer, update)
       }
       :withdraw(peer, host, sequence) =>
-        expect_same_verdict(edit exchange, edit model, peer, withdrawal(sequence, host))
+        expect_same_verdict(edit exchange, edit model, peer, withdrawal(shift + sequence, host))
+      :shift_numbers(days) => shift = days * day
+      :set_date(micros) => model.date = today + micros * 1us
       :route(peer) => {
         model.next_hop = peer
         exchange.set_routes(Map.of_pairs([("far", RpId(peer.name))]))

@@ -44,6 +44,12 @@ pub fn State.new(config: Config, take routes: Routes, take saver: Saver) -> Stat
     }
   }
 
+  // The limit on another originator's numbers carries on from the one that was saved.
+  claim every originator: RpId {
+    originator == config.id
+      or result.exchange.highest(originator) == ((old saver).on_disk.get(originator) else 0)
+  }
+
   // Our own numbers also start above the date in microseconds, so that peers still accept them if
   // the data folder has been lost.
   var used = copy saver.on_disk
@@ -89,6 +95,13 @@ fn State.handle_at(edit self, take request: Request, now: MonotonicTime) -> Repl
     originator == @exchange.id
       or day_before <= (old @exchange).highest(originator)
       or any Clock.now returned date { day_before <= date.micros() }
+  }
+
+  // A line is judged by the date when it's handled. If it's too high, all that changes is the
+  // drops.
+  claim before Exchange.receive(date: date) { last Clock.now returned time and time == date }
+  claim if Exchange.receive failed :too_high {
+    identical(self, State { ..old self, drops: @drops })
   }
 
   // Only a line from the next hop starts, ends or refreshes another originator's sources.
@@ -184,11 +197,12 @@ fn State.handle_at(edit self, take request: Request, now: MonotonicTime) -> Repl
 }
 
 fn State.receive(edit self, peer: RpId, line: Str, now: MonotonicTime) -> Forward? {
+  date = Clock.now()
   {
     update = updates.parse(line) else fail Reason.malformed
-    return @exchange.receive(peer, update, now)
+    return @exchange.receive(peer, update, now, date)
   } catch reason {
-    @drops.record(Clock.now(), peer, reason, @config.without_secrets(line))
+    @drops.record(date, peer, reason, @config.without_secrets(line))
   }
 
   none

@@ -4,6 +4,7 @@ pub type Reason =
   | own_source  // It names this rendezvous point as its originator.
   | no_route    // The routes have no next hop toward its originator.
   | wrong_peer  // The routes name another peer as the next hop.
+  | too_high    // Its number is over a day above both our date and its originator's highest.
   | withdrawn   // Its source was withdrawn at this sequence number or a later one.
   | duplicate   // It has been accepted already.
   | stale       // Its originator is known to have got this far already.
