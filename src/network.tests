@@ -112,3 +112,76 @@ test "sources that are withdrawn just before a stop are gone at a peer that was 
     expect ask("b", "SOURCES")[0] == "OK 1" and ask("c", "SOURCES")[0] == "OK 1"
   })
 }
+
+// ## README.md's cures for clocks and numbers
+
+fn restart_and_announce(loses_data: Bool = false) {
+  host("a").kill()
+  if loses_data {
+    host("a").edit_disk(disk => disk.files.retain((path, _) => not path.contains("data/")))
+  }
+
+  host("a").start()
+  wait(5s)
+  _ = ask("a", "ANNOUNCE 10.9.0.1 239.1.1.1")
+  wait(10s)
+}
+
+// Whether b has lost a's source, and gave this reason for the latest refresh.
+fn b_drops_source_as(reason: Str) -> Bool {
+  not has_source("b")
+    and ask("b", "DROPS").last() is some(drop)
+    and drop.contains(" a {reason} ANNOUNCE a ")
+}
+
+fn move_all_clocks(by: Duration) {
+  for id in ids { host(id).move_clock(by) }
+}
+
+test "a receiver whose clock was behind takes the next refresh once it's set" with scenarios {
+  with_triangle(() => {
+    for id in ["a", "c"] { host(id).move_clock(48h) }
+    restart_and_announce()
+    expect b_drops_source_as("too_high")
+
+    host("b").move_clock(48h)
+    wait(4s)
+    expect ids.all(id => has_source(id))
+  })
+}
+
+test "an originator that started two days ahead is heard a day later, or without its data"
+    with scenarios {
+  with_triangle(() => {
+    host("a").move_clock(48h)
+    restart_and_announce()
+    host("a").move_clock(-48h)
+    restart_and_announce()
+    expect b_drops_source_as("too_high")
+
+    if each(true, false) {
+      restart_and_announce(loses_data: true)
+    } else {
+      move_all_clocks(24h)
+      wait(4s)
+    }
+
+    expect ids.all(id => has_source(id))
+  })
+}
+
+test "an originator whose peers hold a higher number is heard if it restarts after that date"
+    with scenarios {
+  with_triangle(() => {
+    host("a").move_clock(23h)
+    restart_and_announce()
+    host("a").move_clock(-23h)
+    restart_and_announce(loses_data: true)
+    move_all_clocks(24h)
+    wait(4s)
+    expect b_drops_source_as("stale")
+
+    restart_and_announce()
+    expect ids.all(id => has_source(id))
+  })
+}
