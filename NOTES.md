@@ -1,16 +1,13 @@
 # Notes
 
 ## Open questions
-- **Is a withdrawal also accepted only from the next hop?** SPEC.md says so only of announcements. Here it is, or any peer could remove any source.
-- **Does a repeat of an announcement refresh its entry?** Here it doesn't, since it would then have to be forwarded twice. An originator refreshes a source by announcing it with a new sequence number.
-- **What should happen when the disk fails?** Sequence numbers are saved before anyone hears of an update. If a save fails or takes over 2 seconds, the daemon logs that, carries on from memory and tries again after 5 seconds, so that withdrawals keep flowing. A restart before a save succeeds can then break rules 2 and 4 for the unsaved updates. The alternative is to accept nothing until a save works.
-- **Should a peer that we dial prove who it is?** Here it doesn't. Whoever answers at its address is believed, and is sent the secret, with which it can then speak as us to the real peer. A challenge and response would prevent that, but would change the protocol.
+None.
 
 ## Rules that must always hold
-1. An announcement is accepted only from the peer that the current routes name as the next hop toward its originator.
-2. A source withdrawn at some sequence number is never restored by an announcement whose number is no greater.
+1. An announcement or a withdrawal is accepted only from the peer that the current routes name as the next hop toward its originator.
+2. A source withdrawn at some sequence number is never restored by an announcement whose number is no greater. Across a restart, this covers what was saved.
 3. A source that isn't refreshed within its hold time is gone.
-4. An accepted announcement is forwarded to every peer except the one that sent it, and to no peer twice, in any number of sessions. That's about announcements only.
+4. An accepted announcement is forwarded to every peer except the one that sent it, and to no peer twice, in any number of sessions. That's about announcements only. Across a restart, it covers what was saved.
 5. An operator can find out why an announcement was dropped.
 6. Nobody can speak as a peer or an operator without that one's secret, apart from whoever answers at the configured address of a peer that we dial. No reply, listing or log line gives a secret away.
 7. However a peer's last session ended, its new one is sent every withdrawal that's still cached and didn't come from that peer.
@@ -19,6 +16,7 @@
 ## Other rules
 - A source is a host, a multicast group of the same IP version, and an originator. Two originators of one host and group have separate entries.
 - A withdrawal wins over an announcement with the same number. It's recorded and forwarded even if its source isn't known.
+- A repeat of an announcement doesn't refresh its entry. An originator refreshes a source by announcing it with a new number.
 - A reload, or the loss of a session, removes no sources. They stay until they expire.
 - A peer that has restarted, or whose broken session lost an announcement, learns of the source at its next refresh.
 - An announcement that a peer missed while it was down carries only what's left of its hold time. Any other is forwarded as it came, so time spent waiting for a save or a slow peer makes its source last that much longer there.
@@ -27,9 +25,12 @@
 - A peer's update is `too_high` if its number is more than 86,400,000,000 above both our date in microseconds and the highest number accepted from its originator, in this run or a saved one. Exactly that much is allowed. `own_source`, `no_route` and `wrong_peer` come first, and a number over 9,223,372,036,854,775,807 is `malformed`. Such a withdrawal withdraws nothing, so rule 2 doesn't apply to it.
 - That limit is on each step, so a next hop can still raise a number by a day with each update. It doesn't apply to our own updates, and lowers no number that's saved already.
 - Our own sequence numbers start above both the saved one and the date in microseconds. They then rise by one for each update, whatever the date does. An originator whose numbers go back is ignored until they pass those that its peers hold.
+- Sequence numbers are saved before anyone hears of an update. If a save fails or takes over 2 seconds, the daemon logs that, carries on from memory and tries again after 5 seconds, since accepting nothing would soon lose every source. A restart before a save succeeds loses the unsaved numbers.
+- A data file that's cut short loses its latest numbers, with only a line in the log.
 - At SIGTERM or SIGINT, the daemon takes no more updates, and gives its peers 5 seconds to read those that it has accepted. It logs each peer that hasn't closed its session by then.
 - Stopping the daemon doesn't withdraw its local sources, and it doesn't remember them. They expire at its peers unless they're announced again.
 - The latest 100,000 drops of each reason are kept, in memory. A gap in their numbers shows that some were forgotten. The numbers start again from 1 at a restart.
+- A peer that we dial needn't prove who it is. Whoever answers at its address is believed, and is sent the secret, so sessions belong on a trusted network or in a tunnel.
 - In a drop's line, a word that has one of the config's secrets in it is shown as `(secret)`. A `malformed` line is also cut off after `HELLO` or `LOGIN`, in any case, since some other secret may follow. Anywhere else, a misspelled secret is shown.
 - An id is 1 to 63 letters, digits, dots, colons or dashes, and is case-sensitive.
 - A line may have 512 bytes, counting its LF or CR LF. A longer one closes its connection, and if a peer sent it, it's listed as a `malformed` drop. A first line without the right secret closes its connection too. Any other bad line doesn't. An unfinished last line is ignored.

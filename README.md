@@ -30,9 +30,9 @@ kill $east $west
 
 - **The config** is read at startup. Give each peer's own address, and not the anycast one. Two peers share a secret of 16 to 128 characters. `hold_seconds` (3 to 86,400, and 90 by default) is how long others keep this one's sources, which it refreshes at least three times in that period.
 - **The routes file** has `ORIGINATOR NEXT-HOP` on each line, and `#` starts a comment. A peer's own sources need a line too. SIGHUP reloads it. If any line is bad, or the file has become empty, that's logged and the old routes stay. To remove every route, leave a blank line or a comment in it.
-- **The data folder** holds the highest sequence number accepted from each originator. The cache itself is in memory. If the folder is lost, the daemon warns and starts afresh, and could then accept old updates. To have it refuse to start instead, set `DATA_THERE=1` after the first run.
+- **The data folder** holds the highest sequence number accepted from each originator. The cache itself is in memory. If the folder is lost, the daemon warns and starts afresh, and could then accept old updates. To have it refuse to start instead, set `DATA_THERE=1` after the first run. A restart also loses any numbers that couldn't be saved, and the latest ones in a data file that's cut short.
 
-Nothing is encrypted, including the secrets, so peer over a trusted network or a tunnel, and sign in over loopback.
+Nothing is encrypted, including the secrets, and a peer that's dialed doesn't prove who it is. So peer over a trusted network or a tunnel, and sign in over loopback.
 
 ## Operators' commands
 Peers and operators use the same port, and send lines of words. An operator starts with `LOGIN secret`. Each answer is `OK …` or `ERR reason`, and a listing is `OK n` followed by n lines.
