@@ -1,7 +1,7 @@
 # Notes
 
 ## Open questions
-None.
+- Should rule 9's 6 seconds hold even on a slow disk? Nothing is sent before it's saved (rules 2 and 4), and a save may take 2 seconds. For now that comes first, so a round can be late by the save that's under way when it's due, and by its own.
 
 ## Rules that must always hold
 1. An announcement or a withdrawal is accepted only from the peer that the current routes name as the next hop toward its originator.
@@ -12,13 +12,20 @@ None.
 6. Nobody can speak as a peer or an operator without that one's secret, apart from whoever answers at the configured address of a peer that we dial. No reply, listing or log line gives a secret away.
 7. However a peer's last session ended, its new one is sent every withdrawal that's still cached and didn't come from that peer.
 8. An update that's dropped as `too_high` changes nothing about what's accepted afterwards, even across a restart.
+9. Every `SOLICIT` that reaches its originator is followed by a whole round within 6 seconds, unless the daemon stops, and rounds never begin less than 5 seconds apart.
+10. A round never brings back a withdrawn source, and never withdraws an active one.
+11. No `SOLICIT` travels forever or multiplies, whatever the routes say.
 
 ## Other rules
 - A source is a host, a multicast group of the same IP version, and an originator. Two originators of one host and group have separate entries.
 - A withdrawal wins over an announcement with the same number. It's recorded and forwarded even if its source isn't known.
 - A repeat of an announcement doesn't refresh its entry. An originator refreshes a source by announcing it with a new number.
 - A reload, or the loss of a session, removes no sources. They stay until they expire.
-- A peer that has restarted, or whose broken session lost an announcement, learns of the source at its next refresh.
+- A peer that has restarted, or whose broken session lost an announcement, learns of the source from the round that its new session asks for, or else at the next refresh.
+- A daemon sends `SOLICIT x 64` to its next hop toward another originator x when a session with that peer begins, when a reload gives x its first or a different next hop, and when an operator asks. A route that was removed and comes back counts as a first one. A line for the daemon's own id in its routes asks for nothing.
+- A peer's `SOLICIT` for another originator goes to the next hop alone, with one hop less, or is dropped as `no_route`, `route_loop` or `peer_down`, in that order. None is kept for later.
+- A round withdraws again each own source whose withdrawal is cached and whose latest `WITHDRAW` command was less than a hold time ago, and then refreshes every local source. Requests within 5 seconds of the last round share one more, which a restart forgets.
+- A round of 100,000 local sources doesn't cost a healthy peer its session. It counts toward the 64 MB that a peer may fall behind, like any other updates.
 - An announcement that a peer missed while it was down carries only what's left of its hold time. Any other is forwarded as it came, so time spent waiting for a save or a slow peer makes its source last that much longer there.
 - A rendezvous point may have 100,000 local sources, and then `ANNOUNCE` answers `ERR cache_full`. Each originator has room for 200,000 entries, counting those that have ended.
 - Each originator has a floor, which an update has to exceed if its source has no entry. Past 100,000 entries, the ended ones are cleared and the floor rises to their highest number. A withdrawal that finds no room raises it too. At a restart it becomes the highest number ever accepted from that originator.
