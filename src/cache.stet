@@ -11,6 +11,7 @@ pub const max_sources = 100_000
 pub type State = active(until: MonotonicTime) | withdrawn
 
 // Who sent an update, when it came, and how many had been accepted before it, from any originator.
+// A withdrawal that a round repeats keeps the time of the operator's command.
 pub data Arrival { sender: RpId, time: MonotonicTime, serial: Int }
 
 // The latest accepted update of a source.

@@ -52,7 +52,7 @@ pub type Exchange {
   }
 
   claim every method except [connect, disconnect] { identical(@connected, old @connected) }
-  claim every method except [announce, withdraw, refresh] { identical(@local, old @local) }
+  claim every method except [announce, withdraw, refresh, round] { identical(@local, old @local) }
 
   // Only a reload changes the routes.
   claim every method except [set_routes] { identical(@routes, old @routes) }
@@ -560,6 +560,31 @@ pub fn Exchange.refresh(edit self, now: MonotonicTime) -> List<Forward> {
 
     // This only fails if the entry has expired and lost its room, and then the source stays due.
     forwards.push(@announce(source, now) catch _ { continue })
+  }
+
+  forwards
+}
+
+// Says everything about our own sources again, under new numbers: first the recent withdrawals, and
+// then the announcements, which count as refreshes.
+pub fn Exchange.round(edit self, now: MonotonicTime) -> List<Forward> {
+  var forwards = @repeat_withdrawals(now)
+  for _, edit due in @local { due = now }
+  forwards.append(@refresh(now))
+  forwards
+}
+
+// A hold time after its withdrawal, a source has expired even at a peer that missed it.
+fn Exchange.repeat_withdrawals(edit self, now: MonotonicTime) -> List<Forward> {
+  own = @caches.get(@id) else return []
+  recent = own.entries.filter(
+    (_, entry) => entry.state is :withdrawn and now < entry.arrival.time + @hold * 1ms
+  )
+
+  var forwards = List<Forward>()
+  for source, entry in recent {
+    // It keeps its first time, so that rounds don't prolong the period.
+    forwards.push(@withdraw(source, entry.arrival.time))
   }
 
   forwards

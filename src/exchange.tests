@@ -153,6 +153,61 @@ test "a peer that clears its ended entries while it catches up still takes every
   expect [u16(1), 2, 3].filter(host => near.is_active("far", source(host), at(0s))) == [2, 3]
 }
 
+fn round_at(edit exchange: Exchange, elapsed: Duration) -> List<Update> {
+  forwards = exchange.round(at(elapsed))
+  expect forwards.all(forward => forward.peers == exchange.connected)
+  forwards.map(forward => forward.update)
+}
+
+test "a round withdraws and then announces our own sources, and counts as their refresh" {
+  var exchange = connected_exchange()
+  expect round_at(edit exchange, 0s).is_empty()
+
+  _ = exchange.receive("a", announcement(1, host: 3), at(0s), today)
+  _ = exchange.receive("a", withdrawal(2, host: 4), at(0s), today)
+  _ = exchange.announce(source(1), at(0s))
+  _ = exchange.withdraw(source(2), at(0s))
+  expect round_at(edit exchange, 20s)
+    == [withdrawal(3, host: 2, originator: "m"), announcement(4, originator: "m")]
+  expect exchange.refresh(at(49s)).is_empty() and exchange.refresh(at(50s)).size == 1
+}
+
+test "rounds repeat a withdrawal for one hold time from the latest command" {
+  var exchange = connected_exchange()
+  _ = exchange.withdraw(source(1), at(0s))
+  _ = exchange.withdraw(source(1), at(10s))
+  expect round_at(edit exchange, 80s) == [withdrawal(3, originator: "m")]
+  expect round_at(edit exchange, 100s - 1us) == [withdrawal(4, originator: "m")]
+  expect round_at(edit exchange, 100s).is_empty()
+}
+
+test "a round doesn't withdraw a source that has been announced again, even if it's overdue" {
+  var exchange = connected_exchange()
+  _ = exchange.withdraw(source(1), at(0s))
+  _ = exchange.announce(source(1), at(1s))
+  expect round_at(edit exchange, each(2s, 1h)) == [announcement(3, originator: "m")]
+}
+
+test "a peer that's down during a round is told of it when it connects" {
+  var exchange = connected_exchange()
+  _ = exchange.announce(source(1), at(0s))
+  _ = exchange.withdraw(source(2), at(0s))
+  exchange.disconnect("b")
+  round = round_at(edit exchange, 10s)
+  expect round.size == 2 and exchange.connect("b", at(10s)) == round
+}
+
+test "a round doesn't repeat withdrawals that have been cleared from the cache" {
+  var exchange = connected_exchange()
+  _ = exchange.announce(source(1), at(0s))
+  for i in 0..100_000 {
+    _ = exchange.withdraw(Source { ..source(0), address: :v4(u32(i)) }, at(0s))
+  }
+
+  exchange.forget_ended(at(0s))
+  expect round_at(edit exchange, 1s) == [announcement(100_002, originator: "m")]
+}
+
 // ## A model
 // It keeps the whole history, and answers from SPEC.md's words. There's one originator, "far".
 
