@@ -997,3 +997,78 @@ test "a complaint about the config doesn't quote a secret" with scenarios {
     expect not (result.stdout + result.stderr).contains("hunter2")
   })
 }
+
+// ## Requests and rounds
+
+const s = "10.0.0.1 239.1.1.1"
+const t = "10.0.0.2 239.1.1.1"
+const u = "10.0.0.3 239.1.1.1"
+
+// Starts the daemon with a hold time of 90 seconds, and with a as the next hop toward x and y.
+fn with_x_and_y(scene: fn()) {
+  files: List<(Str, [u8])> = [
+    ("config.json", config_json.replace(`"hold_seconds": 9`, `"hold_seconds": 90`)),
+    ("routes", "y a\nx a\n"),
+  ]
+  scenarios.run(main, settings: arguments.words().list(), files: files, () => {
+    sign_in("operator")
+    scene()
+  })
+}
+
+fn expect_at_both(text: Str) { expect receive("a") == text and receive("b") == text }
+
+test "a request is answered by a round at once, and any number more by one round later"
+    with scenarios {
+  with_x_and_y(() => {
+    join(["a", "b"])
+    _ = send("a", "ANNOUNCE x 1 {u} 90000\n")
+    n = originate("ANNOUNCE {s}")
+    _ = originate("ANNOUNCE {t}")
+    _ = originate("WITHDRAW {t}")
+    _ = receive("a") + receive("b")
+
+    began = checkpoint().at
+    round = "WITHDRAW m {n + 3} {t}\nANNOUNCE m {n + 4} {s} 90000\n"
+    expect send("b", "SOLICIT m 1\n") == round and receive("a") == round
+
+    wait_until(began + 1000)
+    expect send("a", "SOLICIT m 64\n".repeat(1000)) == ""
+    wait_until(began + 2000)
+    expect originate("WITHDRAW {s}") == n + 5
+    expect_at_both("WITHDRAW m {n + 5} {s}\n")
+
+    wait_until(began + 4600)
+    expect_at_both("")
+    wait_until(began + 5600)
+    expect_at_both("WITHDRAW m {n + 6} {s}\nWITHDRAW m {n + 7} {t}\n")
+
+    wait(15s)
+    expect_at_both("")
+    expect ask("DROPS") == "OK 0\n"
+  })
+}
+
+// Waits until the date is so many milliseconds.
+fn wait_until(date: Int) { wait((date - checkpoint().at) * 1ms) }
+
+type Hundredths = Int where 0 <= it < 100
+
+test "a round that waits is 5 to 6 seconds after the last, even if that was empty" (
+  start_after: Hundredths,
+) with scenarios {
+  with_x_and_y(() => {
+    join(["a", "b"])
+    wait(start_after * 10ms)
+    began = checkpoint().at
+    expect send("a", "SOLICIT m 1\n") == ""
+    n = originate("ANNOUNCE {s}")
+    expect send("b", "SOLICIT m 1\n") == "ANNOUNCE m {n} {s} 90000\n"
+
+    // It doesn't wait for a regular tick, which would leave it no time to be sent.
+    wait_until(began + 4850)
+    expect receive("b") == ""
+    wait_until(began + 5150)
+    expect receive("b") == "ANNOUNCE m {n + 1} {s} 90000\n"
+  })
+}

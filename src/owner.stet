@@ -5,10 +5,12 @@ import ./commands { Command }
 import ./config { Config }
 import ./drops { DropLog }
 import ./exchange { Exchange, Forward }
+import ./pacer { Pacer }
 import ./reason { Reason }
 import ./routes { Routes }
 import ./rp_id { RpId }
 import ./saved { Saver }
+import ./solicits
 import ./updates { Source, Update }
 
 pub type Request =
@@ -20,12 +22,21 @@ pub type Request =
   | tick
   | save
 
-// `answer` is for the operator who sent a command, or the peer that has connected.
-pub data Reply { answer: Text = "", forwards: List<Forward> = [] }
+pub data Reply {
+  answer: Text = "",  // for the operator who sent a command, or the peer that has connected
+  forwards: List<Forward> = [],
+  tick_by: MonotonicTime? = none,  // when a round that's waiting needs a tick
+}
 
 pub shared port Owner = mailbox.Mailbox<Request, Reply>
 
-pub data State { config: Config, exchange: Exchange, saver: Saver, drops: DropLog = DropLog.new() }
+pub data State {
+  config: Config,
+  exchange: Exchange,
+  saver: Saver,
+  drops: DropLog = DropLog.new(),
+  pacer: Pacer = Pacer.new(),
+}
 
 pub fn State.new(config: Config, take routes: Routes, take saver: Saver) -> State {
   claim result.exchange.id == config.id and identical(result.exchange.routes, old routes)
@@ -183,29 +194,39 @@ fn State.handle_at(edit self, take request: Request, now: MonotonicTime) -> Repl
     :set_routes(routes) => @exchange.set_routes(routes)
     :connect(peer) => reply.answer = updates.lines(@exchange.connect(peer, now))
     :disconnect(peer) => @exchange.disconnect(peer)
-    :receive(peer, line) => if @receive(peer, line, now) is some(forward) {
-      reply.forwards.push(forward)
-    }
+    :receive(peer, line) => reply = @receive(peer, line, now)
     :save => @saver.save(@exchange)
     :tick => {
       @exchange.forget_ended(now)
-      reply.forwards = @exchange.refresh(now)
+      if @pacer.tick(now) { reply.forwards = @exchange.round(now) }
+      reply.forwards.append(@exchange.refresh(now))
     }
   }
 
+  reply.tick_by = @pacer.due
   reply
 }
 
-fn State.receive(edit self, peer: RpId, line: Str, now: MonotonicTime) -> Forward? {
+fn State.receive(edit self, peer: RpId, line: Str, now: MonotonicTime) -> Reply {
   date = Clock.now()
   {
-    update = updates.parse(line) else fail Reason.malformed
-    return @exchange.receive(peer, update, now, date)
+    if updates.parse(line) is some(update) {
+      return Reply { forwards: [@exchange.receive(peer, update, now, date)] }
+    }
+
+    solicit = solicits.parse(line) else fail Reason.malformed
+    if solicit.originator != @exchange.id { fail Reason.malformed }
+    return Reply { forwards: @request_round(now) }
   } catch reason {
     @drops.record(date, peer, reason, @config.without_secrets(line))
   }
 
-  none
+  Reply {}
+}
+
+// Returns the round's updates, or nothing if it has to wait.
+fn State.request_round(edit self, now: MonotonicTime) -> List<Forward> {
+  if @pacer.request(now) { @exchange.round(now) } else { [] }
 }
 
 fn State.run_command(edit self, command: Command, now: MonotonicTime) -> Reply {

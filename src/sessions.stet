@@ -261,6 +261,7 @@ fn Sessions.ask_owner(edit self, take request: owner.Request) -> Text {
     }
   }
 
+  if reply.tick_by is some(time) { @next_tick = min(@next_tick, time) }
   take reply.answer
 }
 

@@ -1,0 +1,20 @@
+test "a request has an originator and 1 to 64 hops" {
+  hops = each(1, 64)
+  expect parse("SOLICIT x {hops}") == Solicit { originator: "x", hops }
+}
+
+test "a line with anything wrong is no request" {
+  line = each(
+    "SOLICIT",
+    "SOLICIT x",
+    "SOLICIT x 0",
+    "SOLICIT x 65",
+    "SOLICIT x -1",
+    "SOLICIT x +1",
+    "SOLICIT x many",
+    "SOLICIT x 1 more",
+    "SOLICIT x/y 1",
+    "solicit x 1",
+  )
+  expect parse(line) is none
+}
