@@ -1,4 +1,4 @@
-// The record of rejected updates, which operators query.
+// The record of rejected updates and requests, which operators query.
 import error
 import ./reason { Reason }
 import ./rp_id { RpId }

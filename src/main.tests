@@ -929,6 +929,7 @@ test "a secret that's sent at the wrong time reaches no reply, listing, log or f
       "ANNOUNCE far 1HELLO c secret-of-c-and-m",
       "HELO c secret-of-c-and-m",
       "the-operators-secret",
+      "SOLICIT the-operators-secret",
       "LOGIN the-operators-secret".pad_end(600),
     )
     var said = ""
@@ -1070,5 +1071,35 @@ test "a round that waits is 5 to 6 seconds after the last, even if that was empt
     expect receive("b") == ""
     wait_until(began + 5150)
     expect receive("b") == "ANNOUNCE m {n + 1} {s} 90000\n"
+  })
+}
+
+test "a request for another originator goes to the next hop alone, or is dropped for good"
+    with scenarios {
+  with_x_and_y(() => {
+    join(["a", "b", "c"])
+    expect send("b", "SOLICIT x 2\n") == ""
+    expect receive("a") == "SOLICIT x 1\n"
+
+    expect send("b", "SOLICIT x 1\nSOLICIT w 1\nSOLICIT x 65\n") == ""
+    expect send("a", "SOLICIT x 9\n") == ""
+    close("a")
+    expect send("b", "SOLICIT x 9\n") == "" and receive("c") == ""
+    expect drops() == [
+      "1 b route_loop SOLICIT x 1",
+      "2 b no_route SOLICIT w 1",
+      "3 b malformed SOLICIT x 65",
+      "4 a route_loop SOLICIT x 9",
+      "5 b peer_down SOLICIT x 9",
+    ]
+    expect catch_up("a", "a") == ""
+  })
+}
+
+test "a request that's dropped doesn't give away a secret" with scenarios {
+  with_x_and_y(() => {
+    join(["b"])
+    _ = send("b", "SOLICIT secret-of-a-and-m 9\n")
+    expect drops() == ["1 b no_route SOLICIT (secret) 9"]
   })
 }

@@ -10,7 +10,7 @@ import ./reason { Reason }
 import ./routes { Routes }
 import ./rp_id { RpId }
 import ./saved { Saver }
-import ./solicits
+import ./solicits { Addressed }
 import ./updates { Source, Update }
 
 pub type Request =
@@ -25,6 +25,7 @@ pub type Request =
 pub data Reply {
   answer: Text = "",  // for the operator who sent a command, or the peer that has connected
   forwards: List<Forward> = [],
+  solicits: List<Addressed> = [],
   tick_by: MonotonicTime? = none,  // when a round that's waiting needs a tick
 }
 
@@ -215,8 +216,9 @@ fn State.receive(edit self, peer: RpId, line: Str, now: MonotonicTime) -> Reply 
     }
 
     solicit = solicits.parse(line) else fail Reason.malformed
-    if solicit.originator != @exchange.id { fail Reason.malformed }
-    return Reply { forwards: @request_round(now) }
+    if solicit.originator == @exchange.id { return Reply { forwards: @request_round(now) } }
+    onward = solicits.pass_on(solicit, peer, @exchange.routes, @exchange.connected)
+    return Reply { solicits: [onward] }
   } catch reason {
     @drops.record(date, peer, reason, @config.without_secrets(line))
   }

@@ -248,21 +248,24 @@ spec fn Sessions.only_admits_since(self, before: Sessions) -> Bool {
   }
 }
 
-// Passes a request to the owner, sends the updates that result, and returns its answer.
+// Passes a request to the owner, sends the lines that result, and returns its answer.
 fn Sessions.ask_owner(edit self, take request: owner.Request) -> Text {
   claim @only_closes_since(old self)
 
   reply = owner.ask(request)
   for forward in reply.forwards {
     line = "{forward.update.line()}\n"
-    for peer in forward.peers {
-      // An earlier line may have ended the peer's session.
-      if @peers.get(peer) is some(id) { @send(id, line) }
-    }
+    for peer in forward.peers { @send_to_peer(peer, line) }
   }
 
+  for each in reply.solicits { @send_to_peer(each.peer, "{each.solicit.line()}\n") }
   if reply.tick_by is some(time) { @next_tick = min(@next_tick, time) }
   take reply.answer
+}
+
+fn Sessions.send_to_peer(edit self, peer: RpId, line: Str) {
+  // An earlier line may have ended the peer's session.
+  if @peers.get(peer) is some(id) { @send(id, line) }
 }
 
 fn Sessions.read_lines(edit self, id: SessionId) {

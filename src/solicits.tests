@@ -18,3 +18,12 @@ test "a line with anything wrong is no request" {
   )
   expect parse(line) is none
 }
+
+test "a request that can't go gets the first reason that applies" {
+  routes = Routes.of_pairs([("x", "a")])
+  nobody = Set<RpId>()
+  expect pass_on(Solicit { originator: "w", hops: 1 }, "a", routes, nobody) fails :no_route
+  expect pass_on(Solicit { originator: "x", hops: 1 }, "b", routes, nobody) fails :route_loop
+  expect pass_on(Solicit { originator: "x", hops: 9 }, "a", routes, nobody) fails :route_loop
+  expect pass_on(Solicit { originator: "x", hops: 9 }, "b", routes, nobody) fails :peer_down
+}
