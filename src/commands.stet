@@ -10,6 +10,7 @@ import ./updates { HoldMs, Source }
 pub type Command =
   | announce(Source)
   | withdraw(Source)
+  | solicit(originator: RpId)
   | peers
   | routes
   | sources
@@ -19,6 +20,7 @@ pub fn parse(line: Str) -> Command? {
   match line.words().list() {
     ["ANNOUNCE", address, group] => :announce(try updates.parse_source(address, group))
     ["WITHDRAW", address, group] => :withdraw(try updates.parse_source(address, group))
+    ["SOLICIT", originator] => :solicit(try rp_id.parse(originator))
     ["PEERS"] => :peers
     ["ROUTES"] => :routes
     ["SOURCES"] => :sources

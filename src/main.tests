@@ -46,9 +46,17 @@ fn receive(connection: Str) -> Text { send(connection, "") }
 
 fn hello(peer: Str) -> Text { "HELLO {peer} secret-of-{peer}-and-m\n" }
 
+// The requests that the peer's session begins with, under these routes.
+fn requests(peer: Str, routes_file: Str = routes_text) -> Text {
+  originators = routes_file.lines().filter_map(line => line.strip_suffix(" {peer}"))
+  originators.sorted().map(originator => "SOLICIT {originator} 64\n").join("")
+}
+
 // Opens a session as each of these peers, on a connection with the peer's name.
-fn join(peers: [Str]) {
-  for peer in peers { expect send(peer, hello(peer)) == "WELCOME m\n" }
+fn join(peers: [Str], routes_file: Str = routes_text) {
+  for peer in peers {
+    expect send(peer, hello(peer)) == "WELCOME m\n" + requests(peer, routes_file)
+  }
 }
 
 // The line that announces the host 10.0.0.1, or another, at the originator "far".
@@ -219,7 +227,7 @@ test "a reload, a lost session or a new one neither shortens nor extends a hold 
     _ = send("a", announce(1, hold: 8000))
     reload_routes("far b\n")
     close("a")
-    join(["a"])
+    join(["a"], "far b\n")
     wait(5s)
     expect sources() == ["far 10.0.0.1 239.1.1.1 1 a"]
     wait(2s)
@@ -241,7 +249,7 @@ test "a reload changes which peer is believed" with scenarios {
 test "a peer's new session replaces its old one" with scenarios {
   with_daemon(() => {
     join(["a", "b"])
-    expect send("b again", hello("b")) == "WELCOME m\n"
+    expect send("b again", hello("b")) == "WELCOME m\nSOLICIT b 64\n"
     _ = send("a", announce(1))
     expect receive("b again") == announce(1)
 
@@ -330,7 +338,7 @@ fn with_hold_time(seconds: Int, scene: fn()) {
 test "a source with a hold time of 4 seconds is refreshed three times in that period"
     with scenarios {
   with_hold_time(4, () => {
-    join(["a"])
+    join(["a"], "")
     _ = originate("ANNOUNCE 10.9.0.1 239.1.1.1")
     _ = receive("a")
     wait(12s)
@@ -472,7 +480,7 @@ test "a peer that leaves its sessions unread doesn't keep another peer out" with
     // With so long a name, that's more withdrawals than a socket holds.
     name = "x".repeat(63)
     reload_routes("{name} a\n")
-    join(["a"])
+    join(["a"], "{name} a\n")
     withdrawals = List.filled_by(750, i => "WITHDRAW {name} 1 10.0.{i >> 8}.{i & 255} 239.1.1.1\n")
     _ = send("a", withdrawals.join(""))
 
@@ -518,8 +526,8 @@ test "a peer that connects late is told what it missed, and an announcement only
     _ = send("a", announce(1) + withdraw(2, host: 2))
     wait(5s)
 
-    [welcome, announced, withdrawn] = send("b", hello("b")).lines()[..] else panic("not 3 lines")
-    expect welcome == "WELCOME m" and "{withdrawn}\n" == withdraw(2, host: 2)
+    [announced, withdrawn] = catch_up("b", "b").lines()[..] else panic("not 2 lines")
+    expect "{withdrawn}\n" == withdraw(2, host: 2)
     expect announced.strip_prefix("ANNOUNCE far 1 10.0.0.1 239.1.1.1 ")?.to_int() is some(hold)
       and 84_000 < hold <= 85_000
 
@@ -528,10 +536,12 @@ test "a peer that connects late is told what it missed, and an announcement only
   })
 }
 
-// Opens a session as the peer on a new connection, and returns what follows the welcome.
+// Opens a session as the peer on a new connection, and returns the updates that come between the
+// welcome and the requests.
 fn catch_up(peer: Str, connection: Str) -> Text {
   reply = send(connection, hello(peer))
-  reply.strip_prefix("WELCOME m\n") else panic("the reply was {reply}")
+  reply.strip_prefix("WELCOME m\n")?.strip_suffix(requests(peer))
+    else panic("the reply was {reply}")
 }
 
 test "each new session begins with the cached withdrawals, apart from the peer's own"
@@ -1004,12 +1014,13 @@ test "a complaint about the config doesn't quote a secret" with scenarios {
 const s = "10.0.0.1 239.1.1.1"
 const t = "10.0.0.2 239.1.1.1"
 const u = "10.0.0.3 239.1.1.1"
+const x_and_y = "y a\nx a\n"
 
 // Starts the daemon with a hold time of 90 seconds, and with a as the next hop toward x and y.
 fn with_x_and_y(scene: fn()) {
   files: List<(Str, [u8])> = [
     ("config.json", config_json.replace(`"hold_seconds": 9`, `"hold_seconds": 90`)),
-    ("routes", "y a\nx a\n"),
+    ("routes", x_and_y),
   ]
   scenarios.run(main, settings: arguments.words().list(), files: files, () => {
     sign_in("operator")
@@ -1022,7 +1033,7 @@ fn expect_at_both(text: Str) { expect receive("a") == text and receive("b") == t
 test "a request is answered by a round at once, and any number more by one round later"
     with scenarios {
   with_x_and_y(() => {
-    join(["a", "b"])
+    join(["a", "b"], x_and_y)
     _ = send("a", "ANNOUNCE x 1 {u} 90000\n")
     n = originate("ANNOUNCE {s}")
     _ = originate("ANNOUNCE {t}")
@@ -1059,7 +1070,7 @@ test "a round that waits is 5 to 6 seconds after the last, even if that was empt
   start_after: Hundredths,
 ) with scenarios {
   with_x_and_y(() => {
-    join(["a", "b"])
+    join(["a", "b"], x_and_y)
     wait(start_after * 10ms)
     began = checkpoint().at
     expect send("a", "SOLICIT m 1\n") == ""
@@ -1077,7 +1088,7 @@ test "a round that waits is 5 to 6 seconds after the last, even if that was empt
 test "a request for another originator goes to the next hop alone, or is dropped for good"
     with scenarios {
   with_x_and_y(() => {
-    join(["a", "b", "c"])
+    join(["a", "b", "c"], x_and_y)
     expect send("b", "SOLICIT x 2\n") == ""
     expect receive("a") == "SOLICIT x 1\n"
 
@@ -1092,14 +1103,101 @@ test "a request for another originator goes to the next hop alone, or is dropped
       "4 a route_loop SOLICIT x 9",
       "5 b peer_down SOLICIT x 9",
     ]
-    expect catch_up("a", "a") == ""
+    expect send("a", hello("a")) == "WELCOME m\nSOLICIT x 64\nSOLICIT y 64\n"
   })
 }
 
 test "a request that's dropped doesn't give away a secret" with scenarios {
   with_x_and_y(() => {
-    join(["b"])
+    join(["b"], x_and_y)
     _ = send("b", "SOLICIT secret-of-a-and-m 9\n")
     expect drops() == ["1 b no_route SOLICIT (secret) 9"]
+  })
+}
+
+test "each session with a next hop begins with its updates, and then its requests" with scenarios {
+  with_x_and_y(() => {
+    expect send("a", hello("a")) == "WELCOME m\nSOLICIT x 64\nSOLICIT y 64\n"
+    expect send("b", hello("b")) == "WELCOME m\n"
+    n = originate("WITHDRAW {s}")
+    expect send("a again", hello("a"))
+      == "WELCOME m\nWITHDRAW m {n} {s}\nSOLICIT x 64\nSOLICIT y 64\n"
+    expect receive("b") == "WITHDRAW m {n} {s}\n"
+  })
+}
+
+test "a peer that we dial is asked too, in the order of ROUTES, and not about us" with scenarios {
+  with_daemon(() => {
+    reload_routes("x-1 z\nm z\nx z\nY z\n")
+    expect ask("ROUTES") == "OK 4\nY z\nm z\nx z\nx-1 z\n"
+    listen_at("z", 9026)
+    expect_greeting()
+    expect send("z", "WELCOME z\n") == "SOLICIT Y 64\nSOLICIT x 64\nSOLICIT x-1 64\n"
+    expect ask("SOLICIT m") == "OK\n" and receive("z") == ""
+  })
+}
+
+test "an operator's request goes to the next hop, or is refused and isn't a drop" with scenarios {
+  with_x_and_y(() => {
+    join(["a", "b"], x_and_y)
+    expect ask("SOLICIT y") == "OK\n"
+    expect receive("a") == "SOLICIT y 64\n" and receive("b") == ""
+    expect ask("SOLICIT w") == "ERR no_route\n"
+    expect ask("SOLICIT\nSOLICIT y 64\nSOLICIT y/z") == "ERR bad_command\n".repeat(3)
+
+    close("a")
+    expect ask("SOLICIT y") == "ERR peer_down\n"
+    expect ask("DROPS") == "OK 0\n"
+    join(["a"], x_and_y)
+  })
+}
+
+// Like `wait_until`, but keeps a's session open, and returns what it's sent meanwhile.
+fn listen_until(date: Int) -> Text {
+  var heard = ""
+  while checkpoint().at < date - 11_000 {
+    heard.add(send("a", "KEEPALIVE\n"))
+    wait(10s)
+  }
+
+  wait_until(date)
+  heard + send("a", "KEEPALIVE\n")
+}
+
+test "an operator's round repeats a withdrawal for one hold time, and puts off the next refresh"
+    with scenarios {
+  with_x_and_y(() => {
+    join(["a"], x_and_y)
+    began = checkpoint().at
+    n = originate("ANNOUNCE {s}")
+    _ = originate("WITHDRAW {t}")
+    expect listen_until(began + 80_000).ends_with("ANNOUNCE m {n + 3} {s} 90000\n")
+    expect ask("SOLICIT m") == "OK\n"
+    expect listen_until(began + 100_000) == "WITHDRAW m {n + 4} {t}\nANNOUNCE m {n + 5} {s} 90000\n"
+
+    expect ask("SOLICIT m") == "OK\n"
+    expect listen_until(began + 128_000) == "ANNOUNCE m {n + 6} {s} 90000\n"
+    expect listen_until(began + 131_000) == "ANNOUNCE m {n + 7} {s} 90000\n"
+  })
+}
+
+test "peers and operators who ask at the same time get one round, and then one more"
+    with scenarios {
+  with_x_and_y(() => {
+    sign_in("other operator")
+    n = originate("WITHDRAW {s}")
+    for peer in ["a", "b", "c"] { _ = send(peer, hello(peer)) }
+    askers: List<(Str, Str)> = [
+      ("a", "SOLICIT m 1\n"),
+      ("b", "SOLICIT m 64\n"),
+      ("operator", "SOLICIT m\n"),
+      ("other operator", "SOLICIT m\n"),
+    ]
+    answers = simulate(only: [], () => tasks.map(askers, ((asker, line)) => send(asker, line)))
+
+    first = "WITHDRAW m {n + 1} {s}\n"
+    expect answers == [first, first, "OK\n", "OK\n"] and receive("c") == first
+    wait(15s)
+    expect receive("c") == "WITHDRAW m {n + 2} {s}\n"
   })
 }

@@ -55,9 +55,12 @@ test "a source spreads along the routes, stays while it's refreshed, and goes wh
   with_triangle(() => {
     // The announcement went around the triangle once, and then stopped.
     expect ask("a", "DROPS")[1].contains(" c own_source ANNOUNCE a ")
-    expect ask("b", "DROPS") == ["OK 0"]
     expect ask("c", "DROPS")[1].contains(" a wrong_peer ANNOUNCE a ")
     expect ask("a", "DROPS").size == 2 and ask("c", "DROPS").size == 2
+
+    // All that b drops is c's request, which came before b had a session with a.
+    expect ask("b", "DROPS")[1].ends_with(" c peer_down SOLICIT a 64")
+    expect ask("b", "DROPS").size == 2
 
     for _ in 0..20 {
       wait(2s)

@@ -193,7 +193,11 @@ fn State.handle_at(edit self, take request: Request, now: MonotonicTime) -> Repl
   match take request {
     :command(command) => reply = @run_command(command, now)
     :set_routes(routes) => @exchange.set_routes(routes)
-    :connect(peer) => reply.answer = updates.lines(@exchange.connect(peer, now))
+    :connect(peer) => {
+      reply.answer = updates.lines(@exchange.connect(peer, now))
+      behind_peer = @exchange.routes.filter((_, next_hop) => next_hop == peer)
+      reply.answer.add(solicits.lines(solicits.start_all(@exchange.id, behind_peer)))
+    }
     :disconnect(peer) => @exchange.disconnect(peer)
     :receive(peer, line) => reply = @receive(peer, line, now)
     :save => @saver.save(@exchange)
@@ -241,6 +245,17 @@ fn State.run_command(edit self, command: Command, now: MonotonicTime) -> Reply {
       originated(forward)
     }
     :withdraw(source) => originated(@exchange.withdraw(source, now))
+    :solicit(originator) if originator == @exchange.id => Reply {
+      answer: "OK\n",
+      forwards: @request_round(now),
+    }
+    :solicit(originator) => {
+      first = solicits.start(originator, @exchange.routes, @exchange.connected) catch reason {
+        return Reply { answer: "ERR {reason.name}\n" }
+      }
+
+      Reply { answer: "OK\n", solicits: [first] }
+    }
     :peers => Reply { answer: commands.list_peers(@config.peer_ids(), @exchange.connected) }
     :routes => Reply { answer: commands.list_routes(@exchange.routes) }
     :sources => Reply { answer: commands.listing(commands.source_lines(@exchange, now)) }

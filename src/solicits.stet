@@ -33,3 +33,25 @@ pub fn pass_on(solicit: Solicit, sender: RpId, routes: Routes, connected: Set<Rp
   if not connected.has(peer) { fail :peer_down }
   Addressed { solicit: Solicit { ..solicit, hops: solicit.hops - 1 }, peer }
 }
+
+// Starts a request of our own for another originator.
+pub fn start(originator: RpId, routes: Routes, connected: Set<RpId>) -> Addressed fails Reason {
+  peer = routes.get(originator) else fail :no_route
+  if not connected.has(peer) { fail :peer_down }
+  Addressed { solicit: Solicit { originator, hops: max_hops }, peer }
+}
+
+// Asks each of these routes' originators but ourselves, in the order in which routes are listed.
+pub fn start_all(own_id: RpId, routes: Routes) -> List<Addressed> {
+  var all = List<Addressed>()
+  for originator, peer in routes {
+    if originator != own_id {
+      all.push(Addressed { solicit: Solicit { originator, hops: max_hops }, peer })
+    }
+  }
+
+  all.sort_by(each => each.solicit.originator[..])
+  all
+}
+
+pub fn lines(all: [Addressed]) -> Text { all.map(each => "{each.solicit.line()}\n").join("") }

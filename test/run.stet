@@ -184,7 +184,7 @@ fn leave_a_peer_behind(port: net.Port, unused_port: net.Port) {
   again = join(port, "deaf")
   var lines = LineReader.new(512)
   withdrawals = List.filled_by(90_000, i => "WITHDRAW {long_id} {i + 1} ")
-  for start in ["WELCOME m"] + withdrawals + ["ANNOUNCE {long_id} {sequence} "] {
+  for start in ["WELCOME m"] + withdrawals + ["ANNOUNCE {long_id} {sequence} ", "SOLICIT deaf 64"] {
     has_line = tasks.limit_waits(30s, () => again.next_line(edit lines))
     check(has_line and lines.line().starts_with(start), "it's told what it missed when it's back")
   }
