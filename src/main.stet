@@ -3,7 +3,6 @@
 // Shares active multicast sources among rendezvous points. README.md describes the protocol.
 import cli
 import net
-import settings
 import sockets
 import tasks
 import server/mailbox
@@ -11,8 +10,8 @@ import server/saved_state
 import ./config { Config, Options }
 import ./dialer { Handover }
 import ./owner { Owner }
+import ./reloader { Reloads }
 import ./routes { Routes }
-import ./rp_id { RpId }
 import ./saved { Saver, Writer, database }
 import ./sessions
 
@@ -45,7 +44,10 @@ fn serve(
   routes_file: Path,
   first_routes: Routes,
 ) {
-  with Owner = mailbox.new(), Writer = mailbox.new(), Handover = dialer.new_handover() {
+  with Owner = mailbox.new(),
+      Writer = mailbox.new(),
+      Handover = dialer.new_handover(),
+      Reloads = reloader.new_reloads() {
     _ = tasks.cancel_when(
       () => sockets.until_signal([:term, :int], 10s, () => {
         Console.line("listening on {address}")
@@ -56,21 +58,9 @@ fn serve(
           () => owner.run(owner.State.new(configured, copy first_routes, Saver.load())),
           () => dialer.run(configured),
           saved.run_writer,
-          () => reload_on_sighup(routes_file, configured.peer_ids()),
+          () => reloader.run(routes_file, configured.peer_ids()),
         )
       },
     )
   }
-}
-
-// If the file can't be used, that's logged, and the old routes stay.
-fn reload_on_sighup(file: Path, peers: [RpId]) {
-  settings.on_reload(
-    [file],
-    forever,
-    _ => routes.load(file, peers),
-    loaded => {
-      _ = owner.ask(:set_routes(loaded)) catch e { Log.line("the routes weren't replaced: {e}") }
-    },
-  )
 }

@@ -240,7 +240,7 @@ test "a reload changes which peer is believed" with scenarios {
     join(["a", "b"])
     reload_routes("far b\n")
     expect send("a", announce(1)) == ""
-    expect send("b", announce(2, host: 2)) == ""
+    expect send("b", announce(2, host: 2)) == "SOLICIT far 64\n"
     expect receive("a") == announce(2, host: 2)
     expect sources() == ["far 10.0.0.2 239.1.1.1 2 b"]
   })
@@ -1199,5 +1199,33 @@ test "peers and operators who ask at the same time get one round, and then one m
     expect answers == [first, first, "OK\n", "OK\n"] and receive("c") == first
     wait(15s)
     expect receive("c") == "WITHDRAW m {n + 2} {s}\n"
+  })
+}
+
+test "a reload at once asks each originator that has a new next hop, if that's up" with scenarios {
+  with_x_and_y(() => {
+    join(["a", "b"], x_and_y)
+    reload_config([("routes", "z b\ny a\nx b\n")])
+    expect receive("b") == "SOLICIT x 64\nSOLICIT z 64\n" and receive("a") == ""
+
+    // These are the same routes, a bad file, and changes for ourselves and for a peer that's down.
+    for text in ["x b\ny a\nz b\n", "x a\ny\n", "m a\nx c\nz b\n"] {
+      reload_routes(text)
+      expect_at_both("")
+    }
+
+    expect send("c", hello("c")) == "WELCOME m\nSOLICIT x 64\n"
+    reload_routes("y a\n")
+    expect receive("a") == "SOLICIT y 64\n"
+    expect ask("DROPS") == "OK 0\n"
+  })
+}
+
+test "a request follows the routes that were loaded last" with scenarios {
+  with_x_and_y(() => {
+    join(["a", "b", "c"], x_and_y)
+    reload_routes("x b\n")
+    expect send("c", "SOLICIT x 9\n") == ""
+    expect receive("b") == "SOLICIT x 64\nSOLICIT x 8\n" and receive("a") == ""
   })
 }

@@ -188,3 +188,23 @@ test "an originator whose peers hold a higher number is heard if it restarts aft
     expect ids.all(id => has_source(id))
   })
 }
+
+// ## Requests
+
+test "a request that goes around a loop of routes is dropped once its hops are used up"
+    with scenarios {
+  scenarios.run(main.main, autostart: false, () => {
+    for id in ids { _ = host(id) }
+    start_daemon("a", "lost b\n")
+    start_daemon("b", "lost c\n")
+    start_daemon("c", "lost a\n")
+    wait(5s)
+
+    // Each has asked once already. 64 sessions are 21 times around, and one more.
+    expect ids.sum(id => ask(id, "DROPS").size - 1) == 3
+    expect ask("a", "SOLICIT lost") == ["OK"]
+    wait(1m)
+    expect ids.sum(id => ask(id, "DROPS").size - 1) == 4
+    expect ask("b", "DROPS").last() is some(drop) and drop.ends_with(" a route_loop SOLICIT lost 1")
+  })
+}

@@ -192,7 +192,14 @@ fn State.handle_at(edit self, take request: Request, now: MonotonicTime) -> Repl
   var reply = Reply {}
   match take request {
     :command(command) => reply = @run_command(command, now)
-    :set_routes(routes) => @exchange.set_routes(routes)
+    :set_routes(routes) => {
+      changed = routes.filter((originator, next_hop) => {
+        @exchange.routes.get(originator) != next_hop and @exchange.connected.has(next_hop)
+      })
+
+      reply.solicits = solicits.start_all(@exchange.id, changed)
+      @exchange.set_routes(routes)
+    }
     :connect(peer) => {
       reply.answer = updates.lines(@exchange.connect(peer, now))
       behind_peer = @exchange.routes.filter((_, next_hop) => next_hop == peer)

@@ -8,6 +8,7 @@ import system { FakeDisk, FakeLog }
 import test_peers { Client, PeerEvent, Server, Step, with_peers }
 import ./dialer { Handover }
 import ./owner { Owner }
+import ./reloader { Reloads }
 import ./samples { announcement, secret, test_config, undoes, withdrawal }
 import ./sessions
 import ./updates { Update }
@@ -58,7 +59,8 @@ fn run_daemon() {
   with saved_state.Store = database.open_in("data"),
       Owner = mailbox.new(),
       Writer = mailbox.new(),
-      Handover = dialer.new_handover() {
+      Handover = dialer.new_handover(),
+      Reloads = reloader.new_reloads() {
     listener = net.listen("127.0.0.1", 8090)
     _ = database.upkeep()
       .run(

@@ -8,6 +8,7 @@ import ./config { Config }
 import ./dialer
 import ./exchange { tick_interval }
 import ./owner
+import ./reloader
 import ./rp_id { RpId }
 
 const max_line_bytes = 512  // counting the line's ending
@@ -102,12 +103,17 @@ fn Sessions.run_round(edit self, listener: net.ConnId) {
   _ = tasks.uncanceled(forever, () => owner.ask(:save))
   _ = tasks.limit_waits(
     @next_tick - Clock.monotonic(),
-    () => tasks.race(() => @connections.wait_and_accept([listener]), dialer.wait_for_dialed),
+    () => tasks.race(
+      () => @connections.wait_and_accept([listener]),
+      dialer.wait_for_dialed,
+      reloader.wait_for_routes,
+    ),
   )
 
   // Silence is judged as of this read, so a slow round isn't blamed on the peers.
   now = Clock.monotonic()
   tasks.uncanceled(forever, () => {
+    for routes in take reloader.take_routes() { _ = @ask_owner(:set_routes(routes)) }
     @handle_events()
     for dialed in take dialer.take_dialed() { @greet(dialed) }
     if now >= @next_tick { @tick(now) }

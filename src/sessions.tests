@@ -7,6 +7,7 @@ import server/mailbox
 import ./dialer { Handover }
 import ./exchange { Exchange }
 import ./owner { Owner }
+import ./reloader { Reloads }
 import ./samples { announcement, secret, source, test_config, undoes, withdrawal }
 import ./saved { Saver, Writer }
 import ./updates { Update }
@@ -73,7 +74,8 @@ with fake_net,
   Watch = Observations {},
   Owner = mailbox.new(),
   Writer = mailbox.new(),
-  Handover = dialer.new_handover()
+  Handover = dialer.new_handover(),
+  Reloads = reloader.new_reloads()
 
 // Runs the daemon with no disk. The next hop toward "far" is a, and after five seconds it's b.
 fn run_daemon() {
@@ -90,7 +92,7 @@ fn run_daemon() {
       })
     },
     () => mailbox.serve(Writer, _ => none),
-    () => if tasks.sleep(5s) is :woke { _ = owner.ask(:set_routes(Map.of_pairs([("far", "b")]))) },
+    () => if tasks.sleep(5s) is :woke { reloader.hand_over(Map.of_pairs([("far", "b")])) },
   )
 }
 
