@@ -93,13 +93,13 @@ pub fn run(config: Config, listener: net.ConnId) {
     next_keepalive: now + keepalive_interval,
   }
 
-  while not tasks.is_canceled() { all.run_round(listener) }
+  while not tasks.is_canceled() { all.run_turn(listener) }
   tasks.uncanceled(forever, () => all.finish())
 }
 
 // A cancel only interrupts the wait, so an update that has been accepted is always passed on.
-fn Sessions.run_round(edit self, listener: net.ConnId) {
-  // The last round's output is written during this wait.
+fn Sessions.run_turn(edit self, listener: net.ConnId) {
+  // The last turn's output is written during this wait.
   _ = tasks.uncanceled(forever, () => owner.ask(:save))
   _ = tasks.limit_waits(
     @next_tick - Clock.monotonic(),
@@ -110,7 +110,7 @@ fn Sessions.run_round(edit self, listener: net.ConnId) {
     ),
   )
 
-  // Silence is judged as of this read, so a slow round isn't blamed on the peers.
+  // Silence is judged as of this read, so a slow turn isn't blamed on the peers.
   now = Clock.monotonic()
   tasks.uncanceled(forever, () => {
     for routes in take reloader.take_routes() { _ = @ask_owner(:set_routes(routes)) }
