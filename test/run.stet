@@ -8,82 +8,17 @@ import net
 import settings
 import streams { LineReader }
 import tasks
+import ./daemons { Daemon, check, secret, start }
 
-const secret = "a-secret-for-tests"
 const max_sources = 100_000
 
-type Daemon { process: exec.Child, connection: net.Conn, lines: LineReader = LineReader.new(512) }
-
-// Each peer is the next hop toward itself.
-fn start(id: Literal, port: net.Port, peers: [Str], peer_port: net.Port) -> Daemon {
-  io.save("{id}.routes", peers.map(peer => "{peer} {peer}\n").join(""))
-  entries = peers.map(peer => """
-    \{"id": "{peer}", "host": "127.0.0.1", "port": {peer_port}, "secret": "{secret}"}
-    """)
-  io.save(
-    "{id}.json",
-    """
-      \{
-        "id": "{id}",
-        "operator_secret": "{secret}",
-        "peers": [{entries.join(", ")}]
-      }
-      """,
-  )
-
-  program = Env.get("PROGRAM") else panic("PROGRAM isn't set")
-  command = exec.any_program(program, [
-    "--listen=127.0.0.1:{port}",
-    "--config={id}.json",
-    "--routes={id}.routes",
-    "--data={id}",
-  ])
-  :started(process) = exec.start(command, exec.Start { output: :pipe, error: :inherit })
-    else panic("{id} didn't start")
-  if Exec.stream(process, :output)?.next() is none { panic("{id} didn't listen") }
-
-  var daemon = Daemon { process, connection: net.connect("127.0.0.1", port) }
-  check(daemon.ask("LOGIN {secret}") == "OK", "the operator signs in")
-  daemon
-}
-
-fn check(holds: Bool, rule: Str) {
-  if not holds { panic("it isn't true that {rule}") }
-}
-
-fn Daemon.read_line(edit self) -> Text {
-  has_line = tasks.limit_waits(30s, () => @connection.next_line(edit @lines))
-  check(has_line, "the connection stays open")
-  @lines.line().utf8_lossy()
-}
-
-fn Daemon.ask(edit self, command: Str) -> Text {
-  @connection.add("{command}\n")
-  @read_line()
-}
-
-fn Daemon.list(edit self, command: Str) -> List<Text> {
-  count = @ask(command).strip_prefix("OK ")?.to_int() else panic("{command} was refused")
-  var lines = List<Text>()
-  for _ in 0..count { lines.push(@read_line()) }
-  lines
-}
-
-fn Daemon.await_size(edit self, command: Str, size: Int) {
-  deadline = Clock.monotonic() + 30s
-  while @list(command).size != size {
-    check(Clock.monotonic() < deadline, "{command} comes to list {size}")
-    _ = tasks.sleep(100ms)
-  }
-}
-
 // Sends a command for each source without waiting for the answers, which all have to be OK.
-fn Daemon.run_for_all_sources(edit self, verb: Str) {
-  socket = @connection.id()
+fn run_for_all_sources(edit daemon: Daemon, verb: Str) {
+  socket = daemon.connection.id()
   commands =
     List.filled_by(max_sources, i => "{verb} 10.{i >> 16}.{(i >> 8) & 255}.{i & 255} 239.1.1.1\n")
   _ = tasks.all(
-    () => for _ in 0..max_sources { check(@read_line().starts_with("OK "), "{verb} works") },
+    () => for _ in 0..max_sources { check(daemon.read_line().starts_with("OK "), "{verb} works") },
     () => socket.add(commands.join("")),
   )
 }
@@ -100,13 +35,13 @@ fn main() {
 
 fn pass_the_most_sources(port: net.Port, next_port: net.Port) {
   // b starts late, so it gets all of a's sources at once.
-  var a = start("a", port, ["b"], next_port)
-  a.run_for_all_sources("ANNOUNCE")
+  var a = start("a", port, [("b", next_port)])
+  run_for_all_sources(edit a, "ANNOUNCE")
   check(a.ask("ANNOUNCE 10.9.0.1 239.1.1.1") == "ERR cache_full", "one more is refused")
-  var b = start("b", next_port, ["a"], port)
+  var b = start("b", next_port, [("a", port)])
   b.await_size("SOURCES", max_sources)
 
-  a.run_for_all_sources("WITHDRAW")
+  run_for_all_sources(edit a, "WITHDRAW")
   b.await_size("SOURCES", 0)
   check(b.list("DROPS").is_empty(), "nothing is dropped")
 
@@ -114,7 +49,7 @@ fn pass_the_most_sources(port: net.Port, next_port: net.Port) {
   io.save("b.routes", "# none\n")
   _ = Exec.signal(b.process, :hup, group: false)
   b.await_size("ROUTES", 0)
-  a.run_for_all_sources("ANNOUNCE")
+  run_for_all_sources(edit a, "ANNOUNCE")
   b.await_size("DROPS", max_sources)
   check(b.list("DROPS").all(line => line.contains(" a no_route ")), "each drop has its reason")
   check(b.list("SOURCES").is_empty(), "nothing is cached without a route")
@@ -135,7 +70,7 @@ fn join(port: net.Port, peer: Str) -> net.Conn {
 }
 
 // Refreshes one source for just over a megabyte, and waits until the daemon has taken it all.
-fn Daemon.feed_megabyte(edit self, feeder: net.Conn, edit sequence: Int) {
+fn feed_megabyte(edit daemon: Daemon, feeder: net.Conn, edit sequence: Int) {
   var text = ""
   while text.size < 1 << 20 {
     sequence += 1
@@ -143,19 +78,11 @@ fn Daemon.feed_megabyte(edit self, feeder: net.Conn, edit sequence: Int) {
   }
 
   feeder.add(text)
-  @await_line("SOURCES", " {sequence} ")
-}
-
-fn Daemon.await_line(edit self, command: Str, part: Str) {
-  deadline = Clock.monotonic() + 30s
-  while not @list(command).any(line => line.contains(part)) {
-    check(Clock.monotonic() < deadline, "{command} comes to list {part}")
-    _ = tasks.sleep(5ms)
-  }
+  daemon.await_line("SOURCES", " {sequence} ")
 }
 
 fn leave_a_peer_behind(port: net.Port, unused_port: net.Port) {
-  var daemon = start("m", port, [long_id, "deaf"], unused_port), sequence = 0
+  var daemon = start("m", port, [(long_id, unused_port), ("deaf", unused_port)]), sequence = 0
   feeder = join(port, long_id)
 
   // What it misses before it connects, which is about 14 MB, doesn't count against it.
@@ -165,28 +92,33 @@ fn leave_a_peer_behind(port: net.Port, unused_port: net.Port) {
     feeder.add("WITHDRAW {long_id} {sequence} {address} {long_group}\n")
   }
 
-  daemon.feed_megabyte(feeder, edit sequence)
+  feed_megabyte(edit daemon, feeder, edit sequence)
   deaf = join(port, "deaf")
   daemon.await_line("PEERS", "deaf up")
 
   // It keeps talking, so that its session doesn't end for silence.
   for _ in 0..63 {
     deaf.add("KEEPALIVE\n")
-    daemon.feed_megabyte(feeder, edit sequence)
+    feed_megabyte(edit daemon, feeder, edit sequence)
   }
 
   check(daemon.list("PEERS") == ["{long_id} up", "deaf up"], "a peer may be 63 MB behind")
 
   // The sockets hold a few more megabytes than the daemon does.
-  for _ in 63..80 { daemon.feed_megabyte(feeder, edit sequence) }
+  for _ in 63..80 { feed_megabyte(edit daemon, feeder, edit sequence) }
   check(daemon.list("PEERS") == ["{long_id} up", "deaf down"], "only that peer loses its session")
 
   again = join(port, "deaf")
   var lines = LineReader.new(512)
   withdrawals = List.filled_by(90_000, i => "WITHDRAW {long_id} {i + 1} ")
-  for start in ["WELCOME m"] + withdrawals + ["ANNOUNCE {long_id} {sequence} ", "SOLICIT deaf 64"] {
+  for beginning in ["WELCOME m"]
+      + withdrawals
+      + ["ANNOUNCE {long_id} {sequence} ", "SOLICIT deaf 64"] {
     has_line = tasks.limit_waits(30s, () => again.next_line(edit lines))
-    check(has_line and lines.line().starts_with(start), "it's told what it missed when it's back")
+    check(
+      has_line and lines.line().starts_with(beginning),
+      "it's told what it missed when it's back",
+    )
   }
 
   check(exec.stop(daemon.process, :term, 10s) is :exited(0), "m stops cleanly")
@@ -215,8 +147,8 @@ fn open_link(link: net.Conn, west_port: net.Port) -> (net.Conn, net.Conn) {
 
 fn lose_a_withdrawal(east_port: net.Port, west_port: net.Port, link_port: net.Port) {
   link = net.listen("127.0.0.1", link_port)
-  var west = start("west", west_port, ["east"], east_port)
-  var east = start("east", east_port, ["west"], link_port)
+  var west = start("west", west_port, [("east", east_port)])
+  var east = start("east", east_port, [("west", link_port)])
 
   (from_east, to_west) = open_link(link, west_port)
   check(east.ask("ANNOUNCE 10.0.0.1 239.1.1.1").starts_with("OK "), "ANNOUNCE works")

@@ -1,0 +1,93 @@
+// Starts built daemons for the scripts, and speaks to them as an operator.
+import exec
+import io
+import net
+import streams { LineReader }
+import tasks
+
+pub const secret = "a-secret-for-tests"
+
+pub data Daemon {
+  process: exec.Child,
+  connection: net.Conn,
+  lines: LineReader = LineReader.new(512),
+}
+
+// Each peer has an id and a port. Unless routes are given, each is the next hop toward itself.
+pub fn start(
+  id: Literal,
+  port: net.Port,
+  peers: [(Str, net.Port)],
+  routes: Str? = none,
+  hold_seconds: Int = 90,
+) -> Daemon {
+  direct = peers.map(((peer, _)) => "{peer} {peer}\n").join("")
+  io.save("{id}.routes", routes else direct)
+  entries = peers.map(((peer, peer_port)) => """
+    \{"id": "{peer}", "host": "127.0.0.1", "port": {peer_port}, "secret": "{secret}"}
+    """)
+  io.save(
+    "{id}.json",
+    """
+      \{
+        "id": "{id}",
+        "operator_secret": "{secret}",
+        "hold_seconds": {hold_seconds},
+        "peers": [{entries.join(", ")}]
+      }
+      """,
+  )
+
+  program = Env.get("PROGRAM") else panic("PROGRAM isn't set")
+  command = exec.any_program(program, [
+    "--listen=127.0.0.1:{port}",
+    "--config={id}.json",
+    "--routes={id}.routes",
+    "--data={id}",
+  ])
+  :started(process) = exec.start(command, exec.Start { output: :pipe, error: :inherit })
+    else panic("{id} didn't start")
+  if Exec.stream(process, :output)?.next() is none { panic("{id} didn't listen") }
+
+  var daemon = Daemon { process, connection: net.connect("127.0.0.1", port) }
+  check(daemon.ask("LOGIN {secret}") == "OK", "the operator signs in")
+  daemon
+}
+
+pub fn check(holds: Bool, rule: Str) {
+  if not holds { panic("it isn't true that {rule}") }
+}
+
+pub fn Daemon.read_line(edit self) -> Text {
+  has_line = tasks.limit_waits(30s, () => @connection.next_line(edit @lines))
+  check(has_line, "the connection stays open")
+  @lines.line().utf8_lossy()
+}
+
+pub fn Daemon.ask(edit self, command: Str) -> Text {
+  @connection.add("{command}\n")
+  @read_line()
+}
+
+pub fn Daemon.list(edit self, command: Str) -> List<Text> {
+  count = @ask(command).strip_prefix("OK ")?.to_int() else panic("{command} was refused")
+  var lines = List<Text>()
+  for _ in 0..count { lines.push(@read_line()) }
+  lines
+}
+
+pub fn Daemon.await_size(edit self, command: Str, size: Int) {
+  deadline = Clock.monotonic() + 30s
+  while @list(command).size != size {
+    check(Clock.monotonic() < deadline, "{command} comes to list {size}")
+    _ = tasks.sleep(100ms)
+  }
+}
+
+pub fn Daemon.await_line(edit self, command: Str, part: Str) {
+  deadline = Clock.monotonic() + 30s
+  while not @list(command).any(line => line.contains(part)) {
+    check(Clock.monotonic() < deadline, "{command} comes to list {part}")
+    _ = tasks.sleep(5ms)
+  }
+}
