@@ -1,0 +1,153 @@
+// Runs built daemons that catch up after a restart and after a routing loop, and the largest round.
+// Their hold times are an hour, so no refresh helps them.
+import exec
+import io
+import net
+import settings
+import tasks
+import ./daemons { Daemon, check, start }
+
+const hour = 3600
+const max_sources = 100_000
+const s = "10.0.0.1 239.1.1.1"
+const t = "10.0.0.2 239.1.1.1"
+
+fn main() {
+  first = settings.port("PORT") else panic("PORT isn't set")
+  ports = List.filled_by(3, i => net.Port.of(first.number() + i) else panic("there's no next port"))
+  restart_at_the_end_of_a_line(ports)
+  leave_a_routing_loop(ports)
+  pass_the_largest_round(ports)
+}
+
+fn await_sessions(edit daemon: Daemon) {
+  deadline = Clock.monotonic() + 30s
+  while not daemon.list("PEERS").all(line => line.ends_with(" up")) {
+    check(Clock.monotonic() < deadline, "the sessions come up")
+    _ = tasks.sleep(5ms)
+  }
+}
+
+// Lets the rounds that new sessions or routes have asked for go by.
+fn settle() { _ = tasks.sleep(6s) }
+
+fn originate(edit daemon: Daemon, command: Str) -> Int {
+  daemon.ask(command).strip_prefix("OK ")?.to_int() else panic("{command} was refused")
+}
+
+fn sequence_in(line: Str) -> Int {
+  line.words().get(3)?.to_int() else panic("{line} has no number")
+}
+
+fn stop(edit daemon: Daemon) {
+  check(exec.stop(daemon.process, :term, 10s) is :exited(0), "a daemon stops cleanly")
+}
+
+fn start_west(ports: [net.Port]) -> Daemon {
+  start("west", ports[2], [("mid", ports[1])], "east mid\nmid mid\n", hour)
+}
+
+fn restart_at_the_end_of_a_line(ports: [net.Port]) {
+  var west = start_west(ports)
+  var mid = start("mid", ports[1], [("east", ports[0]), ("west", ports[2])], hold_seconds: hour)
+  var east = start("east", ports[0], [("mid", ports[1])], "mid mid\nwest mid\n", hour)
+  await_sessions(edit mid)
+  settle()
+  announced = originate(edit east, "ANNOUNCE {s}")
+  west.await_line("SOURCES", "east {s} {announced} ")
+
+  stop(edit west)
+  west = start_west(ports)
+  await_sessions(edit west)
+  since = Clock.monotonic()
+  west.await_line("SOURCES", "east {s} ")
+  check(Clock.monotonic() - since < 7s, "west is right again within 7 seconds")
+  check(sequence_in(west.list("SOURCES")[0]) > announced, "the source has a higher number")
+
+  stop(edit east)
+  stop(edit mid)
+  stop(edit west)
+}
+
+fn route_to_p(edit daemon: Daemon, id: Literal, next_hop: Str, other_route: Str) {
+  io.save("{id}.routes", "p {next_hop}\n{other_route}\n")
+  _ = Exec.signal(daemon.process, :hup, group: false)
+  daemon.await_line("ROUTES", "p {next_hop}")
+}
+
+fn lists_only(edit daemon: Daemon, source: Str) -> Bool {
+  daemon.list("SOURCES")[..] is [line] and line.starts_with("p {source} ")
+}
+
+fn leave_a_routing_loop(ports: [net.Port]) {
+  var r = start("r", ports[2], [("p", ports[0]), ("q", ports[1])], hold_seconds: hour)
+  var q = start("q", ports[1], [("p", ports[0]), ("r", ports[2])], hold_seconds: hour)
+  var p = start("p", ports[0], [("q", ports[1]), ("r", ports[2])], hold_seconds: hour)
+  await_sessions(edit p)
+  await_sessions(edit q)
+  _ = originate(edit p, "ANNOUNCE {s}")
+  q.await_size("SOURCES", 1)
+  r.await_size("SOURCES", 1)
+
+  route_to_p(edit q, "q", "r", "r r")
+  route_to_p(edit r, "r", "q", "q q")
+  settle()
+  withdrawn = originate(edit p, "WITHDRAW {s}")
+  announced = originate(edit p, "ANNOUNCE {t}")
+  for drop in ["WITHDRAW p {withdrawn} {s}", "ANNOUNCE p {announced} {t}"] {
+    q.await_line("DROPS", " p wrong_peer {drop}")
+    r.await_line("DROPS", " p wrong_peer {drop}")
+  }
+
+  check(lists_only(edit q, s) and lists_only(edit r, s), "the loop leaves both wrong")
+  deadline = Clock.monotonic() + 7s
+  route_to_p(edit q, "q", "p", "r r")
+  while not (lists_only(edit q, t) and lists_only(edit r, t)) {
+    check(Clock.monotonic() < deadline, "both are right again within 7 seconds")
+    _ = tasks.sleep(5ms)
+  }
+
+  stop(edit p)
+  stop(edit q)
+  stop(edit r)
+}
+
+// With this name and these addresses, the lines are about as long as any can be.
+const long_id = "a-rendezvous-point-whose-id-is-about-as-long-as-any-id-can-be"
+
+fn long_source(i: Int) -> Text {
+  address =
+    "2001:db8:1111:2222:3333:4444:{(0x1000 + (i >> 8)).hex(4)}:{(0x1000 + (i & 255)).hex(4)}"
+  "{address} ff0e:1111:2222:3333:4444:5555:6666:7777"
+}
+
+fn pass_the_largest_round(ports: [net.Port]) {
+  var far = start("far", ports[2], [("hub", ports[1])], "{long_id} hub\nhub hub\n", hour)
+  var hub = start("hub", ports[1], [(long_id, ports[0]), ("far", ports[2])], hold_seconds: hour)
+  var origin = start(long_id, ports[0], [("hub", ports[1])], hold_seconds: hour)
+  await_sessions(edit hub)
+
+  // A new session on either link would repeat this withdrawal, which would be dropped.
+  _ = originate(edit hub, "WITHDRAW {s}")
+  for from in 0..max_sources by 1000 {
+    origin.connection.add(List.filled_by(1000, i => "ANNOUNCE {long_source(from + i)}\n").join(""))
+    for _ in 0..1000 {
+      check(origin.read_line().starts_with("OK "), "ANNOUNCE works")
+    }
+  }
+
+  last = originate(edit origin, "ANNOUNCE {long_source(0)}")
+  check(far.ask("SOLICIT {long_id}") == "OK", "the request is sent")
+  deadline = Clock.monotonic() + 60s
+  while far.list("SOURCES").count(line => sequence_in(line) > last) < max_sources {
+    check(Clock.monotonic() < deadline, "the whole round arrives")
+    _ = tasks.sleep(1s)
+  }
+
+  check(hub.list("PEERS") == ["{long_id} up", "far up"], "both sessions are up")
+  check(origin.list("DROPS").is_empty() and far.list("DROPS").is_empty(), "no session was lost")
+
+  stop(edit origin)
+  stop(edit hub)
+  stop(edit far)
+}
