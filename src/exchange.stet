@@ -41,6 +41,9 @@ pub type Exchange {
   // Each originator has the room that NOTES.md gives.
   claim every _, known in @caches { known.room == 200_000 }
 
+  // A local source is never one that stands withdrawn.
+  claim every source, _ in @local { @withdrawn_at(source) is none }
+
   // Nothing lowers the sequence number that an announcement has to exceed. So none is accepted
   // twice, or after a withdrawal that has the same number or a greater one.
   claim every method {
@@ -52,7 +55,9 @@ pub type Exchange {
   }
 
   claim every method except [connect, disconnect] { identical(@connected, old @connected) }
-  claim every method except [announce, withdraw, refresh, round] { identical(@local, old @local) }
+  claim every method except [announce, withdraw, refresh, round, repeat_withdrawals] {
+    identical(@local, old @local)
+  }
 
   // Only a reload changes the routes.
   claim every method except [set_routes] { identical(@routes, old @routes) }
@@ -127,6 +132,19 @@ pub spec fn Exchange.entry(self, originator: RpId, source: Source) -> Entry? {
 
 pub spec fn Exchange.has_room(self, originator: RpId, source: Source) -> Bool {
   @caches.get(originator)?.has_room_for(source) else true
+}
+
+// When the operator last withdrew the source, if that withdrawal is cached.
+pub spec fn Exchange.withdrawn_at(self, source: Source) -> MonotonicTime? {
+  if @entry(@id, source) is some(entry) and entry.state is :withdrawn {
+    entry.arrival.time
+  } else {
+    none
+  }
+}
+
+pub spec fn Exchange.is_recently_withdrawn(self, source: Source, now: MonotonicTime) -> Bool {
+  @withdrawn_at(source) is some(time) and now < time + @hold * 1ms
 }
 
 // Whether it's an update of our own, addressed to every connected peer.
@@ -439,6 +457,10 @@ pub fn Exchange.receive(
 // Every update, whether a peer's or our own, enters the cache here.
 fn Exchange.accept(edit self, sender: RpId, update: Update, now: MonotonicTime) -> Forward
     fails Reason {
+  proved require update.originator != @id
+    or update.change is :announce(_)
+    or not @local.has(update.source)
+
   arrival = Arrival { sender, time: now, serial: @next_serial }
   @caches.get_or_insert(update.originator, Cache.new()).apply(update, arrival)
   @next_serial += 1
@@ -496,6 +518,7 @@ pub fn Exchange.withdraw(edit self, source: Source, now: MonotonicTime) -> Forwa
     and result.update.change is :withdraw
   claim not @local.has(source) and not @is_active(@id, source, now)
   claim if (old self).has_room(@id, source) { @has_new_entry(old self, result.update, @id) }
+  claim if (old self).has_room(@id, source) { @withdrawn_at(source) == now }
   claim every other: Source {
     other == source
       or (@local.get(other) == (old @local).get(other)
@@ -525,6 +548,10 @@ pub fn Exchange.refresh(edit self, now: MonotonicTime) -> List<Forward> {
     every peer in forward.peers { @uses_up(old self, peer, forward.update) }
   }
 
+  // A refresh puts off the next one, and leaves the withdrawals alone.
+  claim every forward in result { @local.get(forward.update.source) == now + @hold * 1ms / 3 }
+  claim every source: Source { @withdrawn_at(source) == (old self).withdrawn_at(source) }
+
   // Each source that's due within a second is refreshed, unless it has expired and lost its room.
   claim every source, due in old @local {
     if due < now + 1s and (old self).entry(@id, source) is not none {
@@ -548,6 +575,11 @@ pub fn Exchange.refresh(edit self, now: MonotonicTime) -> List<Forward> {
     }
 
     invariant every other: Source { @local.has(other) == (old @local).has(other) }
+    invariant every other: Source { @withdrawn_at(other) == (old self).withdrawn_at(other) }
+    invariant every forward in forwards {
+      @local.get(forward.update.source) == now + @hold * 1ms / 3
+    }
+
     invariant every due in due_sources { (old @local).has(due) }
     invariant every other: Source {
       (old self).entry(@id, other) is none or @entry(@id, other) is not none
@@ -568,14 +600,86 @@ pub fn Exchange.refresh(edit self, now: MonotonicTime) -> List<Forward> {
 // Says everything about our own sources again, under new numbers: first the recent withdrawals, and
 // then the announcements, which count as refreshes.
 pub fn Exchange.round(edit self, now: MonotonicTime) -> List<Forward> {
+  // It withdraws just the recently withdrawn sources, and announces just the local ones, apart from
+  // any that has expired and lost its room.
+  claim every forward in result {
+    source = forward.update.source
+    @is_local_forward(forward) and match forward.update.change {
+      :withdraw => (old self).is_recently_withdrawn(source, now)
+      :announce(hold) =>
+        hold == @hold and (old @local).has(source) and @local.get(source) == now + @hold * 1ms / 3
+    }
+  }
+
+  claim every source: Source {
+    if (old self).is_recently_withdrawn(source, now) {
+      any forward in result { forward.update.source == source }
+    }
+  }
+
+  claim every source, _ in old @local {
+    (old self).entry(@id, source) is none
+      or any forward in result { forward.update.source == source }
+  }
+
+  claim every i in 0..result.size {
+    every j in 0..i {
+      result[j].update.change is :withdraw or result[i].update.change is :announce(_)
+    }
+  }
+
+  claim every forward in result {
+    every peer in forward.peers { @uses_up(old self, peer, forward.update) }
+  }
+
+  // It tells no peer that a withdrawn source is active, or that an active one is withdrawn.
+  claim every forward in result {
+    source = forward.update.source
+    if forward.update.change is :withdraw {
+      not (old @local).has(source) and not (old self).is_active(@id, source, now)
+    } else {
+      (old self).withdrawn_at(source) is none
+    }
+  }
+
+  // Here too, each source stays local or withdrawn, and no withdrawal's period is prolonged.
+  claim every source: Source { @local.has(source) == (old @local).has(source) }
+  claim every source: Source { @withdrawn_at(source) == (old self).withdrawn_at(source) }
+
   var forwards = @repeat_withdrawals(now)
-  for _, edit due in @local { due = now }
-  forwards.append(@refresh(now))
+  for _, edit due in @local { due = MonotonicTime.distant_past() }
+  prove every source, _ in old @local { @local.get(source) is some(due) and due < now + 1s }
+  refreshes = @refresh(now)
+  prove every source, _ in old @local {
+    (old self).entry(@id, source) is none
+      or any forward in refreshes { forward.update.source == source }
+  }
+
+  forwards.append(refreshes)
   forwards
 }
 
 // A hold time after its withdrawal, a source has expired even at a peer that missed it.
 fn Exchange.repeat_withdrawals(edit self, now: MonotonicTime) -> List<Forward> {
+  claim every forward in result {
+    @is_local_forward(forward)
+      and forward.update.change is :withdraw
+      and (old self).is_recently_withdrawn(forward.update.source, now)
+  }
+
+  claim every source: Source {
+    if (old self).is_recently_withdrawn(source, now) {
+      any forward in result { forward.update.source == source }
+    }
+  }
+
+  claim every source: Source { @withdrawn_at(source) == (old self).withdrawn_at(source) }
+  claim every source: Source {
+    (@entry(@id, source) is none) == ((old self).entry(@id, source) is none)
+  }
+
+  claim every source: Source { @local.get(source) == (old @local).get(source) }
+
   own = @caches.get(@id) else return []
   recent = own.entries.filter(
     (_, entry) => entry.state is :withdrawn and now < entry.arrival.time + @hold * 1ms
@@ -583,6 +687,16 @@ fn Exchange.repeat_withdrawals(edit self, now: MonotonicTime) -> List<Forward> {
 
   var forwards = List<Forward>()
   for source, entry in recent {
+    invariant every other: Source { @withdrawn_at(other) == (old self).withdrawn_at(other) }
+    invariant every other: Source {
+      (@entry(@id, other) is none) == ((old self).entry(@id, other) is none)
+    }
+
+    invariant every other: Source { @local.get(other) == (old @local).get(other) }
+    invariant every done, _ in recent {
+      _rest.has(done) or any forward in forwards { forward.update.source == done }
+    }
+
     // It keeps its first time, so that rounds don't prolong the period.
     forwards.push(@withdraw(source, entry.arrival.time))
   }
@@ -592,6 +706,8 @@ fn Exchange.repeat_withdrawals(edit self, now: MonotonicTime) -> List<Forward> {
 
 fn Exchange.originate(edit self, source: Source, change: Change, now: MonotonicTime) -> Forward
     fails Reason {
+  proved require change is :announce(_) or not @local.has(source)
+
   sequence = Sequence((@caches.get(@id)?.highest else 0) + 1)
   @accept(@id, Update { originator: @id, sequence, source, change }, now)
 }
