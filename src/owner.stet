@@ -85,6 +85,15 @@ pub fn State.handle(edit self, take request: Request) -> Reply {
 }
 
 fn State.handle_at(edit self, take request: Request, now: MonotonicTime) -> Reply {
+  spec heard = if old request is :receive(_, line) and updates.parse(line) is none {
+    solicits.parse(line)
+  } else {
+    none
+  }
+
+  spec asks_for_round = heard?.originator == old @exchange.id
+    or (old request is :command(:solicit(originator)) and originator == old @exchange.id)
+
   // A reload installs its routes, and no other request changes them.
   claim identical(
     @exchange.routes,
@@ -124,12 +133,14 @@ fn State.handle_at(edit self, take request: Request, now: MonotonicTime) -> Repl
   }
 
   // Such a line only affects its own source, which then lasts for just the hold time that it gives.
+  // A request for a round may refresh our own.
   claim if old request is :receive(_, line) {
     every originator: RpId {
       every source: Source {
         every time: MonotonicTime {
           is_active = @exchange.is_active(originator, source, time)
           is_active == (old @exchange).is_active(originator, source, time)
+            or (asks_for_round and originator == @exchange.id)
             or (updates.parse(line) is some(update)
               and update.originator == originator
               and update.source == source
@@ -145,33 +156,80 @@ fn State.handle_at(edit self, take request: Request, now: MonotonicTime) -> Repl
 
   // Whatever is accepted is passed on to be sent, once, and nothing else is.
   claim every Exchange.receive returned forward { identical(result.forwards, [forward]) }
-  claim every Exchange.withdraw returned forward { identical(result.forwards, [forward]) }
-  claim every Exchange.refresh returned forwards { identical(result.forwards, forwards) }
-  claim if old request is :command(_) {
-    every Exchange.announce returned forward { identical(result.forwards, [forward]) }
+  claim every Exchange.round returned forwards { identical(result.forwards, forwards) }
+  claim every State.announce returned reply { identical(result.forwards, reply.forwards) }
+  claim every State.withdraw returned reply { identical(result.forwards, reply.forwards) }
+  claim if Exchange.round never called {
+    every Exchange.refresh returned forwards { identical(result.forwards, forwards) }
   }
 
   claim result.forwards.is_empty()
     or Exchange.receive returned _
-    or Exchange.announce returned _
-    or Exchange.withdraw returned _
+    or State.announce returned _
+    or State.withdraw returned _
     or Exchange.refresh returned _
+    or Exchange.round returned _
 
-  // A peer that connects is answered with a line for each update that it may have missed.
-  claim every Exchange.connect returned missed { result.answer == updates.lines(missed) }
+  // A peer that connects is answered with a line for each update that it may have missed, and then
+  // with its requests.
+  claim every Exchange.connect(peer: peer) returned missed {
+    asks = solicits.for_session(@exchange.id, @exchange.routes, peer)
+    result.answer == updates.lines(missed) + solicits.lines(asks)
+  }
+
+  // A round begins just when it's asked for at least 5 seconds after the last, or at the first tick
+  // once it's due. So no two are closer than that.
+  spec is_too_soon = old @pacer.last is some(last) and now < last + 5s
+  spec is_due = old request is :tick and old @pacer.due is some(due) and now >= due
+  claim Exchange.round.calls.size
+    == if is_due or (asks_for_round and not is_too_soon) { 1 } else { 0 }
+  claim before Exchange.round(_, time) { time == now and not is_too_soon }
+  claim @pacer.last == if Exchange.round called { now } else { old @pacer.last }
+
+  // No request is forgotten: until a round begins, every reply asks for the tick that will begin
+  // it.
+  claim result.tick_by == @pacer.due
+  claim (@pacer.due is not none)
+    == ((asks_for_round or old @pacer.due is not none) and Exchange.round never called)
+
+  // No request travels forever or multiplies: a peer's line causes at most one, with fewer hops.
+  claim match old request {
+    :receive(_, _) => result.solicits.size <= 1 and every each in result.solicits {
+      heard is some(solicit)
+        and each.solicit.originator == solicit.originator
+        and each.solicit.hops < solicit.hops
+    }
+    :command(:solicit(_)) => result.solicits.size <= 1
+    :set_routes(routes) => identical(
+      result.solicits,
+      solicits.for_reload(@exchange.id, old @exchange.routes, routes, @exchange.connected),
+    )
+    else => result.solicits.is_empty()
+  }
 
   claim match old request {
     :connect(peer) => Exchange.connect(peer: peer, now: now) called
     :disconnect(peer) => Exchange.disconnect(peer: peer) called
     :tick => Exchange.forget_ended(now: now) called and Exchange.refresh(now: now) called
     :save => any Saver.save(_, exchange) returned _ { identical(exchange, @exchange) }
-    :command(:announce(source)) => Exchange.announce(source: source, now: now) called
-    :command(:withdraw(source)) => Exchange.withdraw(source: source, now: now) called
+    :command(:announce(source)) => State.announce(source: source, now: now) called
+    :command(:withdraw(source)) => State.withdraw(source: source, now: now) called
     else => true
   }
 
-  // A peer's line is either accepted, or recorded once as a drop, with the reason that it got.
-  claim if old request is :receive(peer, line) {
+  // A peer's line is either accepted, passed on or answered, or else recorded once as a drop, with
+  // the reason that it got.
+  claim if asks_for_round {
+    identical(@drops, old @drops) and result.solicits.is_empty()
+  } else if old request is :receive(peer, line) and heard is some(solicit) {
+    DropLog.record.calls.size + result.solicits.size == 1
+      and result.forwards.is_empty()
+      and solicits.pass_on(solicit, peer, @exchange.routes, @exchange.connected) called
+      and (every solicits.pass_on returned onward { result.solicits == [onward] })
+      and after solicits.pass_on failed reason {
+        DropLog.record(sender: peer, reason: reason, line: @config.without_secrets(line)) called
+      }
+  } else if old request is :receive(peer, line) {
     DropLog.record.calls.size + result.forwards.size == 1
       and if updates.parse(line) is some(update) {
         Exchange.receive(sender: peer, update: update, now: now) called
@@ -193,25 +251,20 @@ fn State.handle_at(edit self, take request: Request, now: MonotonicTime) -> Repl
   match take request {
     :command(command) => reply = @run_command(command, now)
     :set_routes(routes) => {
-      changed = routes.filter((originator, next_hop) => {
-        @exchange.routes.get(originator) != next_hop and @exchange.connected.has(next_hop)
-      })
-
-      reply.solicits = solicits.start_all(@exchange.id, changed)
+      reply.solicits =
+        solicits.for_reload(@exchange.id, @exchange.routes, routes, @exchange.connected)
       @exchange.set_routes(routes)
     }
     :connect(peer) => {
       reply.answer = updates.lines(@exchange.connect(peer, now))
-      behind_peer = @exchange.routes.filter((_, next_hop) => next_hop == peer)
-      reply.answer.add(solicits.lines(solicits.start_all(@exchange.id, behind_peer)))
+      reply.answer.add(solicits.lines(solicits.for_session(@exchange.id, @exchange.routes, peer)))
     }
     :disconnect(peer) => @exchange.disconnect(peer)
     :receive(peer, line) => reply = @receive(peer, line, now)
     :save => @saver.save(@exchange)
     :tick => {
       @exchange.forget_ended(now)
-      if @pacer.tick(now) { reply.forwards = @exchange.round(now) }
-      reply.forwards.append(@exchange.refresh(now))
+      reply.forwards = if @pacer.tick(now) { @exchange.round(now) } else { @exchange.refresh(now) }
     }
   }
 
@@ -244,21 +297,15 @@ fn State.request_round(edit self, now: MonotonicTime) -> List<Forward> {
 
 fn State.run_command(edit self, command: Command, now: MonotonicTime) -> Reply {
   match command {
-    :announce(source) => {
-      forward = @exchange.announce(source, now) catch reason {
-        return Reply { answer: "ERR {reason.name}\n" }
-      }
-
-      originated(forward)
-    }
-    :withdraw(source) => originated(@exchange.withdraw(source, now))
+    :announce(source) => @announce(source, now)
+    :withdraw(source) => @withdraw(source, now)
     :solicit(originator) if originator == @exchange.id => Reply {
       answer: "OK\n",
       forwards: @request_round(now),
     }
     :solicit(originator) => {
       first = solicits.start(originator, @exchange.routes, @exchange.connected) catch reason {
-        return Reply { answer: "ERR {reason.name}\n" }
+        return refused(reason)
       }
 
       Reply { answer: "OK\n", solicits: [first] }
@@ -269,6 +316,23 @@ fn State.run_command(edit self, command: Command, now: MonotonicTime) -> Reply {
     :drops(after) => Reply { answer: commands.list_drops(@drops.after(after)) }
   }
 }
+
+fn State.announce(edit self, source: Source, now: MonotonicTime) -> Reply {
+  claim Exchange.announce(source: source, now: now) called
+  claim every Exchange.announce returned forward { identical(result.forwards, [forward]) }
+  claim result.forwards.is_empty() or Exchange.announce returned _
+
+  originated(@exchange.announce(source, now) catch reason { return refused(reason) })
+}
+
+fn State.withdraw(edit self, source: Source, now: MonotonicTime) -> Reply {
+  claim Exchange.withdraw(source: source, now: now) called
+  claim every Exchange.withdraw returned forward { identical(result.forwards, [forward]) }
+
+  originated(@exchange.withdraw(source, now))
+}
+
+fn refused(reason: Reason) -> Reply { Reply { answer: "ERR {reason.name}\n" } }
 
 fn originated(take forward: Forward) -> Reply {
   Reply { answer: "OK {forward.update.sequence}\n", forwards: [forward] }

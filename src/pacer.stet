@@ -10,11 +10,15 @@ pub type Pacer {
   pub readonly last: MonotonicTime? = none,  // when the last round began
   pub readonly due: MonotonicTime? = none,   // when the next is to begin, if one is wanted
 }
+  claim if @due is some(due) { @last is some(last) and last + 5s <= due <= last + 5100ms }
 
 pub fn Pacer.new() -> Pacer { Pacer {} }
 
 // Takes a request, and returns whether a round begins now. If not, one becomes due.
 pub fn Pacer.request(edit self, now: MonotonicTime) -> Bool {
+  claim result == (old @last is not some(last) or now >= last + 5s)
+  claim if result { @last == now and @due is none } else { @last == old @last and @due is not none }
+
   if @last is some(last) and now < last + min_gap {
     @due = last + waiting_gap
     return false
@@ -26,5 +30,8 @@ pub fn Pacer.request(edit self, now: MonotonicTime) -> Bool {
 
 // Returns whether the round that was waiting begins now.
 pub fn Pacer.tick(edit self, now: MonotonicTime) -> Bool {
+  claim result == (old @due is some(due) and now >= due)
+  claim if result { @last == now and @due is none } else { identical(self, old self) }
+
   @due is some(due) and now >= due and @request(now)
 }
