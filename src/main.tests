@@ -1229,3 +1229,24 @@ test "a request follows the routes that were loaded last" with scenarios {
     expect receive("b") == "SOLICIT x 64\nSOLICIT x 8\n" and receive("a") == ""
   })
 }
+
+test "a round is saved before anyone hears of it, and a restart forgets its sources"
+    with scenarios {
+  with_x_and_y(() => {
+    join(["b"], x_and_y)
+    n = originate("ANNOUNCE {s}")
+    _ = originate("WITHDRAW {t}")
+    _ = receive("b")
+    set_disk_fault(:slow(1500ms))
+    expect send("b", "SOLICIT m 1\n") == ""
+    wait(1500ms)
+    expect receive("b") == "WITHDRAW m {n + 2} {t}\nANNOUNCE m {n + 3} {s} 90000\n"
+
+    set_disk_fault(:ok)
+    move_clock(-24h)
+    restart(["b"])
+    join(["b"], x_and_y)
+    expect send("b", "SOLICIT m 1\n") == ""
+    expect originate("ANNOUNCE {u}") == n + 4
+  })
+}
