@@ -24,7 +24,7 @@
 - A peer that has restarted, or whose broken session lost an announcement, learns of the source from the round that its new session asks for, or else at the next refresh.
 - A daemon sends `SOLICIT x 64` to its next hop toward another originator x when a session with that peer begins, when a reload gives x its first or a different next hop, and when an operator asks. A route that was removed and comes back counts as a first one. A line for the daemon's own id in its routes asks for nothing.
 - A peer's `SOLICIT` for another originator goes to the next hop alone, with one hop less, or is dropped as `no_route`, `route_loop` or `peer_down`, in that order. None is kept for later.
-- A round withdraws again each own source whose withdrawal is cached and whose latest `WITHDRAW` command was less than a hold time ago, and then refreshes every local source. Requests within 5 seconds of the last round share one more, which a restart forgets.
+- A round withdraws again each own source whose withdrawal is cached and whose latest `WITHDRAW` command was less than a hold time ago, and then refreshes every local source. Requests within 5 seconds of the last round share one more. A restart forgets both that and when the last was.
 - A round of 100,000 local sources doesn't cost a healthy peer its session. It counts toward the 64 MB that a peer may fall behind, like any other updates.
 - An announcement that a peer missed while it was down carries only what's left of its hold time. Any other is forwarded as it came, so time spent waiting for a save or a slow peer makes its source last that much longer there.
 - A rendezvous point may have 100,000 local sources, and then `ANNOUNCE` answers `ERR cache_full`. Each originator has room for 200,000 entries, counting those that have ended.
