@@ -72,11 +72,15 @@ fn run_daemon() {
             var state = owner.State.new(test_config(), Map.of_pairs([("far", "a")]), Saver.load())
             Watch.see_start()
             Watch.see_state(state)
-            mailbox.serve(Owner, request => {
+            while mailbox.receive(Owner) is some((ticket, request)) {
               reply = state.handle(request)
               Watch.see_state(state)
-              reply
-            })
+
+              // The cancel stands for a power cut, so a save that it interrupts gets no reply.
+              if not tasks.is_canceled() { Owner.reply(ticket, reply) }
+            }
+
+            Owner.close()
           },
         )
       )
