@@ -1,7 +1,7 @@
 # Notes
 
 ## Open questions
-- Should rule 9's 6 seconds hold even on a slow disk? Nothing is sent before it's saved (rules 2 and 4), and a save may take 2 seconds. For now that comes first, so a round can be late by the save that's under way when it's due, and by its own.
+None.
 
 ## Rules that must always hold
 1. An announcement or a withdrawal is accepted only from the peer that the current routes name as the next hop toward its originator.
@@ -12,9 +12,11 @@
 6. Nobody can speak as a peer or an operator without that one's secret, apart from whoever answers at the configured address of a peer that we dial. No reply, listing or log line gives a secret away.
 7. However a peer's last session ended, its new one is sent every withdrawal that's still cached and didn't come from that peer.
 8. An update that's dropped as `too_high` changes nothing about what's accepted afterwards, even across a restart.
-9. Every `SOLICIT` that reaches its originator is followed by a whole round within 6 seconds, unless the daemon stops, and rounds never begin less than 5 seconds apart.
+9. Every `SOLICIT` that reaches its originator is followed by a whole round within 6 seconds, unless the daemon stops, and rounds never begin less than 5 seconds apart. Saving comes first, so the 6 seconds don't count the time spent waiting for saves.
 10. A round never brings back a withdrawn source, and never withdraws an active one.
 11. No `SOLICIT` travels forever or multiplies, whatever the routes say.
+12. Once `CLEAR x` has answered `OK` with a count, no source of x is listed until an announcement of it is accepted afterwards.
+13. `CLEAR x` changes nothing about any other originator's sources.
 
 ## Other rules
 - A source is a host, a multicast group of the same IP version, and an originator. Two originators of one host and group have separate entries.
@@ -26,9 +28,10 @@
 - A peer's `SOLICIT` for another originator goes to the next hop alone, with one hop less, or is dropped as `no_route`, `route_loop` or `peer_down`, in that order. None is kept for later.
 - A round withdraws again each own source whose withdrawal is cached and whose latest `WITHDRAW` command was less than a hold time ago, and then refreshes every local source. Requests within 5 seconds of the last round share one more. A restart forgets both that and when the last was.
 - A round of 100,000 local sources doesn't cost a healthy peer its session. It counts toward the 64 MB that a peer may fall behind, like any other updates.
+- `CLEAR x` ends x's active sources here as if they had just expired, so a peer that missed their announcements isn't sent them. It keeps x's withdrawals and sequence numbers, since rules 2, 4 and 7 need them. So only an announcement with a new number brings a source back, and a late withdrawal of one is still forwarded.
 - An announcement that a peer missed while it was down carries only what's left of its hold time. Any other is forwarded as it came, so time spent waiting for a save or a slow peer makes its source last that much longer there.
-- A rendezvous point may have 100,000 local sources, and then `ANNOUNCE` answers `ERR cache_full`. Each originator has room for 200,000 entries, counting those that have ended.
-- Each originator has a floor, which an update has to exceed if its source has no entry. Past 100,000 entries, the ended ones are cleared and the floor rises to their highest number. A withdrawal that finds no room raises it too. At a restart it becomes the highest number ever accepted from that originator.
+- A rendezvous point may have 100,000 local sources, and then `ANNOUNCE` answers `ERR cache_full`. Each originator has room for 200,000 entries, counting those that have expired or been withdrawn. Those that `CLEAR` ended never cause `cache_full`.
+- Each originator has a floor, which an update has to exceed if its source has no entry. Past 100,000 entries, the ended ones are discarded and the floor rises to their highest number. The same happens to those that `CLEAR` ended as soon as the room is full. A withdrawal that finds no room raises it too. At a restart it becomes the highest number ever accepted from that originator.
 - A peer's update is `too_high` if its number is more than 86,400,000,000 above both our date in microseconds and the highest number accepted from its originator, in this run or a saved one. Exactly that much is allowed. `own_source`, `no_route` and `wrong_peer` come first, and a number over 9,223,372,036,854,775,807 is `malformed`. Such a withdrawal withdraws nothing, so rule 2 doesn't apply to it.
 - That limit is on each step, so a next hop can still raise a number by a day with each update. It doesn't apply to our own updates, and lowers no number that's saved already.
 - Our own sequence numbers start above both the saved one and the date in microseconds. They then rise by one for each update, whatever the date does. An originator whose numbers go back is ignored until they pass those that its peers hold.
