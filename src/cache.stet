@@ -1,5 +1,5 @@
-// What's known of one originator's sources. An entry stays after its source is withdrawn or has
-// expired, so that a late announcement can be told from a new one.
+// What's known of one originator's sources. An entry stays after its source is withdrawn or
+// cleared, or has expired, so that a late announcement can be told from a new one.
 import ./reason { Reason }
 import ./rp_id { RpId }
 import ./updates { Change, HoldMs, Sequence, Source, Update }
@@ -8,7 +8,7 @@ import ./updates { Change, HoldMs, Sequence, Source, Update }
 // entries that have ended.
 pub const max_sources = 100_000
 
-pub type State = active(until: MonotonicTime) | withdrawn
+pub type State = active(until: MonotonicTime) | withdrawn | cleared
 
 // Who sent an update, when it came, and how many had been accepted before it, from any originator.
 // A withdrawal that a round repeats keeps the time of the operator's command.
@@ -66,8 +66,8 @@ pub fn Entry.hold_left(self, now: MonotonicTime) -> HoldMs? {
   HoldMs((until - now).micros().ceil_div(1000))
 }
 
-// What to tell a peer that missed this entry's update, or none if the entry has expired. The delay
-// comes out of the hold time, so it doesn't make the source last longer.
+// What to tell a peer that missed this entry's update, or none if it's expired or cleared. The
+// delay comes out of the hold time, so it doesn't make the source last longer.
 pub fn Entry.late_change(self, now: MonotonicTime) -> Change? {
   claim (result is some(:announce(_))) == @is_active(now)
   claim if result is some(:announce(left)) { @hold_left(now) == left }
@@ -97,7 +97,7 @@ fn Cache.refusal(self, update: Update) -> Reason? {
   is_tie = update.sequence == entry.sequence
   match (update.change, entry.state) {
     (:announce(_), :withdrawn) => :withdrawn
-    (:withdraw, :active(_)) if is_tie => none
+    (:withdraw, :active(_) | :cleared) if is_tie => none
     else => if is_tie { :duplicate } else { :stale }
   }
 }
@@ -144,6 +144,17 @@ pub fn Cache.apply(edit self, update: Update, arrival: Arrival) fails Reason {
 
   if update.change is :withdraw { @withdrawals = proof_only(@withdrawals + [update]) }
   if refusal is some(reason) { fail reason }
+}
+
+// Ends the active sources, and returns how many there were. Their entries keep their numbers, so an
+// update is as new or as old as it was.
+pub fn Cache.clear(edit self, now: MonotonicTime) -> Int {
+  count = @entries.count((_, entry) => entry.is_active(now))
+  for _, edit entry in @entries {
+    if entry.is_active(now) { entry.state = :cleared }
+  }
+
+  count
 }
 
 // Once over half of the room is used, replaces the entries that have ended by a higher floor. That

@@ -78,3 +78,23 @@ test "an entry that's forgotten still can't be brought back by an old announceme
   cache.give(announcement(2, host: 1))
   cache.give(announcement(7, host: 2))
 }
+
+test "clearing ends and counts the active sources, and leaves the withdrawals" {
+  var cache = Cache.new()
+  cache.give(announcement(1, host: 1, hold: 1001))
+  cache.give(announcement(2, host: 2, hold: 1000))
+  cache.give(withdrawal(3, host: 3))
+  expect cache.clear(at(1s)) == 1
+  expect not cache.is_active(source(1), at(1s)) and cache.clear(at(1s)) == 0
+  expect cache.entries[source(3)].state is :withdrawn
+}
+
+test "clearing makes no update newer or older than it was" {
+  var cache = Cache.new()
+  cache.give(announcement(5))
+  _ = cache.clear(at(0s))
+  cache.forget_ended(at(0s))
+  expect cache.give(announcement(5)) fails :duplicate
+  expect cache.give(each(announcement(4), withdrawal(4))) fails :stale
+  expect cache.give(each(announcement(6), withdrawal(5), announcement(1, host: 2))) succeeds
+}

@@ -11,6 +11,7 @@ pub type Command =
   | announce(Source)
   | withdraw(Source)
   | solicit(originator: RpId)
+  | clear(originator: RpId)
   | peers
   | routes
   | sources
@@ -21,6 +22,7 @@ pub fn parse(line: Str) -> Command? {
     ["ANNOUNCE", address, group] => :announce(try updates.parse_source(address, group))
     ["WITHDRAW", address, group] => :withdraw(try updates.parse_source(address, group))
     ["SOLICIT", originator] => :solicit(try rp_id.parse(originator))
+    ["CLEAR", originator] => :clear(try rp_id.parse(originator))
     ["PEERS"] => :peers
     ["ROUTES"] => :routes
     ["SOURCES"] => :sources

@@ -712,6 +712,13 @@ fn Exchange.originate(edit self, source: Source, change: Change, now: MonotonicT
   @accept(@id, Update { originator: @id, sequence, source, change }, now)
 }
 
+// Ends another originator's sources here, without telling anyone, and returns how many were active.
+pub fn Exchange.clear(edit self, originator: RpId, now: MonotonicTime) -> Int fails Reason {
+  if originator == @id { fail :own_source }
+  edit known = @caches.get(originator) else return 0
+  known.clear(now)
+}
+
 pub fn Exchange.forget_ended(edit self, now: MonotonicTime) {
   claim every originator: RpId { @keeps_hold_times(old self, originator, now) }
   claim every originator: RpId { @highest(originator) == (old self).highest(originator) }

@@ -310,6 +310,10 @@ fn State.run_command(edit self, command: Command, now: MonotonicTime) -> Reply {
 
       Reply { answer: "OK\n", solicits: [first] }
     }
+    :clear(originator) => {
+      count = @exchange.clear(originator, now) catch reason { return refused(reason) }
+      Reply { answer: "OK {count}\n" }
+    }
     :peers => Reply { answer: commands.list_peers(@config.peer_ids(), @exchange.connected) }
     :routes => Reply { answer: commands.list_routes(@exchange.routes) }
     :sources => Reply { answer: commands.listing(commands.source_lines(@exchange, now)) }
