@@ -134,7 +134,9 @@ pub fn Cache.apply(edit self, update: Update, arrival: Arrival) fails Reason {
     }
 
     if @has_room_for(update.source) {
+      was_full = @entries.size == @room
       @entries[update.source] = Entry { sequence: update.sequence, state, arrival }
+      if @entries.size == @room and not was_full { discard_cleared(edit @entries, edit @floor) }
     } else {
       @floor = update.sequence  // Only a withdrawal gets here, and it mustn't be lost.
     }
@@ -146,14 +148,15 @@ pub fn Cache.apply(edit self, update: Update, arrival: Arrival) fails Reason {
   if refusal is some(reason) { fail reason }
 }
 
-// Ends the active sources, and returns how many there were. Their entries keep their numbers, so an
-// update is as new or as old as it was.
+// Ends the active sources, and returns how many there were. Their entries keep their numbers until
+// the room is needed, so that an update is as new or as old as it was.
 pub fn Cache.clear(edit self, now: MonotonicTime) -> Int {
   count = @entries.count((_, entry) => entry.is_active(now))
   for _, edit entry in @entries {
     if entry.is_active(now) { entry.state = :cleared }
   }
 
+  if @entries.size == @room { discard_cleared(edit @entries, edit @floor) }
   count
 }
 
@@ -167,16 +170,19 @@ pub fn Cache.forget_ended(edit self, now: MonotonicTime) {
   claim every source, entry in @entries { (old @entries).get(source) == entry }
 
   if @entries.size <= @room / 2 { return }
-  var floor = @floor
-  for _, entry in @entries {
-    invariant @floor <= floor <= @highest
-    invariant every source, seen in @entries {
-      _rest.has(source) or seen.is_active(now) or seen.sequence <= floor
-    }
+  discard(edit @entries, edit @floor, entry => not entry.is_active(now))
+}
 
-    if not entry.is_active(now) { floor = max(floor, entry.sequence) }
+// A cache does this whenever it's full, so that a cleared source never keeps a new one out.
+fn discard_cleared(edit entries: Map<Source, Entry>, edit floor: Int) {
+  discard(edit entries, edit floor, entry => entry.state is :cleared)
+}
+
+// Removes the entries that aren't wanted, and raises the floor to stand in for them.
+fn discard(edit entries: Map<Source, Entry>, edit floor: Int, is_unwanted: fn(Entry) -> Bool) {
+  for _, entry in entries {
+    if is_unwanted(entry) { floor = max(floor, entry.sequence) }
   }
 
-  @entries.retain((_, entry) => entry.is_active(now))
-  @floor = floor
+  entries.retain((_, entry) => not is_unwanted(entry))
 }

@@ -98,3 +98,15 @@ test "clearing makes no update newer or older than it was" {
   expect cache.give(each(announcement(4), withdrawal(4))) fails :stale
   expect cache.give(each(announcement(6), withdrawal(5), announcement(1, host: 2))) succeeds
 }
+
+test "cleared sources leave all their room to new ones, and still can't be repeated" {
+  var cache = Cache.new(room: 4)
+  cache.give(withdrawal(1, host: 1))
+  for host in u16(2)..=each(u16(2), 3, 4) { cache.give(announcement(Int(host), host)) }
+  _ = cache.clear(at(0s))
+
+  for host in u16(5)..=7 { cache.give(announcement(Int(host), host)) }
+  expect cache.give(announcement(8, host: 8)) fails :cache_full
+  expect cache.give(announcement(2, host: 2)) fails :stale
+  expect cache.entries.keys() == [source(1), source(5), source(6), source(7)]
+}
