@@ -1,4 +1,4 @@
-// Starts built daemons for the scripts, and speaks to them as an operator.
+// Starts built daemons for the scripts, and speaks to them as an operator or a peer.
 import exec
 import io
 import net
@@ -90,4 +90,26 @@ pub fn Daemon.await_line(edit self, command: Str, part: Str) {
     check(Clock.monotonic() < deadline, "{command} comes to list {part}")
     _ = tasks.sleep(5ms)
   }
+}
+
+pub fn await_sessions(edit daemon: Daemon) {
+  deadline = Clock.monotonic() + 30s
+  while not daemon.list("PEERS").all(line => line.ends_with(" up")) {
+    check(Clock.monotonic() < deadline, "the sessions come up")
+    _ = tasks.sleep(5ms)
+  }
+}
+
+pub fn originate(edit daemon: Daemon, command: Str) -> Int {
+  daemon.ask(command).strip_prefix("OK ")?.to_int() else panic("{command} was refused")
+}
+
+pub fn stop(edit daemon: Daemon) {
+  check(exec.stop(daemon.process, :term, 10s) is :exited(0), "a daemon stops cleanly")
+}
+
+pub fn join(port: net.Port, peer: Str) -> net.Conn {
+  connection = net.connect("127.0.0.1", port)
+  connection.add("HELLO {peer} {secret}\n")
+  connection
 }

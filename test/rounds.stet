@@ -5,7 +5,7 @@ import io
 import net
 import settings
 import tasks
-import ./daemons { Daemon, check, start }
+import ./daemons { Daemon, await_sessions, check, originate, start, stop }
 
 const hour = 3600
 const max_sources = 100_000
@@ -20,27 +20,11 @@ fn main() {
   pass_the_largest_round(ports)
 }
 
-fn await_sessions(edit daemon: Daemon) {
-  deadline = Clock.monotonic() + 30s
-  while not daemon.list("PEERS").all(line => line.ends_with(" up")) {
-    check(Clock.monotonic() < deadline, "the sessions come up")
-    _ = tasks.sleep(5ms)
-  }
-}
-
 // Lets the rounds that new sessions or routes have asked for go by.
 fn settle() { _ = tasks.sleep(6s) }
 
-fn originate(edit daemon: Daemon, command: Str) -> Int {
-  daemon.ask(command).strip_prefix("OK ")?.to_int() else panic("{command} was refused")
-}
-
 fn sequence_in(line: Str) -> Int {
   line.words().get(3)?.to_int() else panic("{line} has no number")
-}
-
-fn stop(edit daemon: Daemon) {
-  check(exec.stop(daemon.process, :term, 10s) is :exited(0), "a daemon stops cleanly")
 }
 
 fn start_west(ports: [net.Port]) -> Daemon {

@@ -8,7 +8,7 @@ import net
 import settings
 import streams { LineReader }
 import tasks
-import ./daemons { Daemon, check, secret, start }
+import ./daemons { Daemon, check, join, start }
 
 const max_sources = 100_000
 
@@ -62,12 +62,6 @@ fn pass_the_most_sources(port: net.Port, next_port: net.Port) {
 const long_id = "a-rendezvous-point-whose-id-is-about-as-long-as-any-id-can-be"
 const long_group = "ff0e:1111:2222:3333:4444:5555:6666:7777"
 const long_source = "2001:db8:1111:2222:3333:4444:5555:6666 {long_group}"
-
-fn join(port: net.Port, peer: Str) -> net.Conn {
-  connection = net.connect("127.0.0.1", port)
-  connection.add("HELLO {peer} {secret}\n")
-  connection
-}
 
 // Refreshes one source for just over a megabyte, and waits until the daemon has taken it all.
 fn feed_megabyte(edit daemon: Daemon, feeder: net.Conn, edit sequence: Int) {
