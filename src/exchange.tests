@@ -224,6 +224,7 @@ type Step =
   | route(Peer)
   | toggle(Peer)
   | wait(seconds: Small)
+  | clear
 
 data Accepted { update: Update, sender: Peer, time: MonotonicTime, told: List<Peer> }
 
@@ -233,6 +234,7 @@ data Model {
   now: MonotonicTime = at(0s),
   date: Moment = today,
   history: List<Accepted> = [],
+  cleared_before: Int = 0,  // the history's size at the last CLEAR
 }
 
 // Returns the peers that should be told, or none if the update should be dropped.
@@ -255,8 +257,13 @@ fn Model.standing(self, host: Host) -> (Int, Update)? {
   index = try @history.find_last_where(past => past.update.source == source(host))
   past = @history[index]
   :announce(hold) = past.update.change else return (index, past.update)
+  if index < @cleared_before { return none }
   left = try HoldMs.of(hold - (@now - past.time).ms())
   (index, Update { ..past.update, change: :announce(left) })
+}
+
+fn Model.is_listed(self, host: Host) -> Bool {
+  @standing(host) is some((_, update)) and update.change is :announce(_)
 }
 
 // Returns the announcements that the peer hasn't been told yet, and the others' withdrawals.
@@ -309,11 +316,14 @@ test "the exchange agrees with a plain history" (steps: List<Step>) {
         expect news.sorted() == model.connect(peer).map(update => update.line()).sorted()
       }
       :wait(seconds) => model.now += seconds * 1s
+      :clear => {
+        expect exchange.clear("far", model.now) == [Host(1), 2].count(host => model.is_listed(host))
+        model.cleared_before = model.history.size
+      }
     }
 
     for host in [Host(1), 2] {
-      expect exchange.is_active("far", source(host), model.now)
-        == (model.standing(host) is some((_, update)) and update.change is :announce(_))
+      expect exchange.is_active("far", source(host), model.now) == model.is_listed(host)
     }
   }
 }
