@@ -34,6 +34,9 @@ pub type Cache {
   claim @entries.size <= @room
   claim @floor <= @highest and every _, entry in @entries { entry.sequence <= @highest }
 
+  // So no announcement is refused for lack of the room that a cleared source has.
+  claim @entries.size < @room or every _, entry in @entries { entry.state is not :cleared }
+
   // No withdrawn source is ever back in the cache, unless at a greater sequence number.
   claim every withdrawal in @withdrawals {
     @latest(withdrawal.source) >= withdrawal.sequence
@@ -108,7 +111,9 @@ pub fn Cache.apply(edit self, update: Update, arrival: Arrival) fails Reason {
   claim if fails { identical(@entries, old @entries) }
   claim @highest == if succeeds { max(old @highest, update.sequence) } else { old @highest }
   claim every other: Source {
-    other == update.source or @entries.get(other) == (old @entries).get(other)
+    other == update.source
+      or @entries.get(other) == (old @entries).get(other)
+      or ((old @entries).get(other)?.state == :cleared and not @entries.has(other))
   }
 
   // An announcement is accepted exactly when it's new and fits, and then lasts for just its hold
@@ -125,6 +130,12 @@ pub fn Cache.apply(edit self, update: Update, arrival: Arrival) fails Reason {
   }
 
   claim if succeeds { @latest(update.source) == update.sequence }
+  claim if succeeds and (old self).has_room_for(update.source) {
+    @entries.get(update.source) is some(entry)
+      and entry.sequence == update.sequence
+      and entry.arrival == arrival
+      and (entry.state is :withdrawn) == (update.change is :withdraw)
+  }
 
   refusal = @refusal(update)
   if refusal is none {
@@ -151,6 +162,19 @@ pub fn Cache.apply(edit self, update: Update, arrival: Arrival) fails Reason {
 // Ends the active sources, and returns how many there were. Their entries keep their numbers until
 // the room is needed, so that an update is as new or as old as it was.
 pub fn Cache.clear(edit self, now: MonotonicTime) -> Int {
+  claim result == (old @entries).count((_, entry) => entry.is_active(now))
+  claim every source: Source { @latest(source) >= (old self).latest(source) }
+
+  // The sources that were active are cleared, and any other entry that stays is untouched.
+  claim every source, entry in @entries {
+    (old @entries).get(source) is some(before)
+      and entry == if before.is_active(now) { Entry { ..before, state: :cleared } } else { before }
+  }
+
+  claim every source, entry in old @entries {
+    entry.state is not :withdrawn or @entries.get(source) == entry
+  }
+
   count = @entries.count((_, entry) => entry.is_active(now))
   for _, edit entry in @entries {
     if entry.is_active(now) { entry.state = :cleared }
@@ -181,6 +205,12 @@ fn discard_cleared(edit entries: Map<Source, Entry>, edit floor: Int) {
 // Removes the entries that aren't wanted, and raises the floor to stand in for them.
 fn discard(edit entries: Map<Source, Entry>, edit floor: Int, is_unwanted: fn(Entry) -> Bool) {
   for _, entry in entries {
+    invariant floor >= old floor
+    invariant floor == old floor or any _, seen in entries { seen.sequence == floor }
+    invariant every source, seen in entries {
+      _rest.has(source) or not is_unwanted(seen) or seen.sequence <= floor
+    }
+
     if is_unwanted(entry) { floor = max(floor, entry.sequence) }
   }
 

@@ -44,6 +44,9 @@ pub type Exchange {
   // A local source is never one that stands withdrawn.
   claim every source, _ in @local { @withdrawn_at(source) is none }
 
+  // Our own sources are never cleared.
+  claim every source: Source { @entry(@id, source)?.state != :cleared }
+
   // Nothing lowers the sequence number that an announcement has to exceed. So none is accepted
   // twice, or after a withdrawal that has the same number or a greater one.
   claim every method {
@@ -64,7 +67,7 @@ pub type Exchange {
   claim every method { @id == old @id and @hold == old @hold }
 
   // A reload, a connect, a disconnect and our own sources leave other originators' sources alone.
-  claim every method except [receive, accept, forget_ended] {
+  claim every method except [receive, accept, clear, forget_ended] {
     every originator: RpId {
       originator == @id or identical(@caches.get(originator), (old @caches).get(originator))
     }
@@ -76,7 +79,7 @@ pub type Exchange {
     every originator, known in @caches {
       every source, entry in known.entries {
         every peer: RpId {
-          is_new = (old self).entry(originator, source) != entry
+          is_new = (old self).entry(originator, source)?.arrival != entry.arrival
           @owes(peer, entry)
             == (not @connected.has(peer)
               and entry.arrival.sender != peer
@@ -250,6 +253,13 @@ pub spec fn Exchange.keeps_hold_times(
       time < now
         or @is_active(originator, source, time) == before.is_active(originator, source, time)
     }
+  }
+}
+
+// Whether none of the originator's sources is active, now or later.
+pub spec fn Exchange.has_no_sources(self, originator: RpId, now: MonotonicTime) -> Bool {
+  every source: Source {
+    every time: MonotonicTime { time < now or not @is_active(originator, source, time) }
   }
 }
 
@@ -714,6 +724,26 @@ fn Exchange.originate(edit self, source: Source, change: Change, now: MonotonicT
 
 // Ends another originator's sources here, without telling anyone, and returns how many were active.
 pub fn Exchange.clear(edit self, originator: RpId, now: MonotonicTime) -> Int fails Reason {
+  claim if originator == @id { fails :own_source and identical(self, old self) } else { succeeds }
+  claim if succeeds {
+    result == ((old @caches).get(originator)?.entries.count((_, it) => it.is_active(now)) else 0)
+  }
+
+  // None of its sources is listed from now on, or sent to a peer that connects.
+  claim if succeeds { @has_no_sources(originator, now) }
+
+  // Other originators are left alone, and so are its withdrawals and the number that's saved.
+  claim every other: RpId {
+    other == originator or identical(@caches.get(other), (old @caches).get(other))
+  }
+
+  claim every source: Source {
+    before = (old self).entry(originator, source)
+    before?.state != :withdrawn or @entry(originator, source) == before
+  }
+
+  claim @highest(originator) == (old self).highest(originator)
+
   if originator == @id { fail :own_source }
   edit known = @caches.get(originator) else return 0
   known.clear(now)

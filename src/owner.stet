@@ -125,10 +125,12 @@ fn State.handle_at(edit self, take request: Request, now: MonotonicTime) -> Repl
     identical(self, State { ..old self, drops: @drops })
   }
 
-  // Only a line from the next hop starts, ends or refreshes another originator's sources.
+  // Only a line from the next hop starts or refreshes another originator's sources, and only that
+  // or an operator's CLEAR of that originator ends them early.
   claim every originator: RpId {
     originator == @exchange.id
       or (old request is :receive(peer, _) and (old @exchange.routes).get(originator) == peer)
+      or (old request is :command(:clear(cleared)) and cleared == originator)
       or @exchange.keeps_hold_times(old @exchange, originator, now)
   }
 
@@ -152,6 +154,23 @@ fn State.handle_at(edit self, take request: Request, now: MonotonicTime) -> Repl
 
   claim if old request is :command(:sources) {
     result.answer == commands.listing(commands.source_lines(@exchange, now))
+  }
+
+  // CLEAR leaves none of that originator's sources and all of the others', and tells no peer.
+  claim if old request is :command(:clear(originator)) {
+    Exchange.clear(originator: originator, now: now) called
+      and (every Exchange.clear returned count { result.answer == "OK {count}\n" })
+      and result.forwards.is_empty()
+      and result.solicits.is_empty()
+      and (every other: RpId {
+        other == originator
+          or identical(@exchange.caches.get(other), (old @exchange.caches).get(other))
+      })
+      and if originator == @exchange.id {
+        identical(self, old self)
+      } else {
+        @exchange.has_no_sources(originator, now)
+      }
   }
 
   // Whatever is accepted is passed on to be sent, once, and nothing else is.
