@@ -42,6 +42,7 @@ Peers and operators use the same port, and send lines of words. An operator star
 | `ANNOUNCE source group` | `OK sequence`. The source is refreshed until it's withdrawn, or the daemon stops |
 | `WITHDRAW source group` | `OK sequence` |
 | `SOLICIT originator` | `OK`, `ERR no_route` or `ERR peer_down`. Asks that originator, which may be this one, for a round (see Catching up). `OK` doesn't mean that the request got there |
+| `CLEAR originator` | `OK n`, or `ERR own_source` for this one's id. Forgets that originator's n listed sources here, and tells no peer. Any that it still has come back with its next refresh or round (see Catching up) |
 | `SOURCES` | Lines of `originator source group sequence sender ms-left` |
 | `DROPS [after-number]` | Lines of `number time sender reason the-line-that-was-sent` |
 | `ROUTES` | Lines of `originator next-hop` |
@@ -73,7 +74,7 @@ An originator numbers all its updates from one rising counter, and each refresh 
 
 Each session, including one that replaces an open one, begins with the announcements that the peer missed while it was down, and with every withdrawal in the cache that didn't come from that peer, whether or not it was sent before. Each originator's updates come in the order of their numbers, and any `SOLICIT` lines come after them all. The receiver treats the updates like any others, so a burst of `duplicate`, `stale` or `wrong_peer` drops at the start of a session is routine.
 
-Only a withdrawal that's still in the cache can be sent. It isn't there if an announcement has replaced it, if it found no room, if it was cleared when its originator passed 100,000 entries, or if the daemon has restarted since. In the last three cases, a peer that missed it keeps the source until its hold time ends. To remove it sooner, run `WITHDRAW` again at its originator.
+Only a withdrawal that's still in the cache can be sent. It isn't there if an announcement has replaced it, if it found no room, if it was discarded when its originator passed 100,000 entries, or if the daemon has restarted since. In the last three cases, a peer that missed it keeps the source until its hold time ends. To remove it sooner, run `WITHDRAW` again at its originator.
 
 ## Catching up
 A daemon sends `SOLICIT x 64` to its next hop toward another originator x whenever a session with that peer begins, when a reload gives x its first or a different next hop, and when an operator runs `SOLICIT x`. Each daemon on the way passes it to its own next hop with one hop less, or lists it in `DROPS` as `no_route`, `route_loop` or `peer_down`. None keeps it for later.
@@ -83,11 +84,18 @@ The originator answers with a *round*, which goes to all its peers as ordinary u
 **How soon a rendezvous point is right again.** After a restart, count from when its session with the next hop is back, which takes up to about 10 seconds if the peer is the one that dials. After a change of route, count from the last reload that the path needed. It's usually right at once, and otherwise within 6 seconds, plus the time that the request and the round take to travel. If a daemon on the way had no session or a wrong route, that one asks for itself once it's mended, and those behind it hear the round too. A slow disk adds to the time, since each daemon waits up to 2 seconds for a save before it sends anything.
 
 **What a round can't repair:**
-- A withdrawal that its originator no longer has, because it restarted, had no room, or passed 100,000 entries and cleared the ended ones. The source stays listed until it expires, or `WITHDRAW` is run again. A withdrawal that's a hold time old isn't repeated either, as its source should have expired by then.
-- Local sources that a restart of their originator forgot. Announce them again.
+- A withdrawal that its originator no longer has, because it restarted, had no room, or passed 100,000 entries and discarded the ended ones. The source stays listed until it expires, `WITHDRAW` is run again, or it's cleared as below. A withdrawal that's a hold time old isn't repeated either, as its source should have expired by then.
+- Local sources that a restart of their originator forgot. Announce them again if they're still active, and otherwise clear them as below.
 - Routes that are still wrong, an originator that's down, or one that's over 64 hops away.
 - Numbers that are dropped as `too_high`, or that have gone back (see Clocks and sequence numbers).
 - A peer that's too slow for its originators. A round of 100,000 sources is 6 to 18 MB. A peer that falls 64 MB behind on several at once loses its session, and its next one asks for them all again.
+
+**To be rid of sources that a restart of x forgot,** run these, in this order:
+
+    CLEAR x
+    SOLICIT x
+
+The first forgets all of x's sources, and the round that the second asks for brings back those that x still has. `CLEAR` is local, so this has to be run at each rendezvous point that lists them. If x has been taken out of service, `CLEAR x` is enough, and it needs no route or session. It keeps x's cached withdrawals and sequence numbers, so it's no cure for numbers that have gone back (see Clocks and sequence numbers).
 
 **A daemon that's too old to know `SOLICIT`** lists it as `malformed`, keeps the session, and neither answers it nor passes it on. It never asks, either. It and those behind it wait for the next refresh, which is up to a third of the hold time, and keep a source whose withdrawal they missed until it expires or a new session repeats the withdrawal. It does forward rounds, so running `SOLICIT x` at x, or on x's side of the old daemon, puts them right, unless x itself is too old.
 
@@ -113,17 +121,18 @@ The numbers are those of the rules in NOTES.md. Most of the proofs are about the
 | Rule | Proved | Only tested |
 |-|-|-|
 | 1. Next hop | An update from any other peer is refused, and changes no source. An announcement from the next hop is accepted exactly when its number is new and not too high, and there's room. The owner uses the routes that it was last given, and nothing else changes them | Reading the routes file, and handing it to the owner on SIGHUP |
-| 2. Withdrawals | A withdrawal from the next hop removes its source, unless that has a greater number or the withdrawal's is too high. No announcement whose number is no greater restores it, even after its entry has been cleared. A withdrawn local source isn't refreshed | |
+| 2. Withdrawals | A withdrawal from the next hop removes its source, unless that has a greater number or the withdrawal's is too high. No announcement whose number is no greater restores it, even after its entry has been discarded, or after `CLEAR`. A withdrawn local source isn't refreshed | |
 | 2 and 4, across a restart | The last thing that the sessions' loop asks of the owner before it writes to any socket is a save. That has every originator's number written, unless a write fails, times out or recently did. A run that starts from those numbers refuses all the announcements that the last one would have refused as old | That the store keeps what's written and that startup reads it back, and what happens when the disk fails |
-| 3. Hold times | A peer's accepted announcement makes its source active for exactly its hold time. Only another accepted update of that source changes that, and no reload, connect, disconnect, tick or command does. `SOURCES` has a line for each active source, and for no other. A tick refreshes each local source that's due within a second and still has its entry | That ticks come every second, and the columns of a listing |
-| 4 and 7. Forwarding | An accepted update is addressed to just the connected peers other than its sender, and a local one to all of them. A peer that connects is given every cached withdrawal that came from others, and the cached announcements that came from others while it was down and haven't expired, with what's left of their hold times. It's given no other update, and each originator's updates are in the order of their numbers. No announcement is addressed to a peer twice, in any number of sessions | Writing each update to the right sockets, even when the daemon is being stopped, and telling the owner when a session starts or ends |
+| 3. Hold times | A peer's accepted announcement makes its source active for exactly its hold time. Only another accepted update of that source or a `CLEAR` of its originator changes that, and no reload, connect, disconnect, tick or other command does. `SOURCES` has a line for each active source, and for no other. A tick refreshes each local source that's due within a second and still has its entry | That ticks come every second, and the columns of a listing |
+| 4 and 7. Forwarding | An accepted update is addressed to just the connected peers other than its sender, and a local one to all of them. A peer that connects is given every cached withdrawal that came from others, and the cached announcements that came from others while it was down and haven't expired or been cleared, with what's left of their hold times. It's given no other update, and each originator's updates are in the order of their numbers. No announcement is addressed to a peer twice, in any number of sessions | Writing each update to the right sockets, even when the daemon is being stopped, and telling the owner when a session starts or ends |
 | 5. Drops | Each line of a peer's that reaches the owner is accepted, passed on, taken as a request for a round, or else recorded once, with the reason in the table above. A drop is only pushed out by newer ones of its reason, once they fill their room. `DROPS` lists just those that are kept and come after its number | Their order, what's shown of the line, and lines that are too long |
 | 6. Secrets | A line only signs its session in if a secret's check has passed, or if we dialed that peer. A check only passes for a word that has that one's SHA-256. Only an operator's line is run as a command, and a peer's line only counts as that peer's. The compiler also checks that only src/config.stet can read a loaded secret, and that its greeting is only used on a connection that we've dialed | That a session starts as a stranger and keeps its role between lines, and that no reply, listing, log line or saved file quotes a secret that was sent or a bad config |
 | 8. Numbers that are too high | The next hop's update is dropped as `too_high` exactly when it's over a day above both the date and its originator's highest number. That changes nothing in the owner but the list of drops, so it leaves nothing to save or forward. A run takes each other originator's highest number from the saved ones, and nothing puts it over a day above both the date and what it was | That the saved numbers are read back after a restart |
 | 9. When rounds begin | A request that names this daemon begins a round at once if none began in the last 5 seconds. Otherwise one is due at most 5.1 seconds after the last, stays due until a round begins, and begins at the first tick from then. No round begins at any other time, or less than 5 seconds after another of the same run | That the tick comes on time, and that the round is written out within the 6 seconds |
 | 10. What a round says | It withdraws just our own sources whose withdrawal is cached and under a hold time old, and doesn't prolong that. Then it refreshes just the local sources, leaving out none that still has its entry. All of it is addressed to every connected peer. It announces no withdrawn source and withdraws no active one, and each stays local or withdrawn as it was | That the numbers rise by one, and that the largest round costs no session |
 | 11. Requests | A peer's line causes at most one `SOLICIT`, for the same originator, with one hop less, and addressed to the next hop. If it can't go, it gets the first reason that applies. Otherwise only a new session, a reload or an operator's `SOLICIT` starts any, and the first two ask for just the originators that they should | That each is asked for once and in the order of `ROUTES`, and the answers to an operator's `SOLICIT` |
+| 12 and 13. `CLEAR` | For another originator, it answers with the number of that one's active sources, and none of them is active again until an announcement of it is accepted. It leaves that one's withdrawals and highest number, and all of the other originators' entries, as they were, sends no peer anything, and adds no drop. For our own id it changes nothing. No cleared source takes up room in a full cache | The words `ERR own_source`, and that an update that comes late is judged as it would have been without `CLEAR`, while there's room |
 
 It's also proved that an originator's cache never has over 200,000 entries. Timeouts and the limits on lines, connections and unsent output are only tested. The proofs assume that Stet's libraries work as they say, and don't rule out a panic.
 
-The tests compare the rules with a plain model, and run three daemons on simulated machines. They script peers on a faulty network, and on a disk that loses power, while checking at every step that nothing is restored and, with the disk, that nothing is heard before it's saved. The gate tries only a sample of those faults, and `stet test --for 5m` tries more. test/run.stet passes 100,000 sources between two real daemons, lets a peer fall 64 MB behind, and loses a withdrawal on a link that breaks. test/rounds.stet has three real daemons catch up after a restart and after a routing loop, and pass on a round of 100,000 sources. A daemon that's too old for `SOLICIT` has only been tried by hand.
+The tests compare the rules with a plain model, and run three daemons on simulated machines. They script peers on a faulty network, and on a disk that loses power, while checking at every step that nothing is restored and, with the disk, that nothing is heard before it's saved. The gate tries only a sample of those faults, and `stet test --for 5m` tries more. test/run.stet passes 100,000 sources between two real daemons, lets a peer fall 64 MB behind, and loses a withdrawal on a link that breaks. test/rounds.stet has three real daemons catch up after a restart and after a routing loop, and pass on a round of 100,000 sources. test/clear.stet clears a full cache of 200,000 sources, and a source that a restart forgot. A daemon that's too old for `SOLICIT` has only been tried by hand.

@@ -278,7 +278,7 @@ pub fn Exchange.connect(edit self, peer: RpId, now: MonotonicTime) -> List<Updat
     @connected.has(other) == (other == peer or (old @connected).has(other))
   }
 
-  // The peer is told of all that it's owed and that hasn't expired.
+  // The peer is told of all that it's owed and that hasn't expired or been cleared.
   claim every originator, known in @caches {
     every source, entry in known.entries {
       if (old self).owes(peer, entry) and entry.late_change(now) is some(change) {
