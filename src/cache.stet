@@ -116,6 +116,11 @@ pub fn Cache.apply(edit self, update: Update, arrival: Arrival) fails Reason {
       or ((old @entries).get(other)?.state == :cleared and not @entries.has(other))
   }
 
+  claim every source, entry in @entries {
+    (old @entries).get(source) == entry
+      or (source == update.source and entry.arrival == arrival and entry.state is not :cleared)
+  }
+
   // An announcement is accepted exactly when it's new and fits, and then lasts for just its hold
   // time.
   claim if update.change is :announce(hold) {
