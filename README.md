@@ -116,23 +116,25 @@ A withdrawal that was dropped leaves its source listed until it expires or the s
 - A number can be too far off to wait for, if it was raised a day at a time or saved before there was a limit. Then give the originator a new id, in every config and routes file that names it. Or stop all the daemons that hold the number, remove their data folders and start them again, which makes them forget every originator's withdrawals.
 
 ## What's proved, and what's tested
-The numbers are those of the rules in NOTES.md. Most of the proofs are about the task that owns the cache (src/owner.stet and what it calls), from a peer's line or an operator's command to the updates and answers that result. Getting a line from its socket to that task, parsing it, and writing updates and listings out as text are only tested.
+The numbers are those of the rules in NOTES.md. The proofs cover what the daemon decides: which updates it accepts, what it lists, and what it addresses to each peer. They assume that Stet's libraries work as they say, and don't rule out a panic. These gaps apply to every rule:
+
+- **Input and output are only tested.** That includes reading and parsing lines, noticing that a session has started or ended, and writing updates and listings to the right sockets, even during a stop. So are timeouts, and the limits on lines, connections and unsent output.
+- **Nothing is proved about speed.** A hold time, or the wait for a round, counts from when the daemon handles a line, however long that line has waited. That its timer ticks every second is only tested.
+- **How long a withdrawal stays cached is only tested.** The proofs say what's done with a withdrawal while it's in the cache. They don't say that withdrawn, expired and cleared entries are kept until their originator has over 100,000 entries, or that they're then discarded to make room.
 
 | Rule | Proved | Only tested |
 |-|-|-|
-| 1. Next hop | An update from any other peer is refused, and changes no source. An announcement from the next hop is accepted exactly when its number is new and not too high, and there's room. The owner uses the routes that it was last given, and nothing else changes them | Reading the routes file, and handing it to the owner on SIGHUP |
-| 2. Withdrawals | A withdrawal from the next hop removes its source, unless that has a greater number or the withdrawal's is too high. No announcement whose number is no greater restores it, even after its entry has been discarded, or after `CLEAR`. A withdrawn local source isn't refreshed | |
-| 2 and 4, across a restart | The last thing that the sessions' loop asks of the owner before it writes to any socket is a save. That has every originator's number written, unless a write fails, times out or recently did. A run that starts from those numbers refuses all the announcements that the last one would have refused as old | That the store keeps what's written and that startup reads it back, and what happens when the disk fails |
-| 3. Hold times | A peer's accepted announcement makes its source active for exactly its hold time. Only another accepted update of that source or a `CLEAR` of its originator changes that, and no reload, connect, disconnect, tick or other command does. `SOURCES` has a line for each active source, and for no other. A tick refreshes each local source that's due within a second and still has its entry | That ticks come every second, and the columns of a listing |
-| 4 and 7. Forwarding | An accepted update is addressed to just the connected peers other than its sender, and a local one to all of them. A peer that connects is given every cached withdrawal that came from others, and the cached announcements that came from others while it was down and haven't expired or been cleared, with what's left of their hold times. It's given no other update, and each originator's updates are in the order of their numbers. No announcement is addressed to a peer twice, in any number of sessions | Writing each update to the right sockets, even when the daemon is being stopped, and telling the owner when a session starts or ends |
-| 5. Drops | Each line of a peer's that reaches the owner is accepted, passed on, taken as a request for a round, or else recorded once, with the reason in the table above. A drop is only pushed out by newer ones of its reason, once they fill their room. `DROPS` lists just those that are kept and come after its number | Their order, what's shown of the line, and lines that are too long |
-| 6. Secrets | A line only signs its session in if a secret's check has passed, or if we dialed that peer. A check only passes for a word that has that one's SHA-256. Only an operator's line is run as a command, and a peer's line only counts as that peer's. The compiler also checks that only src/config.stet can read a loaded secret, and that its greeting is only used on a connection that we've dialed | That a session starts as a stranger and keeps its role between lines, and that no reply, listing, log line or saved file quotes a secret that was sent or a bad config |
-| 8. Numbers that are too high | The next hop's update is dropped as `too_high` exactly when it's over a day above both the date and its originator's highest number. That changes nothing in the owner but the list of drops, so it leaves nothing to save or forward. A run takes each other originator's highest number from the saved ones, and nothing puts it over a day above both the date and what it was | That the saved numbers are read back after a restart |
-| 9. When rounds begin | A request that names this daemon begins a round at once if none began in the last 5 seconds. Otherwise one is due at most 5.1 seconds after the last, stays due until a round begins, and begins at the first tick from then. No round begins at any other time, or less than 5 seconds after another of the same run | That the tick comes on time, and that the round is written out within the 6 seconds |
-| 10. What a round says | It withdraws just our own sources whose withdrawal is cached and under a hold time old, and doesn't prolong that. Then it refreshes just the local sources, leaving out none that still has its entry. All of it is addressed to every connected peer. It announces no withdrawn source and withdraws no active one, and each stays local or withdrawn as it was | That the numbers rise by one, and that the largest round costs no session |
-| 11. Requests | A peer's line causes at most one `SOLICIT`, for the same originator, with one hop less, and addressed to the next hop. If it can't go, it gets the first reason that applies. Otherwise only a new session, a reload or an operator's `SOLICIT` starts any, and the first two ask for just the originators that they should | That each is asked for once and in the order of `ROUTES`, and the answers to an operator's `SOLICIT` |
-| 12 and 13. `CLEAR` | For another originator, it answers with the number of that one's active sources, and none of them is active again until an announcement of it is accepted. It leaves that one's withdrawals and highest number, and all of the other originators' entries, as they were, sends no peer anything, and adds no drop. For our own id it changes nothing. No cleared source takes up room in a full cache | The words `ERR own_source`, and that an update that comes late is judged as it would have been without `CLEAR`, while there's room |
-
-It's also proved that an originator's cache never has over 200,000 entries. Timeouts and the limits on lines, connections and unsent output are only tested. The proofs assume that Stet's libraries work as they say, and don't rule out a panic.
+| 1. Next hop | An update from any peer but the next hop is refused, and changes no source. The next hop's announcement is accepted exactly when its number is new and not too high, and there's room. No originator's cache exceeds 200,000 entries. Only a reload changes the routes | Reading the routes file, at startup and on SIGHUP |
+| 2. Withdrawals | The next hop's withdrawal removes its source, unless the source has a greater number or the withdrawal's is too high. No announcement whose number is no greater restores it, even after `CLEAR` or once the withdrawal has left the cache. A withdrawn local source isn't refreshed | |
+| 2 and 4, across a restart | Before anything is written to a socket, every originator's highest number is handed over to be saved, and the save is waited for. The exception is when a save fails or times out, and for a while afterwards. A run that starts from those numbers refuses every announcement that the last run would have refused as old | That the numbers reach the disk and are read back, and that saving resumes after a failure |
+| 3. Hold times | A peer's accepted announcement makes its source active for exactly its hold time. Only another accepted update of that source, or a `CLEAR` of its originator, changes that. `SOURCES` lists the active sources, and no others. Each tick refreshes the local sources that are due within a second, if they haven't already expired here | That this gives each local source three refreshes in a hold time, and the columns of a listing |
+| 4 and 7. Forwarding | An accepted update is addressed to just the connected peers other than its sender, and a local one to all of them. No announcement is addressed to a peer twice, in any number of sessions. A new session begins with just these updates, leaving out any that came from that peer: every cached withdrawal, and the announcements that it missed while it was down and that still stand, with what's left of their hold times. Each originator's are in the order of their numbers | |
+| 5. Drops | A peer's update or `SOLICIT` is either acted on, or recorded once with the reason in the table above. A line that's neither, and isn't a keepalive, is recorded as `malformed`. Only newer drops of the same reason push one out. `DROPS` lists just those that are kept and come after the given number | That 100,000 of each reason are kept, their order, what's shown of the line, and lines that are too long |
+| 6. Secrets | A line only signs its session in with the right secret (compared by SHA-256), or as a peer that we dialed, which needs none. Only an operator's line is run as a command, and a peer's line only counts as that peer's. Only src/config.stet can read a loaded secret, and the `HELLO` that carries one only goes to a connection that we dialed for that peer | That the right secret does get in, that a session starts signed out and keeps its role between lines, and that no reply, listing, log line or saved file quotes a secret |
+| 8. Numbers that are too high | The next hop's update is dropped as `too_high` exactly when it's over a day above both the date and its originator's highest number, which carries on from the saved one. Such an update changes nothing but the list of drops. The limit is on each update, so a series of them can still raise a number by years | |
+| 9. When rounds begin | A request that names this daemon begins a round at once, if none began in the last 5 seconds. Otherwise one falls due at most 5.1 seconds after the last, and has begun by the first tick from then. No round begins unasked, or less than 5 seconds after another of the same run | That the round is written out within the 6 seconds |
+| 10. What a round says | It withdraws again just those of our own sources whose withdrawal is cached and under a hold time old, without prolonging that time. Then it refreshes the local sources, leaving out none that hasn't already expired here. All of it is addressed to every connected peer. It never announces a withdrawn source or withdraws an active one | That the numbers rise by one, and that the largest round costs no session |
+| 11. Requests | A peer's line causes at most one `SOLICIT`, which goes to the next hop, for the same originator and with one hop less. If it can't go, it's dropped for the first reason that applies. Only a new session, a reload or an operator starts a request, and the first two ask for just the originators that Catching up names | That each is asked for once and in the order of `ROUTES`, and the answers to an operator's `SOLICIT` |
+| 12 and 13. `CLEAR` | `CLEAR x` answers with the number of x's active sources, and none of them is active again until an announcement of it is accepted. It keeps x's withdrawals and highest number, leaves the other originators alone, tells no peer, and adds no drop. For our own id it changes nothing. No cleared source takes up room in a full cache | The words `ERR own_source`, and that a late update is judged as it would have been without `CLEAR`. That only holds while x has at most 100,000 entries. Above that, a late withdrawal can be dropped as `stale` |
 
 The tests compare the rules with a plain model, and run three daemons on simulated machines. They script peers on a faulty network, and on a disk that loses power, while checking at every step that nothing is restored and, with the disk, that nothing is heard before it's saved. The gate tries only a sample of those faults, and `stet test --for 5m` tries more. test/run.stet passes 100,000 sources between two real daemons, lets a peer fall 64 MB behind, and loses a withdrawal on a link that breaks. test/rounds.stet has three real daemons catch up after a restart and after a routing loop, and pass on a round of 100,000 sources. test/clear.stet clears a full cache of 200,000 sources, and a source that a restart forgot. A daemon that's too old for `SOLICIT` has only been tried by hand.
