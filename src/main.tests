@@ -1333,3 +1333,38 @@ test "operators who clear while a peer announces count each source once" with sc
     expect receive("b") == first + second
   })
 }
+
+// ## Slow disks
+
+// A different source for each number.
+fn nth_source(i: Int) -> Text { "10.{i >> 16}.{(i >> 8) & 255}.{i & 255} 239.1.1.1" }
+
+// Sends the text, and returns what b is sent until it has so many bytes, or the time is up.
+fn relay(sender: Str, text: Str, size: Size, time: Duration) -> Text {
+  (_, heard) = tasks.all(
+    () => write_bytes_until(sender, text, time, _ => false),
+    () => write_bytes_until("b", "", time, so_far => so_far.bytes().size >= size),
+  )
+  heard.bytes().utf8_lossy()
+}
+
+test "with saves of half a second, 100,000 updates are saved and forwarded within 8 seconds"
+    with scenarios {
+  set_time_limit(120s)
+  with_x_and_y(() => {
+    join(["a", "b"], x_and_y)
+    set_disk_fault(:slow(500ms))
+    script = List.filled_by(100_000, i => "ANNOUNCE x {i + 1} {nth_source(i)} 90000\n").join("")
+      + "WITHDRAW x 100001 {nth_source(0)}\n"
+    heard = relay("a", script, script.size, 8s)
+    expect heard.size == script.size
+    expect heard == script
+
+    set_disk_fault(:ok)
+    restart(["a", "b"])
+    join(["a"], x_and_y)
+    late = "ANNOUNCE x 100001 {nth_source(0)} 90000"
+    _ = send("a", "{late}\n")
+    expect drops() == ["1 a stale {late}"]
+  })
+}
