@@ -1368,3 +1368,31 @@ test "with saves of half a second, 100,000 updates are saved and forwarded withi
     expect drops() == ["1 a stale {late}"]
   })
 }
+
+type Thousands = Int where 1 <= it <= 20
+type SaveTime = Int where 3 <= it <= 19  // in tenths of a second
+
+test "a slow disk delays any burst by at least one save, and at most two" (
+  size: Thousands,
+  tenths: SaveTime,
+  is_local: Bool,
+) with scenarios {
+  set_time_limit(120s)
+  with_x_and_y(() => {
+    first = originate("WITHDRAW {s}") + 1
+    for peer in ["a", "b"] { _ = send(peer, hello(peer)) }
+    commands = List.filled_by(size * 1000, i => "ANNOUNCE {nth_source(i)}\n").join("")
+    originator = if is_local { "m" } else { "x" }
+    lines = List
+      .filled_by(size * 1000, i => "ANNOUNCE {originator} {first + i} {nth_source(i)} 90000\n")
+      .join("")
+
+    save_time = tenths * 100ms
+    set_disk_fault(:slow(save_time))
+    (sender, text) = if is_local { ("operator", commands) } else { ("a", lines) }
+    expect relay(sender, text, lines.size, save_time - 100ms) == ""
+    heard = relay(sender, "", lines.size, save_time + 300ms)
+    expect heard.size == lines.size
+    expect heard == lines
+  })
+}

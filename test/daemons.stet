@@ -6,6 +6,7 @@ import streams { LineReader }
 import tasks
 
 pub const secret = "a-secret-for-tests"
+pub const max_sources = 100_000
 
 pub data Daemon {
   process: exec.Child,
@@ -13,13 +14,15 @@ pub data Daemon {
   lines: LineReader = LineReader.new(512),
 }
 
-// Each peer has an id and a port. Unless routes are given, each is the next hop toward itself.
+// Each peer has an id and a port. Unless routes are given, each is the next hop toward itself. A
+// wrapper is a command to run the daemon under.
 pub fn start(
   id: Literal,
   port: net.Port,
   peers: [(Str, net.Port)],
   routes: Str? = none,
   hold_seconds: Int = 90,
+  wrapper: [Text] = [],
 ) -> Daemon {
   direct = peers.map(((peer, _)) => "{peer} {peer}\n").join("")
   io.save("{id}.routes", routes else direct)
@@ -39,12 +42,14 @@ pub fn start(
   )
 
   program = Env.get("PROGRAM") else panic("PROGRAM isn't set")
-  command = exec.any_program(program, [
+  words = wrapper + [
+    copy Str(program),
     "--listen=127.0.0.1:{port}",
     "--config={id}.json",
     "--routes={id}.routes",
     "--data={id}",
-  ])
+  ]
+  command = exec.any_program(words[0], words[1..])
   :started(process) = exec.start(command, exec.Start { output: :pipe, error: :inherit })
     else panic("{id} didn't start")
   if Exec.stream(process, :output)?.next() is none { panic("{id} didn't listen") }
@@ -102,6 +107,17 @@ pub fn await_sessions(edit daemon: Daemon) {
 
 pub fn originate(edit daemon: Daemon, command: Str) -> Int {
   daemon.ask(command).strip_prefix("OK ")?.to_int() else panic("{command} was refused")
+}
+
+// Sends a command for each source without waiting for the answers, which all have to be OK.
+pub fn run_for_all_sources(edit daemon: Daemon, verb: Str) {
+  socket = daemon.connection.id()
+  commands =
+    List.filled_by(max_sources, i => "{verb} 10.{i >> 16}.{(i >> 8) & 255}.{i & 255} 239.1.1.1\n")
+  _ = tasks.all(
+    () => for _ in 0..max_sources { check(daemon.read_line().starts_with("OK "), "{verb} works") },
+    () => socket.add(commands.join("")),
+  )
 }
 
 pub fn stop(edit daemon: Daemon) {

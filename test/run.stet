@@ -8,20 +8,7 @@ import net
 import settings
 import streams { LineReader }
 import tasks
-import ./daemons { Daemon, check, join, start }
-
-const max_sources = 100_000
-
-// Sends a command for each source without waiting for the answers, which all have to be OK.
-fn run_for_all_sources(edit daemon: Daemon, verb: Str) {
-  socket = daemon.connection.id()
-  commands =
-    List.filled_by(max_sources, i => "{verb} 10.{i >> 16}.{(i >> 8) & 255}.{i & 255} 239.1.1.1\n")
-  _ = tasks.all(
-    () => for _ in 0..max_sources { check(daemon.read_line().starts_with("OK "), "{verb} works") },
-    () => socket.add(commands.join("")),
-  )
-}
+import ./daemons { Daemon, check, join, max_sources, run_for_all_sources, start }
 
 fn main() {
   port = settings.port("PORT") else panic("PORT isn't set")
