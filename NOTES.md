@@ -35,7 +35,7 @@ None.
 - A peer's update is `too_high` if its number is more than 86,400,000,000 above both our date in microseconds and the highest number accepted from its originator, in this run or a saved one. Exactly that much is allowed. `own_source`, `no_route` and `wrong_peer` come first, and a number over 9,223,372,036,854,775,807 is `malformed`. Such a withdrawal withdraws nothing, so rule 2 doesn't apply to it.
 - That limit is on each step, so a next hop can still raise a number by a day with each update. It doesn't apply to our own updates, and lowers no number that's saved already.
 - Our own sequence numbers start above both the saved one and the date in microseconds. They then rise by one for each update, whatever the date does. An originator whose numbers go back is ignored until they pass those that its peers hold.
-- Sequence numbers are saved before anyone hears of an update. If a save fails or takes over 2 seconds, the daemon logs that, carries on from memory and tries again after 5 seconds, since accepting nothing would soon lose every source. A restart before a save succeeds loses the unsaved numbers.
+- Sequence numbers are saved before anyone hears of an update. The daemon goes on taking updates and commands during a save, and the next save covers them all, so any output waits for two saves at most, however much there is. If a save fails or takes over 2 seconds, the daemon logs that, carries on from memory and tries again after 5 seconds, since accepting nothing would soon lose every source. A restart before a save succeeds loses the unsaved numbers.
 - A data file that's cut short loses its latest numbers, with only a line in the log.
 - At SIGTERM or SIGINT, the daemon takes no more updates, and gives its peers 5 seconds to read those that it has accepted. It logs each peer that hasn't closed its session by then.
 - Stopping the daemon doesn't withdraw its local sources, and it doesn't remember them. They expire at its peers unless they're announced again.

@@ -81,7 +81,7 @@ A daemon sends `SOLICIT x 64` to its next hop toward another originator x whenev
 
 The originator answers with a *round*, which goes to all its peers as ordinary updates with new numbers. It withdraws again each source that its operator withdrew less than a hold time ago, and then announces each local source, which counts as its refresh. A round begins at once, unless the last began less than 5 seconds ago. Then one round follows for all who asked, just over 5 seconds after the last.
 
-**How soon a rendezvous point is right again.** After a restart, count from when its session with the next hop is back, which takes up to about 10 seconds if the peer is the one that dials. After a change of route, count from the last reload that the path needed. It's usually right at once, and otherwise within 6 seconds, plus the time that the request and the round take to travel. If a daemon on the way had no session or a wrong route, that one asks for itself once it's mended, and those behind it hear the round too. A slow disk adds to the time, since each daemon waits up to 2 seconds for a save before it sends anything.
+**How soon a rendezvous point is right again.** After a restart, count from when its session with the next hop is back, which takes up to about 10 seconds if the peer is the one that dials. After a change of route, count from the last reload that the path needed. It's usually right at once, and otherwise within 6 seconds, plus the time that the request and the round take to travel. If a daemon on the way had no session or a wrong route, that one asks for itself once it's mended, and those behind it hear the round too. A slow disk adds to the time, since each daemon's output waits for the save that's under way and then for its own, which may take 2 seconds each.
 
 **What a round can't repair:**
 - A withdrawal that its originator no longer has, because it restarted, had no room, or passed 100,000 entries and discarded the ended ones. The source stays listed until it expires, `WITHDRAW` is run again, or it's cleared as below. A withdrawal that's a hold time old isn't repeated either, as its source should have expired by then.
@@ -126,7 +126,7 @@ The numbers are those of the rules in NOTES.md. The proofs cover what the daemon
 |-|-|-|
 | 1. Next hop | An update from any peer but the next hop is refused, and changes no source. The next hop's announcement is accepted exactly when its number is new and not too high, and there's room. No originator's cache exceeds 200,000 entries. Only a reload changes the routes | Reading the routes file, at startup and on SIGHUP |
 | 2. Withdrawals | The next hop's withdrawal removes its source, unless the source has a greater number or the withdrawal's is too high. No announcement whose number is no greater restores it, even after `CLEAR` or once the withdrawal has left the cache. A withdrawn local source isn't refreshed | |
-| 2 and 4, across a restart | Before anything is written to a socket, every originator's highest number is handed over to be saved, and the save is waited for. The exception is when a save fails or times out, and for a while afterwards. A run that starts from those numbers refuses every announcement that the last run would have refused as old | That the numbers reach the disk and are read back, and that saving resumes after a failure |
+| 2 and 4, across a restart | Whatever is addressed to a peer or an operator is held back until a save that began afterwards has ended, and each save is handed every originator's highest number that isn't saved yet. The exception is when a save fails or times out, and for a while afterwards. A run that starts from those numbers refuses every announcement that the last run would have refused as old | That the numbers reach the disk and are read back, and that saving resumes after a failure |
 | 3. Hold times | A peer's accepted announcement makes its source active for exactly its hold time. Only another accepted update of that source, or a `CLEAR` of its originator, changes that. `SOURCES` lists the active sources, and no others. Each tick refreshes the local sources that are due within a second, if they haven't already expired here | That this gives each local source three refreshes in a hold time, and the columns of a listing |
 | 4 and 7. Forwarding | An accepted update is addressed to just the connected peers other than its sender, and a local one to all of them. No announcement is addressed to a peer twice, in any number of sessions. A new session begins with just these updates, leaving out any that came from that peer: every cached withdrawal, and the announcements that it missed while it was down and that still stand, with what's left of their hold times. Each originator's are in the order of their numbers | |
 | 5. Drops | A peer's update or `SOLICIT` is either acted on, or recorded once with the reason in the table above. A line that's neither, and isn't a keepalive, is recorded as `malformed`. Only newer drops of the same reason push one out. `DROPS` lists just those that are kept and come after the given number | That 100,000 of each reason are kept, their order, what's shown of the line, and lines that are too long |
@@ -137,4 +137,4 @@ The numbers are those of the rules in NOTES.md. The proofs cover what the daemon
 | 11. Requests | A peer's line causes at most one `SOLICIT`, which goes to the next hop, for the same originator and with one hop less. If it can't go, it's dropped for the first reason that applies. Only a new session, a reload or an operator starts a request, and the first two ask for just the originators that Catching up names | That each is asked for once and in the order of `ROUTES`, and the answers to an operator's `SOLICIT` |
 | 12 and 13. `CLEAR` | `CLEAR x` answers with the number of x's active sources, and none of them is active again until an announcement of it is accepted. It keeps x's withdrawals and highest number, leaves the other originators alone, tells no peer, and adds no drop. For our own id it changes nothing. No cleared source takes up room in a full cache | The words `ERR own_source`, and that a late update is judged as it would have been without `CLEAR`. That only holds while x has at most 100,000 entries. Above that, a late withdrawal can be dropped as `stale` |
 
-The tests compare the rules with a plain model, and run three daemons on simulated machines. They script peers on a faulty network, and on a disk that loses power, while checking at every step that nothing is restored and, with the disk, that nothing is heard before it's saved. The gate tries only a sample of those faults, and `stet test --for 5m` tries more. test/run.stet passes 100,000 sources between two real daemons, lets a peer fall 64 MB behind, and loses a withdrawal on a link that breaks. test/rounds.stet has three real daemons catch up after a restart and after a routing loop, and pass on a round of 100,000 sources. test/clear.stet clears a full cache of 200,000 sources, and a source that a restart forgot. A daemon that's too old for `SOLICIT` has only been tried by hand.
+The tests compare the rules with a plain model, and run three daemons on simulated machines. They script peers on a faulty network, and on a disk that loses power, while checking at every step that nothing is restored and, with the disk, that nothing is heard before it's saved. The gate tries only a sample of those faults, and `stet test --for 5m` tries more. test/run.stet passes 100,000 sources between two real daemons, lets a peer fall 64 MB behind, and loses a withdrawal on a link that breaks. test/rounds.stet has three real daemons catch up after a restart and after a routing loop, and pass on a round of 100,000 sources. test/clear.stet clears a full cache of 200,000 sources, and a source that a restart forgot. test/slow_disk.stet refreshes 100,000 sources at a daemon whose saves are slow, if strace is there to slow them. A daemon that's too old for `SOLICIT` has only been tried by hand.

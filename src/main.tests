@@ -1396,3 +1396,20 @@ test "a slow disk delays any burst by at least one save, and at most two" (
     expect heard == lines
   })
 }
+
+test "an update that arrives during a save waits for the next, and so does a listing of it"
+    with scenarios {
+  with_daemon(() => {
+    join(["a", "b"])
+    set_disk_fault(:slow(1500ms))
+    began = checkpoint().at
+    _ = send("a", announce(1))
+    _ = send("a", announce(2, host: 2))
+    expect ask("SOURCES") == ""
+
+    wait_until(began + 2400)
+    expect receive("b") == announce(1) and receive("operator") == ""
+    wait_until(began + 3100)
+    expect receive("b") == announce(2, host: 2) and receive("operator").starts_with("OK 2\n")
+  })
+}

@@ -1,5 +1,7 @@
 // The one task that owns the source cache and the routes. Other tasks reach them only through its
 // mailbox.
+import error
+import tasks
 import server/mailbox
 import ./commands { Command }
 import ./config { Config }
@@ -9,7 +11,7 @@ import ./pacer { Pacer }
 import ./reason { Reason }
 import ./routes { Routes }
 import ./rp_id { RpId }
-import ./saved { Saver }
+import ./saved { Numbers, Saver }
 import ./solicits { Addressed }
 import ./updates { Source, Update }
 
@@ -20,13 +22,15 @@ pub type Request =
   | disconnect(peer: RpId)
   | receive(peer: RpId, line: Text)
   | tick
-  | save
+  | begin_save
+  | end_save(changes: Numbers, failure: error.Error?)
 
 pub data Reply {
   answer: Text = "",  // for the operator who sent a command, or the peer that has connected
   forwards: List<Forward> = [],
   solicits: List<Addressed> = [],
   tick_by: MonotonicTime? = none,  // when a round that's waiting needs a tick
+  unsaved: Numbers = [],           // what the save that's beginning is to write
 }
 
 pub shared port Owner = mailbox.Mailbox<Request, Reply>
@@ -74,6 +78,21 @@ pub fn State.new(config: Config, take routes: Routes, take saver: Saver) -> Stat
 }
 
 pub fn ask(take request: Request) -> Reply { mailbox.call(Owner, request) }
+
+// Returns the numbers that have to be written. A cancel interrupts neither this nor `end_save`.
+pub fn begin_save() -> Numbers {
+  claim if succeeds {
+    any ask(request) returned reply { request is :begin_save and result == reply.unsaved }
+  }
+
+  take tasks.uncanceled(forever, () => ask(:begin_save)).unsaved
+}
+
+pub fn end_save(changes: Numbers, failure: error.Error?) {
+  claim before ask(request) { identical(request, :end_save(changes, failure)) }
+
+  _ = tasks.uncanceled(forever, () => ask(:end_save(changes, failure)))
+}
 
 // Serves the mailbox until this task is canceled.
 pub fn run(take state: State) { mailbox.serve(Owner, request => state.handle(request)) }
@@ -230,11 +249,18 @@ fn State.handle_at(edit self, take request: Request, now: MonotonicTime) -> Repl
     :connect(peer) => Exchange.connect(peer: peer, now: now) called
     :disconnect(peer) => Exchange.disconnect(peer: peer) called
     :tick => Exchange.forget_ended(now: now) called and Exchange.refresh(now: now) called
-    :save => any Saver.save(_, exchange) returned _ { identical(exchange, @exchange) }
+    :begin_save => result.unsaved == @saver.unsaved(@exchange, now)
     :command(:announce(source)) => State.announce(source: source, now: now) called
     :command(:withdraw(source)) => State.withdraw(source: source, now: now) called
     else => true
   }
+
+  // Nothing but the end of a save changes what counts as saved.
+  claim before Saver.end_save(_, changes, failure, time) {
+    identical(old request, :end_save(changes, failure)) and time == now
+  }
+
+  claim identical(@saver, old @saver) or Saver.end_save called
 
   // A peer's line is either accepted, passed on or answered, or else recorded once as a drop, with
   // the reason that it got.
@@ -280,7 +306,8 @@ fn State.handle_at(edit self, take request: Request, now: MonotonicTime) -> Repl
     }
     :disconnect(peer) => @exchange.disconnect(peer)
     :receive(peer, line) => reply = @receive(peer, line, now)
-    :save => @saver.save(@exchange)
+    :begin_save => reply.unsaved = @saver.unsaved(@exchange, now)
+    :end_save(changes, failure) => @saver.end_save(changes, failure, now)
     :tick => {
       @exchange.forget_ended(now)
       reply.forwards = if @pacer.tick(now) { @exchange.round(now) } else { @exchange.refresh(now) }

@@ -9,7 +9,7 @@ import server/store
 import ./exchange { Exchange }
 import ./rp_id { RpId }
 
-// Every session waits for a save, so a stalled disk mustn't be waited for long, or often.
+// All output waits for a save, so a stalled disk mustn't be waited for long, or often.
 const save_timeout = 2s
 const retry_delay = 5s
 
@@ -22,9 +22,12 @@ pub Saved is saved_state.Stored {
   fn rules(_before: Saved, _after: Saved, edit _tx: saved_state.Tx) {}
 }
 
+// Some originators, each with its greatest sequence number.
+pub type Numbers = List<(RpId, Int)>
+
 // A write can't be abandoned once it has begun, so it has a task of its own, which replies with
 // what went wrong, if anything did.
-pub shared port Writer = mailbox.Mailbox<List<(RpId, Int)>, error.Error?>
+pub shared port Writer = mailbox.Mailbox<Numbers, error.Error?>
 
 // Keeps the disk up to date with an Exchange.
 pub type Saver { pub readonly on_disk: Map<RpId, Int>, retry_at: MonotonicTime? = none }
@@ -41,62 +44,62 @@ pub spec fn Saver.has_saved(self, exchange: Exchange) -> Bool {
   every originator, known in exchange.caches { known.highest <= (@on_disk.get(originator) else 0) }
 }
 
-// If the disk fails, the exchange carries on from memory, since holding back withdrawals would do
-// more harm than what a crash could then lose.
-pub fn Saver.save(edit self, exchange: Exchange) {
-  // Every number is saved, unless a write has just failed, or it's too soon after one that did.
-  claim @has_saved(exchange)
-    or write_in_time returned some(_)
-    or (old @retry_at is some(time) and any Clock.monotonic returned now { now < time })
-  claim @retry_at == old @retry_at or write_in_time returned some(_)
-
-  // A number only counts as saved once it has been written, and none is lowered.
-  claim every originator, sequence in @on_disk {
-    (old @on_disk).get(originator) == sequence
-      or any write_in_time(changes) returned none { changes.has((originator, sequence)) }
+// Returns what the next save is to write. If the disk fails, the exchange carries on from memory,
+// since holding back withdrawals would do more harm than what a crash could then lose.
+pub fn Saver.unsaved(self, exchange: Exchange, now: MonotonicTime) -> Numbers {
+  // It has every number that isn't saved, unless it's too soon after a write that failed.
+  claim (@retry_at is some(time) and now < time) or every originator, known in exchange.caches {
+    known.highest <= (@on_disk.get(originator) else 0) or result.has((originator, known.highest))
   }
 
-  claim before write_in_time(changes) {
-    every (originator, sequence) in changes { sequence > ((old @on_disk).get(originator) else 0) }
+  // It lowers none.
+  claim every (originator, sequence) in result {
+    exchange.caches.get(originator)?.highest == sequence
+      and sequence > (@on_disk.get(originator) else 0)
   }
 
-  if @retry_at is some(time) and Clock.monotonic() < time { return }
-  changes = exchange.caches.filter_map((originator, known) => {
+  if @retry_at is some(time) and now < time { return [] }
+  exchange.caches.filter_map((originator, known) => {
     if known.highest > (@on_disk.get(originator) else 0) {
       (originator, known.highest)
     } else {
       none
     }
   })
+}
 
-  if changes.is_empty() { return }
+// Takes note of an attempt to write these numbers.
+pub fn Saver.end_save(edit self, changes: Numbers, failure: error.Error?, now: MonotonicTime) {
+  claim @retry_at == if failure is none { old @retry_at } else { now + 5s }
 
-  if write_in_time(changes) is some(e) {
+  // A number counts as saved once it has been written, and not before.
+  claim every originator, sequence in @on_disk {
+    (old @on_disk).get(originator) == sequence
+      or (failure is none and changes.has((originator, sequence)))
+  }
+
+  claim if failure is none {
+    every (originator, _) in changes {
+      @on_disk.get(originator) is some(sequence) and changes.has((originator, sequence))
+    }
+  }
+
+  if failure is some(e) {
     Log.line("the sequence numbers weren't saved, so a restart could accept old updates: {e}")
-    @retry_at = Clock.monotonic() + retry_delay
+    @retry_at = now + retry_delay
     return
   }
 
-  for at, (originator, sequence) in changes {
-    invariant every (changed, highest) in changes {
-      exchange.caches.get(changed)?.highest == highest
-    }
-
-    invariant every other, known in exchange.caches {
-      known.highest <= (@on_disk.get(other) else 0) or changes[at..].has((other, known.highest))
-    }
-
-    @on_disk[originator] = sequence
-  }
+  for (originator, sequence) in changes { @on_disk[originator] = sequence }
 }
 
-// Returns what went wrong, if anything did.
-fn write_in_time(changes: List<(RpId, Int)>) -> error.Error? {
+// Returns what went wrong, if anything did. A stop doesn't interrupt it.
+pub fn write_in_time(changes: Numbers) -> error.Error? {
   claim if result is none {
-    mailbox.call<List<(RpId, Int)>, error.Error?>(request: changes) returned none
+    mailbox.call<Numbers, error.Error?>(request: changes) returned none
   }
 
-  tasks.limit_waits(save_timeout, () => mailbox.call(Writer, changes)) catch e { e }
+  tasks.uncanceled(save_timeout, () => mailbox.call(Writer, changes)) catch e { e }
 }
 
 // Serves `Writer` until this task is canceled.

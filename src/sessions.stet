@@ -1,5 +1,6 @@
 // The loop that reads and writes every connection. A connection's first line says who it is.
 import conns { Conns }
+import error
 import net
 import streams { LineReader }
 import tasks
@@ -7,9 +8,11 @@ import ./commands
 import ./config { Config }
 import ./dialer
 import ./exchange { tick_interval }
+import ./output { Output }
 import ./owner
 import ./reloader
 import ./rp_id { RpId }
+import ./saved
 
 const max_line_bytes = 512  // counting the line's ending
 const keepalive_interval = 10s
@@ -20,13 +23,17 @@ const max_time_to_finish = 5s
 // A peer that falls this far behind, on top of what its session began with, loses its session.
 const max_unsent_to_peer = 64 << 20
 
+// An operator's commands wait while it's this far behind, so it can't make us hold any number of
+// large listings.
+const max_unsent_to_operator = 1 << 20
+
 // Strangers and operators have their own room, so neither can keep a peer out.
 const max_strangers = 256
 const max_operators = 64
 
 fn limits(config: Config) -> conns.Limits {
   conns.Limits {
-    max_unsent_bytes: 1 << 20,
+    max_unsent_bytes: 0,  // `flush` sets each connection's own.
     // The second half is spare, as for peers' old sessions that have just been replaced.
     max_connections: 2 * (max_strangers + max_operators + config.peers.size),
     idle_timeout: 10m,
@@ -61,10 +68,10 @@ type Session {
   input: List<u8> = [],
   lines: LineReader = LineReader.new_fail_fast(max_line_bytes),
   has_input_ended: Bool = false,
-
-  // An answer that's waiting for the operator to read the earlier ones. Until then no more of its
-  // commands are run, so it can't make us hold any number of large listings.
-  held_answer: Text? = none,
+  is_paused: Bool = false,
+  output: Output = Output.new(),
+  max_unsent: Size = max_unsent_to_operator,
+  closes_after_output: Bool = false,
 }
 
 type Sessions {
@@ -80,8 +87,11 @@ type Sessions {
 // Serves the listener's connections until this task is canceled, and then sends the peers the rest
 // of their updates. The owner has to keep running until this returns.
 pub fn run(config: Config, listener: net.ConnId) {
-  // Nobody hears of an update before it's saved: the owner's last job before any output is a save.
-  claim before Conns.wait_and_accept { last owner.ask(request) returned _ and request is :save }
+  // Nobody hears of an update before it's saved: all output goes by way of these two functions.
+  claim never uses Conns.send except [Sessions.flush]
+  claim never uses Output.begin_save except [Sessions.save]
+  claim never uses Output.end_save except [Sessions.save]
+  claim never uses owner.end_save except [Sessions.save]
   claim never uses network.io except [Conns.wait_and_accept, Conns.add, Conns.abort]
   claim never uses Sessions.admit except [Sessions.handle_line]
 
@@ -93,16 +103,93 @@ pub fn run(config: Config, listener: net.ConnId) {
     next_keepalive: now + keepalive_interval,
   }
 
-  while not tasks.is_canceled() { all.run_turn(listener) }
+  while not tasks.is_canceled() {
+    all.save(listener)
+    all.run_turn(listener, is_saving: false)
+  }
+
+  all.save(listener)
   tasks.uncanceled(forever, () => all.finish())
 }
 
+// Saves what has been accepted, and then lets go of the output so far.
+fn Sessions.save(edit self, listener: net.ConnId) {
+  // The output is set aside before the owner is asked what's unsaved, and is only let go once that
+  // has been written, or the write has failed.
+  claim before Output.begin_save { owner.begin_save never called }
+  claim before Output.end_save {
+    any owner.begin_save returned changes {
+      changes.is_empty() or saved.write_in_time(changes) returned _
+    }
+  }
+
+  // The owner is told how that write really went.
+  claim before owner.end_save(changes, failure) {
+    any saved.write_in_time(written) returned outcome {
+      written == changes and (outcome is none) == (failure is none)
+    }
+  }
+
+  for _, edit session in @sessions { session.output.begin_save() }
+  changes = owner.begin_save()
+  if not changes.is_empty() {
+    owner.end_save(changes, @write_while_serving(changes, listener))
+  }
+
+  for _, edit session in @sessions { session.output.end_save() }
+  tasks.uncanceled(forever, () => for id in @sessions.keys() { @flush(id) })
+}
+
+// Nothing but output waits for the disk, so the next save covers all that arrives during this one.
+fn Sessions.write_while_serving(
+  edit self,
+  changes: saved.Numbers,
+  listener: net.ConnId,
+) -> error.Error? {
+  var failure: error.Error? = none
+  tasks.cancel_when_with(
+    edit failure,
+    () => while not tasks.is_canceled() { @run_turn(listener, is_saving: true) },
+    outcome => { outcome = saved.write_in_time(changes) },
+  )
+  failure
+}
+
+// Hands the output that's ready to the connection, which writes it during the next wait.
+fn Sessions.flush(edit self, id: SessionId) {
+  claim before Conns<SessionId>.send(_, key, bytes) {
+    key == id and (old @sessions).get(id)?.output.ready.bytes == bytes
+  }
+
+  edit session = @sessions[id]
+  if not session.output.ready.is_empty() {
+    // A slow save lets go of a lot at once, which the reader hasn't had a chance to take yet.
+    @connections.set_max_unsent(id, session.max_unsent + session.output.ready.size)
+    if @connections.send(id, session.output.ready) is :full {
+      if session.room is not :operators { @abort(id) }
+      return
+    }
+
+    session.output.remove_ready()
+  }
+
+  if session.closes_after_output and session.output.size() == 0 {
+    session.closes_after_output = false
+    @connections.close(id)
+  }
+}
+
+// Whether there's something to do that no event will announce.
+fn Sessions.has_work(self, is_saving: Bool) -> Bool {
+  @sessions.any(
+    (id, session) => @can_resume(id) or (not is_saving and not session.output.fresh.is_empty())
+  )
+}
+
 // A cancel only interrupts the wait, so an update that has been accepted is always passed on.
-fn Sessions.run_turn(edit self, listener: net.ConnId) {
-  // The last turn's output is written during this wait.
-  _ = tasks.uncanceled(forever, () => owner.ask(:save))
+fn Sessions.run_turn(edit self, listener: net.ConnId, is_saving: Bool) {
   _ = tasks.limit_waits(
-    @next_tick - Clock.monotonic(),
+    if @has_work(is_saving) { 0s } else { @next_tick - Clock.monotonic() },
     () => tasks.race(
       () => @connections.wait_and_accept([listener]),
       dialer.wait_for_dialed,
@@ -115,6 +202,10 @@ fn Sessions.run_turn(edit self, listener: net.ConnId) {
   tasks.uncanceled(forever, () => {
     for routes in take reloader.take_routes() { _ = @ask_owner(:set_routes(routes)) }
     @handle_events()
+    for id in @sessions.keys() {
+      if @can_resume(id) { @resume(id) }
+    }
+
     for dialed in take dialer.take_dialed() { @greet(dialed) }
     if now >= @next_tick { @tick(now) }
   })
@@ -123,7 +214,6 @@ fn Sessions.run_turn(edit self, listener: net.ConnId) {
 // Ends every connection after its output, which the next run wouldn't send. A peer closes its side
 // once it has read it all, so that's what is waited for.
 fn Sessions.finish(edit self) {
-  _ = owner.ask(:save)
   for id in @sessions.keys() { @connections.shutdown(id) }
   tasks.limit_waits(max_time_to_finish, () => {
     while not tasks.is_canceled() and @peers.any((_, id) => @connections.has(id)) {
@@ -157,7 +247,7 @@ fn Sessions.handle_events(edit self) {
   while @connections.next() is some(event) {
     match take event {
       :accepted(connection, _) => @accept(connection)
-      :data(id, bytes) => {
+      :data(id, bytes) => if @sessions[id].role is not :closing {
         @sessions[id].input.append(bytes)
         @read_lines(id)
       }
@@ -165,7 +255,7 @@ fn Sessions.handle_events(edit self) {
         @sessions[id].has_input_ended = true
         @read_lines(id)
       }
-      :writable(id) => @resume(id)
+      :writable(id) => @flush(id)
       :closed(id, _) => {
         @retire(id)
         _ = @sessions.swap_remove(id)
@@ -215,7 +305,7 @@ fn Sessions.retire(edit self, id: SessionId) {
 // Closes a connection once its output has been sent.
 fn Sessions.close(edit self, id: SessionId) {
   @retire(id)
-  @connections.close(id)
+  @sessions[id].closes_after_output = true
 }
 
 fn Sessions.abort(edit self, id: SessionId) {
@@ -235,7 +325,7 @@ fn Sessions.refuse(edit self, id: SessionId, reason: Str) {
 fn Sessions.send(edit self, id: SessionId, text: Str) {
   claim @only_closes_since(old self)
 
-  if @connections.send(id, text) is :full { @abort(id) }
+  @sessions[id].output.add(text)
 }
 
 // Whether each session has kept its role, or is closing.
@@ -261,23 +351,18 @@ fn Sessions.ask_owner(edit self, take request: owner.Request) -> Text {
   reply = owner.ask(request)
   for forward in reply.forwards {
     line = "{forward.update.line()}\n"
-    for peer in forward.peers { @send_to_peer(peer, line) }
+    for peer in forward.peers { @send(@peers[peer], line) }
   }
 
-  for each in reply.solicits { @send_to_peer(each.peer, "{each.solicit.line()}\n") }
+  for each in reply.solicits { @send(@peers[each.peer], "{each.solicit.line()}\n") }
   if reply.tick_by is some(time) { @next_tick = min(@next_tick, time) }
   take reply.answer
-}
-
-fn Sessions.send_to_peer(edit self, peer: RpId, line: Str) {
-  // An earlier line may have ended the peer's session.
-  if @peers.get(peer) is some(id) { @send(id, line) }
 }
 
 fn Sessions.read_lines(edit self, id: SessionId) {
   loop {
     edit session = @sessions[id]
-    if session.role is :closing or session.held_answer is not none { return }
+    if session.role is :closing or session.is_paused { return }
     has_line = session.lines.next_from_buffer(edit session.input, ended: false) catch _ {
       return @refuse_long_line(id)
     }
@@ -313,7 +398,7 @@ fn Sessions.handle_line(edit self, id: SessionId, line: Str) {
     match request {
       :command(_) => role == :operator
       :receive(peer, _) => role == :peer(peer)
-      :set_routes(_) => false
+      :set_routes(_) | :end_save(_, _) => false
       else => true
     }
   }
@@ -390,25 +475,36 @@ fn Sessions.send_missed(edit self, id: SessionId, peer: RpId) {
   claim @only_closes_since(old self)
 
   missed = @ask_owner(:connect(peer))
-  @connections.set_max_unsent(id, missed.size + max_unsent_to_peer)
+  @sessions[id].max_unsent = missed.size + max_unsent_to_peer
   @send(id, missed)
 }
 
 fn Sessions.run_command(edit self, id: SessionId, line: Str) {
-  command = commands.parse(line) else return @answer(id, "ERR bad_command\n")
-  @answer(id, @ask_owner(:command(command)))
+  match commands.parse(line) {
+    some(command) => @send(id, @ask_owner(:command(command)))
+    none => @send(id, "ERR bad_command\n")
+  }
+
+  if @must_wait(id) { @set_paused(id, true) }
 }
 
-fn Sessions.answer(edit self, id: SessionId, take text: Text) {
-  if @connections.send(id, text) is not :full { return }
-  @sessions[id].held_answer = text
-  @connections.pause(id, true)
+// Whether an operator's next command has to wait. That needs some output to be left here, since a
+// connection only says that it has caught up if it has refused some.
+fn Sessions.must_wait(self, id: SessionId) -> Bool {
+  held = @sessions[id].output.size()
+  held > 0 and held + @connections.unsent_bytes(id) > max_unsent_to_operator
 }
 
-// Carries on with an operator who has caught up.
+fn Sessions.set_paused(edit self, id: SessionId, is_paused: Bool) {
+  @sessions[id].is_paused = is_paused
+  @connections.pause(id, is_paused)
+}
+
+fn Sessions.can_resume(self, id: SessionId) -> Bool {
+  @sessions[id].is_paused and not @must_wait(id)
+}
+
 fn Sessions.resume(edit self, id: SessionId) {
-  text = @sessions[id].held_answer.take() else return
-  @connections.pause(id, false)
-  @answer(id, text)
+  @set_paused(id, false)
   @read_lines(id)
 }
