@@ -17,6 +17,8 @@ None.
 11. No `SOLICIT` travels forever or multiplies, whatever the routes say.
 12. Once `CLEAR x` has answered `OK` with a count, no source of x is listed until an announcement of it is accepted afterwards.
 13. `CLEAR x` changes nothing about any other originator's sources.
+14. A daemon that keeps up with its peers when it's left alone still does so however often its operators ask for listings.
+15. Nobody hears of an update before it's saved, except when a save fails or times out, and until the next try.
 
 ## Other rules
 - A source is a host, a multicast group of the same IP version, and an originator. Two originators of one host and group have separate entries.
@@ -39,6 +41,7 @@ None.
 - A data file that's cut short loses its latest numbers, with only a line in the log.
 - At SIGTERM or SIGINT, the daemon takes no more updates, and gives its peers 5 seconds to read those that it has accepted. It logs each peer that hasn't closed its session by then.
 - Stopping the daemon doesn't withdraw its local sources, and it doesn't remember them. They expire at its peers unless they're announced again.
+- An operator whose listing is waiting keeps its place among the 64 until its turn, even if it has left. A stop doesn't answer the listings that are waiting.
 - The latest 100,000 drops of each reason are kept, in memory. A gap in their numbers shows that some were forgotten. The numbers start again from 1 at a restart.
 - A peer that we dial needn't prove who it is. Whoever answers at its address is believed, and is sent the secret, so sessions belong on a trusted network or in a tunnel.
 - In a drop's line, a word that has one of the config's secrets in it is shown as `(secret)`. A `malformed` line is also cut off after `HELLO` or `LOGIN`, in any case, since some other secret may follow. Anywhere else, a misspelled secret is shown.

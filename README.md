@@ -48,6 +48,8 @@ Peers and operators use the same port, and send lines of words. An operator star
 | `ROUTES` | Lines of `originator next-hop` |
 | `PEERS` | Lines of `peer up` or `peer down` |
 
+**Ask for listings as often as you like.** They're made one at a time, in the order they were asked for, and each shows how things stood when its turn came. An operator's later commands wait for it, and other operators' don't, unless they're listings too. The peers come first: while their updates leave the daemon no pause, listings get a tenth of the time. Updates only stop while a listing's data is copied, which takes about 20 ms for a million sources.
+
 | Reason for a drop | Meaning |
 |-|-|
 | `wrong_peer` | The routes name another next hop. That's routine if the peers form a loop |
@@ -126,7 +128,7 @@ The numbers are those of the rules in NOTES.md. The proofs cover what the daemon
 |-|-|-|
 | 1. Next hop | An update from any peer but the next hop is refused, and changes no source. The next hop's announcement is accepted exactly when its number is new and not too high, and there's room. No originator's cache exceeds 200,000 entries. Only a reload changes the routes | Reading the routes file, at startup and on SIGHUP |
 | 2. Withdrawals | The next hop's withdrawal removes its source, unless the source has a greater number or the withdrawal's is too high. No announcement whose number is no greater restores it, even after `CLEAR` or once the withdrawal has left the cache. A withdrawn local source isn't refreshed | |
-| 2 and 4, across a restart | Whatever is addressed to a peer or an operator is held back until a save that began afterwards has ended, and each save is handed every originator's highest number that isn't saved yet. The exception is when a save fails or times out, and for a while afterwards. A run that starts from those numbers refuses every announcement that the last run would have refused as old | That the numbers reach the disk and are read back, and that saving resumes after a failure |
+| 15, and 2 and 4 across a restart | Whatever is addressed to a peer or an operator is held back until a save that began afterwards has ended, and each save is handed every originator's highest number that isn't saved yet. The exception is when a save fails or times out, and for a while afterwards. A run that starts from those numbers refuses every announcement that the last run would have refused as old | That the numbers reach the disk and are read back, and that saving resumes after a failure |
 | 3. Hold times | A peer's accepted announcement makes its source active for exactly its hold time. Only another accepted update of that source, or a `CLEAR` of its originator, changes that. `SOURCES` lists the active sources, and no others. Each tick refreshes the local sources that are due within a second, if they haven't already expired here | That this gives each local source three refreshes in a hold time, and the columns of a listing |
 | 4 and 7. Forwarding | An accepted update is addressed to just the connected peers other than its sender, and a local one to all of them. No announcement is addressed to a peer twice, in any number of sessions. A new session begins with just these updates, leaving out any that came from that peer: every cached withdrawal, and the announcements that it missed while it was down and that still stand, with what's left of their hold times. Each originator's are in the order of their numbers | |
 | 5. Drops | A peer's update or `SOLICIT` is either acted on, or recorded once with the reason in the table above. A line that's neither, and isn't a keepalive, is recorded as `malformed`. Only newer drops of the same reason push one out. `DROPS` lists just those that are kept and come after the given number | That 100,000 of each reason are kept, their order, what's shown of the line, and lines that are too long |
@@ -136,5 +138,6 @@ The numbers are those of the rules in NOTES.md. The proofs cover what the daemon
 | 10. What a round says | It withdraws again just those of our own sources whose withdrawal is cached and under a hold time old, without prolonging that time. Then it refreshes the local sources, leaving out none that hasn't already expired here. All of it is addressed to every connected peer. It never announces a withdrawn source or withdraws an active one | That the numbers rise by one, and that the largest round costs no session |
 | 11. Requests | A peer's line causes at most one `SOLICIT`, which goes to the next hop, for the same originator and with one hop less. If it can't go, it's dropped for the first reason that applies. Only a new session, a reload or an operator starts a request, and the first two ask for just the originators that Catching up names | That each is asked for once and in the order of `ROUTES`, and the answers to an operator's `SOLICIT` |
 | 12 and 13. `CLEAR` | `CLEAR x` answers with the number of x's active sources, and none of them is active again until an announcement of it is accepted. It keeps x's withdrawals and highest number, leaves the other originators alone, tells no peer, and adds no drop. For our own id it changes nothing. No cleared source takes up room in a full cache | The words `ERR own_source`, and that a late update is judged as it would have been without `CLEAR`. That only holds while x has at most 100,000 entries. Above that, a late withdrawal can be dropped as `stale` |
+| 14. Listings | A listing changes nothing. The schedule begins one at a time, oldest first, and only holds one back while it's resting and the peers are busy | That the peers' updates keep up, how long a rest is, and that each listing is answered, whole and in the order of its operator's commands |
 
-The tests compare the rules with a plain model, and run three daemons on simulated machines. They script peers on a faulty network, and on a disk that loses power, while checking at every step that nothing is restored and, with the disk, that nothing is heard before it's saved. The gate tries only a sample of those faults, and `stet test --for 5m` tries more. test/run.stet passes 100,000 sources between two real daemons, lets a peer fall 64 MB behind, and loses a withdrawal on a link that breaks. test/rounds.stet has three real daemons catch up after a restart and after a routing loop, and pass on a round of 100,000 sources. test/clear.stet clears a full cache of 200,000 sources, and a source that a restart forgot. test/slow_disk.stet refreshes 100,000 sources at a daemon whose saves are slow, if strace is there to slow them. A daemon that's too old for `SOLICIT` has only been tried by hand.
+The tests compare the rules with a plain model, and run three daemons on simulated machines. They script peers on a faulty network, and on a disk that loses power, while checking at every step that nothing is restored and, with the disk, that nothing is heard before it's saved. The gate tries only a sample of those faults, and `stet test --for 5m` tries more. test/run.stet passes 100,000 sources between two real daemons, lets a peer fall 64 MB behind, and loses a withdrawal on a link that breaks. test/rounds.stet has three real daemons catch up after a restart and after a routing loop, and pass on a round of 100,000 sources. test/clear.stet clears a full cache of 200,000 sources, and a source that a restart forgot. test/slow_disk.stet refreshes 100,000 sources at a daemon whose saves are slow, if strace is there to slow them. test/listings.stet times bursts of updates while operators ask for each kind of listing. slow/polling.stet has up to 64 operators poll sources that are held for 3 seconds. It takes over a minute, so the gate leaves it out: build it, and run it in an empty folder with the daemon's path in `PROGRAM` and a free port in `PORT`. A daemon that's too old for `SOLICIT` has only been tried by hand.

@@ -1,8 +1,7 @@
 // The operators' commands. The answer to each is `OK …` or `ERR reason`, and a listing is `OK n`
 // followed by n lines.
-import ./cache { Entry }
+import ./cache { Cache, Entry }
 import ./drops { Drop }
-import ./exchange { Exchange }
 import ./routes { Routes }
 import ./rp_id { RpId }
 import ./updates { HoldMs, Source }
@@ -12,10 +11,16 @@ pub type Command =
   | withdraw(Source)
   | solicit(originator: RpId)
   | clear(originator: RpId)
-  | peers
-  | routes
-  | sources
-  | drops(after: Int)
+  | list(Query)
+
+pub type Query = peers | routes | sources | drops(after: Int)
+
+// A copy of what a listing shows, which is much quicker to make than its text.
+pub type Listing =
+  | peers(all: List<RpId>, connected: Set<RpId>)
+  | routes(Routes)
+  | sources(caches: Map<RpId, Cache>, now: MonotonicTime)
+  | drops(List<Drop>)
 
 pub fn parse(line: Str) -> Command? {
   match line.words().list() {
@@ -23,31 +28,43 @@ pub fn parse(line: Str) -> Command? {
     ["WITHDRAW", address, group] => :withdraw(try updates.parse_source(address, group))
     ["SOLICIT", originator] => :solicit(try rp_id.parse(originator))
     ["CLEAR", originator] => :clear(try rp_id.parse(originator))
-    ["PEERS"] => :peers
-    ["ROUTES"] => :routes
-    ["SOURCES"] => :sources
-    ["DROPS"] => :drops(0)
-    ["DROPS", after] => :drops(try after.parse_digits(10))
+    ["PEERS"] => :list(:peers)
+    ["ROUTES"] => :list(:routes)
+    ["SOURCES"] => :list(:sources)
+    ["DROPS"] => :list(:drops(0))
+    ["DROPS", after] => :list(:drops(try after.parse_digits(10)))
     else => none
   }
 }
 
-pub fn list_peers(peers: [RpId], connected: Set<RpId>) -> Text {
+pub fn Listing.text(self) -> Text {
+  claim if self is :sources(caches, now) { result == listing(source_lines(caches, now)) }
+  claim if self is :drops(drops) { result == list_drops(drops) }
+
+  match self {
+    :peers(all, connected) => list_peers(all, connected)
+    :routes(routes) => list_routes(routes)
+    :sources(caches, now) => listing(source_lines(caches, now))
+    :drops(drops) => list_drops(drops)
+  }
+}
+
+fn list_peers(peers: [RpId], connected: Set<RpId>) -> Text {
   listing(peers.map(peer => "{peer} {if connected.has(peer) { "up" } else { "down" }}"))
 }
 
-pub fn list_routes(routes: Routes) -> Text {
+fn list_routes(routes: Routes) -> Text {
   listing(routes.map((originator, next_hop) => "{originator} {next_hop}").sorted())
 }
 
-pub fn source_lines(exchange: Exchange, now: MonotonicTime) -> List<Text> {
+fn source_lines(caches: Map<RpId, Cache>, now: MonotonicTime) -> List<Text> {
   // Each active source is listed, and nothing else is.
-  claim every originator, known in exchange.caches {
+  claim every originator, known in caches {
     every source, entry in known.entries { is_listed(result, originator, source, entry, now) }
   }
 
   claim every line in result {
-    any originator, known in exchange.caches {
+    any originator, known in caches {
       any source, entry in known.entries {
         entry.hold_left(now) is some(left) and line == source_line(originator, source, entry, left)
       }
@@ -55,8 +72,8 @@ pub fn source_lines(exchange: Exchange, now: MonotonicTime) -> List<Text> {
   }
 
   var lines = List<Text>()
-  for originator, known in exchange.caches {
-    invariant every done, cache in exchange.caches {
+  for originator, known in caches {
+    invariant every done, cache in caches {
       _rest.has(done)
         or every source, entry in cache.entries { is_listed(lines, done, source, entry, now) }
     }
@@ -96,13 +113,13 @@ fn source_line(originator: RpId, source: Source, entry: Entry, left: HoldMs) -> 
   "{originator} {source.address} {source.group} {entry.sequence} {entry.arrival.sender} {left}"
 }
 
-pub fn list_drops(drops: [Drop]) -> Text {
+fn list_drops(drops: [Drop]) -> Text {
   listing(
     drops.map(drop => "{drop.number} {drop.time} {drop.sender} {drop.reason.name} {drop.line}")
   )
 }
 
-pub fn listing(lines: [Text]) -> Text {
+fn listing(lines: [Text]) -> Text {
   var text = "OK {lines.size}\n"
   for line in lines { text.add("{line}\n") }
   text

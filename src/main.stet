@@ -9,6 +9,7 @@ import server/mailbox
 import server/saved_state
 import ./config { Config, Options }
 import ./dialer { Handover }
+import ./lister { Answers, Orders }
 import ./owner { Owner }
 import ./reloader { Reloads }
 import ./routes { Routes }
@@ -47,6 +48,8 @@ fn serve(
   with Owner = mailbox.new(),
       Writer = mailbox.new(),
       Handover = dialer.new_handover(),
+      Orders = lister.new_orders(),
+      Answers = lister.new_answers(),
       Reloads = reloader.new_reloads() {
     _ = tasks.cancel_when(
       () => sockets.until_signal([:term, :int], 10s, () => {
@@ -58,6 +61,7 @@ fn serve(
           () => owner.run(owner.State.new(configured, copy first_routes, Saver.load())),
           () => dialer.run(configured),
           saved.run_writer,
+          lister.run,
           () => reloader.run(routes_file, configured.peer_ids()),
         )
       },

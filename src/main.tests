@@ -1413,3 +1413,50 @@ test "an update that arrives during a save waits for the next, and so does a lis
     expect receive("b") == announce(2, host: 2) and receive("operator").starts_with("OK 2\n")
   })
 }
+
+// ## Listings
+
+type Ask = announce | sources | drops | routes | peers | nonsense
+
+test "operators who ask at the same time each get whole answers, in the order of their commands" (
+  scripts: [[Ask; 5]; 3],
+) with scenarios {
+  set_time_limit(120s)
+  with_x_and_y(() => {
+    for i in 0..3 { sign_in("operator {i}") }
+    heard = tasks.map_index(3, i => {
+      commands = List.filled_by(5, at => match scripts[i][at] {
+        :announce => "ANNOUNCE 10.{i}.0.{at} 239.1.1.1\n"
+        other => "{other.name.upper_ascii()}\n"
+      })
+
+      send("operator {i}", commands.join(""))
+    })
+
+    for i, script in scripts {
+      var rest = heard[i].lines().map(line => copy line)
+      for at, command in script {
+        size = if command is :announce | :nonsense {
+          0
+        } else {
+          rest[0][3..].to_int() else panic("there's no count")
+        }
+
+        answer = replace(edit rest, copy rest[size + 1..])[..size + 1].join("\n")
+        match command {
+          :announce => { expect answer.starts_with("OK 18") }
+          :sources => {
+            expect answer.count("\nm 10.") == size
+            expect answer.count("\nm 10.{i}.") == script[..at].count(each => each is :announce)
+          }
+          :drops => { expect answer == "OK 0" }
+          :routes => { expect answer == "OK 2\nx a\ny a" }
+          :peers => { expect answer == "OK 4\na down\nb down\nc down\nz down" }
+          :nonsense => { expect answer == "ERR bad_command" }
+        }
+      }
+
+      expect rest.is_empty()
+    }
+  })
+}

@@ -16,6 +16,13 @@ pub fn Output.add(edit self, text: Str) {
   @fresh.add(text)
 }
 
+// Like `add`, for a text that may be very large.
+pub fn Output.append(edit self, take text: Text) {
+  claim @ready == old @ready and @saving == old @saving and @fresh == old @fresh + old text
+
+  move_text(edit text, edit @fresh)
+}
+
 pub fn Output.begin_save(edit self) {
   claim @ready == old @ready and @saving == old @saving + old @fresh and @fresh.is_empty()
 

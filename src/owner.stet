@@ -3,7 +3,7 @@
 import error
 import tasks
 import server/mailbox
-import ./commands { Command }
+import ./commands { Command, Listing, Query }
 import ./config { Config }
 import ./drops { DropLog }
 import ./exchange { Exchange, Forward }
@@ -27,6 +27,7 @@ pub type Request =
 
 pub data Reply {
   answer: Text = "",  // for the operator who sent a command, or the peer that has connected
+  listing: Frozen<Listing>? = none,  // in place of an answer
   forwards: List<Forward> = [],
   solicits: List<Addressed> = [],
   tick_by: MonotonicTime? = none,  // when a round that's waiting needs a tick
@@ -171,8 +172,8 @@ fn State.handle_at(edit self, take request: Request, now: MonotonicTime) -> Repl
     }
   }
 
-  claim if old request is :command(:sources) {
-    result.answer == commands.listing(commands.source_lines(@exchange, now))
+  claim if old request is :command(:list(:sources)) {
+    result.listing is some(listing) and identical(listing.value, :sources(@exchange.caches, now))
   }
 
   // CLEAR leaves none of that originator's sources and all of the others', and tells no peer.
@@ -288,9 +289,14 @@ fn State.handle_at(edit self, take request: Request, now: MonotonicTime) -> Repl
     identical(@drops, old @drops)
   }
 
-  claim if old request is :command(:drops(after)) {
-    result.answer == commands.list_drops(@drops.after(after))
+  claim if old request is :command(:list(:drops(after))) {
+    result.listing is some(listing)
+      and listing.value is :drops(drops)
+      and drops == @drops.after(after)
   }
+
+  // A listing changes nothing.
+  claim if old request is :command(:list(_)) { identical(self, old self) }
 
   var reply = Reply {}
   match take request {
@@ -360,10 +366,16 @@ fn State.run_command(edit self, command: Command, now: MonotonicTime) -> Reply {
       count = @exchange.clear(originator, now) catch reason { return refused(reason) }
       Reply { answer: "OK {count}\n" }
     }
-    :peers => Reply { answer: commands.list_peers(@config.peer_ids(), @exchange.connected) }
-    :routes => Reply { answer: commands.list_routes(@exchange.routes) }
-    :sources => Reply { answer: commands.listing(commands.source_lines(@exchange, now)) }
-    :drops(after) => Reply { answer: commands.list_drops(@drops.after(after)) }
+    :list(query) => Reply { listing: Frozen.of(@listing(query, now)) }
+  }
+}
+
+fn State.listing(self, query: Query, now: MonotonicTime) -> Listing {
+  match query {
+    :peers => :peers(@config.peer_ids(), @exchange.connected)
+    :routes => :routes(@exchange.routes)
+    :sources => :sources(@exchange.caches, now)
+    :drops(after) => :drops(@drops.after(after))
   }
 }
 

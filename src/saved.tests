@@ -7,6 +7,7 @@ import sim { always }
 import system { FakeDisk, FakeLog }
 import test_peers { Client, PeerEvent, Server, Step, with_peers }
 import ./dialer { Handover }
+import ./lister { Answers, Orders }
 import ./owner { Owner }
 import ./reloader { Reloads }
 import ./samples { announcement, secret, test_config, undoes, withdrawal }
@@ -60,6 +61,8 @@ fn run_daemon() {
       Owner = mailbox.new(),
       Writer = mailbox.new(),
       Handover = dialer.new_handover(),
+      Orders = lister.new_orders(),
+      Answers = lister.new_answers(),
       Reloads = reloader.new_reloads() {
     listener = net.listen("127.0.0.1", 8090)
     _ = database.upkeep()

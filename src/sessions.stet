@@ -8,6 +8,7 @@ import ./commands
 import ./config { Config }
 import ./dialer
 import ./exchange { tick_interval }
+import ./lister { Order, Schedule }
 import ./output { Output }
 import ./owner
 import ./reloader
@@ -68,7 +69,9 @@ type Session {
   input: List<u8> = [],
   lines: LineReader = LineReader.new_fail_fast(max_line_bytes),
   has_input_ended: Bool = false,
+  has_output_ended: Bool = false,
   is_paused: Bool = false,
+  awaits_listing: Bool = false,
   output: Output = Output.new(),
   max_unsent: Size = max_unsent_to_operator,
   closes_after_output: Bool = false,
@@ -79,6 +82,7 @@ type Sessions {
   connections: Conns<SessionId>,
   sessions: Map<SessionId, Session> = Map(),
   peers: Map<RpId, SessionId> = Map(),  // the sessions whose role is :peer
+  listings: Schedule = Schedule.new(),
   next_tick: MonotonicTime,
   next_keepalive: MonotonicTime,
   next_id: SessionId = 0,
@@ -165,9 +169,11 @@ fn Sessions.flush(edit self, id: SessionId) {
   if not session.output.ready.is_empty() {
     // A slow save lets go of a lot at once, which the reader hasn't had a chance to take yet.
     @connections.set_max_unsent(id, session.max_unsent + session.output.ready.size)
-    if @connections.send(id, session.output.ready) is :full {
-      if session.room is not :operators { @abort(id) }
-      return
+    match @connections.send(id, session.output.ready) {
+      :queued => {}
+      :closed => session.has_output_ended = true
+      :full if session.room is :operators => return
+      :full => return @abort(id)
     }
 
     session.output.remove_ready()
@@ -181,9 +187,10 @@ fn Sessions.flush(edit self, id: SessionId) {
 
 // Whether there's something to do that no event will announce.
 fn Sessions.has_work(self, is_saving: Bool) -> Bool {
-  @sessions.any(
-    (id, session) => @can_resume(id) or (not is_saving and not session.output.fresh.is_empty())
-  )
+  @listings.has_next()
+    or @sessions.any(
+      (id, session) => @can_resume(id) or (not is_saving and not session.output.fresh.is_empty())
+    )
 }
 
 // A cancel only interrupts the wait, so an update that has been accepted is always passed on.
@@ -194,6 +201,7 @@ fn Sessions.run_turn(edit self, listener: net.ConnId, is_saving: Bool) {
       () => @connections.wait_and_accept([listener]),
       dialer.wait_for_dialed,
       reloader.wait_for_routes,
+      lister.wait_for_answer,
     ),
   )
 
@@ -201,13 +209,17 @@ fn Sessions.run_turn(edit self, listener: net.ConnId, is_saving: Bool) {
   now = Clock.monotonic()
   tasks.uncanceled(forever, () => {
     for routes in take reloader.take_routes() { _ = @ask_owner(:set_routes(routes)) }
-    @handle_events()
+    has_heard_peer = @handle_events()
+    for answer in take lister.take_answers() { @send_listing(answer, now) }
     for id in @sessions.keys() {
       if @can_resume(id) { @resume(id) }
     }
 
     for dialed in take dialer.take_dialed() { @greet(dialed) }
     if now >= @next_tick { @tick(now) }
+    if take @listings.begin(now, are_peers_quiet: not has_heard_peer) is some(order) {
+      lister.hand_over(order)
+    }
   })
 }
 
@@ -243,11 +255,14 @@ fn Sessions.tick(edit self, now: MonotonicTime) {
   _ = @ask_owner(:tick)
 }
 
-fn Sessions.handle_events(edit self) {
+// Returns whether any peer had sent something.
+fn Sessions.handle_events(edit self) -> Bool {
+  var has_heard_peer = false
   while @connections.next() is some(event) {
     match take event {
       :accepted(connection, _) => @accept(connection)
       :data(id, bytes) => if @sessions[id].role is not :closing {
+        if @sessions[id].role is :peer(_) { has_heard_peer = true }
         @sessions[id].input.append(bytes)
         @read_lines(id)
       }
@@ -262,6 +277,8 @@ fn Sessions.handle_events(edit self) {
       }
     }
   }
+
+  has_heard_peer
 }
 
 // Returns none, and closes the connection, if there's no room for it.
@@ -403,6 +420,8 @@ fn Sessions.handle_line(edit self, id: SessionId, line: Str) {
     }
   }
 
+  claim before Schedule.add { role == :operator }
+
   match @sessions[id].role {
     :stranger => @identify(id, line)
     :dialed(peer) => @expect_welcome(id, peer, line)
@@ -481,6 +500,11 @@ fn Sessions.send_missed(edit self, id: SessionId, peer: RpId) {
 
 fn Sessions.run_command(edit self, id: SessionId, line: Str) {
   match commands.parse(line) {
+    // An operator who has left may have sent many more commands, but can't read any listing.
+    some(:list(query)) => if not @sessions[id].has_output_ended {
+      @sessions[id].awaits_listing = true
+      @listings.add(Order { session: id, query })
+    }
     some(command) => @send(id, @ask_owner(:command(command)))
     none => @send(id, "ERR bad_command\n")
   }
@@ -488,9 +512,19 @@ fn Sessions.run_command(edit self, id: SessionId, line: Str) {
   if @must_wait(id) { @set_paused(id, true) }
 }
 
-// Whether an operator's next command has to wait. That needs some output to be left here, since a
-// connection only says that it has caught up if it has refused some.
+fn Sessions.send_listing(edit self, take answer: lister.Answer, now: MonotonicTime) {
+  @listings.end(now, answer.time_taken)
+  edit session = @sessions.get(answer.session) else return  // The operator may have left.
+  session.awaits_listing = false
+  session.output.append(take answer.text)
+}
+
+// Whether an operator's next command has to wait.
 fn Sessions.must_wait(self, id: SessionId) -> Bool {
+  if @sessions[id].awaits_listing { return true }
+
+  // Some output has to be left here, since a connection only says that it has caught up if it has
+  // refused some.
   held = @sessions[id].output.size()
   held > 0 and held + @connections.unsent_bytes(id) > max_unsent_to_operator
 }

@@ -6,6 +6,7 @@ import test_peers { Client, PeerEvent, Server, Step, with_peers }
 import server/mailbox
 import ./dialer { Handover }
 import ./exchange { Exchange }
+import ./lister { Answers, Orders }
 import ./owner { Owner }
 import ./reloader { Reloads }
 import ./samples { announcement, secret, source, test_config, undoes, withdrawal }
@@ -75,6 +76,8 @@ with fake_net,
   Owner = mailbox.new(),
   Writer = mailbox.new(),
   Handover = dialer.new_handover(),
+  Orders = lister.new_orders(),
+  Answers = lister.new_answers(),
   Reloads = reloader.new_reloads()
 
 // Runs the daemon with no disk. The next hop toward "far" is a, and after five seconds it's b.
@@ -83,6 +86,7 @@ fn run_daemon() {
   _ = tasks.all(
     () => run(test_config(), listener.id()),
     () => dialer.run(test_config()),
+    lister.run,
     () => {
       var state = owner.State.new(test_config(), Map.of_pairs([("far", "a")]), Saver.new(Map()))
       mailbox.serve(Owner, request => {

@@ -136,7 +136,10 @@ pub data Operator { connection: net.Conn, lines: LineReader = LineReader.new(512
 pub fn sign_in(port: net.Port) -> Operator {
   var operator = Operator { connection: net.connect("127.0.0.1", port) }
   operator.connection.add("LOGIN {secret}\n")
-  check(operator.connection.next_line(edit operator.lines) and operator.lines.line() == "OK", "an operator signs in")
+  check(
+    operator.connection.next_line(edit operator.lines) and operator.lines.line() == "OK",
+    "an operator signs in",
+  )
   operator
 }
 
@@ -146,7 +149,10 @@ pub fn Operator.skip_listing(edit self) -> Int {
     check(@connection.next_line(edit @lines), "a listing is answered")
     count = @lines.line().strip_prefix("OK ")?.to_int() else panic("a listing was refused")
     for _ in 0..count {
-      check(@connection.next_line(edit @lines) and not @lines.line().starts_with("OK "), "a listing is whole")
+      check(
+        @connection.next_line(edit @lines) and not @lines.line().starts_with("OK "),
+        "a listing is whole",
+      )
     }
 
     count

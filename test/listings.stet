@@ -79,5 +79,7 @@ fn main() {
     }
   }
 
+  Net.close(peers.a)
+  Net.close(peers.b)
   stop(edit daemon)
 }
