@@ -1,0 +1,90 @@
+// Has a built daemon pass rounds from a to b, which reads nothing for a while, or ever.
+import net
+import settings
+import streams { LineReader }
+import tasks
+import ./daemons { Daemon, await_sessions, check, join, max_sources, start, stop }
+
+type Hub { daemon: Daemon, a: net.Conn, b: net.Conn, sent: Int = 0 }
+
+// The numbers have as many digits as a real originator's.
+const first_sequence = 1_000_000_000_000_000
+
+fn main() {
+  port = settings.port("PORT") else panic("PORT isn't set")
+  fall_two_rounds_behind(port)
+  fall_ever_further_behind(port)
+}
+
+fn originator(i: Int) -> Text { "{i}".pad_end(63, 'x') }
+
+fn long_source(i: Int) -> Text {
+  address =
+    "2001:db8:1111:2222:3333:4444:{(0x1000 + (i >> 8)).hex(4)}:{(0x1000 + (i & 255)).hex(4)}"
+  "{address} ff0e:1111:2222:3333:4444:5555:6666:7777"
+}
+
+fn Hub.new(id: Literal, port: net.Port, originators: Size) -> Hub {
+  routes = List.filled_by(originators, i => "{originator(i)} a\n").join("")
+  var hub = Hub {
+    daemon: start(id, port, [("a", port), ("b", port)], routes),
+    a: join(port, "a"),
+    b: join(port, "b"),
+  }
+
+  await_sessions(edit hub.daemon)
+  hub
+}
+
+fn Hub.send_round(edit self, from: Int, announced: Size) {
+  name = originator(from)
+  var text = ""
+  for i in 0..announced {
+    text.add("ANNOUNCE {name} {first_sequence + @sent} {long_source(i)} 86400000\n")
+    @sent += 1
+  }
+
+  @a.add(text)
+  @b.add("KEEPALIVE\n") catch _ {}  // Whether b still has its session is for PEERS to say.
+}
+
+// Returns the lines of PEERS, once the daemon has taken all that a has sent.
+fn Hub.peers(edit self) -> List<Text> {
+  @a.add("after {@sent}\n")
+  @daemon.await_line("DROPS", " malformed after {@sent}")
+  @daemon.list("PEERS")
+}
+
+fn Hub.catch_up(edit self) {
+  check(@peers() == ["a up", "b up"], "b keeps its session")
+  var lines = LineReader.new(512), heard = 0
+  while heard < @sent {
+    check(tasks.limit_waits(30s, () => @b.next_line(edit lines)), "b is sent every update")
+    sequence = lines.line().words().get(2) else continue  // It's a welcome or a keepalive.
+    check(sequence.to_int() == first_sequence + heard, "the updates are in order")
+    heard += 1
+  }
+}
+
+fn Hub.stop(edit self) {
+  Net.close(@a)
+  Net.close(@b)
+  stop(edit @daemon)
+}
+
+fn fall_two_rounds_behind(port: net.Port) {
+  var hub = Hub.new("m", port, originators: 5)
+  for _ in 0..2 {
+    for from in 0..5 { hub.send_round(from, max_sources) }
+  }
+
+  hub.catch_up()
+  hub.stop()
+}
+
+fn fall_ever_further_behind(port: net.Port) {
+  var hub = Hub.new("n", port, originators: 5)
+  for _ in 1..20 { hub.send_round(0, max_sources) }
+  check(hub.peers() == ["a up", "b down"], "only b loses its session, before the twentieth round")
+  hub.stop()
+}
