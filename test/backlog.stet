@@ -1,4 +1,5 @@
 // Has a built daemon pass rounds from a to b, which reads nothing for a while, or ever.
+import io
 import net
 import settings
 import streams { LineReader }
@@ -10,9 +11,19 @@ type Hub { daemon: Daemon, a: net.Conn, b: net.Conn, sent: Int = 0 }
 // The numbers have as many digits as a real originator's.
 const first_sequence = 1_000_000_000_000_000
 
+// So many originators, and how many sources each one's round withdraws and announces.
+data Shape { originators: Size, withdrawn: Size = 0, announced: Size }
+
+// Two rounds of each come to well over 64 MB.
+const shapes = [
+  Shape { originators: 5, announced: max_sources },
+  Shape { originators: 2, withdrawn: max_sources, announced: max_sources },
+  Shape { originators: 3000, withdrawn: 10, announced: 90 },
+]
+
 fn main() {
   port = settings.port("PORT") else panic("PORT isn't set")
-  fall_two_rounds_behind(port)
+  for shape in shapes { fall_two_rounds_behind(port, shape) }
   fall_ever_further_behind(port)
 }
 
@@ -24,10 +35,10 @@ fn long_source(i: Int) -> Text {
   "{address} ff0e:1111:2222:3333:4444:5555:6666:7777"
 }
 
-fn Hub.new(id: Literal, port: net.Port, originators: Size) -> Hub {
+fn Hub.new(port: net.Port, originators: Size) -> Hub {
   routes = List.filled_by(originators, i => "{originator(i)} a\n").join("")
   var hub = Hub {
-    daemon: start(id, port, [("a", port), ("b", port)], routes),
+    daemon: start("m", port, [("a", port), ("b", port)], routes),
     a: join(port, "a"),
     b: join(port, "b"),
   }
@@ -36,11 +47,14 @@ fn Hub.new(id: Literal, port: net.Port, originators: Size) -> Hub {
   hub
 }
 
-fn Hub.send_round(edit self, from: Int, announced: Size) {
+fn Hub.send_round(edit self, from: Int, shape: Shape) {
   name = originator(from)
   var text = ""
-  for i in 0..announced {
-    text.add("ANNOUNCE {name} {first_sequence + @sent} {long_source(i)} 86400000\n")
+  for i in 0..shape.withdrawn + shape.announced {
+    subject = "{name} {first_sequence + @sent} {long_source(i)}"
+    text.add(
+      if i < shape.withdrawn { "WITHDRAW {subject}\n" } else { "ANNOUNCE {subject} 86400000\n" }
+    )
     @sent += 1
   }
 
@@ -70,21 +84,27 @@ fn Hub.stop(edit self) {
   Net.close(@a)
   Net.close(@b)
   stop(edit @daemon)
+  io.remove_tree("m")
 }
 
-fn fall_two_rounds_behind(port: net.Port) {
-  var hub = Hub.new("m", port, originators: 5)
+fn fall_two_rounds_behind(port: net.Port, shape: Shape) {
+  var hub = Hub.new(port, shape.originators)
   for _ in 0..2 {
-    for from in 0..5 { hub.send_round(from, max_sources) }
+    for from in 0..shape.originators { hub.send_round(from, shape) }
   }
 
+  // It makes no difference if a tick then discards the cache's entries.
+  _ = hub.peers()
+  for from in 0..shape.originators { _ = hub.daemon.ask("CLEAR {originator(from)}") }
+  _ = tasks.sleep(1100ms)
+  hub.send_round(0, Shape { originators: 1, announced: 1 })
   hub.catch_up()
   hub.stop()
 }
 
 fn fall_ever_further_behind(port: net.Port) {
-  var hub = Hub.new("n", port, originators: 5)
-  for _ in 1..20 { hub.send_round(0, max_sources) }
+  var hub = Hub.new(port, originators: 5)
+  for _ in 1..20 { hub.send_round(0, shapes[0]) }
   check(hub.peers() == ["a up", "b down"], "only b loses its session, before the twentieth round")
   hub.stop()
 }
