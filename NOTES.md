@@ -29,7 +29,7 @@ None.
 - A daemon sends `SOLICIT x 64` to its next hop toward another originator x when a session with that peer begins, when a reload gives x its first or a different next hop, and when an operator asks. A route that was removed and comes back counts as a first one. A line for the daemon's own id in its routes asks for nothing.
 - A peer's `SOLICIT` for another originator goes to the next hop alone, with one hop less, or is dropped as `no_route`, `route_loop` or `peer_down`, in that order. None is kept for later.
 - A round withdraws again each own source whose withdrawal is cached and whose latest `WITHDRAW` command was less than a hold time ago, and then refreshes every local source. Requests within 5 seconds of the last round share one more. A restart forgets both that and when the last was.
-- A round of 100,000 local sources doesn't cost a healthy peer its session. It counts toward the 64 MB that a peer may fall behind, like any other updates.
+- A round of 100,000 local sources doesn't cost a healthy peer its session. It counts toward how far a peer may fall behind, like any other updates.
 - `CLEAR x` ends x's active sources here as if they had just expired, so a peer that missed their announcements isn't sent them. It keeps x's withdrawals and sequence numbers, since rules 2, 4 and 7 need them. So only an announcement with a new number brings a source back, and a late withdrawal of one is still forwarded.
 - An announcement that a peer missed while it was down carries only what's left of its hold time. Any other is forwarded as it came, so time spent waiting for a save or a slow peer makes its source last that much longer there.
 - A rendezvous point may have 100,000 local sources, and then `ANNOUNCE` answers `ERR cache_full`. Each originator has room for 200,000 entries, counting those that have expired or been withdrawn. Those that `CLEAR` ended never cause `cache_full`.
@@ -48,4 +48,4 @@ None.
 - An id is 1 to 63 letters, digits, dots, colons or dashes, and is case-sensitive.
 - A line may have 512 bytes, counting its LF or CR LF. A longer one closes its connection, and if a peer sent it, it's listed as a `malformed` drop. A first line without the right secret closes its connection too. Any other bad line doesn't. An unfinished last line is ignored.
 - A connection has 5 seconds to say who it is, and if 256 haven't yet, the oldest makes room. At most 64 operators are signed in at once, counting those whose connections are still closing, and one that's idle for 10 minutes is disconnected.
-- A peer's new session replaces its old one, even if that's closing and has output left. A peer that falls 64 MB behind, on top of what its session began with, loses its session, and so does any connection that reads nothing of its output for a minute. A peer that can't be reached is dialed at least every 10 seconds or so.
+- A peer's new session replaces its old one, even if that's closing and has output left. Any connection that reads nothing of its output for a minute is closed. A peer that can't be reached is dialed at least every 10 seconds or so.

@@ -28,10 +28,15 @@ pub type Cache {
   // The greatest sequence number that the originator is known to have used.
   pub readonly highest: Int,
 
+  // The most updates that one of the originator's rounds can have had. It counts each entry that
+  // has ever been added, up to the room, since a peer may still be reading a discarded one's
+  // update.
+  pub readonly largest_round: Size = 0,
+
   // Every withdrawal that `apply` has ever been given.
   pub readonly withdrawals: ProofOnly<List<Update>> = proof_only([]),
 }
-  claim @entries.size <= @room
+  claim @entries.size <= @largest_round <= @room
   claim @floor <= @highest and every _, entry in @entries { entry.sequence <= @highest }
 
   // So no announcement is refused for lack of the room that a cleared source has.
@@ -109,6 +114,7 @@ fn Cache.refusal(self, update: Update) -> Reason? {
 pub fn Cache.apply(edit self, update: Update, arrival: Arrival) fails Reason {
   claim @withdrawals == old @withdrawals + if update.change is :withdraw { [update] } else { [] }
   claim if fails { identical(@entries, old @entries) }
+  claim every source: Source { @latest(source) >= (old self).latest(source) }
   claim @highest == if succeeds { max(old @highest, update.sequence) } else { old @highest }
   claim every other: Source {
     other == update.source
@@ -150,9 +156,12 @@ pub fn Cache.apply(edit self, update: Update, arrival: Arrival) fails Reason {
     }
 
     if @has_room_for(update.source) {
-      was_full = @entries.size == @room
+      size_before = @entries.size
       @entries[update.source] = Entry { sequence: update.sequence, state, arrival }
-      if @entries.size == @room and not was_full { discard_cleared(edit @entries, edit @floor) }
+      if @entries.size > size_before {
+        if @largest_round < @room { @largest_round += 1 }
+        if @entries.size == @room { discard_cleared(edit @entries, edit @floor) }
+      }
     } else {
       @floor = update.sequence  // Only a withdrawal gets here, and it mustn't be lost.
     }

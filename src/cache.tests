@@ -110,3 +110,33 @@ test "cleared sources leave all their room to new ones, and still can't be repea
   expect cache.give(announcement(2, host: 2)) fails :stale
   expect cache.entries.keys() == [source(1), source(5), source(6), source(7)]
 }
+
+type Host = u16 where 1 <= it <= 6
+type Step = announce(Host) | withdraw(Host) | clear | tick
+
+test "the largest round covers each source that was accepted, and a refresh doesn't add to it" (
+  steps: List<Step>,
+) {
+  var cache = Cache.new(room: 4), accepted = Set<Source>()
+  for i, step in steps {
+    match step {
+      :announce(host) | :withdraw(host) => {
+        before = cache.largest_round
+        is_cached = cache.entries.has(source(host))
+        update = if step is :announce(_) {
+          announcement(i + 1, host)
+        } else {
+          withdrawal(i + 1, host)
+        }
+
+        cache.give(update) catch _ { continue }
+        accepted.add(update.source)
+        expect cache.largest_round <= before + if is_cached { 0 } else { 1 }
+      }
+      :clear => { _ = cache.clear(at(0s)) }
+      :tick => cache.forget_ended(at(0s))
+    }
+
+    expect min(accepted.size, 4) <= cache.largest_round <= 4
+  }
+}

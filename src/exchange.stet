@@ -241,6 +241,9 @@ pub fn Exchange.is_active(self, originator: RpId, source: Source, now: Monotonic
   @caches.get(originator) is some(known) and known.is_active(source, now)
 }
 
+// The most updates that a round of every originator can have had.
+pub fn Exchange.largest_rounds(self) -> Int { @caches.map((_, known) => known.largest_round).sum() }
+
 // From now on, each of the originator's sources is active for just as long as it would have been.
 pub spec fn Exchange.keeps_hold_times(
   self,

@@ -22,6 +22,7 @@ pub type Request =
   | disconnect(peer: RpId)
   | receive(peer: RpId, line: Text)
   | tick
+  | measure_rounds
   | begin_save
   | end_save(changes: Numbers, failure: error.Error?)
 
@@ -32,6 +33,7 @@ pub data Reply {
   solicits: List<Addressed> = [],
   tick_by: MonotonicTime? = none,  // when a round that's waiting needs a tick
   unsaved: Numbers = [],           // what the save that's beginning is to write
+  largest_rounds: Int = 0,         // the answer to :measure_rounds
 }
 
 pub shared port Owner = mailbox.Mailbox<Request, Reply>
@@ -312,6 +314,7 @@ fn State.handle_at(edit self, take request: Request, now: MonotonicTime) -> Repl
     }
     :disconnect(peer) => @exchange.disconnect(peer)
     :receive(peer, line) => reply = @receive(peer, line, now)
+    :measure_rounds => reply.largest_rounds = @exchange.largest_rounds()
     :begin_save => reply.unsaved = @saver.unsaved(@exchange, now)
     :end_save(changes, failure) => @saver.end_save(changes, failure, now)
     :tick => {

@@ -21,8 +21,13 @@ const keepalive_interval = 10s
 // How long a stop waits for the peers to take what they haven't been sent yet.
 const max_time_to_finish = 5s
 
-// A peer that falls this far behind, on top of what its session began with, loses its session.
-const max_unsent_to_peer = 64 << 20
+// On top of what its session began with, a peer may fall behind by so many bytes, or by so many
+// rounds of every originator if that's more.
+const min_peer_backlog = 64 << 20
+const max_rounds_behind = 2
+
+// This is more than the longest update has, which leaves room for keepalives and requests.
+const bytes_per_update = 200
 
 // An operator's commands wait while it's this far behind, so it can't make us hold any number of
 // large listings.
@@ -73,7 +78,7 @@ type Session {
   is_paused: Bool = false,
   awaits_listing: Bool = false,
   output: Output = Output.new(),
-  max_unsent: Size = max_unsent_to_operator,
+  began_with: Size = 0,  // the bytes that told a peer what it had missed
   closes_after_output: Bool = false,
 }
 
@@ -167,8 +172,10 @@ fn Sessions.flush(edit self, id: SessionId) {
 
   edit session = @sessions[id]
   if not session.output.ready.is_empty() {
+    limit = session.max_backlog(@connections.unsent_bytes(id))
+
     // A slow save lets go of a lot at once, which the reader hasn't had a chance to take yet.
-    @connections.set_max_unsent(id, session.max_unsent + session.output.ready.size)
+    @connections.set_max_unsent(id, limit + session.output.ready.size)
     match @connections.send(id, session.output.ready) {
       :queued => {}
       :closed => session.has_output_ended = true
@@ -183,6 +190,16 @@ fn Sessions.flush(edit self, id: SessionId) {
     session.closes_after_output = false
     @connections.close(id)
   }
+}
+
+// How many bytes the session may be behind. The owner is only asked if that could matter.
+fn Session.max_backlog(self, backlog: Size) -> Int {
+  if @room is not :peer(_) { return max_unsent_to_operator }
+  least = @began_with + min_peer_backlog
+  if backlog <= least { return least }
+
+  updates = max_rounds_behind * owner.ask(:measure_rounds).largest_rounds
+  max(least, @began_with + updates * bytes_per_update)
 }
 
 // Whether there's something to do that no event will announce.
@@ -494,7 +511,7 @@ fn Sessions.send_missed(edit self, id: SessionId, peer: RpId) {
   claim @only_closes_since(old self)
 
   missed = @ask_owner(:connect(peer))
-  @sessions[id].max_unsent = missed.size + max_unsent_to_peer
+  @sessions[id].began_with = missed.size
   @send(id, missed)
 }
 
