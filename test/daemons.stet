@@ -23,11 +23,12 @@ pub fn start(
   routes: Str? = none,
   hold_seconds: Int = 90,
   wrapper: [Text] = [],
+  own_secrets: Map<Text, Text> = Map(),
 ) -> Daemon {
   direct = peers.map(((peer, _)) => "{peer} {peer}\n").join("")
   io.save("{id}.routes", routes else direct)
   entries = peers.map(((peer, peer_port)) => """
-    \{"id": "{peer}", "host": "127.0.0.1", "port": {peer_port}, "secret": "{secret}"}
+    \{"id": "{peer}", "host": "127.0.0.1", "port": {peer_port}, "secret": "{own_secrets.get(peer) else secret}"}
     """)
   io.save(
     "{id}.json",
