@@ -8,6 +8,10 @@ const absent_peers = 298
 fn main() {
   port = settings.port("PORT") else panic("PORT isn't set")
   compare(port, i => "the-secret-of-peer-{i}")
+
+  // These secrets have every size, and the second lot also begin as the sources' addresses do.
+  compare(port, i => "{i}-".pad_end(16 + i % 113, 's'))
+  compare(port, i => "2001:db8:1234:56-{i}-".pad_end(16 + i % 113, 's'))
 }
 
 fn announcement(i: Int) -> Text {
