@@ -28,7 +28,7 @@ ask 7002 SOURCES 3
 kill $east $west
 ```
 
-- **The config** is read at startup. Give each peer's own address, and not the anycast one. Two peers share a secret of 16 to 128 characters. `hold_seconds` (3 to 86,400, and 90 by default) is how long others keep this one's sources, which it refreshes at least three times in that period.
+- **The config** is read at startup. Give each peer's own address, and not the anycast one. Two peers share a secret of 16 to 128 characters. Make each secret random, since a peer that times its drops could tell when it has guessed all of one's first 16 characters. `hold_seconds` (3 to 86,400, and 90 by default) is how long others keep this one's sources, which it refreshes at least three times in that period.
 - **The routes file** has `ORIGINATOR NEXT-HOP` on each line, and `#` starts a comment. A peer's own sources need a line too. SIGHUP reloads it. If any line is bad, or the file has become empty, that's logged and the old routes stay. To remove every route, leave a blank line or a comment in it.
 - **The data folder** holds the highest sequence number accepted from each originator. The cache itself is in memory. If the folder is lost, the daemon warns and starts afresh, and could then accept old updates. To have it refuse to start instead, set `DATA_THERE=1` after the first run. A restart also loses any numbers that couldn't be saved, and the latest ones in a data file that's cut short.
 

@@ -13,9 +13,11 @@ pub data Options is cli.Cli {
   data: cli.File,       // the folder where sequence numbers are saved
 }
 
+const min_secret_size = 16
+
 // A secret is sent as one word, and has to be too long to guess.
 pub type Secret = Text
-  where 16 <= it.size <= 128 and it.bytes.all(byte => byte is '!'..='~'),
+  where min_secret_size <= it.size <= 128 and it.bytes.all(byte => byte is '!'..='~'),
     "must be 16 to 128 ASCII characters, with no spaces"
 
 // Refreshes go out on a tick of one second, and a hold time has to have room for three.
@@ -44,6 +46,7 @@ pub type Config {
   pub readonly peers: List<Peer>,
   pub readonly hold_seconds: HoldSeconds,
   operator_secret: Secret,
+  all_secrets: SecretIndex,
 }
 
 pub fn Config.new(file: ConfigFile) -> Config {
@@ -59,6 +62,7 @@ pub fn Config.new(file: ConfigFile) -> Config {
     peers,
     hold_seconds: file.hold_seconds,
     operator_secret: file.operator_secret,
+    all_secrets: SecretIndex.new(file.peers.map(peer => peer.secret) + [file.operator_secret]),
   }
 }
 
@@ -103,18 +107,50 @@ fn is_same(given: Str, secret: Secret) -> Bool {
 
 // Returns the line with a stand-in for each word that has one of the secrets in it.
 pub fn Config.without_secrets(self, line: Str) -> Text {
-  line.split(' ').map(word => if @is_given_away_by(word) { "(secret)" } else { word }).join(" ")
+  line.split(' ')
+    .map(word => if @all_secrets.is_any_in(word) { "(secret)" } else { word })
+    .join(" ")
 }
 
-fn Config.is_given_away_by(self, word: Str) -> Bool {
-  has_secret(word, @operator_secret) or @peers.any(peer => has_secret(word, peer.secret))
+// Finds secrets in a word, in a time that doesn't depend on how many there are. It only looks up
+// whole secrets and their first 16 bytes, by hash, so a peer can't time its way to one byte by
+// byte.
+type SecretIndex { secrets: Set<List<u8>>, sizes_by_start: Map<List<u8>, Set<Size>> }
+  claim every secret in @secrets {
+    secret.size >= min_secret_size
+      and @sizes_by_start.get(secret[..min_secret_size]) is some(sizes)
+      and sizes.has(secret.size)
+  }
+
+fn SecretIndex.new(secrets: [Secret]) -> SecretIndex {
+  claim every secret in secrets { result.secrets.has(secret.bytes) }
+
+  var index = SecretIndex { secrets: Set(), sizes_by_start: Map() }
+  for secret in secrets { index.add(secret) }
+  index
 }
 
-// Unlike `contains`, it takes no longer for a near miss, so a peer can't time its guesses.
-fn has_secret(word: [u8], secret: Secret) -> Bool {
-  for end in secret.size..=word.size {
-    if sha256.constant_time_eq(word[end - secret.size..end], secret) { return true }
+fn SecretIndex.add(edit self, secret: Secret) {
+  @sizes_by_start.get_or_insert(secret.bytes[..min_secret_size], Set()).add(secret.size)
+  @secrets.add(secret.bytes)
+}
+
+fn SecretIndex.is_any_in(self, word: [u8]) -> Bool {
+  claim result == any start in 0..word.size {
+    any secret in @secrets { word[start..].starts_with(secret) }
+  }
+
+  for start in 0..=word.size - min_secret_size {
+    if @is_any_at_start(word[start..]) { return true }
   }
 
   false
+}
+
+fn SecretIndex.is_any_at_start(self, rest: [u8]) -> Bool {
+  require rest.size >= min_secret_size
+  claim result == any secret in @secrets { rest.starts_with(secret) }
+
+  sizes = @sizes_by_start.get(rest[..min_secret_size]) else return false
+  sizes.any(size => size <= rest.size and @secrets.has(rest[..size]))
 }

@@ -7,8 +7,8 @@ table Piece | text: Str {
 }
 
 type Pieces = List<Piece> where it.size <= 7
-type SecretIndex = Int where 0 <= it < 4
-type Part = piece(Piece) | secret(SecretIndex) | all_but_last(SecretIndex) | space | accent
+type Holder = Int where 0 <= it < 4
+type Part = piece(Piece) | secret(Holder) | all_but_last(Holder) | space | accent
 
 test "just the words that have a secret in them are hidden, however alike the secrets are" (
   pieces: [Pieces; 4],
