@@ -1460,3 +1460,40 @@ test "operators who ask at the same time each get whole answers, in the order of
     }
   })
 }
+
+// ## Addresses
+
+test "an address that can't be a group or a host is refused, whoever sends it" with scenarios {
+  with_x_and_y(() => {
+    join(["a", "b"], x_and_y)
+    source = each(
+      "2001:db8::1 2002:e000:1::1",
+      "2001:db8::1 64:ff9b::ef01:101",
+      "0.0.0.0 239.1.1.1",
+      "::ffff:0.0.0.0 239.1.1.1",
+      "255.255.255.255 239.1.1.1",
+      ":: ff3e::1",
+      "ff3e::2 ff3e::1",
+    )
+    expect ask("ANNOUNCE {source}\nWITHDRAW {source}") == "ERR bad_command\n".repeat(2)
+    expect send("a", "ANNOUNCE x 1 {source} 90000\nWITHDRAW x 2 {source}\n") == ""
+    expect drops()
+      == ["1 a malformed ANNOUNCE x 1 {source} 90000", "2 a malformed WITHDRAW x 2 {source}"]
+    expect receive("b") == "" and sources().is_empty()
+  })
+}
+
+test "any other address may be a host" with scenarios {
+  with_x_and_y(() => {
+    n = originate("ANNOUNCE 2002:e000:1::1 ff3e::1")
+    _ = originate("ANNOUNCE 127.0.0.1 224.0.0.1")
+    _ = originate("ANNOUNCE 10.0.0.1 239.255.255.255")
+    _ = originate("ANNOUNCE ::ffff:10.0.0.2 ::ffff:239.1.1.1")
+    expect sources() == [
+      "m 10.0.0.1 239.255.255.255 {n + 2} m",
+      "m 10.0.0.2 239.1.1.1 {n + 3} m",
+      "m 127.0.0.1 224.0.0.1 {n + 1} m",
+      "m 2002:e000:1::1 ff3e::1 {n} m",
+    ]
+  })
+}
