@@ -48,6 +48,8 @@ Peers and operators use the same port, and send lines of words. An operator star
 | `ROUTES` | Lines of `originator next-hop` |
 | `PEERS` | Lines of `peer up` or `peer down` |
 
+A group is an address in 224.0.0.0/4 or ff00::/8. A source is any other address of the same IP version, apart from `0.0.0.0`, `255.255.255.255` and `::`. An IPv4-mapped address counts as its IPv4 one. Anything else is `ERR bad_command` from an operator, and `malformed` from a peer.
+
 **Ask for listings as often as you like.** They're made one at a time, in the order they were asked for, and each shows how things stood when its turn came. An operator's later commands wait for it, and other operators' don't, unless they're listings too. The peers come first: while their updates leave the daemon no pause, listings get a tenth of the time. Updates only stop while a listing's data is copied, which takes about 20 ms for a million sources.
 
 | Reason for a drop | Meaning |

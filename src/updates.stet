@@ -21,9 +21,25 @@ pub data Update { originator: RpId, sequence: Sequence, source: Source, change: 
 pub fn parse_source(address_text: Str, group_text: Str) -> Source? {
   address = (try addr.parse(address_text)).unmapped()
   group = (try addr.parse(group_text)).unmapped()
-  if address.scope() is :multicast or group.scope() is not :multicast { return none }
+  if not is_host(address) or not is_group(group) { return none }
   if (address is :v4(_)) != (group is :v4(_)) { return none }
   Source { address, group }
+}
+
+// Whether it's in 224.0.0.0/4 or ff00::/8. `Addr.scope` won't do, since it judges a 6to4 or NAT64
+// address by the IPv4 one inside it.
+fn is_group(address: Addr) -> Bool {
+  match address {
+    :v4(bits) => (bits >> 28) == 0xe
+    :v6(high, _) => (high >> 56) == 0xff
+  }
+}
+
+fn is_host(address: Addr) -> Bool {
+  match address {
+    :v4(0) | :v4(0xffff_ffff) | :v6(0, 0) => false
+    else => not is_group(address)
+  }
 }
 
 pub fn parse(line: Str) -> Update? {

@@ -7,10 +7,14 @@ test "a line reads back as it was written" {
   expect parse(line)?.line() == line
 }
 
-test "any update with IPv4 addresses reads back" (sequence: Sequence, host: u16, change: Change) {
+test "any update with IPv4 addresses reads back, unless its host is 0.0.0.0" (
+  sequence: Sequence,
+  host: u16,
+  change: Change,
+) {
   source = Source { address: :v4(u32(host)), group: :v4(0xef00_0000 + u32(host)) }
   update = Update { originator: "far", sequence, source, change }
-  expect parse(update.line()) == update
+  expect parse(update.line()) == if host == 0 { none } else { update }
 }
 
 test "two spellings of an address are one source" {
