@@ -1,7 +1,7 @@
 # Notes
 
 ## Open questions
-None.
+- Rule 14 and the promise that every listing is answered clash if the peers' updates leave the daemon no pause at all. Listings then get up to a tenth of the time, mostly on another thread, so a daemon that has less than that to spare could fall behind. Should they get less, and wait longer?
 
 ## Rules that must always hold
 1. An announcement or a withdrawal is accepted only from the peer that the current routes name as the next hop toward its originator.
@@ -12,7 +12,7 @@ None.
 6. Nobody can speak as a peer or an operator without that one's secret, apart from whoever answers at the configured address of a peer that we dial. No reply, listing or log line gives a secret away.
 7. However a peer's last session ended, its new one is sent every withdrawal that's still cached and didn't come from that peer.
 8. An update that's dropped as `too_high` changes nothing about what's accepted afterwards, even across a restart.
-9. Every `SOLICIT` that reaches its originator is followed by a whole round within 6 seconds, unless the daemon stops, and rounds never begin less than 5 seconds apart. Saving comes first, so the 6 seconds don't count the time spent waiting for saves.
+9. Every `SOLICIT` that reaches its originator is followed by a whole round within 6 seconds, unless the daemon stops, and rounds never begin less than 5 seconds apart. Saving comes first, so the 6 seconds don't count the time spent waiting for saves. A large round to very many peers begins in time, but takes longer to send, as README.md says.
 10. A round never brings back a withdrawn source, and never withdraws an active one.
 11. No `SOLICIT` travels forever or multiplies, whatever the routes say.
 12. Once `CLEAR x` has answered `OK` with a count, no source of x is listed until an announcement of it is accepted afterwards.
@@ -30,7 +30,7 @@ None.
 - A peer's `SOLICIT` for another originator goes to the next hop alone, with one hop less, or is dropped as `no_route`, `route_loop` or `peer_down`, in that order. None is kept for later.
 - A round withdraws again each own source whose withdrawal is cached and whose latest `WITHDRAW` command was less than a hold time ago, and then refreshes every local source. Requests within 5 seconds of the last round share one more. A restart forgets both that and when the last was.
 - A round of 100,000 local sources doesn't cost a healthy peer its session. It counts toward how far a peer may fall behind, like any other updates.
-- `CLEAR x` ends x's active sources here as if they had just expired, so a peer that missed their announcements isn't sent them. It keeps x's withdrawals and sequence numbers, since rules 2, 4 and 7 need them. So only an announcement with a new number brings a source back, and a late withdrawal of one is still forwarded.
+- `CLEAR x` ends x's active sources here as if they had just expired, so a peer that missed their announcements isn't sent them. It keeps x's withdrawals and sequence numbers, since rules 2, 4 and 7 need them. So only an announcement with a new number brings a source back, and a late withdrawal of one is still forwarded while x has at most 100,000 entries. Above that, the cleared ones are discarded within a second, and a withdrawal that doesn't exceed the floor is then `stale`.
 - An announcement that a peer missed while it was down carries only what's left of its hold time. Any other is forwarded as it came, so time spent waiting for a save or a slow peer makes its source last that much longer there.
 - A rendezvous point may have 100,000 local sources, and then `ANNOUNCE` answers `ERR cache_full`. Each originator has room for 200,000 entries, counting those that have expired or been withdrawn. Those that `CLEAR` ended never cause `cache_full`.
 - Each originator has a floor, which an update has to exceed if its source has no entry. Past 100,000 entries, the ended ones are discarded and the floor rises to their highest number. The same happens to those that `CLEAR` ended as soon as the room is full. A withdrawal that finds no room raises it too. At a restart it becomes the highest number ever accepted from that originator.
@@ -38,7 +38,7 @@ None.
 - That limit is on each step, so a next hop can still raise a number by a day with each update. It doesn't apply to our own updates, and lowers no number that's saved already.
 - Our own sequence numbers start above both the saved one and the date in microseconds. They then rise by one for each update, whatever the date does. An originator whose numbers go back is ignored until they pass those that its peers hold.
 - Sequence numbers are saved before anyone hears of an update. The daemon goes on taking updates and commands during a save, and the next save covers them all, so any output waits for two saves at most, however much there is. If a save fails or takes over 2 seconds, the daemon logs that, carries on from memory and tries again after 5 seconds, since accepting nothing would soon lose every source. A restart before a save succeeds loses the unsaved numbers.
-- A data file that's cut short loses its latest numbers, with only a line in the log.
+- A data file that's cut short loses its latest numbers, even with `DATA_THERE=1`, so rules 2 and 4 don't cover those. That's logged, unless the cut falls exactly between two records.
 - At SIGTERM or SIGINT, the daemon takes no more updates, and gives its peers 5 seconds to read those that it has accepted. It logs each peer that hasn't closed its session by then.
 - Stopping the daemon doesn't withdraw its local sources, and it doesn't remember them. They expire at its peers unless they're announced again.
 - An operator whose listing is waiting keeps its place among the 64 until its turn, even if it has left. A stop doesn't answer the listings that are waiting.

@@ -29,8 +29,8 @@ kill $east $west
 ```
 
 - **The config** is read at startup. Give each peer's own address, and not the anycast one. Two peers share a secret of 16 to 128 characters. Make each secret random, since a peer that times its drops could tell when it has guessed all of one's first 16 characters. `hold_seconds` (3 to 86,400, and 90 by default) is how long others keep this one's sources, which it refreshes at least three times in that period.
-- **The routes file** has `ORIGINATOR NEXT-HOP` on each line, and `#` starts a comment. A peer's own sources need a line too. SIGHUP reloads it. If any line is bad, or the file has become empty, that's logged and the old routes stay. To remove every route, leave a blank line or a comment in it.
-- **The data folder** holds the highest sequence number accepted from each originator. The cache itself is in memory. If the folder is lost, the daemon warns and starts afresh, and could then accept old updates. To have it refuse to start instead, set `DATA_THERE=1` after the first run. A restart also loses any numbers that couldn't be saved, and the latest ones in a data file that's cut short.
+- **The routes file** has `ORIGINATOR NEXT-HOP` on each line, and `#` starts a comment. A peer's own sources need a line too. Lines end in LF or CR LF. A bare CR doesn't end one, so a file with those endings that begins with a comment is all comment, and removes every route. SIGHUP reloads it once the daemon has printed `listening on`, but kills the daemon before that, and a slow disk makes that wait longer. If any line is bad, or the file has become empty, that's logged and the old routes stay. To remove every route, leave a blank line or a comment in it.
+- **The data folder** holds the highest sequence number accepted from each originator. The cache itself is in memory. If the folder is lost, the daemon warns and starts afresh, and could then accept old updates. To have it refuse to start instead, set `DATA_THERE=1` after the first run. A restart also loses any numbers that couldn't be saved, and the latest ones in a data file that's cut short, so an old announcement could then restore a withdrawn source. `DATA_THERE=1` doesn't catch a cut, and one that falls between two records isn't even logged.
 
 Nothing is encrypted, including the secrets, and a peer that's dialed doesn't prove who it is. So peer over a trusted network or a tunnel, and sign in over loopback.
 
@@ -85,7 +85,7 @@ A daemon sends `SOLICIT x 64` to its next hop toward another originator x whenev
 
 The originator answers with a *round*, which goes to all its peers as ordinary updates with new numbers. It withdraws again each source that its operator withdrew less than a hold time ago, and then announces each local source, which counts as its refresh. A round begins at once, unless the last began less than 5 seconds ago. Then one round follows for all who asked, just over 5 seconds after the last.
 
-**How soon a rendezvous point is right again.** After a restart, count from when its session with the next hop is back, which takes up to about 10 seconds if the peer is the one that dials. After a change of route, count from the last reload that the path needed. It's usually right at once, and otherwise within 6 seconds, plus the time that the request and the round take to travel. If a daemon on the way had no session or a wrong route, that one asks for itself once it's mended, and those behind it hear the round too. A slow disk adds to the time, since each daemon's output waits for the save that's under way and then for its own, which may take 2 seconds each.
+**How soon a rendezvous point is right again.** After a restart, count from when its session with the next hop is back, which takes up to about 10 seconds if the peer is the one that dials. After a change of route, count from the last reload that the path needed. It's usually right at once, and otherwise within 6 seconds, plus the time that the request and the round take to travel. If a daemon on the way had no session or a wrong route, that one asks for itself once it's mended, and those behind it hear the round too. A slow disk adds to the time, since each daemon's output waits for the save that's under way and then for its own, which may take 2 seconds each. So do very many peers: a round of 100,000 sources fits in the 6 seconds with up to about 50 peers, or somewhat fewer with IPv6. With 100 peers it takes 7 to 8 seconds, and 1.4 GB of memory.
 
 **What a round can't repair:**
 - A withdrawal that its originator no longer has, because it restarted, had no room, or passed 100,000 entries and discarded the ended ones. The source stays listed until it expires, `WITHDRAW` is run again, or it's cleared as below. A withdrawal that's a hold time old isn't repeated either, as its source should have expired by then.
@@ -94,14 +94,14 @@ The originator answers with a *round*, which goes to all its peers as ordinary u
 - Numbers that are dropped as `too_high`, or that have gone back (see Clocks and sequence numbers).
 - A peer that's too slow for its originators. A round of 100,000 sources is 6 to 18 MB, and so is each refresh of them. A peer whose link can't carry those falls ever further behind, until it loses its session, and its next one asks for them all again.
 
-**How far a peer may fall behind.** On top of what its session began with, the limit is 400 bytes for each source, or 64 MB if that's more. That covers two rounds of every originator, and is 200 MB for 500,000 sources. It counts each source that has entered the cache since the daemon started, even if it has ended, up to 200,000 for each originator. Output that's waiting for a save doesn't count against a peer. A peer also loses its session if it reads nothing for a minute.
+**How far a peer may fall behind.** On top of what its session began with, the limit is 400 bytes for each source, or 64 MB if that's more. That covers two rounds of every originator, and is 200 MB for 500,000 sources. It counts each source that has entered the cache since the daemon started, even if it has ended, up to 200,000 for each originator. Output that's waiting for a save, which is at most about 4 seconds' worth, doesn't count against a peer. A peer also loses its session if it reads nothing for a minute.
 
 **To be rid of sources that a restart of x forgot,** run these, in this order:
 
     CLEAR x
     SOLICIT x
 
-The first forgets all of x's sources, and the round that the second asks for brings back those that x still has. `CLEAR` is local, so this has to be run at each rendezvous point that lists them. If x has been taken out of service, `CLEAR x` is enough, and it needs no route or session. It keeps x's cached withdrawals and sequence numbers, so it's no cure for numbers that have gone back (see Clocks and sequence numbers).
+The first forgets all of x's sources, and the round that the second asks for brings back those that x still has. `CLEAR` is local, so this has to be run at each rendezvous point that lists them. If x has been taken out of service, `CLEAR x` is enough, and it needs no route or session. It keeps x's cached withdrawals and sequence numbers, so it's no cure for numbers that have gone back (see Clocks and sequence numbers). If x has over 100,000 entries, a withdrawal that arrives after `CLEAR` is dropped as `stale`, and isn't forwarded, unless its number is above those of all the cleared sources.
 
 **A daemon that's too old to know `SOLICIT`** lists it as `malformed`, keeps the session, and neither answers it nor passes it on. It never asks, either. It and those behind it wait for the next refresh, which is up to a third of the hold time, and keep a source whose withdrawal they missed until it expires or a new session repeats the withdrawal. It does forward rounds, so running `SOLICIT x` at x, or on x's side of the old daemon, puts them right, unless x itself is too old.
 
@@ -124,7 +124,7 @@ A withdrawal that was dropped leaves its source listed until it expires or the s
 ## What's proved, and what's tested
 The numbers are those of the rules in NOTES.md. The proofs cover what the daemon decides: which updates it accepts, what it lists, and what it addresses to each peer. They assume that Stet's libraries work as they say, and don't rule out a panic. These gaps apply to every rule:
 
-- **Input and output are only tested.** That includes reading and parsing lines, noticing that a session has started or ended, and writing updates and listings to the right sockets, even during a stop. So are timeouts, and the limits on lines, connections and unsent output.
+- **Input and output are only tested.** That includes reading and parsing lines, noticing that a session has started or ended, passing a listing between tasks, and writing updates and listings to the right sockets, even during a stop. So are timeouts, and the limits on lines, connections and unsent output.
 - **Nothing is proved about speed.** A hold time, or the wait for a round, counts from when the daemon handles a line, however long that line has waited. That its timer ticks every second is only tested.
 - **How long a withdrawal stays cached is only tested.** The proofs say what's done with a withdrawal while it's in the cache. They don't say that withdrawn, expired and cleared entries are kept until their originator has over 100,000 entries, or that they're then discarded to make room.
 
