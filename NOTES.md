@@ -41,7 +41,7 @@
 - A data file that's cut short loses its latest numbers, even with `DATA_THERE=1`, so rules 2 and 4 don't cover those. That's logged, unless the cut falls exactly between two records.
 - At SIGTERM or SIGINT, the daemon takes no more updates, and gives its peers 5 seconds to read those that it has accepted. It logs each peer that hasn't closed its session by then.
 - Stopping the daemon doesn't withdraw its local sources, and it doesn't remember them. They expire at its peers unless they're announced again.
-- An operator whose listing is waiting keeps its place among the 64 until its turn, even if it has left. A stop doesn't answer the listings that are waiting.
+- An operator's commands wait while over 1 MB of its answers are unsent, even if those are only waiting for a save. One whose listing is waiting keeps its place among the 64 until its turn, even if it has left. A stop doesn't answer the listings that are waiting.
 - The latest 100,000 drops of each reason are kept, in memory. A gap in their numbers shows that some were forgotten. The numbers start again from 1 at a restart.
 - A peer that we dial needn't prove who it is. Whoever answers at its address is believed, and is sent the secret, so sessions belong on a trusted network or in a tunnel.
 - In a drop's line, a word that has one of the config's secrets in it is shown as `(secret)`. A `malformed` line is also cut off after `HELLO` or `LOGIN`, in any case, since some other secret may follow. Anywhere else, a misspelled secret is shown.
