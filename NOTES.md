@@ -1,8 +1,5 @@
 # Notes
 
-## Open questions
-- Rule 14 and the promise that every listing is answered clash if the peers' updates leave the daemon no pause at all. Listings then get up to a tenth of the time, mostly on another thread, so a daemon that has less than that to spare could fall behind. Should they get less, and wait longer?
-
 ## Rules that must always hold
 1. An announcement or a withdrawal is accepted only from the peer that the current routes name as the next hop toward its originator.
 2. A source withdrawn at some sequence number is never restored by an announcement whose number is no greater. Across a restart, this covers what was saved.
@@ -17,7 +14,7 @@
 11. No `SOLICIT` travels forever or multiplies, whatever the routes say.
 12. Once `CLEAR x` has answered `OK` with a count, no source of x is listed until an announcement of it is accepted afterwards.
 13. `CLEAR x` changes nothing about any other originator's sources.
-14. A daemon that keeps up with its peers when it's left alone still does so however often its operators ask for listings.
+14. A daemon that keeps up with its peers, and has a tenth of its time to spare, still keeps up however often its operators ask for listings. Listings get that tenth even if the peers leave no pause, so that each is answered.
 15. Nobody hears of an update before it's saved, except when a save fails or times out, and until the next try.
 
 ## Other rules
