@@ -1,62 +1,13 @@
-// These tests run the real main on a simulated network and clock. It's the rendezvous point "m", so
-// its peers a, b and c dial it, and it dials z.
+// These tests run the real main on a simulated network and clock.
 import tasks
 import server/scenarios {
   checkpoint, count_writes_containing, close, listen_at, move_clock, power_loss, reload_config,
   run_command, send_sigterm, set_disk_fault, start, wait, write_bytes, write_bytes_until,
 }
-
-const config_json = """
-  \{
-    "id": "m",
-    "operator_secret": "the-operators-secret",
-    "hold_seconds": 9,
-    "peers": [
-      \{"id": "a", "host": "127.0.0.1", "port": 9001, "secret": "secret-of-a-and-m"},
-      \{"id": "b", "host": "127.0.0.1", "port": 9002, "secret": "secret-of-b-and-m"},
-      \{"id": "c", "host": "127.0.0.1", "port": 9003, "secret": "secret-of-c-and-m"},
-      \{"id": "z", "host": "127.0.0.1", "port": 9026, "secret": "secret-of-m-and-z"}
-    ]
-  }
-  """
-
-const routes_text = "far a\na a\nb b\n"
-const arguments = "--listen 127.0.0.1:8090 --config config.json --routes routes --data data"
-
-// Starts the daemon, signs the connection "operator" in, and runs the scene.
-fn with_daemon(scene: fn()) {
-  files: List<(Str, [u8])> = [("config.json", config_json), ("routes", routes_text)]
-  scenarios.run(main, settings: arguments.words().list(), files: files, () => {
-    sign_in("operator")
-    scene()
-  })
-}
-
-// Sends text on the named connection, which stays open, and returns what arrives soon after, apart
-// from keepalives.
-fn send(connection: Str, text: Str) -> Text {
-  write_bytes(connection, text, 200ms).bytes().utf8_lossy().replace("KEEPALIVE\n", "")
-}
-
-fn sign_in(connection: Str) {
-  expect send(connection, "LOGIN the-operators-secret\n") == "OK\n"
-}
-
-fn receive(connection: Str) -> Text { send(connection, "") }
-
-fn hello(peer: Str) -> Text { "HELLO {peer} secret-of-{peer}-and-m\n" }
-
-// The requests that the peer's session begins with, under these routes.
-fn requests(peer: Str, routes_file: Str = routes_text) -> Text {
-  originators = routes_file.lines().filter_map(line => line.strip_suffix(" {peer}"))
-  originators.sorted().map(originator => "SOLICIT {originator} 64\n").join("")
-}
-
-// Opens a session as each of these peers, on a connection with the peer's name.
-fn join(peers: [Str], routes_file: Str = routes_text) {
-  for peer in peers {
-    expect send(peer, hello(peer)) == "WELCOME m\n" + requests(peer, routes_file)
-  }
+import ./scenes/helpers {
+  Setup, Tenths, arguments, ask, catch_up, config_json, drops, expect_at_both, expect_greeting,
+  hello, join, originate, receive, reload_routes, restart, send, sign_in, sources, wait_until,
+  with_daemon, x_and_y,
 }
 
 // The line that announces the host 10.0.0.1, or another, at the originator "far".
@@ -68,43 +19,12 @@ fn withdraw(sequence: Int, host: Int = 1) -> Text {
   "WITHDRAW far {sequence} 10.0.0.{host} 239.1.1.1\n"
 }
 
-// The lines of a listing, each without its last word, which is a time.
-fn untimed(listing: Str) -> List<Text> {
-  lines = listing.lines()
-  expect lines[0] == "OK {lines.size - 1}"
-  lines[1..].map(line => copy line.cut_last(' ').0)
-}
-
-// Runs an ANNOUNCE or a WITHDRAW, and returns the sequence number that it was given.
-fn originate(command: Str) -> Int {
-  answer = ask(command)
-  answer.trim().strip_prefix("OK ")?.to_int() else panic("the answer was {answer}")
-}
-
-fn sources() -> List<Text> { untimed(ask("SOURCES")) }
-
-// The lines of a listing of drops, each without its second word, which is a time.
-fn drops(command: Str = "DROPS") -> List<Text> {
-  ask(command).lines()[1..].map(line => {
-    var words = line.words().list()
-    _ = words.remove(1)
-    words.join(" ")
-  })
-}
-
-fn ask(command: Str) -> Text { send("operator", "{command}\n") }
-
 test "an operator lists the routes, however the commands are split" with scenarios {
   with_daemon(() => {
     expect send("operator", "ROU") == ""
     expect send("operator", "TES\r\nHELP\nROUTES\n")
       == "OK 3\na a\nb b\nfar a\nERR bad_command\nOK 3\na a\nb b\nfar a\n"
   })
-}
-
-fn reload_routes(text: Str) {
-  reload_config([("routes", text)])
-  wait(1s)
 }
 
 test "SIGHUP reloads the routes, and a bad file leaves the old ones" with scenarios {
@@ -172,10 +92,10 @@ test "an announcement that's too long ends its session, and is listed as a drop"
 
 test "a bad config or routes file stops the daemon from starting" with scenarios {
   (config_text, routes_file, reason) = each(
-    (config_json.replace(`"id": "b"`, `"id": "m"`), "", "an id is used twice"),
-    (config_json.replace(`"id": "b"`, `"id": "a"`), "", "an id is used twice"),
-    (config_json.replace("the-operators-secret", "short"), "", "16 to 128"),
-    (copy config_json, "far x\n", "line 1: the next hop isn't a configured peer"),
+    (config_json().replace(`"id": "b"`, `"id": "m"`), "", "an id is used twice"),
+    (config_json().replace(`"id": "b"`, `"id": "a"`), "", "an id is used twice"),
+    (config_json().replace("the-operators-secret", "short"), "", "16 to 128"),
+    (config_json(), "far x\n", "line 1: the next hop isn't a configured peer"),
   )
   files: List<(Str, [u8])> = [("config.json", config_text), ("routes", routes_file)]
   scenarios.run(main, autostart: false, files: files, () => {
@@ -227,7 +147,7 @@ test "a reload, a lost session or a new one neither shortens nor extends a hold 
     _ = send("a", announce(1, hold: 8000))
     reload_routes("far b\n")
     close("a")
-    join(["a"], "far b\n")
+    join(["a"])
     wait(5s)
     expect sources() == ["far 10.0.0.1 239.1.1.1 1 a"]
     wait(2s)
@@ -314,31 +234,17 @@ test "local sources that are due together are each refreshed once at every peer"
 
 test "a local source is held for 90 seconds by default, and is listed with what's left"
     with scenarios {
-  files: List<(Str, [u8])> = [
-    ("config.json", config_json.replace(`"hold_seconds": 9,`, "")),
-    ("routes", ""),
-  ]
-  scenarios.run(main, settings: arguments.words().list(), files: files, () => {
-    sign_in("operator")
+  with_daemon(Setup { routes: "", hold_seconds: none }, () => {
     _ = originate("ANNOUNCE 10.9.0.1 239.1.1.1")
     wait(10s)
     expect ask("SOURCES").words().last()?.to_int() is some(left) and 79_500 < left <= 80_000
   })
 }
 
-fn with_hold_time(seconds: Int, scene: fn()) {
-  config_text = config_json.replace(`"hold_seconds": 9`, "\"hold_seconds\": {seconds}")
-  files: List<(Str, [u8])> = [("config.json", config_text), ("routes", "")]
-  scenarios.run(main, settings: arguments.words().list(), files: files, () => {
-    sign_in("operator")
-    scene()
-  })
-}
-
 test "a source with a hold time of 4 seconds is refreshed three times in that period"
     with scenarios {
-  with_hold_time(4, () => {
-    join(["a"], "")
+  with_daemon(Setup { routes: "", hold_seconds: 4 }, () => {
+    join(["a"])
     _ = originate("ANNOUNCE 10.9.0.1 239.1.1.1")
     _ = receive("a")
     wait(12s)
@@ -352,7 +258,7 @@ test "a local source always has two thirds of its hold time left" (
   seconds: ShortHold,
   announce_after: Tenths,
 ) with scenarios {
-  with_hold_time(seconds, () => {
+  with_daemon(Setup { routes: "", hold_seconds: seconds }, () => {
     wait(announce_after * 100ms)
     _ = originate("ANNOUNCE 10.9.0.1 239.1.1.1")
 
@@ -377,11 +283,6 @@ test "operators who announce at once get different numbers, which a peer sees in
     expect Set.of(answers).size == 3
     expect receive("a").lines().map(line => "OK {line.words().list()[2]}\n") == answers.sorted()
   })
-}
-
-// Waits for the daemon to dial z, and to greet it.
-fn expect_greeting() {
-  expect write_bytes("z", "", 15s).bytes() == "HELLO m secret-of-m-and-z\n"
 }
 
 test "the daemon dials a peer that starts late, and again when the session is lost" with scenarios {
@@ -480,7 +381,7 @@ test "a peer that leaves its sessions unread doesn't keep another peer out" with
     // With so long a name, that's more withdrawals than a socket holds.
     name = "x".repeat(63)
     reload_routes("{name} a\n")
-    join(["a"], "{name} a\n")
+    join(["a"])
     withdrawals = List.filled_by(750, i => "WITHDRAW {name} 1 10.0.{i >> 8}.{i & 255} 239.1.1.1\n")
     _ = send("a", withdrawals.join(""))
 
@@ -534,14 +435,6 @@ test "a peer that connects late is told what it missed, and an announcement only
     close("b")
     expect catch_up("b", "b") == withdraw(2, host: 2)
   })
-}
-
-// Opens a session as the peer on a new connection, and returns the updates that come between the
-// welcome and the requests.
-fn catch_up(peer: Str, connection: Str) -> Text {
-  reply = send(connection, hello(peer))
-  reply.strip_prefix("WELCOME m\n")?.strip_suffix(requests(peer))
-    else panic("the reply was {reply}")
 }
 
 test "each new session begins with the cached withdrawals, apart from the peer's own"
@@ -635,15 +528,6 @@ test "however a session ends, the next repeats every withdrawal and no announcem
   })
 }
 
-// Cuts the power, starts the daemon again, and drops these peers' dead connections.
-fn restart(peers: [Str], settings: [Text] = []) {
-  power_loss()
-  start(settings)
-  for peer in peers { close(peer) }
-  close("operator")
-  sign_in("operator")
-}
-
 test "a withdrawal that anyone has heard of outlasts any failure" with scenarios {
   with_daemon(() => {
     join(["a", "b"])
@@ -664,7 +548,6 @@ test "a withdrawal that anyone has heard of outlasts any failure" with scenarios
 
 // A socket holds about 1,500 updates, and a save may take up to 2 seconds.
 type Hundreds = Int where 1 <= it <= 30
-type Tenths = Int where 0 <= it <= 15
 
 // Stops the daemon, and returns all that b is sent, if it only starts to read after the delay.
 fn stop_while_b_is_busy(delay: Duration) -> Text {
@@ -819,43 +702,12 @@ test "a number that's far too high is dropped, and doesn't silence its originato
   })
 }
 
-// A clock whose date stands still, while time passes as usual.
-shared type StoppedDate { date: Moment }
-
-StoppedDate is Clock {
-  fn now(self) -> Moment { @date }
-
-  fn monotonic(self) -> MonotonicTime { Clock.monotonic() }
-
-  fn monotonic_micros(self) -> Int { Clock.monotonic_micros() }
-}
-
-fn main_at_stopped_date() -> u8 {
-  micros = Env.get("DATE")?.to_int() else panic("DATE isn't set")
-  with Clock = StoppedDate { date: Moment.epoch() + micros * 1us } { main() }
-}
-
-// Like `with_daemon`, but the daemon's date stands at so many microseconds.
-fn with_date(micros: Int, scene: fn()) {
-  files: List<(Str, [u8])> = [("config.json", config_json), ("routes", routes_text)]
-  date = "DATE={micros}"
-  scenarios.run(
-    main_at_stopped_date,
-    settings: arguments.words().list() + [date[..]],
-    files: files,
-    () => {
-      sign_in("operator")
-      scene()
-    },
-  )
-}
-
 const some_date = 1_800_000_000_000_000
 const day_micros = 86_400_000_000
 
 test "a number may be just a day above the date, or above the highest that was accepted"
     with scenarios {
-  with_date(some_date, () => {
+  with_daemon(Setup { stopped_date: some_date }, () => {
     join(["a"])
     _ = send("a", announce(1_800_086_400_000_001) + announce(1_800_086_400_000_000))
     expect drops() == ["1 a too_high {announce(1_800_086_400_000_001).trim()}"]
@@ -882,7 +734,7 @@ test "whatever the date does, numbers that are too high are dropped as if they h
   moves: [Move; 8],
 ) with scenarios {
   set_time_limit(120s)
-  with_date(some_date, () => {
+  with_daemon(Setup { stopped_date: some_date }, () => {
     var date = some_date, highest = 0, floor = 0
     join(["a", "b"])
     for host, move in moves {
@@ -1001,7 +853,7 @@ test "a complaint about the config doesn't quote a secret" with scenarios {
     (`"secret": "secret-of-b-and-m"`, `"secert": "hunter2-is-misplaced"`),
     (`"id": "b"`, `"id": "b", "secret": "hunter2-is-given-twice"`),
   )
-  files: List<(Str, [u8])> = [("config.json", config_json.replace(good, bad)), ("routes", "")]
+  files: List<(Str, [u8])> = [("config.json", config_json().replace(good, bad)), ("routes", "")]
   scenarios.run(main, autostart: false, files: files, () => {
     result = run_command(arguments)
     expect result.exit_code == 2 and result.stderr.contains("config.json")
@@ -1014,26 +866,11 @@ test "a complaint about the config doesn't quote a secret" with scenarios {
 const s = "10.0.0.1 239.1.1.1"
 const t = "10.0.0.2 239.1.1.1"
 const u = "10.0.0.3 239.1.1.1"
-const x_and_y = "y a\nx a\n"
-
-// Starts the daemon with a hold time of 90 seconds, and with a as the next hop toward x and y.
-fn with_x_and_y(scene: fn()) {
-  files: List<(Str, [u8])> = [
-    ("config.json", config_json.replace(`"hold_seconds": 9`, `"hold_seconds": 90`)),
-    ("routes", x_and_y),
-  ]
-  scenarios.run(main, settings: arguments.words().list(), files: files, () => {
-    sign_in("operator")
-    scene()
-  })
-}
-
-fn expect_at_both(text: Str) { expect receive("a") == text and receive("b") == text }
 
 test "a request is answered by a round at once, and any number more by one round later"
     with scenarios {
-  with_x_and_y(() => {
-    join(["a", "b"], x_and_y)
+  with_daemon(x_and_y, () => {
+    join(["a", "b"])
     _ = send("a", "ANNOUNCE x 1 {u} 90000\n")
     n = originate("ANNOUNCE {s}")
     _ = originate("ANNOUNCE {t}")
@@ -1061,16 +898,13 @@ test "a request is answered by a round at once, and any number more by one round
   })
 }
 
-// Waits until the date is so many milliseconds.
-fn wait_until(date: Int) { wait((date - checkpoint().at) * 1ms) }
-
 type Hundredths = Int where 0 <= it < 100
 
 test "a round that waits is 5 to 6 seconds after the last, even if that was empty" (
   start_after: Hundredths,
 ) with scenarios {
-  with_x_and_y(() => {
-    join(["a", "b"], x_and_y)
+  with_daemon(x_and_y, () => {
+    join(["a", "b"])
     wait(start_after * 10ms)
     began = checkpoint().at
     expect send("a", "SOLICIT m 1\n") == ""
@@ -1087,8 +921,8 @@ test "a round that waits is 5 to 6 seconds after the last, even if that was empt
 
 test "a request for another originator goes to the next hop alone, or is dropped for good"
     with scenarios {
-  with_x_and_y(() => {
-    join(["a", "b", "c"], x_and_y)
+  with_daemon(x_and_y, () => {
+    join(["a", "b", "c"])
     expect send("b", "SOLICIT x 2\n") == ""
     expect receive("a") == "SOLICIT x 1\n"
 
@@ -1108,15 +942,15 @@ test "a request for another originator goes to the next hop alone, or is dropped
 }
 
 test "a request that's dropped doesn't give away a secret" with scenarios {
-  with_x_and_y(() => {
-    join(["b"], x_and_y)
+  with_daemon(x_and_y, () => {
+    join(["b"])
     _ = send("b", "SOLICIT secret-of-a-and-m 9\n")
     expect drops() == ["1 b no_route SOLICIT (secret) 9"]
   })
 }
 
 test "each session with a next hop begins with its updates, and then its requests" with scenarios {
-  with_x_and_y(() => {
+  with_daemon(x_and_y, () => {
     expect send("a", hello("a")) == "WELCOME m\nSOLICIT x 64\nSOLICIT y 64\n"
     expect send("b", hello("b")) == "WELCOME m\n"
     n = originate("WITHDRAW {s}")
@@ -1138,8 +972,8 @@ test "a peer that we dial is asked too, in the order of ROUTES, and not about us
 }
 
 test "an operator's request goes to the next hop, or is refused and isn't a drop" with scenarios {
-  with_x_and_y(() => {
-    join(["a", "b"], x_and_y)
+  with_daemon(x_and_y, () => {
+    join(["a", "b"])
     expect ask("SOLICIT y") == "OK\n"
     expect receive("a") == "SOLICIT y 64\n" and receive("b") == ""
     expect ask("SOLICIT w") == "ERR no_route\n"
@@ -1148,7 +982,7 @@ test "an operator's request goes to the next hop, or is refused and isn't a drop
     close("a")
     expect ask("SOLICIT y") == "ERR peer_down\n"
     expect ask("DROPS") == "OK 0\n"
-    join(["a"], x_and_y)
+    join(["a"])
   })
 }
 
@@ -1166,8 +1000,8 @@ fn listen_until(date: Int) -> Text {
 
 test "an operator's round repeats a withdrawal for one hold time, and puts off the next refresh"
     with scenarios {
-  with_x_and_y(() => {
-    join(["a"], x_and_y)
+  with_daemon(x_and_y, () => {
+    join(["a"])
     began = checkpoint().at
     n = originate("ANNOUNCE {s}")
     _ = originate("WITHDRAW {t}")
@@ -1183,7 +1017,7 @@ test "an operator's round repeats a withdrawal for one hold time, and puts off t
 
 test "peers and operators who ask at the same time get one round, and then one more"
     with scenarios {
-  with_x_and_y(() => {
+  with_daemon(x_and_y, () => {
     sign_in("other operator")
     n = originate("WITHDRAW {s}")
     for peer in ["a", "b", "c"] { _ = send(peer, hello(peer)) }
@@ -1203,8 +1037,8 @@ test "peers and operators who ask at the same time get one round, and then one m
 }
 
 test "a reload at once asks each originator that has a new next hop, if that's up" with scenarios {
-  with_x_and_y(() => {
-    join(["a", "b"], x_and_y)
+  with_daemon(x_and_y, () => {
+    join(["a", "b"])
     reload_config([("routes", "z b\ny a\nx b\n")])
     expect receive("b") == "SOLICIT x 64\nSOLICIT z 64\n" and receive("a") == ""
 
@@ -1222,8 +1056,8 @@ test "a reload at once asks each originator that has a new next hop, if that's u
 }
 
 test "a request follows the routes that were loaded last" with scenarios {
-  with_x_and_y(() => {
-    join(["a", "b", "c"], x_and_y)
+  with_daemon(x_and_y, () => {
+    join(["a", "b", "c"])
     reload_routes("x b\n")
     expect send("c", "SOLICIT x 9\n") == ""
     expect receive("b") == "SOLICIT x 64\nSOLICIT x 8\n" and receive("a") == ""
@@ -1232,8 +1066,8 @@ test "a request follows the routes that were loaded last" with scenarios {
 
 test "a round is saved before anyone hears of it, and a restart forgets its sources"
     with scenarios {
-  with_x_and_y(() => {
-    join(["b"], x_and_y)
+  with_daemon(x_and_y, () => {
+    join(["b"])
     n = originate("ANNOUNCE {s}")
     _ = originate("WITHDRAW {t}")
     _ = receive("b")
@@ -1245,7 +1079,7 @@ test "a round is saved before anyone hears of it, and a restart forgets its sour
     set_disk_fault(:ok)
     move_clock(-24h)
     restart(["b"])
-    join(["b"], x_and_y)
+    join(["b"])
     expect send("b", "SOLICIT m 1\n") == ""
     expect originate("ANNOUNCE {u}") == n + 4
   })
@@ -1254,8 +1088,8 @@ test "a round is saved before anyone hears of it, and a restart forgets its sour
 // ## Clearing an originator's sources
 
 test "CLEAR forgets one originator's sources here, tells nobody, and isn't a ban" with scenarios {
-  with_x_and_y(() => {
-    join(["a", "b"], x_and_y)
+  with_daemon(x_and_y, () => {
+    join(["a", "b"])
     script = "ANNOUNCE x 1 {s} 3600000\nANNOUNCE x 2 {t} 3600000\nANNOUNCE y 1 {s} 3600000\n"
     expect send("a", script) == "" and receive("b") == script
     n = originate("ANNOUNCE {u}")
@@ -1284,8 +1118,8 @@ test "CLEAR forgets one originator's sources here, tells nobody, and isn't a ban
 
 test "CLEAR doesn't count an expired source, and a later peer isn't told of a cleared one"
     with scenarios {
-  with_x_and_y(() => {
-    join(["a"], x_and_y)
+  with_daemon(x_and_y, () => {
+    join(["a"])
     _ = send("a", "ANNOUNCE x 1 {s} 3600000\nANNOUNCE x 2 {t} 100\nANNOUNCE y 1 {u} 3600000\n")
     wait(1s)
     expect ask("CLEAR x") == "OK 1\n"
@@ -1351,8 +1185,8 @@ fn relay(sender: Str, text: Str, size: Size, time: Duration) -> Text {
 test "with saves of half a second, 100,000 updates are saved and forwarded within 8 seconds"
     with scenarios {
   set_time_limit(120s)
-  with_x_and_y(() => {
-    join(["a", "b"], x_and_y)
+  with_daemon(x_and_y, () => {
+    join(["a", "b"])
     set_disk_fault(:slow(500ms))
     script = List.filled_by(100_000, i => "ANNOUNCE x {i + 1} {nth_source(i)} 90000\n").join("")
       + "WITHDRAW x 100001 {nth_source(0)}\n"
@@ -1362,7 +1196,7 @@ test "with saves of half a second, 100,000 updates are saved and forwarded withi
 
     set_disk_fault(:ok)
     restart(["a", "b"])
-    join(["a"], x_and_y)
+    join(["a"])
     late = "ANNOUNCE x 100001 {nth_source(0)} 90000"
     _ = send("a", "{late}\n")
     expect drops() == ["1 a stale {late}"]
@@ -1378,7 +1212,7 @@ test "a slow disk delays any burst by at least one save, and at most two" (
   is_local: Bool,
 ) with scenarios {
   set_time_limit(120s)
-  with_x_and_y(() => {
+  with_daemon(x_and_y, () => {
     first = originate("WITHDRAW {s}") + 1
     for peer in ["a", "b"] { _ = send(peer, hello(peer)) }
     commands = List.filled_by(size * 1000, i => "ANNOUNCE {nth_source(i)}\n").join("")
@@ -1422,7 +1256,7 @@ test "operators who ask at the same time each get whole answers, in the order of
   scripts: [[Ask; 5]; 3],
 ) with scenarios {
   set_time_limit(120s)
-  with_x_and_y(() => {
+  with_daemon(x_and_y, () => {
     for i in 0..3 { sign_in("operator {i}") }
     heard = tasks.map_index(3, i => {
       commands = List.filled_by(5, at => match scripts[i][at] {
@@ -1464,8 +1298,8 @@ test "operators who ask at the same time each get whole answers, in the order of
 // ## Addresses
 
 test "an address that can't be a group or a host is refused, whoever sends it" with scenarios {
-  with_x_and_y(() => {
-    join(["a", "b"], x_and_y)
+  with_daemon(x_and_y, () => {
+    join(["a", "b"])
     source = each(
       "2001:db8::1 2002:e000:1::1",
       "2001:db8::1 64:ff9b::ef01:101",
@@ -1484,7 +1318,7 @@ test "an address that can't be a group or a host is refused, whoever sends it" w
 }
 
 test "any other address may be a host" with scenarios {
-  with_x_and_y(() => {
+  with_daemon(x_and_y, () => {
     n = originate("ANNOUNCE 2002:e000:1::1 ff3e::1")
     _ = originate("ANNOUNCE 127.0.0.1 224.0.0.1")
     _ = originate("ANNOUNCE 10.0.0.1 239.255.255.255")
