@@ -5,18 +5,9 @@ import server/scenarios {
   run_command, send_sigterm, set_disk_fault, start, wait, write_bytes, write_bytes_until,
 }
 import ./scenes/helpers {
-  Setup, Tenths, arguments, ask, catch_up, config_json, drops, expect_at_both, expect_greeting,
-  hello, join, originate, receive, reload_routes, restart, send, sign_in, sources, wait_until,
-  with_daemon, x_and_y,
-}
-
-// The line that announces the host 10.0.0.1, or another, at the originator "far".
-fn announce(sequence: Int, host: Int = 1, hold: Int = 90_000) -> Text {
-  "ANNOUNCE far {sequence} 10.0.0.{host} 239.1.1.1 {hold}\n"
-}
-
-fn withdraw(sequence: Int, host: Int = 1) -> Text {
-  "WITHDRAW far {sequence} 10.0.0.{host} 239.1.1.1\n"
+  Setup, Tenths, announce, arguments, ask, catch_up, config_json, drops, expect_at_both,
+  expect_greeting, hello, join, nth_source, originate, receive, reload_routes, restart, s, send,
+  sign_in, sources, wait_until, with_daemon, t, u, withdraw, x_and_y,
 }
 
 test "an operator lists the routes, however the commands are split" with scenarios {
@@ -83,7 +74,7 @@ test "an announcement that's too long ends its session, and is listed as a drop"
   with_daemon(() => {
     join(["a"])
     expect send("a", announce(1).pad_start(512)) == ""
-    reply = write_bytes("a", announce(2, host: 2).pad_start(513), 1s)
+    reply = write_bytes("a", announce(2, t).pad_start(513), 1s)
     expect reply.bytes() == "ERR line_too_long\n" and reply.is_closed()
     expect sources() == ["far 10.0.0.1 239.1.1.1 1 a"]
     expect drops() == ["1 a malformed (a line that was too long)"]
@@ -116,9 +107,9 @@ test "a shutdown doesn't wait for an idle operator" with scenarios {
 test "the next hop's updates are cached, and forwarded once to the other peers" with scenarios {
   with_daemon(() => {
     join(["a", "b", "c"])
-    expect send("a", announce(1) + announce(1) + announce(2, host: 2)) == ""
-    expect send("b", announce(3, host: 3)) == announce(1) + announce(2, host: 2)
-    expect receive("c") == announce(1) + announce(2, host: 2)
+    expect send("a", announce(1) + announce(1) + announce(2, t)) == ""
+    expect send("b", announce(3, u)) == announce(1) + announce(2, t)
+    expect receive("c") == announce(1) + announce(2, t)
     expect sources() == ["far 10.0.0.1 239.1.1.1 1 a", "far 10.0.0.2 239.1.1.1 2 a"]
 
     expect send("a", withdraw(5) + announce(4) + announce(5)) == ""
@@ -130,11 +121,11 @@ test "the next hop's updates are cached, and forwarded once to the other peers" 
 test "a source that isn't refreshed is gone, whatever the date does" with scenarios {
   with_daemon(() => {
     join(["a"])
-    _ = send("a", announce(1, hold: 5000) + announce(2, host: 2, hold: 5000))
+    _ = send("a", announce(1, hold: 5000) + announce(2, t, hold: 5000))
     move_clock(each(-1h, 1h))
     wait(4s)
     expect sources().size == 2
-    _ = send("a", announce(3, host: 2, hold: 5000))
+    _ = send("a", announce(3, t, hold: 5000))
     wait(1s)
     expect sources() == ["far 10.0.0.2 239.1.1.1 3 a"]
   })
@@ -160,8 +151,8 @@ test "a reload changes which peer is believed" with scenarios {
     join(["a", "b"])
     reload_routes("far b\n")
     expect send("a", announce(1)) == ""
-    expect send("b", announce(2, host: 2)) == "SOLICIT far 64\n"
-    expect receive("a") == announce(2, host: 2)
+    expect send("b", announce(2, t)) == "SOLICIT far 64\n"
+    expect receive("a") == announce(2, t)
     expect sources() == ["far 10.0.0.2 239.1.1.1 2 b"]
   })
 }
@@ -183,7 +174,7 @@ test "an operator can see why each update was dropped" with scenarios {
     join(["a", "b"])
     _ = send("b", announce(1))
     _ = send("a", announce(2) + announce(2) + announce(1) + withdraw(3) + announce(3))
-    _ = send("a", announce(4).replace("far", "lost") + announce(4).replace("far", "m"))
+    _ = send("a", announce(4, s, "lost") + announce(4, s, "m"))
     _ = send("a", "ANNOUNCE far soon\n")
     expect drops() == [
       "1 b wrong_peer ANNOUNCE far 1 10.0.0.1 239.1.1.1 90000",
@@ -362,7 +353,7 @@ test "operators can't take all the room" with scenarios {
 test "operators who leave without reading their answers don't keep a peer out" with scenarios {
   with_daemon(() => {
     join(["a"])
-    _ = send("a", List.filled_by(100, i => announce(i + 1, host: i)).join(""))
+    _ = send("a", List.filled_by(100, i => announce(i + 1, nth_source(i))).join(""))
 
     // That's more answers than a socket holds, and then a line that ends the session.
     script = "LOGIN the-operators-secret\n" + "SOURCES\n".repeat(20) + "x".repeat(600)
@@ -382,7 +373,7 @@ test "a peer that leaves its sessions unread doesn't keep another peer out" with
     name = "x".repeat(63)
     reload_routes("{name} a\n")
     join(["a"])
-    withdrawals = List.filled_by(750, i => "WITHDRAW {name} 1 10.0.{i >> 8}.{i & 255} 239.1.1.1\n")
+    withdrawals = List.filled_by(750, i => withdraw(1, nth_source(i), name))
     _ = send("a", withdrawals.join(""))
 
     for i in 0..700 {
@@ -397,7 +388,7 @@ test "a peer that leaves its sessions unread doesn't keep another peer out" with
 test "an operator who doesn't read holds up only its own commands" with scenarios {
   with_daemon(() => {
     join(["a"])
-    _ = send("a", List.filled_by(100, i => announce(i + 1, host: i)).join(""))
+    _ = send("a", List.filled_by(100, i => announce(i + 1, nth_source(i))).join(""))
     sign_in("slow")
 
     // That's over 1 MB of answers, and then a command whose effect others can see.
@@ -424,16 +415,16 @@ test "a peer that connects late is told what it missed, and an announcement only
     with scenarios {
   with_daemon(() => {
     join(["a"])
-    _ = send("a", announce(1) + withdraw(2, host: 2))
+    _ = send("a", announce(1) + withdraw(2, t))
     wait(5s)
 
     [announced, withdrawn] = catch_up("b", "b").lines()[..] else panic("not 2 lines")
-    expect "{withdrawn}\n" == withdraw(2, host: 2)
+    expect "{withdrawn}\n" == withdraw(2, t)
     expect announced.strip_prefix("ANNOUNCE far 1 10.0.0.1 239.1.1.1 ")?.to_int() is some(hold)
       and 84_000 < hold <= 85_000
 
     close("b")
-    expect catch_up("b", "b") == withdraw(2, host: 2)
+    expect catch_up("b", "b") == withdraw(2, t)
   })
 }
 
@@ -441,7 +432,7 @@ test "each new session begins with the cached withdrawals, apart from the peer's
     with scenarios {
   with_daemon(() => {
     join(["a", "b"])
-    script = announce(1) + announce(2, host: 2) + withdraw(3)
+    script = announce(1) + announce(2, t) + withdraw(3)
     _ = send("a", script)
     expect receive("b") == script
 
@@ -458,14 +449,14 @@ test "withdrawals are sent again in order with what was missed, which is only se
     _ = send("a", withdraw(4))
     expect receive("b") == withdraw(4)
     close("b")
-    _ = send("a", announce(5, host: 2) + withdraw(6, host: 3))
+    _ = send("a", announce(5, t) + withdraw(6, u))
     wait(5s)
 
     told = catch_up("b", "b's second")
     hold = told.lines().get(1)?.words().last()?.to_int() else 0
-    expect told == withdraw(4) + announce(5, host: 2, hold: hold) + withdraw(6, host: 3)
+    expect told == withdraw(4) + announce(5, t, hold: hold) + withdraw(6, u)
     expect 84_000 < hold <= 85_000
-    expect catch_up("b", "b's third") == withdraw(4) + withdraw(6, host: 3)
+    expect catch_up("b", "b's third") == withdraw(4) + withdraw(6, u)
   })
 }
 
@@ -501,14 +492,19 @@ test "however a session ends, the next repeats every withdrawal and no announcem
 ) with scenarios {
   set_time_limit(120s)
   with_daemon(() => {
-    own = "WITHDRAW m {originate("WITHDRAW 10.9.0.1 239.1.1.1")} 10.9.0.1 239.1.1.1\n"
+    own = withdraw(originate("WITHDRAW 10.9.0.1 239.1.1.1"), "10.9.0.1 239.1.1.1", "m")
     var standing = List<(Host, Text)>(), sequence = 0
     expect catch_up("b", "b 0") == own
     for at, round in rounds {
       expect catch_up("a", "a {at}") == own
       for (host, is_withdrawal) in round.changes {
         sequence += 1
-        line = if is_withdrawal { withdraw(sequence, host) } else { announce(sequence, host) }
+        line = if is_withdrawal {
+          withdraw(sequence, nth_source(host))
+        } else {
+          announce(sequence, nth_source(host))
+        }
+
         _ = send("a {at}", line)
         standing.retain(((other, _)) => other != host)
         if is_withdrawal { standing.push((host, line)) }
@@ -538,9 +534,9 @@ test "a withdrawal that anyone has heard of outlasts any failure" with scenarios
 
     restart(["a", "b"])
     join(["a", "b"])
-    _ = send("a", announce(4) + announce(5) + announce(6, host: 2))
+    _ = send("a", announce(4) + announce(5) + announce(6, t))
     if heard.contains("WITHDRAW") {
-      expect receive("b") == announce(6, host: 2)
+      expect receive("b") == announce(6, t)
       expect sources() == ["far 10.0.0.2 239.1.1.1 6 a"]
     }
   })
@@ -635,11 +631,11 @@ test "no peer or operator hears of an update while it's being saved" with scenar
 test "each originator's own number outlasts a restart" with scenarios {
   with_daemon(() => {
     join(["a"])
-    _ = send("a", withdraw(9) + withdraw(5).replace("far", "a"))
+    _ = send("a", withdraw(9) + withdraw(5, s, "a"))
     restart(["a"])
     restart([])
     join(["a"])
-    _ = send("a", announce(9) + (announce(5) + announce(6, host: 2)).replace("far", "a"))
+    _ = send("a", announce(9) + announce(5, s, "a") + announce(6, t, "a"))
     expect sources() == ["a 10.0.0.2 239.1.1.1 6 a"]
   })
 }
@@ -679,7 +675,7 @@ test "a failed save is tried again after five seconds" with scenarios {
 test "an update that's cut off by the end of its session is ignored" with scenarios {
   with_daemon(() => {
     join(["a"])
-    _ = send("a", announce(1) + announce(2, host: 2).trim_suffix("0\n"))
+    _ = send("a", announce(1) + announce(2, t).trim_suffix("0\n"))
     close("a")
     expect ask("PEERS").contains("a down")
     expect sources() == ["far 10.0.0.1 239.1.1.1 1 a"]
@@ -697,7 +693,7 @@ test "a number that's far too high is dropped, and doesn't silence its originato
 
     restart(["a", "b"])
     join(["a"])
-    _ = send("a", announce(2, host: 2))
+    _ = send("a", announce(2, t))
     expect sources() == ["far 10.0.0.2 239.1.1.1 2 a"]
   })
 }
@@ -715,8 +711,8 @@ test "a number may be just a day above the date, or above the highest that was a
 
     restart(["a"], ["DATE={some_date - 365 * day_micros}"])
     join(["a"])
-    _ = send("a", announce(1_800_172_800_000_001, 2) + announce(1_800_086_400_000_001, 2))
-    expect drops() == ["1 a too_high {announce(1_800_172_800_000_001, 2).trim()}"]
+    _ = send("a", announce(1_800_172_800_000_001, t) + announce(1_800_086_400_000_001, t))
+    expect drops() == ["1 a too_high {announce(1_800_172_800_000_001, t).trim()}"]
     expect sources() == ["far 10.0.0.2 239.1.1.1 1800086400000001 a"]
     expect ask("DROPS").contains(" 2026-01-15T08:00:00")
   })
@@ -747,7 +743,12 @@ test "whatever the date does, numbers that are too high are dropped as if they h
         }
         :update(from_date, days, nudge, is_withdrawal) => {
           sequence = max((if from_date { date } else { highest }) + days * day_micros + nudge, 1)
-          line = if is_withdrawal { withdraw(sequence, host) } else { announce(sequence, host) }
+          line = if is_withdrawal {
+            withdraw(sequence, nth_source(host))
+          } else {
+            announce(sequence, nth_source(host))
+          }
+
           _ = send("a", line)
           is_too_high = sequence > max(date, highest) + day_micros
           if is_too_high or sequence <= floor {
@@ -827,7 +828,7 @@ test "wherever a peer puts a secret in a line, it isn't listed" (
       line[..at] + secret + line[at..]
     })
 
-    _ = send("b", lines.join("") + announce(1).replace("far", secret))
+    _ = send("b", lines.join("") + announce(1, s, secret))
     listing = ask("DROPS")
     expect listing.starts_with("OK 4\n") and not listing.contains(secrets[index])
   })
@@ -863,34 +864,30 @@ test "a complaint about the config doesn't quote a secret" with scenarios {
 
 // ## Requests and rounds
 
-const s = "10.0.0.1 239.1.1.1"
-const t = "10.0.0.2 239.1.1.1"
-const u = "10.0.0.3 239.1.1.1"
-
 test "a request is answered by a round at once, and any number more by one round later"
     with scenarios {
   with_daemon(x_and_y, () => {
     join(["a", "b"])
-    _ = send("a", "ANNOUNCE x 1 {u} 90000\n")
+    _ = send("a", announce(1, u, "x"))
     n = originate("ANNOUNCE {s}")
     _ = originate("ANNOUNCE {t}")
     _ = originate("WITHDRAW {t}")
     _ = receive("a") + receive("b")
 
     began = checkpoint().at
-    round = "WITHDRAW m {n + 3} {t}\nANNOUNCE m {n + 4} {s} 90000\n"
+    round = withdraw(n + 3, t, "m") + announce(n + 4, s, "m")
     expect send("b", "SOLICIT m 1\n") == round and receive("a") == round
 
     wait_until(began + 1000)
     expect send("a", "SOLICIT m 64\n".repeat(1000)) == ""
     wait_until(began + 2000)
     expect originate("WITHDRAW {s}") == n + 5
-    expect_at_both("WITHDRAW m {n + 5} {s}\n")
+    expect_at_both(withdraw(n + 5, s, "m"))
 
     wait_until(began + 4600)
     expect_at_both("")
     wait_until(began + 5600)
-    expect_at_both("WITHDRAW m {n + 6} {s}\nWITHDRAW m {n + 7} {t}\n")
+    expect_at_both(withdraw(n + 6, s, "m") + withdraw(n + 7, t, "m"))
 
     wait(15s)
     expect_at_both("")
@@ -909,13 +906,13 @@ test "a round that waits is 5 to 6 seconds after the last, even if that was empt
     began = checkpoint().at
     expect send("a", "SOLICIT m 1\n") == ""
     n = originate("ANNOUNCE {s}")
-    expect send("b", "SOLICIT m 1\n") == "ANNOUNCE m {n} {s} 90000\n"
+    expect send("b", "SOLICIT m 1\n") == announce(n, s, "m")
 
     // It doesn't wait for a regular tick, which would leave it no time to be sent.
     wait_until(began + 4850)
     expect receive("b") == ""
     wait_until(began + 5150)
-    expect receive("b") == "ANNOUNCE m {n + 1} {s} 90000\n"
+    expect receive("b") == announce(n + 1, s, "m")
   })
 }
 
@@ -956,7 +953,7 @@ test "each session with a next hop begins with its updates, and then its request
     n = originate("WITHDRAW {s}")
     expect send("a again", hello("a"))
       == "WELCOME m\nWITHDRAW m {n} {s}\nSOLICIT x 64\nSOLICIT y 64\n"
-    expect receive("b") == "WITHDRAW m {n} {s}\n"
+    expect receive("b") == withdraw(n, s, "m")
   })
 }
 
@@ -1005,13 +1002,13 @@ test "an operator's round repeats a withdrawal for one hold time, and puts off t
     began = checkpoint().at
     n = originate("ANNOUNCE {s}")
     _ = originate("WITHDRAW {t}")
-    expect listen_until(began + 80_000).ends_with("ANNOUNCE m {n + 3} {s} 90000\n")
+    expect listen_until(began + 80_000).ends_with(announce(n + 3, s, "m"))
     expect ask("SOLICIT m") == "OK\n"
-    expect listen_until(began + 100_000) == "WITHDRAW m {n + 4} {t}\nANNOUNCE m {n + 5} {s} 90000\n"
+    expect listen_until(began + 100_000) == withdraw(n + 4, t, "m") + announce(n + 5, s, "m")
 
     expect ask("SOLICIT m") == "OK\n"
-    expect listen_until(began + 128_000) == "ANNOUNCE m {n + 6} {s} 90000\n"
-    expect listen_until(began + 131_000) == "ANNOUNCE m {n + 7} {s} 90000\n"
+    expect listen_until(began + 128_000) == announce(n + 6, s, "m")
+    expect listen_until(began + 131_000) == announce(n + 7, s, "m")
   })
 }
 
@@ -1029,10 +1026,10 @@ test "peers and operators who ask at the same time get one round, and then one m
     ]
     answers = simulate(only: [], () => tasks.map(askers, ((asker, line)) => send(asker, line)))
 
-    first = "WITHDRAW m {n + 1} {s}\n"
+    first = withdraw(n + 1, s, "m")
     expect answers == [first, first, "OK\n", "OK\n"] and receive("c") == first
     wait(15s)
-    expect receive("c") == "WITHDRAW m {n + 2} {s}\n"
+    expect receive("c") == withdraw(n + 2, s, "m")
   })
 }
 
@@ -1074,7 +1071,7 @@ test "a round is saved before anyone hears of it, and a restart forgets its sour
     set_disk_fault(:slow(1500ms))
     expect send("b", "SOLICIT m 1\n") == ""
     wait(1500ms)
-    expect receive("b") == "WITHDRAW m {n + 2} {t}\nANNOUNCE m {n + 3} {s} 90000\n"
+    expect receive("b") == withdraw(n + 2, t, "m") + announce(n + 3, s, "m")
 
     set_disk_fault(:ok)
     move_clock(-24h)
@@ -1090,16 +1087,18 @@ test "a round is saved before anyone hears of it, and a restart forgets its sour
 test "CLEAR forgets one originator's sources here, tells nobody, and isn't a ban" with scenarios {
   with_daemon(x_and_y, () => {
     join(["a", "b"])
-    script = "ANNOUNCE x 1 {s} 3600000\nANNOUNCE x 2 {t} 3600000\nANNOUNCE y 1 {s} 3600000\n"
+    script = announce(1, s, "x", hold: 3_600_000)
+      + announce(2, t, "x", hold: 3_600_000)
+      + announce(1, s, "y", hold: 3_600_000)
     expect send("a", script) == "" and receive("b") == script
     n = originate("ANNOUNCE {u}")
-    expect_at_both("ANNOUNCE m {n} {u} 90000\n")
+    expect_at_both(announce(n, u, "m"))
     expect ask("CLEAR x") == "OK 2\n"
     expect sources() == ["m {u} {n} m", "y {s} 1 a"]
     expect_at_both("")
     expect ask("DROPS") == "OK 0\n" and ask("CLEAR x") == "OK 0\n"
 
-    refresh = "ANNOUNCE x 3 {s} 3600000\n"
+    refresh = announce(3, s, "x", hold: 3_600_000)
     expect send("a", refresh) == "" and receive("b") == refresh
     all_three = ["m {u} {n} m", "x {s} 3 a", "y {s} 1 a"]
     expect sources() == all_three
@@ -1120,7 +1119,12 @@ test "CLEAR doesn't count an expired source, and a later peer isn't told of a cl
     with scenarios {
   with_daemon(x_and_y, () => {
     join(["a"])
-    _ = send("a", "ANNOUNCE x 1 {s} 3600000\nANNOUNCE x 2 {t} 100\nANNOUNCE y 1 {u} 3600000\n")
+    _ = send(
+      "a",
+      announce(1, s, "x", hold: 3_600_000)
+        + announce(2, t, "x", hold: 100)
+        + announce(1, u, "y", hold: 3_600_000),
+    )
     wait(1s)
     expect ask("CLEAR x") == "OK 1\n"
     expect send("b", hello("b")).lines()[..] is ["WELCOME m", told]
@@ -1132,14 +1136,14 @@ test "after CLEAR, nothing is restored or forwarded twice, and no withdrawal is 
     with scenarios {
   with_daemon(() => {
     join(["a", "b"])
-    script = announce(1) + withdraw(2) + announce(3, host: 2) + announce(5, host: 3)
+    script = announce(1) + withdraw(2) + announce(3, t) + announce(5, u)
     expect send("a", script) == "" and receive("b") == script
     expect ask("CLEAR far") == "OK 2\n"
     wait(2s)
 
-    expect send("a", script + withdraw(4, host: 2)) == ""
-    expect receive("b") == withdraw(4, host: 2) and sources().is_empty()
-    expect catch_up("b", "b's second") == withdraw(2) + withdraw(4, host: 2)
+    expect send("a", script + withdraw(4, t)) == ""
+    expect receive("b") == withdraw(4, t) and sources().is_empty()
+    expect catch_up("b", "b's second") == withdraw(2) + withdraw(4, t)
 
     restart(["a", "b"])
     join(["a"])
@@ -1152,8 +1156,8 @@ test "operators who clear while a peer announces count each source once" with sc
   with_daemon(() => {
     join(["a", "b"])
     sign_in("other operator")
-    first = announce(1) + announce(2, host: 2)
-    second = announce(3, host: 3) + announce(4, host: 4)
+    first = announce(1) + announce(2, t)
+    second = announce(3, u) + announce(4, nth_source(4))
     _ = send("a", first)
     senders: List<(Str, Str)> = [
       ("operator", "CLEAR far\n"),
@@ -1170,9 +1174,6 @@ test "operators who clear while a peer announces count each source once" with sc
 
 // ## Slow disks
 
-// A different source for each number.
-fn nth_source(i: Int) -> Text { "10.{i >> 16}.{(i >> 8) & 255}.{i & 255} 239.1.1.1" }
-
 // Sends the text, and returns what b is sent until it has so many bytes, or the time is up.
 fn relay(sender: Str, text: Str, size: Size, time: Duration) -> Text {
   (_, heard) = tasks.all(
@@ -1188,8 +1189,8 @@ test "with saves of half a second, 100,000 updates are saved and forwarded withi
   with_daemon(x_and_y, () => {
     join(["a", "b"])
     set_disk_fault(:slow(500ms))
-    script = List.filled_by(100_000, i => "ANNOUNCE x {i + 1} {nth_source(i)} 90000\n").join("")
-      + "WITHDRAW x 100001 {nth_source(0)}\n"
+    script = List.filled_by(100_000, i => announce(i + 1, nth_source(i), "x")).join("")
+      + withdraw(100_001, nth_source(0), "x")
     heard = relay("a", script, script.size, 8s)
     expect heard.size == script.size
     expect heard == script
@@ -1197,9 +1198,9 @@ test "with saves of half a second, 100,000 updates are saved and forwarded withi
     set_disk_fault(:ok)
     restart(["a", "b"])
     join(["a"])
-    late = "ANNOUNCE x 100001 {nth_source(0)} 90000"
-    _ = send("a", "{late}\n")
-    expect drops() == ["1 a stale {late}"]
+    late = announce(100_001, nth_source(0), "x")
+    _ = send("a", late)
+    expect drops() == ["1 a stale {late.trim()}"]
   })
 }
 
@@ -1217,9 +1218,8 @@ test "a slow disk delays any burst by at least one save, and at most two" (
     for peer in ["a", "b"] { _ = send(peer, hello(peer)) }
     commands = List.filled_by(size * 1000, i => "ANNOUNCE {nth_source(i)}\n").join("")
     originator = if is_local { "m" } else { "x" }
-    lines = List
-      .filled_by(size * 1000, i => "ANNOUNCE {originator} {first + i} {nth_source(i)} 90000\n")
-      .join("")
+    lines =
+      List.filled_by(size * 1000, i => announce(first + i, nth_source(i), originator)).join("")
 
     save_time = tenths * 100ms
     set_disk_fault(:slow(save_time))
@@ -1238,13 +1238,13 @@ test "an update that arrives during a save waits for the next, and so does a lis
     set_disk_fault(:slow(1500ms))
     began = checkpoint().at
     _ = send("a", announce(1))
-    _ = send("a", announce(2, host: 2))
+    _ = send("a", announce(2, t))
     expect ask("SOURCES") == ""
 
     wait_until(began + 2400)
     expect receive("b") == announce(1) and receive("operator") == ""
     wait_until(began + 3100)
-    expect receive("b") == announce(2, host: 2) and receive("operator").starts_with("OK 2\n")
+    expect receive("b") == announce(2, t) and receive("operator").starts_with("OK 2\n")
   })
 }
 
@@ -1310,7 +1310,7 @@ test "an address that can't be a group or a host is refused, whoever sends it" w
       "ff3e::2 ff3e::1",
     )
     expect ask("ANNOUNCE {source}\nWITHDRAW {source}") == "ERR bad_command\n".repeat(2)
-    expect send("a", "ANNOUNCE x 1 {source} 90000\nWITHDRAW x 2 {source}\n") == ""
+    expect send("a", announce(1, source, "x") + withdraw(2, source, "x")) == ""
     expect drops()
       == ["1 a malformed ANNOUNCE x 1 {source} 90000", "2 a malformed WITHDRAW x 2 {source}"]
     expect receive("b") == "" and sources().is_empty()

@@ -167,3 +167,25 @@ pub fn expect_greeting() {
 }
 
 pub fn expect_at_both(text: Str) { expect receive("a") == text and receive("b") == text }
+
+// ## Updates
+
+pub const s = "10.0.0.1 239.1.1.1"
+pub const t = "10.0.0.2 239.1.1.1"
+pub const u = "10.0.0.3 239.1.1.1"
+
+// A different source for each number. Those for 1, 2 and 3 are s, t and u.
+pub fn nth_source(i: Int) -> Text { "10.{i >> 16}.{(i >> 8) & 255}.{i & 255} 239.1.1.1" }
+
+pub fn announce(
+  sequence: Int,
+  source: Str = s,
+  originator: Str = "far",
+  hold: Int = 90_000,
+) -> Text {
+  "ANNOUNCE {originator} {sequence} {source} {hold}\n"
+}
+
+pub fn withdraw(sequence: Int, source: Str = s, originator: Str = "far") -> Text {
+  "WITHDRAW {originator} {sequence} {source}\n"
+}
