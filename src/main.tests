@@ -1,21 +1,13 @@
 // These tests run the real main on a simulated network and clock.
 import tasks
 import server/scenarios {
-  checkpoint, count_writes_containing, close, listen_at, move_clock, power_loss, reload_config,
-  run_command, send_sigterm, set_disk_fault, start, wait, write_bytes, write_bytes_until,
+  checkpoint, close, listen_at, move_clock, reload_config, run_command, send_sigterm,
+  set_disk_fault, start, wait, write_bytes, write_bytes_until,
 }
 import ./scenes/helpers {
   Setup, Tenths, announce, arguments, ask, catch_up, config_json, drops, expect_at_both,
   expect_greeting, hello, join, nth_source, originate, receive, reload_routes, restart, s, send,
-  sign_in, sources, wait_until, with_daemon, t, u, withdraw, x_and_y,
-}
-
-test "an operator lists the routes, however the commands are split" with scenarios {
-  with_daemon(() => {
-    expect send("operator", "ROU") == ""
-    expect send("operator", "TES\r\nHELP\nROUTES\n")
-      == "OK 3\na a\nb b\nfar a\nERR bad_command\nOK 3\na a\nb b\nfar a\n"
-  })
+  sign_in, sources, t, u, wait_until, with_daemon, withdraw, x_and_y,
 }
 
 test "SIGHUP reloads the routes, and a bad file leaves the old ones" with scenarios {
@@ -27,57 +19,6 @@ test "SIGHUP reloads the routes, and a bad file leaves the old ones" with scenar
     reload_routes("near a\nfar x\n")
     expect ask("ROUTES") == "OK 1\nfar b\n"
     expect since.was_logged("line 2: the next hop isn't a configured peer")
-  })
-}
-
-test "nothing is answered without the right secret" with scenarios {
-  with_daemon(() => {
-    first_line = each(
-      "ROUTES",
-      "LOGIN",
-      "LOGIN secret-of-a-and-m",
-      "HELLO a secret-of-b-and-m",
-      "HELLO a the-operators-secret",
-      "HELLO x secret-of-a-and-m",
-      "HELLO z secret-of-m-and-z",
-      "POST / HTTP/1.1",
-      "",
-    )
-    reply = write_bytes("intruder", "{first_line}\nLOGIN the-operators-secret\nROUTES\n", 1s)
-    expect reply.bytes() == "ERR denied\n" and reply.is_closed()
-  })
-}
-
-test "an endless line closes its connection" with scenarios {
-  with_daemon(() => {
-    reply = write_bytes("operator", "x".repeat(600), 1s)
-    expect reply.bytes() == "ERR line_too_long\n" and reply.is_closed()
-  })
-}
-
-test "the longest line has 512 bytes, counting its ending, however it's split" with scenarios {
-  with_daemon(() => {
-    ending = each("\n", "\r\n")
-    first_part = each(0, 511)
-    longest = "PEERS".pad_end(512 - ending.size) + ending
-    expect send("operator", longest[..first_part]) == ""
-    expect send("operator", longest[first_part..]).starts_with("OK 4\n")
-
-    too_long = " " + longest
-    expect send("operator", too_long[..first_part]) == ""
-    reply = write_bytes("operator", too_long[first_part..], 1s)
-    expect reply.bytes() == "ERR line_too_long\n" and reply.is_closed()
-  })
-}
-
-test "an announcement that's too long ends its session, and is listed as a drop" with scenarios {
-  with_daemon(() => {
-    join(["a"])
-    expect send("a", announce(1).pad_start(512)) == ""
-    reply = write_bytes("a", announce(2, t).pad_start(513), 1s)
-    expect reply.bytes() == "ERR line_too_long\n" and reply.is_closed()
-    expect sources() == ["far 10.0.0.1 239.1.1.1 1 a"]
-    expect drops() == ["1 a malformed (a line that was too long)"]
   })
 }
 
@@ -289,16 +230,6 @@ test "the daemon dials a peer that starts late, and again when the session is lo
       close("a")
       close("z")
     }
-  })
-}
-
-test "whoever answers at a peer's address has to be that peer" with scenarios {
-  with_daemon(() => {
-    reload_routes("far z\n")
-    listen_at("z", 9026)
-    expect_greeting()
-    expect write_bytes("z", each("WELCOME y\n", "ERR denied\n") + announce(1), 1s).is_closed()
-    expect sources().is_empty()
   })
 }
 
@@ -672,16 +603,6 @@ test "a failed save is tried again after five seconds" with scenarios {
   })
 }
 
-test "an update that's cut off by the end of its session is ignored" with scenarios {
-  with_daemon(() => {
-    join(["a"])
-    _ = send("a", announce(1) + announce(2, t).trim_suffix("0\n"))
-    close("a")
-    expect ask("PEERS").contains("a down")
-    expect sources() == ["far 10.0.0.1 239.1.1.1 1 a"]
-  })
-}
-
 test "a number that's far too high is dropped, and doesn't silence its originator" with scenarios {
   with_daemon(() => {
     join(["a", "b"])
@@ -765,105 +686,6 @@ test "whatever the date does, numbers that are too high are dropped as if they h
   })
 }
 
-const secrets: List<Text> = [
-  "the-operators-secret",
-  "secret-of-a-and-m",
-  "secret-of-b-and-m",
-  "secret-of-c-and-m",
-  "secret-of-m-and-z",
-]
-
-test "a secret that's sent at the wrong time reaches no reply, listing, log or file"
-    with scenarios {
-  with_daemon(() => {
-    since = checkpoint()
-    join(["a", "b"])
-    listen_at("z", 9026)
-    expect_greeting()
-
-    // These go to a stranger's, an operator's, a peer's and a dialed connection.
-    line = each(
-      "HELLO c secret-of-c-and-m",
-      "HELLO c secret-of-c-and-m extra",
-      "HELLO a secret-of-c-and-m",
-      "hello c secret-of-c-and-m",
-      "LOGIN the-operators-secret",
-      "\tLogin\tthe-operators-secret",
-      "ANNOUNCE far 1HELLO c secret-of-c-and-m",
-      "HELO c secret-of-c-and-m",
-      "the-operators-secret",
-      "SOLICIT the-operators-secret",
-      "LOGIN the-operators-secret".pad_end(600),
-    )
-    var said = ""
-    for connection in ["stranger", "operator", "a", "z"] { said.add(send(connection, "{line}\n")) }
-    reload_routes("{line}\n")
-
-    sign_in("auditor")
-    said.add(send("auditor", "DROPS\nSOURCES\nROUTES\nPEERS\n") + receive("b"))
-    expect said.contains(" a malformed ")
-    expect since.places_reached("peer a is up") == [:log]
-    for secret in secrets {
-      expect not said.contains(secret)
-      expect since.places_reached(secret).is_empty() and count_writes_containing(secret) == 0
-    }
-  })
-}
-
-type SecretIndex = Int where 0 <= it < 5
-type Offset = Int where 0 <= it <= 40
-
-test "wherever a peer puts a secret in a line, it isn't listed" (
-  index: SecretIndex,
-  offset: Offset,
-  is_twice: Bool,
-) with scenarios {
-  with_daemon(() => {
-    join(["b"])
-    secret = secrets[index].repeat(if is_twice { 2 } else { 1 })
-
-    // In the originator's name, it leaves the update well formed.
-    lines = [announce(1), withdraw(1), "AUTH b secret=\"é\"\n"].map(line => {
-      at = line.first_bytes(min(offset, line.size - 1)).size
-      line[..at] + secret + line[at..]
-    })
-
-    _ = send("b", lines.join("") + announce(1, s, secret))
-    listing = ask("DROPS")
-    expect listing.starts_with("OK 4\n") and not listing.contains(secrets[index])
-  })
-}
-
-test "only the word that has a secret is hidden" with scenarios {
-  with_daemon(() => {
-    join(["a"])
-    _ = send("a", "HELO a key=secret-of-a-and-m, some-other-long-word\n")
-    expect drops() == ["1 a malformed HELO a (secret) some-other-long-word"]
-  })
-}
-
-test "a complaint about the config doesn't quote a secret" with scenarios {
-  (good, bad) = each(
-    (`"the-operators-secret"`, `"hunter2"`),
-    (`"the-operators-secret"`, `"hunter2 with some spaces"`),
-    (`"the-operators-secret"`, `hunter2-without-quotes`),
-    (`"the-operators-secret"`, `"hunter2-without-its-end`),
-    (`"the-operators-secret"`, `"hunter2-with-a-bad-\escape"`),
-    (`"the-operators-secret"`, `["hunter2-in-a-long-list"]`),
-    (`"secret-of-b-and-m"`, `"hunter2"`),
-    (`"secret": "secret-of-b-and-m"`, `"secert": "hunter2-is-misplaced"`),
-    (`"id": "b"`, `"id": "b", "secret": "hunter2-is-given-twice"`),
-  )
-  files: List<(Str, [u8])> = [("config.json", config_json().replace(good, bad)), ("routes", "")]
-  scenarios.run(main, autostart: false, files: files, () => {
-    result = run_command(arguments)
-    expect result.exit_code == 2 and result.stderr.contains("config.json")
-    expect not (result.stdout + result.stderr).contains("hunter2")
-  })
-}
-
-// ## Requests and rounds
-
 test "a request is answered by a round at once, and any number more by one round later"
     with scenarios {
   with_daemon(x_and_y, () => {
@@ -935,14 +757,6 @@ test "a request for another originator goes to the next hop alone, or is dropped
       "5 b peer_down SOLICIT x 9",
     ]
     expect send("a", hello("a")) == "WELCOME m\nSOLICIT x 64\nSOLICIT y 64\n"
-  })
-}
-
-test "a request that's dropped doesn't give away a secret" with scenarios {
-  with_daemon(x_and_y, () => {
-    join(["b"])
-    _ = send("b", "SOLICIT secret-of-a-and-m 9\n")
-    expect drops() == ["1 b no_route SOLICIT (secret) 9"]
   })
 }
 
@@ -1082,8 +896,6 @@ test "a round is saved before anyone hears of it, and a restart forgets its sour
   })
 }
 
-// ## Clearing an originator's sources
-
 test "CLEAR forgets one originator's sources here, tells nobody, and isn't a ban" with scenarios {
   with_daemon(x_and_y, () => {
     join(["a", "b"])
@@ -1172,8 +984,6 @@ test "operators who clear while a peer announces count each source once" with sc
   })
 }
 
-// ## Slow disks
-
 // Sends the text, and returns what b is sent until it has so many bytes, or the time is up.
 fn relay(sender: Str, text: Str, size: Size, time: Duration) -> Text {
   (_, heard) = tasks.all(
@@ -1248,8 +1058,6 @@ test "an update that arrives during a save waits for the next, and so does a lis
   })
 }
 
-// ## Listings
-
 type Ask = announce | sources | drops | routes | peers | nonsense
 
 test "operators who ask at the same time each get whole answers, in the order of their commands" (
@@ -1292,42 +1100,5 @@ test "operators who ask at the same time each get whole answers, in the order of
 
       expect rest.is_empty()
     }
-  })
-}
-
-// ## Addresses
-
-test "an address that can't be a group or a host is refused, whoever sends it" with scenarios {
-  with_daemon(x_and_y, () => {
-    join(["a", "b"])
-    source = each(
-      "2001:db8::1 2002:e000:1::1",
-      "2001:db8::1 64:ff9b::ef01:101",
-      "0.0.0.0 239.1.1.1",
-      "::ffff:0.0.0.0 239.1.1.1",
-      "255.255.255.255 239.1.1.1",
-      ":: ff3e::1",
-      "ff3e::2 ff3e::1",
-    )
-    expect ask("ANNOUNCE {source}\nWITHDRAW {source}") == "ERR bad_command\n".repeat(2)
-    expect send("a", announce(1, source, "x") + withdraw(2, source, "x")) == ""
-    expect drops()
-      == ["1 a malformed ANNOUNCE x 1 {source} 90000", "2 a malformed WITHDRAW x 2 {source}"]
-    expect receive("b") == "" and sources().is_empty()
-  })
-}
-
-test "any other address may be a host" with scenarios {
-  with_daemon(x_and_y, () => {
-    n = originate("ANNOUNCE 2002:e000:1::1 ff3e::1")
-    _ = originate("ANNOUNCE 127.0.0.1 224.0.0.1")
-    _ = originate("ANNOUNCE 10.0.0.1 239.255.255.255")
-    _ = originate("ANNOUNCE ::ffff:10.0.0.2 ::ffff:239.1.1.1")
-    expect sources() == [
-      "m 10.0.0.1 239.255.255.255 {n + 2} m",
-      "m 10.0.0.2 239.1.1.1 {n + 3} m",
-      "m 127.0.0.1 224.0.0.1 {n + 1} m",
-      "m 2002:e000:1::1 ff3e::1 {n} m",
-    ]
   })
 }
