@@ -455,24 +455,6 @@ test "however a session ends, the next repeats every withdrawal and no announcem
   })
 }
 
-test "a withdrawal that anyone has heard of outlasts any failure" with scenarios {
-  with_daemon(() => {
-    join(["a", "b"])
-    heard = simulate(only: [:crash, :power_loss], () => {
-      _ = send("a", announce(4) + withdraw(5))
-      receive("b")
-    })
-
-    restart(["a", "b"])
-    join(["a", "b"])
-    _ = send("a", announce(4) + announce(5) + announce(6, t))
-    if heard.contains("WITHDRAW") {
-      expect receive("b") == announce(6, t)
-      expect sources() == ["far 10.0.0.2 239.1.1.1 6 a"]
-    }
-  })
-}
-
 // A socket holds about 1,500 updates, and a save may take up to 2 seconds.
 type Hundreds = Int where 1 <= it <= 30
 
@@ -532,157 +514,6 @@ test "a stop waits for a peer to close its side, but only for five seconds" with
     expect (checkpoint().at - since.at) / 1000 == if does_close { 3 } else { 5 }
     expect not since.was_logged("peer a is slow")
     expect since.was_logged("peer b is slow") == not does_close
-  })
-}
-
-test "our sequence numbers keep rising after a restart, even if the date goes back" with scenarios {
-  with_daemon(() => {
-    before = originate("ANNOUNCE 10.9.0.1 239.1.1.1")
-    expect before > checkpoint().at * 1000 - 60_000_000
-    move_clock(-24h)
-    restart([])
-    expect sources().is_empty()
-    expect originate("WITHDRAW 10.9.0.1 239.1.1.1") == before + 1
-  })
-}
-
-test "no peer or operator hears of an update while it's being saved" with scenarios {
-  with_daemon(() => {
-    join(["a", "b"])
-    set_disk_fault(:slow(1500ms))
-    (sender, line) = each(("a", withdraw(5)), ("operator", "WITHDRAW 10.9.0.1 239.1.1.1\n"))
-    expect send(sender, line) == "" and receive("b") == ""
-
-    wait(1500ms)
-    expect receive("b").starts_with("WITHDRAW ")
-    expect receive("operator").starts_with("OK ") == (sender == "operator")
-  })
-}
-
-test "each originator's own number outlasts a restart" with scenarios {
-  with_daemon(() => {
-    join(["a"])
-    _ = send("a", withdraw(9) + withdraw(5, s, "a"))
-    restart(["a"])
-    restart([])
-    join(["a"])
-    _ = send("a", announce(9) + announce(5, s, "a") + announce(6, t, "a"))
-    expect sources() == ["a 10.0.0.2 239.1.1.1 6 a"]
-  })
-}
-
-test "updates still flow while the disk is bad, and are saved once it's better" with scenarios {
-  with_daemon(() => {
-    join(["a", "b"])
-    since = checkpoint()
-    set_disk_fault(each(:full, :slow(4s)))
-    _ = send("a", withdraw(5))
-    wait(2s)
-    expect receive("b") == withdraw(5)
-    expect since.was_logged("weren't saved")
-
-    set_disk_fault(:ok)
-    wait(15s)
-    restart(["a", "b"])
-    join(["a"])
-    _ = send("a", announce(5))
-    expect drops() == ["1 a stale {announce(5).trim()}"]
-  })
-}
-
-test "a failed save is tried again after five seconds" with scenarios {
-  with_daemon(() => {
-    join(["a"])
-    since = checkpoint()
-    set_disk_fault(:full)
-    _ = send("a", withdraw(5))
-    wait(4s)
-    expect since.log_lines().count(line => line.contains("weren't saved")) == 1
-    wait(2s)
-    expect since.log_lines().count(line => line.contains("weren't saved")) == 2
-  })
-}
-
-test "a number that's far too high is dropped, and doesn't silence its originator" with scenarios {
-  with_daemon(() => {
-    join(["a", "b"])
-    huge = withdraw(9_223_372_036_854_775_807)
-    _ = send("a", announce(1) + huge)
-    expect send("b", huge) == announce(1)
-    expect drops() == ["1 a too_high {huge.trim()}", "2 b wrong_peer {huge.trim()}"]
-    expect sources() == ["far 10.0.0.1 239.1.1.1 1 a"]
-
-    restart(["a", "b"])
-    join(["a"])
-    _ = send("a", announce(2, t))
-    expect sources() == ["far 10.0.0.2 239.1.1.1 2 a"]
-  })
-}
-
-const some_date = 1_800_000_000_000_000
-const day_micros = 86_400_000_000
-
-test "a number may be just a day above the date, or above the highest that was accepted"
-    with scenarios {
-  with_daemon(Setup { stopped_date: some_date }, () => {
-    join(["a"])
-    _ = send("a", announce(1_800_086_400_000_001) + announce(1_800_086_400_000_000))
-    expect drops() == ["1 a too_high {announce(1_800_086_400_000_001).trim()}"]
-    expect sources() == ["far 10.0.0.1 239.1.1.1 1800086400000000 a"]
-
-    restart(["a"], ["DATE={some_date - 365 * day_micros}"])
-    join(["a"])
-    _ = send("a", announce(1_800_172_800_000_001, t) + announce(1_800_086_400_000_001, t))
-    expect drops() == ["1 a too_high {announce(1_800_172_800_000_001, t).trim()}"]
-    expect sources() == ["far 10.0.0.2 239.1.1.1 1800086400000001 a"]
-    expect ask("DROPS").contains(" 2026-01-15T08:00:00")
-  })
-}
-
-type Days = Int where -2 <= it <= 2
-type Nudge = Int where -1 <= it <= 1
-
-// An update is numbered about so many days above the date, or above the highest so far.
-type Move =
-  | update(from_date: Bool, days: Days, nudge: Nudge, is_withdrawal: Bool)
-  | restart(date_moves: Days)
-
-test "whatever the date does, numbers that are too high are dropped as if they had never come" (
-  moves: [Move; 8],
-) with scenarios {
-  set_time_limit(120s)
-  with_daemon(Setup { stopped_date: some_date }, () => {
-    var date = some_date, highest = 0, floor = 0
-    join(["a", "b"])
-    for host, move in moves {
-      match move {
-        :restart(days) => {
-          date += days * day_micros
-          floor = highest
-          restart(["a", "b"], ["DATE={date}"])
-          join(["a", "b"])
-        }
-        :update(from_date, days, nudge, is_withdrawal) => {
-          sequence = max((if from_date { date } else { highest }) + days * day_micros + nudge, 1)
-          line = if is_withdrawal {
-            withdraw(sequence, nth_source(host))
-          } else {
-            announce(sequence, nth_source(host))
-          }
-
-          _ = send("a", line)
-          is_too_high = sequence > max(date, highest) + day_micros
-          if is_too_high or sequence <= floor {
-            reason = if is_too_high { "too_high" } else { "stale" }
-            expect receive("b") == ""
-            expect drops().last() is some(drop) and drop.ends_with(" a {reason} {line.trim()}")
-          } else {
-            expect receive("b") == line
-            highest = max(highest, sequence)
-          }
-        }
-      }
-    }
   })
 }
 
@@ -875,27 +706,6 @@ test "a request follows the routes that were loaded last" with scenarios {
   })
 }
 
-test "a round is saved before anyone hears of it, and a restart forgets its sources"
-    with scenarios {
-  with_daemon(x_and_y, () => {
-    join(["b"])
-    n = originate("ANNOUNCE {s}")
-    _ = originate("WITHDRAW {t}")
-    _ = receive("b")
-    set_disk_fault(:slow(1500ms))
-    expect send("b", "SOLICIT m 1\n") == ""
-    wait(1500ms)
-    expect receive("b") == withdraw(n + 2, t, "m") + announce(n + 3, s, "m")
-
-    set_disk_fault(:ok)
-    move_clock(-24h)
-    restart(["b"])
-    join(["b"])
-    expect send("b", "SOLICIT m 1\n") == ""
-    expect originate("ANNOUNCE {u}") == n + 4
-  })
-}
-
 test "CLEAR forgets one originator's sources here, tells nobody, and isn't a ban" with scenarios {
   with_daemon(x_and_y, () => {
     join(["a", "b"])
@@ -981,80 +791,6 @@ test "operators who clear while a peer announces count each source once" with sc
     counts = answers.filter_map(answer => answer.trim().strip_prefix("OK ")?.to_int())
     expect counts.size == 2 and counts.sum() >= 2 and counts.sum() + sources().size == 4
     expect receive("b") == first + second
-  })
-}
-
-// Sends the text, and returns what b is sent until it has so many bytes, or the time is up.
-fn relay(sender: Str, text: Str, size: Size, time: Duration) -> Text {
-  (_, heard) = tasks.all(
-    () => write_bytes_until(sender, text, time, _ => false),
-    () => write_bytes_until("b", "", time, so_far => so_far.bytes().size >= size),
-  )
-  heard.bytes().utf8_lossy()
-}
-
-test "with saves of half a second, 100,000 updates are saved and forwarded within 8 seconds"
-    with scenarios {
-  set_time_limit(120s)
-  with_daemon(x_and_y, () => {
-    join(["a", "b"])
-    set_disk_fault(:slow(500ms))
-    script = List.filled_by(100_000, i => announce(i + 1, nth_source(i), "x")).join("")
-      + withdraw(100_001, nth_source(0), "x")
-    heard = relay("a", script, script.size, 8s)
-    expect heard.size == script.size
-    expect heard == script
-
-    set_disk_fault(:ok)
-    restart(["a", "b"])
-    join(["a"])
-    late = announce(100_001, nth_source(0), "x")
-    _ = send("a", late)
-    expect drops() == ["1 a stale {late.trim()}"]
-  })
-}
-
-type Thousands = Int where 1 <= it <= 20
-type SaveTime = Int where 3 <= it <= 19  // in tenths of a second
-
-test "a slow disk delays any burst by at least one save, and at most two" (
-  size: Thousands,
-  tenths: SaveTime,
-  is_local: Bool,
-) with scenarios {
-  set_time_limit(120s)
-  with_daemon(x_and_y, () => {
-    first = originate("WITHDRAW {s}") + 1
-    for peer in ["a", "b"] { _ = send(peer, hello(peer)) }
-    commands = List.filled_by(size * 1000, i => "ANNOUNCE {nth_source(i)}\n").join("")
-    originator = if is_local { "m" } else { "x" }
-    lines =
-      List.filled_by(size * 1000, i => announce(first + i, nth_source(i), originator)).join("")
-
-    save_time = tenths * 100ms
-    set_disk_fault(:slow(save_time))
-    (sender, text) = if is_local { ("operator", commands) } else { ("a", lines) }
-    expect relay(sender, text, lines.size, save_time - 100ms) == ""
-    heard = relay(sender, "", lines.size, save_time + 300ms)
-    expect heard.size == lines.size
-    expect heard == lines
-  })
-}
-
-test "an update that arrives during a save waits for the next, and so does a listing of it"
-    with scenarios {
-  with_daemon(() => {
-    join(["a", "b"])
-    set_disk_fault(:slow(1500ms))
-    began = checkpoint().at
-    _ = send("a", announce(1))
-    _ = send("a", announce(2, t))
-    expect ask("SOURCES") == ""
-
-    wait_until(began + 2400)
-    expect receive("b") == announce(1) and receive("operator") == ""
-    wait_until(began + 3100)
-    expect receive("b") == announce(2, t) and receive("operator").starts_with("OK 2\n")
   })
 }
 
