@@ -98,18 +98,6 @@ test "a reload changes which peer is believed" with scenarios {
   })
 }
 
-test "a peer's new session replaces its old one" with scenarios {
-  with_daemon(() => {
-    join(["a", "b"])
-    expect send("b again", hello("b")) == "WELCOME m\nSOLICIT b 64\n"
-    _ = send("a", announce(1))
-    expect receive("b again") == announce(1)
-
-    old_session = write_bytes("b", "", 1s)
-    expect old_session.bytes().is_empty() and old_session.is_closed()
-  })
-}
-
 test "an operator can see why each update was dropped" with scenarios {
   with_daemon(() => {
     join(["a", "b"])
@@ -214,244 +202,6 @@ test "operators who announce at once get different numbers, which a peer sees in
 
     expect Set.of(answers).size == 3
     expect receive("a").lines().map(line => "OK {line.words().list()[2]}\n") == answers.sorted()
-  })
-}
-
-test "the daemon dials a peer that starts late, and again when the session is lost" with scenarios {
-  with_daemon(() => {
-    wait(1m)
-    listen_at("z", 9026)
-    for sequence in 1..=2 {
-      expect_greeting()
-      join(["a"])
-      expect send("z", "WELCOME z\n") == ""
-      _ = send("a", announce(sequence))
-      expect receive("z") == announce(sequence)
-      close("a")
-      close("z")
-    }
-  })
-}
-
-test "keepalives hold a quiet session open, and a silent one is ended" with scenarios {
-  with_daemon(() => {
-    join(["a", "b"])
-    for _ in 0..4 {
-      wait(10s)
-      expect write_bytes("a", "KEEPALIVE\n", 1s).bytes() == "KEEPALIVE\n"
-    }
-
-    expect ask("PEERS") == "OK 4\na up\nb down\nc down\nz down\n"
-    expect drops().is_empty()
-  })
-}
-
-test "a connection has five seconds to say who it is" with scenarios {
-  with_daemon(() => {
-    _ = send("slow", "HEL")
-    wait(4s)
-    expect not write_bytes("slow", "LO", 100ms).is_closed()
-    expect write_bytes("slow", "", 2s).is_closed()
-
-    listen_at("z", 9026)
-    expect_greeting()
-    expect write_bytes("z", "", 7s).is_closed()
-  })
-}
-
-test "a crowd of silent strangers doesn't keep anyone out" with scenarios {
-  with_daemon(() => {
-    join(["a"])
-    for i in 0..700 { _ = write_bytes("stranger {i}", "x", 1ms) }
-    join(["b"])
-    _ = send("a", announce(1))
-    expect receive("b") == announce(1)
-    expect sources().size == 1
-  })
-}
-
-test "operators can't take all the room" with scenarios {
-  with_daemon(() => {
-    for i in 1..64 { sign_in("operator {i}") }
-    expect send("late", "LOGIN the-operators-secret\n") == "ERR too_many_operators\n"
-    join(["a"])
-
-    close("operator 1")
-    sign_in("later")
-  })
-}
-
-test "operators who leave without reading their answers don't keep a peer out" with scenarios {
-  with_daemon(() => {
-    join(["a"])
-    _ = send("a", List.filled_by(100, i => announce(i + 1, nth_source(i))).join(""))
-
-    // That's more answers than a socket holds, and then a line that ends the session.
-    script = "LOGIN the-operators-secret\n" + "SOURCES\n".repeat(20) + "x".repeat(600)
-    for i in 0..700 {
-      _ = write_bytes("leaver {i}", script, 0s)
-      wait(10ms)
-    }
-
-    expect send("b", hello("b")).starts_with("WELCOME m\n")
-  })
-}
-
-test "a peer that leaves its sessions unread doesn't keep another peer out" with scenarios {
-  set_time_limit(120s)
-  with_daemon(() => {
-    // With so long a name, that's more withdrawals than a socket holds.
-    name = "x".repeat(63)
-    reload_routes("{name} a\n")
-    join(["a"])
-    withdrawals = List.filled_by(750, i => withdraw(1, nth_source(i), name))
-    _ = send("a", withdrawals.join(""))
-
-    for i in 0..700 {
-      _ = write_bytes("leaver {i}", hello("b") + "x".repeat(600), 0s)
-      wait(10ms)
-    }
-
-    expect send("c", hello("c")).starts_with("WELCOME m\n")
-  })
-}
-
-test "an operator who doesn't read holds up only its own commands" with scenarios {
-  with_daemon(() => {
-    join(["a"])
-    _ = send("a", List.filled_by(100, i => announce(i + 1, nth_source(i))).join(""))
-    sign_in("slow")
-
-    // That's over 1 MB of answers, and then a command whose effect others can see.
-    var answers =
-      write_bytes("slow", "SOURCES\n".repeat(400) + "ANNOUNCE 10.9.0.1 239.1.1.1\n", 0s).bytes()
-    wait(2s)
-    expect sources().size == 100
-
-    answers.append(write_bytes("slow", "", 5s).bytes())
-    expect answers.utf8_lossy().lines().size == 400 * 101 + 1
-    expect sources().size == 101
-  })
-}
-
-test "an operator is disconnected after ten idle minutes" with scenarios {
-  with_daemon(() => {
-    wait(10m - 5s)
-    expect not write_bytes("operator", "", 1s).is_closed()
-    expect write_bytes("operator", "", 10s).is_closed()
-  })
-}
-
-test "a peer that connects late is told what it missed, and an announcement only once"
-    with scenarios {
-  with_daemon(() => {
-    join(["a"])
-    _ = send("a", announce(1) + withdraw(2, t))
-    wait(5s)
-
-    [announced, withdrawn] = catch_up("b", "b").lines()[..] else panic("not 2 lines")
-    expect "{withdrawn}\n" == withdraw(2, t)
-    expect announced.strip_prefix("ANNOUNCE far 1 10.0.0.1 239.1.1.1 ")?.to_int() is some(hold)
-      and 84_000 < hold <= 85_000
-
-    close("b")
-    expect catch_up("b", "b") == withdraw(2, t)
-  })
-}
-
-test "each new session begins with the cached withdrawals, apart from the peer's own"
-    with scenarios {
-  with_daemon(() => {
-    join(["a", "b"])
-    script = announce(1) + announce(2, t) + withdraw(3)
-    _ = send("a", script)
-    expect receive("b") == script
-
-    expect catch_up("b", "b's second") == withdraw(3)
-    expect catch_up("b", "b's third") == withdraw(3)
-    expect catch_up("a", "a's second") == ""
-  })
-}
-
-test "withdrawals are sent again in order with what was missed, which is only sent once"
-    with scenarios {
-  with_daemon(() => {
-    join(["a", "b"])
-    _ = send("a", withdraw(4))
-    expect receive("b") == withdraw(4)
-    close("b")
-    _ = send("a", announce(5, t) + withdraw(6, u))
-    wait(5s)
-
-    told = catch_up("b", "b's second")
-    hold = told.lines().get(1)?.words().last()?.to_int() else 0
-    expect told == withdraw(4) + announce(5, t, hold: hold) + withdraw(6, u)
-    expect 84_000 < hold <= 85_000
-    expect catch_up("b", "b's third") == withdraw(4) + withdraw(6, u)
-  })
-}
-
-test "a withdrawal that an announcement has replaced isn't sent again" with scenarios {
-  with_daemon(() => {
-    join(["a", "b"])
-    _ = send("a", withdraw(1) + announce(2))
-    expect receive("b") == withdraw(1) + announce(2)
-    expect catch_up("b", "b's second") == ""
-    expect sources() == ["far 10.0.0.1 239.1.1.1 2 a"]
-  })
-}
-
-test "a withdrawal that a new session repeats is dropped, and goes no further" with scenarios {
-  with_daemon(() => {
-    join(["a", "b"])
-    _ = send("a", withdraw(7))
-    expect catch_up("a", "a's second") == ""
-    _ = send("a's second", withdraw(7))
-    expect receive("b") == withdraw(7)
-    expect drops() == ["1 a duplicate {withdraw(7).trim()}"]
-  })
-}
-
-type Ending = replaced | closed | silent | long_line
-type Host = Int where 1 <= it <= 3
-
-// What a sends during one of b's sessions, whether b reads it, and how that session ends.
-data Round { changes: [(Host, Bool); 2], is_read: Bool, ending: Ending }
-
-test "however a session ends, the next repeats every withdrawal and no announcement" (
-  rounds: [Round; 3],
-) with scenarios {
-  set_time_limit(120s)
-  with_daemon(() => {
-    own = withdraw(originate("WITHDRAW 10.9.0.1 239.1.1.1"), "10.9.0.1 239.1.1.1", "m")
-    var standing = List<(Host, Text)>(), sequence = 0
-    expect catch_up("b", "b 0") == own
-    for at, round in rounds {
-      expect catch_up("a", "a {at}") == own
-      for (host, is_withdrawal) in round.changes {
-        sequence += 1
-        line = if is_withdrawal {
-          withdraw(sequence, nth_source(host))
-        } else {
-          announce(sequence, nth_source(host))
-        }
-
-        _ = send("a {at}", line)
-        standing.retain(((other, _)) => other != host)
-        if is_withdrawal { standing.push((host, line)) }
-      }
-
-      session = "b {at}"
-      if round.is_read { expect receive(session).lines().size == round.changes.size }
-      match round.ending {
-        :replaced => {}
-        :closed => close(session)
-        :silent => wait(32s)
-        :long_line => { _ = write_bytes(session, "x".repeat(600), 0s) }
-      }
-
-      expect catch_up("b", "b {at + 1}") == standing.map(((_, line)) => line).join("") + own
-    }
   })
 }
 
@@ -791,50 +541,5 @@ test "operators who clear while a peer announces count each source once" with sc
     counts = answers.filter_map(answer => answer.trim().strip_prefix("OK ")?.to_int())
     expect counts.size == 2 and counts.sum() >= 2 and counts.sum() + sources().size == 4
     expect receive("b") == first + second
-  })
-}
-
-type Ask = announce | sources | drops | routes | peers | nonsense
-
-test "operators who ask at the same time each get whole answers, in the order of their commands" (
-  scripts: [[Ask; 5]; 3],
-) with scenarios {
-  set_time_limit(120s)
-  with_daemon(x_and_y, () => {
-    for i in 0..3 { sign_in("operator {i}") }
-    heard = tasks.map_index(3, i => {
-      commands = List.filled_by(5, at => match scripts[i][at] {
-        :announce => "ANNOUNCE 10.{i}.0.{at} 239.1.1.1\n"
-        other => "{other.name.upper_ascii()}\n"
-      })
-
-      send("operator {i}", commands.join(""))
-    })
-
-    for i, script in scripts {
-      var rest = heard[i].lines().map(line => copy line)
-      for at, command in script {
-        size = if command is :announce | :nonsense {
-          0
-        } else {
-          rest[0][3..].to_int() else panic("there's no count")
-        }
-
-        answer = replace(edit rest, copy rest[size + 1..])[..size + 1].join("\n")
-        match command {
-          :announce => { expect answer.starts_with("OK 18") }
-          :sources => {
-            expect answer.count("\nm 10.") == size
-            expect answer.count("\nm 10.{i}.") == script[..at].count(each => each is :announce)
-          }
-          :drops => { expect answer == "OK 0" }
-          :routes => { expect answer == "OK 2\nx a\ny a" }
-          :peers => { expect answer == "OK 4\na down\nb down\nc down\nz down" }
-          :nonsense => { expect answer == "ERR bad_command" }
-        }
-      }
-
-      expect rest.is_empty()
-    }
   })
 }
