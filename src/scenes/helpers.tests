@@ -1,5 +1,5 @@
-// What the scenes in this folder share. Each runs the real main on a simulated network and clock.
-// It's the rendezvous point "m", so its peers a, b and c dial it, and it dials z.
+// What main.tests and the scenes here share. Each runs the real main on a simulated network and
+// clock. It's the rendezvous point "m", so its peers a, b and c dial it, and it dials z.
 import server/scenarios {
   checkpoint, close, power_loss, read_file, reload_config, start, wait, write_bytes,
 }
