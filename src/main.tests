@@ -5,7 +5,7 @@ import server/scenarios {
   write_bytes_until,
 }
 import ./scenes/helpers {
-  Tenths, announce, arguments, config_json, join, receive, send, with_daemon, withdraw,
+  Tenths, announce, arguments, ask, config_json, join, only_x, receive, send, with_daemon, withdraw,
 }
 
 test "a bad config or routes file stops the daemon from starting" with scenarios {
@@ -19,6 +19,24 @@ test "a bad config or routes file stops the daemon from starting" with scenarios
   scenarios.run(main, autostart: false, files: files, () => {
     result = run_command(arguments)
     expect result.exit_code == 2 and result.stderr.contains(reason)
+  })
+}
+
+test "a second daemon can't use the same data folder, and doesn't disturb the first"
+    with scenarios {
+  with_daemon(only_x, () => {
+    expect run_command(arguments.replace("8090", "8091")).exit_code == 3
+    expect ask("ROUTES") == "OK 1\nx a\n"
+  })
+}
+
+test "with DATA_THERE=1, a missing data folder stops the daemon from starting" with scenarios {
+  config_text = config_json()
+  files: List<(Str, [u8])> = [("config.json", config_text), ("routes", only_x.routes)]
+  scenarios.run(main, autostart: false, settings: ["DATA_THERE=1"], files: files, () => {
+    result = run_command(arguments)
+    expect result.exit_code == 2 and result.stderr.contains("DATA_THERE")
+    expect not (result.stdout + result.stderr).contains("listening on")
   })
 }
 

@@ -13,7 +13,8 @@ pub data Setup {
   stopped_date: Int? = none,  // in microseconds. A restart can set DATE to another.
 }
 
-// a is the next hop toward the originators x and y.
+// In these, a is the next hop toward the originator x, or toward both x and y.
+pub const only_x = Setup { routes: "x a\n" }
 pub const x_and_y = Setup { routes: "y a\nx a\n", hold_seconds: 90 }
 
 pub const arguments = "--listen 127.0.0.1:8090 --config config.json --routes routes --data data"

@@ -1,7 +1,8 @@
 // How lines are read, and which addresses they may have.
 import server/scenarios { close, write_bytes }
 import ./helpers {
-  announce, ask, drops, join, originate, receive, send, sources, t, with_daemon, withdraw, x_and_y,
+  announce, ask, drops, join, only_x, originate, receive, send, sources, t, with_daemon, withdraw,
+  x_and_y,
 }
 
 test "an operator lists the routes, however the commands are split" with scenarios {
@@ -52,6 +53,43 @@ test "an update that's cut off by the end of its session is ignored" with scenar
     close("a")
     expect ask("PEERS").contains("a down")
     expect sources() == ["far 10.0.0.1 239.1.1.1 1 a"]
+  })
+}
+
+test "an update is forwarded in its usual spelling, however it came" with scenarios {
+  with_daemon(only_x, () => {
+    join(["a", "b"])
+    expect send("a", "ANNOUNCE  x\t007 2001:DB8:0::01 FF3E::0001 090000\r\n") == ""
+    expect receive("b") == "ANNOUNCE x 7 2001:db8::1 ff3e::1 90000\n"
+    expect send("a", "WITHDRAW x 8 2001:db8::1 ff3e:0::1\n") == ""
+    expect receive("b") == "WITHDRAW x 8 2001:db8::1 ff3e::1\n"
+    expect ask("SOURCES") == "OK 0\n" and ask("DROPS") == "OK 0\n"
+  })
+}
+
+// Leaves two drops, which are numbered 1 and 2.
+fn send_odd_keepalives() {
+  join(["a"])
+  expect send("a", "KEEPALIVE now\nkeepalive\nKEEPALIVE\r\n") == ""
+}
+
+test "a keepalive is that one word in capitals, and only a peer may send it" with scenarios {
+  with_daemon(only_x, () => {
+    send_odd_keepalives()
+    expect drops() == ["1 a malformed KEEPALIVE now", "2 a malformed keepalive"]
+    expect ask("PEERS").contains("\na up\n")
+    expect ask("KEEPALIVE") == "ERR bad_command\n"
+  })
+}
+
+test "DROPS takes one number, from 0 to the greatest Int" with scenarios {
+  with_daemon(only_x, () => {
+    send_odd_keepalives()
+    expect drops("DROPS 0").size == 2
+    for after in ["2", "9223372036854775807"] { expect ask("DROPS {after}") == "OK 0\n" }
+    for after in ["-1", "9223372036854775808", "1 2"] {
+      expect ask("DROPS {after}") == "ERR bad_command\n"
+    }
   })
 }
 

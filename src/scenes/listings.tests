@@ -1,7 +1,10 @@
 // Operators' listings, and the order of their answers.
+import net
 import tasks
-import server/scenarios { wait, write_bytes }
-import ./helpers { announce, join, nth_source, send, sign_in, sources, with_daemon, x_and_y }
+import server/scenarios { main_host, wait, write_bytes }
+import ./helpers {
+  announce, join, nth_source, only_x, s, send, sign_in, sources, with_daemon, x_and_y,
+}
 
 test "an operator who doesn't read holds up only its own commands" with scenarios {
   with_daemon(() => {
@@ -18,6 +21,25 @@ test "an operator who doesn't read holds up only its own commands" with scenario
     answers.append(write_bytes("slow", "", 5s).bytes())
     expect answers.utf8_lossy().lines().size == 400 * 101 + 1
     expect sources().size == 101
+  })
+}
+
+test "an operator who sends everything at once and closes its side is still answered in full"
+    with scenarios {
+  with_daemon(only_x, () => {
+    join(["a"])
+    _ = send("a", announce(1, s, "x"))
+    answers = main_host().run_function(() => {
+      connection = net.connect("127.0.0.1", 8090)
+      connection.add("LOGIN the-operators-secret\nSOURCES\nCLEAR x\nSOURCES\nROUTES\n")
+      Net.shutdown(connection)
+      var heard = List<u8>()
+      tasks.limit_waits(1s, () => while connection.next() is some(bytes) { heard.append(bytes) })
+      heard.utf8_lossy()
+    })
+
+    expect answers.lines()[..] is ["OK", "OK 1", source, "OK 1", "OK 0", "OK 1", "x a"]
+      and source.starts_with("x {s} 1 a ")
   })
 }
 

@@ -1,7 +1,8 @@
 // Which of a peer's updates are accepted, under which routes, and how long their sources last.
 import server/scenarios { checkpoint, close, move_clock, wait }
 import ./helpers {
-  announce, ask, drops, join, receive, reload_routes, s, send, sources, t, u, with_daemon, withdraw,
+  announce, ask, drops, join, only_x, receive, reload_routes, s, send, sources, t, u, with_daemon,
+  withdraw,
 }
 
 test "the next hop's updates are cached, and forwarded once to the other peers" with scenarios {
@@ -80,6 +81,17 @@ test "SIGHUP reloads the routes, and a bad file leaves the old ones" with scenar
     reload_routes("near a\nfar x\n")
     expect ask("ROUTES") == "OK 1\nfar b\n"
     expect since.was_logged("line 2: the next hop isn't a configured peer")
+  })
+}
+
+test "a routes file with no bytes leaves the old routes, and a blank line removes them"
+    with scenarios {
+  with_daemon(only_x, () => {
+    since = checkpoint()
+    reload_routes("")
+    expect since.was_logged("reload: failed") and ask("ROUTES") == "OK 1\nx a\n"
+    reload_routes("\n")
+    expect ask("ROUTES") == "OK 0\n"
   })
 }
 
