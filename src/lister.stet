@@ -2,7 +2,7 @@
 // a copy of what it shows, and they take turns, with each other and with the peers' updates.
 import cores
 import queue { Queue }
-import ./commands { Query }
+import ./listings { Query }
 import ./owner
 
 // While the peers keep the daemon busy, each listing is followed by a rest this many times as long.
@@ -70,11 +70,11 @@ pub fn take_answers() -> List<Answer> { queue.drain(answers) }
 
 // Answers each order that's handed over, until this task is canceled.
 pub fn run() {
-  claim before owner.ask(request) { request is :command(:list(_)) }
+  claim before owner.ask(request) { request is :list(_) }
 
   while queue.pop(orders) is :ok(order) {
     began = Clock.monotonic()
-    reply = owner.ask(:command(:list(order.query))) catch _ { return }  // The daemon is stopping.
+    reply = owner.ask(:list(order.query)) catch _ { return }  // The daemon is stopping.
     text = write(take reply.listing else panic("a query gets a listing")) else return
     _ = queue.put(answers, Answer {
       session: order.session,
@@ -85,6 +85,6 @@ pub fn run() {
 }
 
 // Returns none if this task is canceled.
-fn write(take listing: Frozen<commands.Listing>) -> Text? {
+fn write(take listing: Frozen<listings.Listing>) -> Text? {
   (try cores.compute(() => Frozen.of(listing.text()))).into_owned()
 }

@@ -3,10 +3,11 @@
 import error
 import tasks
 import server/mailbox
-import ./commands { Command, Listing, Query }
+import ./commands { Command }
 import ./config { Config }
 import ./drops { DropLog }
 import ./exchange { Exchange, Forward }
+import ./listings { Listing, Query }
 import ./pacer { Pacer }
 import ./reason { Reason }
 import ./routes { Routes }
@@ -17,6 +18,7 @@ import ./updates { Source, Update }
 
 pub type Request =
   | command(Command)
+  | list(Query)
   | set_routes(Routes)
   | connect(peer: RpId)
   | disconnect(peer: RpId)
@@ -174,7 +176,7 @@ fn State.handle_at(edit self, take request: Request, now: MonotonicTime) -> Repl
     }
   }
 
-  claim if old request is :command(:list(:sources)) {
+  claim if old request is :list(:sources) {
     result.listing is some(listing) and identical(listing.value, :sources(@exchange.caches, now))
   }
 
@@ -291,18 +293,19 @@ fn State.handle_at(edit self, take request: Request, now: MonotonicTime) -> Repl
     identical(@drops, old @drops)
   }
 
-  claim if old request is :command(:list(:drops(after))) {
+  claim if old request is :list(:drops(after)) {
     result.listing is some(listing)
       and listing.value is :drops(drops)
       and drops == @drops.after(after)
   }
 
   // A listing changes nothing.
-  claim if old request is :command(:list(_)) { identical(self, old self) }
+  claim if old request is :list(_) { identical(self, old self) }
 
   var reply = Reply {}
   match take request {
     :command(command) => reply = @run_command(command, now)
+    :list(query) => reply.listing = Frozen.of(@listing(query, now))
     :set_routes(routes) => {
       reply.solicits =
         solicits.for_reload(@exchange.id, @exchange.routes, routes, @exchange.connected)
@@ -369,7 +372,6 @@ fn State.run_command(edit self, command: Command, now: MonotonicTime) -> Reply {
       count = @exchange.clear(originator, now) catch reason { return refused(reason) }
       Reply { answer: "OK {count}\n" }
     }
-    :list(query) => Reply { listing: Frozen.of(@listing(query, now)) }
   }
 }
 

@@ -9,6 +9,7 @@ import ./config { Config }
 import ./dialer
 import ./exchange { tick_interval }
 import ./lister { Order, Schedule }
+import ./listings { Query }
 import ./output { Output }
 import ./owner
 import ./reloader
@@ -430,7 +431,7 @@ fn Sessions.handle_line(edit self, id: SessionId, line: Str) {
   // Only an operator's line is run as a command, and a peer's only counts as that peer's.
   claim before owner.ask(request) {
     match request {
-      :command(_) => role == :operator
+      :command(_) | :list(_) => role == :operator
       :receive(peer, _) => role == :peer(peer)
       :set_routes(_) | :end_save(_, _) => false
       else => true
@@ -516,17 +517,23 @@ fn Sessions.send_missed(edit self, id: SessionId, peer: RpId) {
 }
 
 fn Sessions.run_command(edit self, id: SessionId, line: Str) {
-  match commands.parse(line) {
-    // An operator who has left may have sent many more commands, but can't read any listing.
-    some(:list(query)) => if not @sessions[id].has_output_ended {
-      @sessions[id].awaits_listing = true
-      @listings.add(Order { session: id, query })
-    }
-    some(command) => @send(id, @ask_owner(:command(command)))
-    none => @send(id, "ERR bad_command\n")
+  words = line.words().list()
+  if commands.parse(words) is some(command) {
+    @send(id, @ask_owner(:command(command)))
+  } else if listings.parse(words) is some(query) {
+    @order_listing(id, query)
+  } else {
+    @send(id, "ERR bad_command\n")
   }
 
   if @must_wait(id) { @set_paused(id, true) }
+}
+
+fn Sessions.order_listing(edit self, id: SessionId, query: Query) {
+  // An operator who has left may have sent many more commands, but can't read any listing.
+  if @sessions[id].has_output_ended { return }
+  @sessions[id].awaits_listing = true
+  @listings.add(Order { session: id, query })
 }
 
 fn Sessions.send_listing(edit self, take answer: lister.Answer, now: MonotonicTime) {
