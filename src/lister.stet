@@ -74,8 +74,8 @@ pub fn run() {
 
   while queue.pop(orders) is :ok(order) {
     began = Clock.monotonic()
-    reply = owner.ask(:list(order.query)) catch _ { return }  // The daemon is stopping.
-    text = write(take reply.listing else panic("a query gets a listing")) else return
+    listing = owner.copy_listing(order.query) catch _ { return }  // The daemon is stopping.
+    text = write(listing) else return
     _ = queue.put(answers, Answer {
       session: order.session,
       text,

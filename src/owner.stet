@@ -28,15 +28,25 @@ pub type Request =
   | begin_save
   | end_save(changes: Numbers, failure: error.Error?)
 
-pub data Reply {
-  answer: Text = "",  // for the operator who sent a command, or the peer that has connected
-  listing: Frozen<Listing>? = none,  // in place of an answer
+// `State.handle_at` is proved to give each request its own kind of reply.
+pub type Reply =
+  | answer(Answer)  // to a command
+  | listing(Frozen<Listing>)
+  | catch_up(lines: Text)  // what a peer's new session begins with
+  | outgoing(Outgoing)     // to a reload, a peer's line or a tick
+  | largest_rounds(Int)
+  | unsaved(Numbers)  // what the save that's beginning is to write
+  | done
+
+// What's to be sent to the peers.
+pub data Outgoing {
   forwards: List<Forward> = [],
   solicits: List<Addressed> = [],
-  tick_by: MonotonicTime? = none,  // when a round that's waiting needs a tick
-  unsaved: Numbers = [],           // what the save that's beginning is to write
-  largest_rounds: Int = 0,         // the answer to :measure_rounds
+  tick_by: MonotonicTime? = none,  // when a round that has to wait needs a tick
 }
+
+// The line for the operator who sent a command, and what the command sends to the peers.
+pub data Answer { line: Text, outgoing: Outgoing = Outgoing {} }
 
 pub shared port Owner = mailbox.Mailbox<Request, Reply>
 
@@ -82,15 +92,54 @@ pub fn State.new(config: Config, take routes: Routes, take saver: Saver) -> Stat
   }
 }
 
-pub fn ask(take request: Request) -> Reply { mailbox.call(Owner, request) }
+fn ask(take request: Request) -> Reply { mailbox.call(Owner, request) }
+
+const wrong_reply = "each request gets its own kind of reply"
+
+pub fn run_command(take command: Command) -> Answer {
+  :answer(answer) = take ask(:command(command)) else panic(wrong_reply)
+  answer
+}
+
+pub fn copy_listing(query: Query) -> Frozen<Listing> {
+  :listing(listing) = take ask(:list(query)) else panic(wrong_reply)
+  listing
+}
+
+// Returns the lines that the peer's new session begins with.
+pub fn connect(peer: RpId) -> Text {
+  :catch_up(lines) = take ask(:connect(peer)) else panic(wrong_reply)
+  lines
+}
+
+pub fn disconnect(peer: RpId) { _ = ask(:disconnect(peer)) }
+
+pub fn set_routes(take routes: Routes) -> Outgoing { ask_for_outgoing(:set_routes(routes)) }
+
+pub fn receive(peer: RpId, line: Str) -> Outgoing { ask_for_outgoing(:receive(peer, line)) }
+
+pub fn tick() -> Outgoing { ask_for_outgoing(:tick) }
+
+fn ask_for_outgoing(take request: Request) -> Outgoing {
+  :outgoing(outgoing) = take ask(request) else panic(wrong_reply)
+  outgoing
+}
+
+pub fn measure_rounds() -> Int {
+  :largest_rounds(count) = ask(:measure_rounds) else panic(wrong_reply)
+  count
+}
 
 // Returns the numbers that have to be written. A cancel interrupts neither this nor `end_save`.
 pub fn begin_save() -> Numbers {
   claim if succeeds {
-    any ask(request) returned reply { request is :begin_save and result == reply.unsaved }
+    any ask(request) returned reply {
+      request is :begin_save and reply is :unsaved(numbers) and result == numbers
+    }
   }
 
-  take tasks.uncanceled(forever, () => ask(:begin_save)).unsaved
+  :unsaved(numbers) = take tasks.uncanceled(forever, () => ask(:begin_save)) else panic(wrong_reply)
+  numbers
 }
 
 pub fn end_save(changes: Numbers, failure: error.Error?) {
@@ -117,6 +166,18 @@ fn State.handle_at(edit self, take request: Request, now: MonotonicTime) -> Repl
 
   spec asks_for_round = heard?.originator == old @exchange.id
     or (old request is :command(:solicit(originator)) and originator == old @exchange.id)
+
+  spec sent = result.for_peers()
+
+  claim match old request {
+    :command(_) => result is :answer(_)
+    :list(_) => result is :listing(_)
+    :connect(_) => result is :catch_up(_)
+    :set_routes(_) | :receive(_, _) | :tick => result is :outgoing(_)
+    :measure_rounds => result is :largest_rounds(_)
+    :begin_save => result is :unsaved(_)
+    :disconnect(_) | :end_save(_, _) => result is :done
+  }
 
   // A reload installs its routes, and no other request changes them.
   claim identical(
@@ -177,15 +238,17 @@ fn State.handle_at(edit self, take request: Request, now: MonotonicTime) -> Repl
   }
 
   claim if old request is :list(:sources) {
-    result.listing is some(listing) and identical(listing.value, :sources(@exchange.caches, now))
+    result is :listing(listing) and identical(listing.value, :sources(@exchange.caches, now))
   }
 
   // CLEAR leaves none of that originator's sources and all of the others', and tells no peer.
   claim if old request is :command(:clear(originator)) {
     Exchange.clear(originator: originator, now: now) called
-      and (every Exchange.clear returned count { result.answer == "OK {count}\n" })
-      and result.forwards.is_empty()
-      and result.solicits.is_empty()
+      and (every Exchange.clear returned count {
+        result is :answer(answer) and answer.line == "OK {count}\n"
+      })
+      and sent.forwards.is_empty()
+      and sent.solicits.is_empty()
       and (every other: RpId {
         other == originator
           or identical(@exchange.caches.get(other), (old @exchange.caches).get(other))
@@ -198,15 +261,15 @@ fn State.handle_at(edit self, take request: Request, now: MonotonicTime) -> Repl
   }
 
   // Whatever is accepted is passed on to be sent, once, and nothing else is.
-  claim every Exchange.receive returned forward { identical(result.forwards, [forward]) }
-  claim every Exchange.round returned forwards { identical(result.forwards, forwards) }
-  claim every State.announce returned reply { identical(result.forwards, reply.forwards) }
-  claim every State.withdraw returned reply { identical(result.forwards, reply.forwards) }
+  claim every Exchange.receive returned forward { identical(sent.forwards, [forward]) }
+  claim every Exchange.round returned forwards { identical(sent.forwards, forwards) }
+  claim every State.announce returned answer { identical(sent.forwards, answer.outgoing.forwards) }
+  claim every State.withdraw returned answer { identical(sent.forwards, answer.outgoing.forwards) }
   claim if Exchange.round never called {
-    every Exchange.refresh returned forwards { identical(result.forwards, forwards) }
+    every Exchange.refresh returned forwards { identical(sent.forwards, forwards) }
   }
 
-  claim result.forwards.is_empty()
+  claim sent.forwards.is_empty()
     or Exchange.receive returned _
     or State.announce returned _
     or State.withdraw returned _
@@ -217,7 +280,7 @@ fn State.handle_at(edit self, take request: Request, now: MonotonicTime) -> Repl
   // with its requests.
   claim every Exchange.connect(peer: peer) returned missed {
     asks = solicits.for_session(@exchange.id, @exchange.routes, peer)
-    result.answer == updates.lines(missed) + solicits.lines(asks)
+    result is :catch_up(lines) and lines == updates.lines(missed) + solicits.lines(asks)
   }
 
   // A round begins just when it's asked for at least 5 seconds after the last, or at the first tick
@@ -229,32 +292,37 @@ fn State.handle_at(edit self, take request: Request, now: MonotonicTime) -> Repl
   claim before Exchange.round(_, time) { time == now and not is_too_soon }
   claim @pacer.last == if Exchange.round called { now } else { old @pacer.last }
 
-  // No request is forgotten: until a round begins, every reply asks for the tick that will begin
-  // it.
-  claim result.tick_by == @pacer.due
+  // No request is forgotten: its reply, and that of each tick until the round, asks for the tick
+  // that will begin it. Nothing else changes when that's due.
+  claim if asks_for_round or old request is :tick {
+    sent.tick_by == @pacer.due
+  } else {
+    identical(@pacer, old @pacer)
+  }
+
   claim (@pacer.due is not none)
     == ((asks_for_round or old @pacer.due is not none) and Exchange.round never called)
 
   // No request travels forever or multiplies: a peer's line causes at most one, with fewer hops.
   claim match old request {
-    :receive(_, _) => result.solicits.size <= 1 and every each in result.solicits {
+    :receive(_, _) => sent.solicits.size <= 1 and every each in sent.solicits {
       heard is some(solicit)
         and each.solicit.originator == solicit.originator
         and each.solicit.hops < solicit.hops
     }
-    :command(:solicit(_)) => result.solicits.size <= 1
+    :command(:solicit(_)) => sent.solicits.size <= 1
     :set_routes(routes) => identical(
-      result.solicits,
+      sent.solicits,
       solicits.for_reload(@exchange.id, old @exchange.routes, routes, @exchange.connected),
     )
-    else => result.solicits.is_empty()
+    else => sent.solicits.is_empty()
   }
 
   claim match old request {
     :connect(peer) => Exchange.connect(peer: peer, now: now) called
     :disconnect(peer) => Exchange.disconnect(peer: peer) called
     :tick => Exchange.forget_ended(now: now) called and Exchange.refresh(now: now) called
-    :begin_save => result.unsaved == @saver.unsaved(@exchange, now)
+    :begin_save => result is :unsaved(numbers) and numbers == @saver.unsaved(@exchange, now)
     :command(:announce(source)) => State.announce(source: source, now: now) called
     :command(:withdraw(source)) => State.withdraw(source: source, now: now) called
     else => true
@@ -270,17 +338,17 @@ fn State.handle_at(edit self, take request: Request, now: MonotonicTime) -> Repl
   // A peer's line is either accepted, passed on or answered, or else recorded once as a drop, with
   // the reason that it got.
   claim if asks_for_round {
-    identical(@drops, old @drops) and result.solicits.is_empty()
+    identical(@drops, old @drops) and sent.solicits.is_empty()
   } else if old request is :receive(peer, line) and heard is some(solicit) {
-    DropLog.record.calls.size + result.solicits.size == 1
-      and result.forwards.is_empty()
+    DropLog.record.calls.size + sent.solicits.size == 1
+      and sent.forwards.is_empty()
       and solicits.pass_on(solicit, peer, @exchange.routes, @exchange.connected) called
-      and (every solicits.pass_on returned onward { result.solicits == [onward] })
+      and (every solicits.pass_on returned onward { sent.solicits == [onward] })
       and after solicits.pass_on failed reason {
         DropLog.record(sender: peer, reason: reason, line: @config.without_secrets(line)) called
       }
   } else if old request is :receive(peer, line) {
-    DropLog.record.calls.size + result.forwards.size == 1
+    DropLog.record.calls.size + sent.forwards.size == 1
       and if updates.parse(line) is some(update) {
         Exchange.receive(sender: peer, update: update, now: now) called
           and after Exchange.receive failed reason {
@@ -294,83 +362,101 @@ fn State.handle_at(edit self, take request: Request, now: MonotonicTime) -> Repl
   }
 
   claim if old request is :list(:drops(after)) {
-    result.listing is some(listing)
-      and listing.value is :drops(drops)
-      and drops == @drops.after(after)
+    result is :listing(listing) and listing.value is :drops(drops) and drops == @drops.after(after)
   }
 
   // A listing changes nothing.
   claim if old request is :list(_) { identical(self, old self) }
 
-  var reply = Reply {}
   match take request {
-    :command(command) => reply = @run_command(command, now)
-    :list(query) => reply.listing = Frozen.of(@listing(query, now))
-    :set_routes(routes) => {
-      reply.solicits =
-        solicits.for_reload(@exchange.id, @exchange.routes, routes, @exchange.connected)
-      @exchange.set_routes(routes)
+    :command(command) => :answer(@run_command(command, now))
+    :list(query) => :listing(Frozen.of(@listing(query, now)))
+    :set_routes(routes) => :outgoing(@set_routes(routes))
+    :connect(peer) => :catch_up(@connect(peer, now))
+    :disconnect(peer) => {
+      @exchange.disconnect(peer)
+      :done
     }
-    :connect(peer) => {
-      reply.answer = updates.lines(@exchange.connect(peer, now))
-      reply.answer.add(solicits.lines(solicits.for_session(@exchange.id, @exchange.routes, peer)))
-    }
-    :disconnect(peer) => @exchange.disconnect(peer)
-    :receive(peer, line) => reply = @receive(peer, line, now)
-    :measure_rounds => reply.largest_rounds = @exchange.largest_rounds()
-    :begin_save => reply.unsaved = @saver.unsaved(@exchange, now)
-    :end_save(changes, failure) => @saver.end_save(changes, failure, now)
-    :tick => {
-      @exchange.forget_ended(now)
-      reply.forwards = if @pacer.tick(now) { @exchange.round(now) } else { @exchange.refresh(now) }
+    :receive(peer, line) => :outgoing(@receive(peer, line, now))
+    :tick => :outgoing(@tick(now))
+    :measure_rounds => :largest_rounds(@exchange.largest_rounds())
+    :begin_save => :unsaved(@saver.unsaved(@exchange, now))
+    :end_save(changes, failure) => {
+      @saver.end_save(changes, failure, now)
+      :done
     }
   }
-
-  reply.tick_by = @pacer.due
-  reply
 }
 
-fn State.receive(edit self, peer: RpId, line: Str, now: MonotonicTime) -> Reply {
+// What the reply has for the peers that were connected already.
+spec fn Reply.for_peers(self) -> Outgoing {
+  match self {
+    :answer(answer) => answer.outgoing
+    :outgoing(outgoing) => outgoing
+    else => Outgoing {}
+  }
+}
+
+fn State.set_routes(edit self, take routes: Routes) -> Outgoing {
+  asks = solicits.for_reload(@exchange.id, @exchange.routes, routes, @exchange.connected)
+  @exchange.set_routes(routes)
+  Outgoing { solicits: asks }
+}
+
+fn State.connect(edit self, peer: RpId, now: MonotonicTime) -> Text {
+  var lines = updates.lines(@exchange.connect(peer, now))
+  lines.add(solicits.lines(solicits.for_session(@exchange.id, @exchange.routes, peer)))
+  lines
+}
+
+fn State.receive(edit self, peer: RpId, line: Str, now: MonotonicTime) -> Outgoing {
   date = Clock.now()
   {
     if updates.parse(line) is some(update) {
-      return Reply { forwards: [@exchange.receive(peer, update, now, date)] }
+      return Outgoing { forwards: [@exchange.receive(peer, update, now, date)] }
     }
 
     solicit = solicits.parse(line) else fail Reason.malformed
-    if solicit.originator == @exchange.id { return Reply { forwards: @request_round(now) } }
+    if solicit.originator == @exchange.id { return @request_round(now) }
     onward = solicits.pass_on(solicit, peer, @exchange.routes, @exchange.connected)
-    return Reply { solicits: [onward] }
+    return Outgoing { solicits: [onward] }
   } catch reason {
     @drops.record(date, peer, reason, @config.without_secrets(line))
   }
 
-  Reply {}
+  Outgoing {}
 }
 
-// Returns the round's updates, or nothing if it has to wait.
-fn State.request_round(edit self, now: MonotonicTime) -> List<Forward> {
-  if @pacer.request(now) { @exchange.round(now) } else { [] }
+// Begins a round now, or else asks for the tick that will.
+fn State.request_round(edit self, now: MonotonicTime) -> Outgoing {
+  forwards: List<Forward> = if @pacer.request(now) { @exchange.round(now) } else { [] }
+  Outgoing { forwards, tick_by: @pacer.due }
 }
 
-fn State.run_command(edit self, command: Command, now: MonotonicTime) -> Reply {
+fn State.tick(edit self, now: MonotonicTime) -> Outgoing {
+  @exchange.forget_ended(now)
+  forwards = if @pacer.tick(now) { @exchange.round(now) } else { @exchange.refresh(now) }
+  Outgoing { forwards, tick_by: @pacer.due }
+}
+
+fn State.run_command(edit self, command: Command, now: MonotonicTime) -> Answer {
   match command {
     :announce(source) => @announce(source, now)
     :withdraw(source) => @withdraw(source, now)
-    :solicit(originator) if originator == @exchange.id => Reply {
-      answer: "OK\n",
-      forwards: @request_round(now),
+    :solicit(originator) if originator == @exchange.id => Answer {
+      line: "OK\n",
+      outgoing: @request_round(now),
     }
     :solicit(originator) => {
       first = solicits.start(originator, @exchange.routes, @exchange.connected) catch reason {
         return refused(reason)
       }
 
-      Reply { answer: "OK\n", solicits: [first] }
+      Answer { line: "OK\n", outgoing: Outgoing { solicits: [first] } }
     }
     :clear(originator) => {
       count = @exchange.clear(originator, now) catch reason { return refused(reason) }
-      Reply { answer: "OK {count}\n" }
+      Answer { line: "OK {count}\n" }
     }
   }
 }
@@ -384,23 +470,23 @@ fn State.listing(self, query: Query, now: MonotonicTime) -> Listing {
   }
 }
 
-fn State.announce(edit self, source: Source, now: MonotonicTime) -> Reply {
+fn State.announce(edit self, source: Source, now: MonotonicTime) -> Answer {
   claim Exchange.announce(source: source, now: now) called
-  claim every Exchange.announce returned forward { identical(result.forwards, [forward]) }
-  claim result.forwards.is_empty() or Exchange.announce returned _
+  claim every Exchange.announce returned forward { identical(result.outgoing.forwards, [forward]) }
+  claim result.outgoing.forwards.is_empty() or Exchange.announce returned _
 
   originated(@exchange.announce(source, now) catch reason { return refused(reason) })
 }
 
-fn State.withdraw(edit self, source: Source, now: MonotonicTime) -> Reply {
+fn State.withdraw(edit self, source: Source, now: MonotonicTime) -> Answer {
   claim Exchange.withdraw(source: source, now: now) called
-  claim every Exchange.withdraw returned forward { identical(result.forwards, [forward]) }
+  claim every Exchange.withdraw returned forward { identical(result.outgoing.forwards, [forward]) }
 
   originated(@exchange.withdraw(source, now))
 }
 
-fn refused(reason: Reason) -> Reply { Reply { answer: "ERR {reason.name}\n" } }
+fn refused(reason: Reason) -> Answer { Answer { line: "ERR {reason.name}\n" } }
 
-fn originated(take forward: Forward) -> Reply {
-  Reply { answer: "OK {forward.update.sequence}\n", forwards: [forward] }
+fn originated(take forward: Forward) -> Answer {
+  Answer { line: "OK {forward.update.sequence}\n", outgoing: Outgoing { forwards: [forward] } }
 }

@@ -30,9 +30,18 @@ data Model {
   sequence: Int? = none,
 }
 
+fn forwards_in(reply: Reply) -> List<Forward> {
+  match reply {
+    :answer(answer) => answer.outgoing.forwards
+    :outgoing(outgoing) => outgoing.forwards
+    else => panic("the reply has nothing for the peers")
+  }
+}
+
 // Checks that the updates withdraw and then announce just these sources, under the next numbers.
 fn Model.expect_updates(edit self, reply: Reply, withdrawn: [Source], announced: [Source]) {
-  sent = reply.forwards.map(forward => forward.update)
+  forwards = forwards_in(reply)
+  sent = forwards.map(forward => forward.update)
   expect sent.map(update => update.change)
     == withdrawn.map(_ => updates.Change.withdraw)
       + announced.map(_ => updates.Change.announce(90_000))
@@ -41,7 +50,7 @@ fn Model.expect_updates(edit self, reply: Reply, withdrawn: [Source], announced:
   expect Set.of(sources[..withdrawn.size]) == Set.of(withdrawn)
   expect Set.of(sources[withdrawn.size..]) == Set.of(announced)
 
-  for forward in reply.forwards {
+  for forward in forwards {
     expect forward.peers == Set.of(["a", "b"]) and forward.update.originator == "m"
     if @sequence is some(last) { expect forward.update.sequence == last + 1 }
     @sequence = forward.update.sequence

@@ -11,7 +11,7 @@ import ./exchange { tick_interval }
 import ./lister { Order, Schedule }
 import ./listings { Query }
 import ./output { Output }
-import ./owner
+import ./owner { Outgoing }
 import ./reloader
 import ./rp_id { RpId }
 import ./saved
@@ -199,7 +199,7 @@ fn Session.max_backlog(self, backlog: Size) -> Int {
   least = @began_with + min_peer_backlog
   if backlog <= least { return least }
 
-  updates = max_rounds_behind * owner.ask(:measure_rounds).largest_rounds
+  updates = max_rounds_behind * owner.measure_rounds()
   max(least, @began_with + updates * bytes_per_update)
 }
 
@@ -226,7 +226,7 @@ fn Sessions.run_turn(edit self, listener: net.ConnId, is_saving: Bool) {
   // Silence is judged as of this read, so a slow turn isn't blamed on the peers.
   now = Clock.monotonic()
   tasks.uncanceled(forever, () => {
-    for routes in take reloader.take_routes() { _ = @ask_owner(:set_routes(routes)) }
+    for routes in take reloader.take_routes() { @send_to_peers(owner.set_routes(routes)) }
     has_heard_peer = @handle_events()
     for answer in take lister.take_answers() { @send_listing(answer, now) }
     for id in @sessions.keys() {
@@ -270,7 +270,7 @@ fn Sessions.tick(edit self, now: MonotonicTime) {
     for id in @peers.values() { @send(id, "KEEPALIVE\n") }
   }
 
-  _ = @ask_owner(:tick)
+  @send_to_peers(owner.tick())
 }
 
 // Returns whether any peer had sent something.
@@ -334,7 +334,7 @@ fn Sessions.retire(edit self, id: SessionId) {
   :peer(peer) = replace(edit @sessions[id].role, :closing) else return
   Log.line("peer {peer} is down")
   @peers.swap_remove(peer)
-  _ = owner.ask(:disconnect(peer))
+  owner.disconnect(peer)
 }
 
 // Closes a connection once its output has been sent.
@@ -379,19 +379,16 @@ spec fn Sessions.only_admits_since(self, before: Sessions) -> Bool {
   }
 }
 
-// Passes a request to the owner, sends the lines that result, and returns its answer.
-fn Sessions.ask_owner(edit self, take request: owner.Request) -> Text {
+fn Sessions.send_to_peers(edit self, outgoing: Outgoing) {
   claim @only_closes_since(old self)
 
-  reply = owner.ask(request)
-  for forward in reply.forwards {
+  for forward in outgoing.forwards {
     line = "{forward.update.line()}\n"
     for peer in forward.peers { @send(@peers[peer], line) }
   }
 
-  for each in reply.solicits { @send(@peers[each.peer], "{each.solicit.line()}\n") }
-  if reply.tick_by is some(time) { @next_tick = min(@next_tick, time) }
-  take reply.answer
+  for each in outgoing.solicits { @send(@peers[each.peer], "{each.solicit.line()}\n") }
+  if outgoing.tick_by is some(time) { @next_tick = min(@next_tick, time) }
 }
 
 fn Sessions.read_lines(edit self, id: SessionId) {
@@ -444,7 +441,7 @@ fn Sessions.handle_line(edit self, id: SessionId, line: Str) {
     :stranger => @identify(id, line)
     :dialed(peer) => @expect_welcome(id, peer, line)
     :operator => @run_command(id, line)
-    :peer(peer) => if line != "KEEPALIVE" { _ = @ask_owner(:receive(peer, line)) }
+    :peer(peer) => if line != "KEEPALIVE" { @send_to_peers(owner.receive(peer, line)) }
     :closing => {}
   }
 }
@@ -452,7 +449,7 @@ fn Sessions.handle_line(edit self, id: SessionId, line: Str) {
 // A peer's line may have been an update, so a stand-in for it is dropped, for operators to find.
 fn Sessions.refuse_long_line(edit self, id: SessionId) {
   if copy @sessions[id].role is :peer(peer) {
-    _ = @ask_owner(:receive(peer, "(a line that was too long)"))
+    _ = owner.receive(peer, "(a line that was too long)")
   }
 
   @refuse(id, "line_too_long")
@@ -511,7 +508,7 @@ fn Sessions.establish(edit self, id: SessionId, peer: RpId) {
 fn Sessions.send_missed(edit self, id: SessionId, peer: RpId) {
   claim @only_closes_since(old self)
 
-  missed = @ask_owner(:connect(peer))
+  missed = owner.connect(peer)
   @sessions[id].began_with = missed.size
   @send(id, missed)
 }
@@ -519,7 +516,9 @@ fn Sessions.send_missed(edit self, id: SessionId, peer: RpId) {
 fn Sessions.run_command(edit self, id: SessionId, line: Str) {
   words = line.words().list()
   if commands.parse(words) is some(command) {
-    @send(id, @ask_owner(:command(command)))
+    answer = owner.run_command(command)
+    @send_to_peers(answer.outgoing)
+    @send(id, answer.line)
   } else if listings.parse(words) is some(query) {
     @order_listing(id, query)
   } else {
