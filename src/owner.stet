@@ -23,6 +23,7 @@ pub type Request =
   | connect(peer: RpId)
   | disconnect(peer: RpId)
   | receive(peer: RpId, line: Text)
+  | drop_long_line(peer: RpId)
   | tick
   | measure_rounds
   | begin_save
@@ -118,6 +119,9 @@ pub fn set_routes(take routes: Routes) -> Outgoing { ask_for_outgoing(:set_route
 
 pub fn receive(peer: RpId, line: Str) -> Outgoing { ask_for_outgoing(:receive(peer, line)) }
 
+// Records that the peer sent a line that was too long to read.
+pub fn drop_long_line(peer: RpId) { _ = ask(:drop_long_line(peer)) }
+
 pub fn tick() -> Outgoing { ask_for_outgoing(:tick) }
 
 fn ask_for_outgoing(take request: Request) -> Outgoing {
@@ -176,7 +180,7 @@ fn State.handle_at(edit self, take request: Request, now: MonotonicTime) -> Repl
     :set_routes(_) | :receive(_, _) | :tick => result is :outgoing(_)
     :measure_rounds => result is :largest_rounds(_)
     :begin_save => result is :unsaved(_)
-    :disconnect(_) | :end_save(_, _) => result is :done
+    :disconnect(_) | :drop_long_line(_) | :end_save(_, _) => result is :done
   }
 
   // A reload installs its routes, and no other request changes them.
@@ -357,6 +361,8 @@ fn State.handle_at(edit self, take request: Request, now: MonotonicTime) -> Repl
       } else {
         DropLog.record(sender: peer, reason: :malformed, line: @config.without_secrets(line)) called
       }
+  } else if old request is :drop_long_line(peer) {
+    DropLog.record.calls.size == 1 and DropLog.record(sender: peer, reason: :malformed) called
   } else {
     identical(@drops, old @drops)
   }
@@ -378,6 +384,10 @@ fn State.handle_at(edit self, take request: Request, now: MonotonicTime) -> Repl
       :done
     }
     :receive(peer, line) => :outgoing(@receive(peer, line, now))
+    :drop_long_line(peer) => {
+      @drops.record(Clock.now(), peer, :malformed, "(a line that was too long)")
+      :done
+    }
     :tick => :outgoing(@tick(now))
     :measure_rounds => :largest_rounds(@exchange.largest_rounds())
     :begin_save => :unsaved(@saver.unsaved(@exchange, now))

@@ -430,7 +430,7 @@ fn Sessions.handle_line(edit self, id: SessionId, line: Str) {
     match request {
       :command(_) | :list(_) => role == :operator
       :receive(peer, _) => role == :peer(peer)
-      :set_routes(_) | :end_save(_, _) => false
+      :set_routes(_) | :drop_long_line(_) | :end_save(_, _) => false
       else => true
     }
   }
@@ -446,12 +446,9 @@ fn Sessions.handle_line(edit self, id: SessionId, line: Str) {
   }
 }
 
-// A peer's line may have been an update, so a stand-in for it is dropped, for operators to find.
+// A peer's line may have been an update, so it's recorded as a drop, for operators to find.
 fn Sessions.refuse_long_line(edit self, id: SessionId) {
-  if copy @sessions[id].role is :peer(peer) {
-    _ = owner.receive(peer, "(a line that was too long)")
-  }
-
+  if @sessions[id].role is :peer(peer) { owner.drop_long_line(peer) }
   @refuse(id, "line_too_long")
 }
 
