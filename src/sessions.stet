@@ -2,7 +2,6 @@
 import conns { Conns }
 import error
 import net
-import streams { LineReader }
 import tasks
 import ./commands
 import ./config { Config }
@@ -10,13 +9,13 @@ import ./dialer
 import ./exchange { tick_interval }
 import ./lister { Order, Schedule }
 import ./listings { Query }
-import ./output { Output }
 import ./owner { Outgoing }
 import ./reloader
 import ./rp_id { RpId }
 import ./saved
+import ./sessions/output { Output }
+import ./sessions/session { Role, Session }
 
-const max_line_bytes = 512  // counting the line's ending
 const keepalive_interval = 10s
 
 // How long a stop waits for the peers to take what they haven't been sent yet.
@@ -51,43 +50,11 @@ fn limits(config: Config) -> conns.Limits {
 // Identifies a connection, and is never used for another.
 type SessionId = Int
 
-type Role =
-  | stranger      // It connected to us, and hasn't said who it is yet.
-  | dialed(RpId)  // We connected to this peer, and are waiting for its welcome.
-  | peer(RpId)
-  | operator
-  | closing  // Nothing more is read from it.
-
-// How long a connection may go without sending a whole line. `limits` covers the last two.
-table max_silence(role: Role) -> Duration {
-  :stranger or :dialed(_) => 5s
-  :peer(_)                => 30s
-  :operator or :closing   => forever
-}
-
-// Whose room a connection takes up. That stays the same while it's closing.
-type Room = strangers | peer(RpId) | operators
-
-type Session {
-  role: Role,
-  room: Room,
-  last_heard: MonotonicTime,
-  input: List<u8> = [],
-  lines: LineReader = LineReader.new_fail_fast(max_line_bytes),
-  has_input_ended: Bool = false,
-  has_output_ended: Bool = false,
-  is_paused: Bool = false,
-  awaits_listing: Bool = false,
-  output: Output = Output.new(),
-  began_with: Size = 0,  // the bytes that told a peer what it had missed
-  closes_after_output: Bool = false,
-}
-
 type Sessions {
   config: Config,
   connections: Conns<SessionId>,
   sessions: Map<SessionId, Session> = Map(),
-  peers: Map<RpId, SessionId> = Map(),  // the sessions whose role is :peer
+  peers: Map<RpId, SessionId> = Map(),  // the peers' sessions that aren't closing
   listings: Schedule = Schedule.new(),
   next_tick: MonotonicTime,
   next_keepalive: MonotonicTime,
@@ -103,6 +70,7 @@ pub fn run(config: Config, listener: net.ConnId) {
   claim never uses Output.end_save except [Sessions.save]
   claim never uses owner.end_save except [Sessions.save]
   claim never uses network.io except [Conns.wait_and_accept, Conns.add, Conns.abort]
+  claim never uses Session.admit except [Sessions.admit]
   claim never uses Sessions.admit except [Sessions.handle_line]
 
   now = Clock.monotonic()
@@ -173,34 +141,34 @@ fn Sessions.flush(edit self, id: SessionId) {
 
   edit session = @sessions[id]
   if not session.output.ready.is_empty() {
-    limit = session.max_backlog(@connections.unsent_bytes(id))
+    limit = max_backlog(session.role, @connections.unsent_bytes(id))
 
     // A slow save lets go of a lot at once, which the reader hasn't had a chance to take yet.
     @connections.set_max_unsent(id, limit + session.output.ready.size)
     match @connections.send(id, session.output.ready) {
       :queued => {}
-      :closed => session.has_output_ended = true
-      :full if session.room is :operators => return
+      :closed => session.has_reader_left = true
+      :full if session.role is :operator => return
       :full => return @abort(id)
     }
 
     session.output.remove_ready()
   }
 
-  if session.closes_after_output and session.output.size() == 0 {
-    session.closes_after_output = false
+  if session.phase is :closing and session.output.size() == 0 {
+    session.end_closing()
     @connections.close(id)
   }
 }
 
 // How many bytes the session may be behind. The owner is only asked if that could matter.
-fn Session.max_backlog(self, backlog: Size) -> Int {
-  if @room is not :peer(_) { return max_unsent_to_operator }
-  least = @began_with + min_peer_backlog
+fn max_backlog(role: Role, backlog: Size) -> Int {
+  :peer(_, catch_up_bytes) = role else return max_unsent_to_operator
+  least = catch_up_bytes + min_peer_backlog
   if backlog <= least { return least }
 
   updates = max_rounds_behind * owner.measure_rounds()
-  max(least, @began_with + updates * bytes_per_update)
+  max(least, catch_up_bytes + updates * bytes_per_update)
 }
 
 // Whether there's something to do that no event will announce.
@@ -262,7 +230,7 @@ fn Sessions.finish(edit self) {
 fn Sessions.tick(edit self, now: MonotonicTime) {
   @next_tick = now + tick_interval
   for id in @sessions.keys() {
-    if now - @sessions[id].last_heard > max_silence(@sessions[id].role) { @abort(id) }
+    if now - @sessions[id].last_heard > @sessions[id].max_silence() { @abort(id) }
   }
 
   if now >= @next_keepalive {
@@ -279,18 +247,18 @@ fn Sessions.handle_events(edit self) -> Bool {
   while @connections.next() is some(event) {
     match take event {
       :accepted(connection, _) => @accept(connection)
-      :data(id, bytes) => if @sessions[id].role is not :closing {
-        if @sessions[id].role is :peer(_) { has_heard_peer = true }
-        @sessions[id].input.append(bytes)
+      :data(id, bytes) => if not @sessions[id].is_closing() {
+        if @sessions[id].role is :peer(_, _) { has_heard_peer = true }
+        @sessions[id].input.add(bytes)
         @read_lines(id)
       }
       :read_closed(id) => {
-        @sessions[id].has_input_ended = true
+        @sessions[id].input.end()
         @read_lines(id)
       }
       :writable(id) => @flush(id)
       :closed(id, _) => {
-        @retire(id)
+        @close(id)
         _ = @sessions.swap_remove(id)
       }
     }
@@ -300,21 +268,20 @@ fn Sessions.handle_events(edit self) -> Bool {
 }
 
 // Returns none, and closes the connection, if there's no room for it.
-fn Sessions.add(edit self, take connection: net.Conn, take role: Role) -> SessionId? {
+fn Sessions.add(edit self, take connection: net.Conn, take dialed: RpId?) -> SessionId? {
   id = @next_id
   @next_id += 1
   if not @connections.add(id, connection) { return none }
-  room: Room = if role is :dialed(peer) { :peer(peer) } else { :strangers }
-  @sessions[id] = Session { role, room, last_heard: Clock.monotonic() }
+  @sessions[id] = Session.new(dialed, Clock.monotonic())
   id
 }
 
 // A real client speaks at once, so it's the oldest stranger that makes room for a new one.
 fn Sessions.accept(edit self, take connection: net.Conn) {
   strangers =
-    @sessions.filter_map((id, session) => if session.room is :strangers { id } else { none })
+    @sessions.filter_map((id, session) => if session.role is :stranger { id } else { none })
   if strangers.size >= max_strangers and strangers.min() is some(oldest) { @abort(oldest) }
-  _ = @add(connection, :stranger)
+  _ = @add(connection, dialed: none)
 }
 
 fn Sessions.greet(edit self, take dialed: dialer.Dialed) {
@@ -323,30 +290,28 @@ fn Sessions.greet(edit self, take dialed: dialer.Dialed) {
   claim before Sessions.send(_, id, _) { Sessions.add returned some(id) }
 
   dialer.Dialed { peer, connection } = take dialed
-  id = @add(connection, :dialed(peer.id)) else return
+  id = @add(connection, dialed: peer.id) else return
   @send(id, @config.greeting(peer))
 }
 
-// Takes away a session's role. Every way of ending one goes through here.
-fn Sessions.retire(edit self, id: SessionId) {
+// Stops reading from a session, which is closed once its output has been handed over. Every way of
+// ending one goes through here.
+fn Sessions.close(edit self, id: SessionId) {
   claim @only_closes_since(old self)
 
-  :peer(peer) = replace(edit @sessions[id].role, :closing) else return
+  if @sessions[id].is_closing() { return }
+  @sessions[id].begin_closing()
+  :peer(peer, _) = @sessions[id].role else return
   Log.line("peer {peer} is down")
   @peers.swap_remove(peer)
   owner.disconnect(peer)
 }
 
-// Closes a connection once its output has been sent.
-fn Sessions.close(edit self, id: SessionId) {
-  @retire(id)
-  @sessions[id].closes_after_output = true
-}
-
 fn Sessions.abort(edit self, id: SessionId) {
   claim @only_closes_since(old self)
 
-  @retire(id)
+  @close(id)
+  @sessions[id].end_closing()
   @connections.abort(id)
 }
 
@@ -363,18 +328,20 @@ fn Sessions.send(edit self, id: SessionId, text: Str) {
   @sessions[id].output.add(text)
 }
 
-// Whether each session has kept its role, or is closing.
+// Whether each session is closing, or else was open before and has kept its role.
 spec fn Sessions.only_closes_since(self, before: Sessions) -> Bool {
-  every id, session in @sessions {
-    session.role is :closing or before.sessions.get(id)?.role == session.role
-  }
+  every id, session in @sessions { session.is_closing() or before.open_role(id) == session.role }
+}
+
+spec fn Sessions.open_role(self, id: SessionId) -> Role? {
+  if @sessions.get(id) is some(session) and not session.is_closing() { session.role } else { none }
 }
 
 // The same, apart from the roles that `admit` has given.
 spec fn Sessions.only_admits_since(self, before: Sessions) -> Bool {
   every id, session in @sessions {
-    session.role is :closing
-      or before.sessions.get(id)?.role == session.role
+    session.is_closing()
+      or before.open_role(id) == session.role
       or Sessions.admit(id: id, role: session.role) called
   }
 }
@@ -394,31 +361,29 @@ fn Sessions.send_to_peers(edit self, outgoing: Outgoing) {
 fn Sessions.read_lines(edit self, id: SessionId) {
   loop {
     edit session = @sessions[id]
-    if session.role is :closing or session.is_paused { return }
-    has_line = session.lines.next_from_buffer(edit session.input, ended: false) catch _ {
-      return @refuse_long_line(id)
+    if session.phase is not :reading { return }
+    match take session.input.next_line() {
+      :line(line) => {
+        session.last_heard = Clock.monotonic()
+        @handle_line(id, line)
+      }
+      :too_long => return @refuse_long_line(id)
+      :not_yet => return
+      :ended => return @close(id)
     }
-
-    if not has_line {
-      // An unfinished last line is ignored, since part of an update can look like a whole one.
-      if session.has_input_ended { @close(id) }
-      return
-    }
-
-    session.last_heard = Clock.monotonic()
-    line = session.lines.line().utf8_lossy()
-    @handle_line(id, line)
   }
 }
 
 fn Sessions.handle_line(edit self, id: SessionId, line: Str) {
-  spec role = (old @sessions).get(id)?.role
+  proved require @open_role(id) is not none
+
+  spec role = (old self).open_role(id)
 
   // A line only gives a role to its own session, for the right secret or because we dialed it.
   claim before Sessions.admit(_, admitted, new_role) {
     admitted == id and match new_role {
       :operator => Config.admits_operator returned true
-      :peer(peer) => role == :dialed(peer) or Config.admitted_peer returned some(peer)
+      :peer(peer, _) => role == :dialed(peer) or Config.admitted_peer returned some(peer)
       else => false
     }
   }
@@ -429,7 +394,7 @@ fn Sessions.handle_line(edit self, id: SessionId, line: Str) {
   claim before owner.ask(request) {
     match request {
       :command(_) | :list(_) => role == :operator
-      :receive(peer, _) => role == :peer(peer)
+      :receive(peer, _) => role is some(:peer(signed_in, _)) and signed_in == peer
       :set_routes(_) | :drop_long_line(_) | :end_save(_, _) => false
       else => true
     }
@@ -441,14 +406,13 @@ fn Sessions.handle_line(edit self, id: SessionId, line: Str) {
     :stranger => @identify(id, line)
     :dialed(peer) => @expect_welcome(id, peer, line)
     :operator => @run_command(id, line)
-    :peer(peer) => if line != "KEEPALIVE" { @send_to_peers(owner.receive(peer, line)) }
-    :closing => {}
+    :peer(peer, _) => if line != "KEEPALIVE" { @send_to_peers(owner.receive(peer, line)) }
   }
 }
 
 // A peer's line may have been an update, so it's recorded as a drop, for operators to find.
 fn Sessions.refuse_long_line(edit self, id: SessionId) {
-  if @sessions[id].role is :peer(peer) { owner.drop_long_line(peer) }
+  if @sessions[id].role is :peer(peer, _) { owner.drop_long_line(peer) }
   @refuse(id, "line_too_long")
 }
 
@@ -457,7 +421,7 @@ fn Sessions.identify(edit self, id: SessionId, line: Str) {
 
   match line.words().list() {
     ["LOGIN", secret] if @config.admits_operator(secret) => {
-      if @sessions.count((_, session) => session.room is :operators) >= max_operators {
+      if @sessions.count((_, session) => session.role is :operator) >= max_operators {
         return @refuse(id, "too_many_operators")
       }
 
@@ -474,11 +438,12 @@ fn Sessions.identify(edit self, id: SessionId, line: Str) {
 
 fn Sessions.admit(edit self, id: SessionId, take role: Role) {
   claim every other, session in @sessions {
-    session.role == if other == id { old role } else { (old @sessions)[other].role }
+    before = (old @sessions)[other]
+    session.phase == before.phase
+      and session.role == if other == id { old role } else { before.role }
   }
 
-  @sessions[id].room = if role is :peer(peer) { :peer(peer) } else { :operators }
-  @sessions[id].role = role
+  @sessions[id].admit(role)
 }
 
 fn Sessions.expect_welcome(edit self, id: SessionId, peer: RpId, line: Str) {
@@ -493,21 +458,14 @@ fn Sessions.establish(edit self, id: SessionId, peer: RpId) {
 
   // That includes a session that's closing, which may still hold all the cached withdrawals.
   for earlier in @sessions.keys() {
-    if earlier != id and @sessions[earlier].room == :peer(peer) { @abort(earlier) }
+    if earlier != id and @sessions[earlier].is_with(peer) { @abort(earlier) }
   }
 
   Log.line("peer {peer} is up")
-  @admit(id, :peer(peer))
+  catch_up = owner.connect(peer)
+  @admit(id, :peer(peer, catch_up.size))
   @peers[peer] = id
-  @send_missed(id, peer)
-}
-
-fn Sessions.send_missed(edit self, id: SessionId, peer: RpId) {
-  claim @only_closes_since(old self)
-
-  missed = owner.connect(peer)
-  @sessions[id].began_with = missed.size
-  @send(id, missed)
+  @send(id, catch_up)
 }
 
 fn Sessions.run_command(edit self, id: SessionId, line: Str) {
@@ -517,48 +475,47 @@ fn Sessions.run_command(edit self, id: SessionId, line: Str) {
     @send_to_peers(answer.outgoing)
     @send(id, answer.line)
   } else if listings.parse(words) is some(query) {
-    @order_listing(id, query)
+    // An operator who has left may have sent many more commands, but can't read any listing.
+    if not @sessions[id].has_reader_left { return @order_listing(id, query) }
   } else {
     @send(id, "ERR bad_command\n")
   }
 
-  if @must_wait(id) { @set_paused(id, true) }
+  if @is_backed_up(id) { @pause(id) }
 }
 
 fn Sessions.order_listing(edit self, id: SessionId, query: Query) {
-  // An operator who has left may have sent many more commands, but can't read any listing.
-  if @sessions[id].has_output_ended { return }
-  @sessions[id].awaits_listing = true
+  @sessions[id].await_listing()
+  @connections.pause(id, true)
   @listings.add(Order { session: id, query })
 }
 
 fn Sessions.send_listing(edit self, take answer: lister.Answer, now: MonotonicTime) {
   @listings.end(now, answer.time_taken)
   edit session = @sessions.get(answer.session) else return  // The operator may have left.
-  session.awaits_listing = false
   session.output.append(take answer.text)
+  session.pause()
 }
 
-// Whether an operator's next command has to wait.
-fn Sessions.must_wait(self, id: SessionId) -> Bool {
-  if @sessions[id].awaits_listing { return true }
-
+// Whether so many of an operator's answers are unsent that its next command has to wait.
+fn Sessions.is_backed_up(self, id: SessionId) -> Bool {
   // Some output has to be left here, since a connection only says that it has caught up if it has
   // refused some.
   held = @sessions[id].output.size()
   held > 0 and held + @connections.unsent_bytes(id) > max_unsent_to_operator
 }
 
-fn Sessions.set_paused(edit self, id: SessionId, is_paused: Bool) {
-  @sessions[id].is_paused = is_paused
-  @connections.pause(id, is_paused)
+fn Sessions.pause(edit self, id: SessionId) {
+  @sessions[id].pause()
+  @connections.pause(id, true)
 }
 
 fn Sessions.can_resume(self, id: SessionId) -> Bool {
-  @sessions[id].is_paused and not @must_wait(id)
+  @sessions[id].phase is :paused and not @is_backed_up(id)
 }
 
 fn Sessions.resume(edit self, id: SessionId) {
-  @set_paused(id, false)
+  @sessions[id].resume()
+  @connections.pause(id, false)
   @read_lines(id)
 }
