@@ -16,18 +16,12 @@ import ./saved
 import ./sessions/output { Output }
 import ./sessions/session { Role, Session }
 
+part sessions/delivery
+
 const keepalive_interval = 10s
 
 // How long a stop waits for the peers to take what they haven't been sent yet.
 const max_time_to_finish = 5s
-
-// On top of what its session began with, a peer may fall behind by so many bytes, or by so many
-// rounds of every originator if that's more.
-const min_peer_backlog = 64 << 20
-const max_rounds_behind = 2
-
-// This is more than the longest update has, which leaves room for keepalives and requests.
-const bytes_per_update = 200
 
 // An operator's commands wait while it's this far behind, so it can't make us hold any number of
 // large listings.
@@ -39,7 +33,7 @@ const max_operators = 64
 
 fn limits(config: Config) -> conns.Limits {
   conns.Limits {
-    max_unsent_bytes: 0,  // `flush` sets each connection's own.
+    max_unsent_bytes: Size.largest(),  // A peer's limit varies, so `deliver` checks it.
     // The second half is spare, as for peers' old sessions that have just been replaced.
     max_connections: 2 * (max_strangers + max_operators + config.peers.size),
     idle_timeout: 10m,
@@ -115,7 +109,7 @@ fn Sessions.save(edit self, listener: net.ConnId) {
   }
 
   for _, edit session in @sessions { session.output.end_save() }
-  tasks.uncanceled(forever, () => for id in @sessions.keys() { @flush(id) })
+  tasks.uncanceled(forever, () => for id in @sessions.keys() { @deliver(id) })
 }
 
 // Nothing but output waits for the disk, so the next save covers all that arrives during this one.
@@ -131,44 +125,6 @@ fn Sessions.write_while_serving(
     outcome => { outcome = saved.write_in_time(changes) },
   )
   failure
-}
-
-// Hands the output that's ready to the connection, which writes it during the next wait.
-fn Sessions.flush(edit self, id: SessionId) {
-  claim before Conns<SessionId>.send(_, key, bytes) {
-    key == id and (old @sessions).get(id)?.output.ready.bytes == bytes
-  }
-
-  edit session = @sessions[id]
-  if not session.output.ready.is_empty() {
-    limit = max_backlog(session.role, @connections.unsent_bytes(id))
-
-    // A slow save lets go of a lot at once, which the reader hasn't had a chance to take yet.
-    @connections.set_max_unsent(id, limit + session.output.ready.size)
-    match @connections.send(id, session.output.ready) {
-      :queued => {}
-      :closed => session.has_reader_left = true
-      :full if session.role is :operator => return
-      :full => return @abort(id)
-    }
-
-    session.output.remove_ready()
-  }
-
-  if session.phase is :closing and session.output.size() == 0 {
-    session.end_closing()
-    @connections.close(id)
-  }
-}
-
-// How many bytes the session may be behind. The owner is only asked if that could matter.
-fn max_backlog(role: Role, backlog: Size) -> Int {
-  :peer(_, catch_up_bytes) = role else return max_unsent_to_operator
-  least = catch_up_bytes + min_peer_backlog
-  if backlog <= least { return least }
-
-  updates = max_rounds_behind * owner.measure_rounds()
-  max(least, catch_up_bytes + updates * bytes_per_update)
 }
 
 // Whether there's something to do that no event will announce.
@@ -256,7 +212,7 @@ fn Sessions.handle_events(edit self) -> Bool {
         @sessions[id].input.end()
         @read_lines(id)
       }
-      :writable(id) => @flush(id)
+      :writable(id) => @deliver(id)
       :closed(id, _) => {
         @close(id)
         _ = @sessions.swap_remove(id)
@@ -495,6 +451,12 @@ fn Sessions.send_listing(edit self, take answer: lister.Answer, now: MonotonicTi
   edit session = @sessions.get(answer.session) else return  // The operator may have left.
   session.output.append(take answer.text)
   session.pause()
+}
+
+// Has an operator's connection refuse the answers that are ready if too many earlier ones are
+// unsent. Their own size doesn't count, since one listing may be far larger than the limit.
+fn Sessions.limit_unsent_answers(edit self, id: SessionId) {
+  @connections.set_max_unsent(id, max_unsent_to_operator + @sessions[id].output.ready.size)
 }
 
 // Whether so many of an operator's answers are unsent that its next command has to wait.

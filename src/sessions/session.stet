@@ -11,11 +11,11 @@ pub type Role =
   | operator
 
 pub type Phase =
-  | reading  // Its lines are handled as they come.
+  | reading           // Its lines are handled as they come.
   | awaiting_listing  // An operator's commands wait for its listing to be made.
-  | paused  // An operator's commands wait until few enough of its answers are unsent.
-  | closing  // Nothing more is read, and it's closed once its output has been handed over.
-  | closed  // It has been closed or aborted, and is forgotten when its connection is gone.
+  | paused            // An operator's commands wait until few enough of its answers are unsent.
+  | closing           // Nothing more is read. It's closed once its output has been handed over.
+  | closed            // It has been closed or aborted, and only waits to be forgotten.
 
 pub type Session {
   pub readonly role: Role,
