@@ -1,4 +1,5 @@
-// The loop that reads and writes every connection. A connection's first line says who it is.
+// The loop that reads and writes every connection. Its parts in sessions/ have signing in, the
+// operators' commands, saving and delivery, and sessions/session.stet has one connection's state.
 import conns { Conns }
 import error
 import net
@@ -16,20 +17,12 @@ import ./saved
 import ./sessions/output { Output }
 import ./sessions/session { Role, Session }
 
-part sessions/delivery
+part sessions/delivery, sessions/operators, sessions/saving, sessions/sign_in
 
 const keepalive_interval = 10s
 
 // How long a stop waits for the peers to take what they haven't been sent yet.
 const max_time_to_finish = 5s
-
-// An operator's commands wait while it's this far behind, so it can't make us hold any number of
-// large listings.
-const max_unsent_to_operator = 1 << 20
-
-// Strangers and operators have their own room, so neither can keep a peer out.
-const max_strangers = 256
-const max_operators = 64
 
 fn limits(config: Config) -> conns.Limits {
   conns.Limits {
@@ -84,57 +77,6 @@ pub fn run(config: Config, listener: net.ConnId) {
   tasks.uncanceled(forever, () => all.finish())
 }
 
-// Saves what has been accepted, and then lets go of the output so far.
-fn Sessions.save(edit self, listener: net.ConnId) {
-  // The output is set aside before the owner is asked what's unsaved, and is only let go once that
-  // has been written, or the write has failed.
-  claim before Output.begin_save { owner.begin_save never called }
-  claim before Output.end_save {
-    any owner.begin_save returned changes {
-      changes.is_empty() or saved.write_in_time(changes) returned _
-    }
-  }
-
-  // The owner is told how that write really went.
-  claim before owner.end_save(changes, failure) {
-    any saved.write_in_time(written) returned outcome {
-      written == changes and (outcome is none) == (failure is none)
-    }
-  }
-
-  for _, edit session in @sessions { session.output.begin_save() }
-  changes = owner.begin_save()
-  if not changes.is_empty() {
-    owner.end_save(changes, @write_while_serving(changes, listener))
-  }
-
-  for _, edit session in @sessions { session.output.end_save() }
-  tasks.uncanceled(forever, () => for id in @sessions.keys() { @deliver(id) })
-}
-
-// Nothing but output waits for the disk, so the next save covers all that arrives during this one.
-fn Sessions.write_while_serving(
-  edit self,
-  changes: saved.Numbers,
-  listener: net.ConnId,
-) -> error.Error? {
-  var failure: error.Error? = none
-  tasks.cancel_when_with(
-    edit failure,
-    () => while not tasks.is_canceled() { @run_turn(listener, is_saving: true) },
-    outcome => { outcome = saved.write_in_time(changes) },
-  )
-  failure
-}
-
-// Whether there's something to do that no event will announce.
-fn Sessions.has_work(self, is_saving: Bool) -> Bool {
-  @listings.has_next()
-    or @sessions.any(
-      (id, session) => @can_resume(id) or (not is_saving and not session.output.fresh.is_empty())
-    )
-}
-
 // A cancel only interrupts the wait, so an update that has been accepted is always passed on.
 fn Sessions.run_turn(edit self, listener: net.ConnId, is_saving: Bool) {
   _ = tasks.limit_waits(
@@ -165,6 +107,28 @@ fn Sessions.run_turn(edit self, listener: net.ConnId, is_saving: Bool) {
   })
 }
 
+// Whether there's something to do that no event will announce.
+fn Sessions.has_work(self, is_saving: Bool) -> Bool {
+  @listings.has_next()
+    or @sessions.any(
+      (id, session) => @can_resume(id) or (not is_saving and not session.output.fresh.is_empty())
+    )
+}
+
+fn Sessions.tick(edit self, now: MonotonicTime) {
+  @next_tick = now + tick_interval
+  for id in @sessions.keys() {
+    if now - @sessions[id].last_heard > @sessions[id].max_silence() { @abort(id) }
+  }
+
+  if now >= @next_keepalive {
+    @next_keepalive = now + keepalive_interval
+    for id in @peers.values() { @send(id, "KEEPALIVE\n") }
+  }
+
+  @send_to_peers(owner.tick())
+}
+
 // Ends every connection after its output, which the next run wouldn't send. A peer closes its side
 // once it has read it all, so that's what is waited for.
 fn Sessions.finish(edit self) {
@@ -183,19 +147,7 @@ fn Sessions.finish(edit self) {
   }
 }
 
-fn Sessions.tick(edit self, now: MonotonicTime) {
-  @next_tick = now + tick_interval
-  for id in @sessions.keys() {
-    if now - @sessions[id].last_heard > @sessions[id].max_silence() { @abort(id) }
-  }
-
-  if now >= @next_keepalive {
-    @next_keepalive = now + keepalive_interval
-    for id in @peers.values() { @send(id, "KEEPALIVE\n") }
-  }
-
-  @send_to_peers(owner.tick())
-}
+// ## Reading
 
 // Returns whether any peer had sent something.
 fn Sessions.handle_events(edit self) -> Bool {
@@ -221,97 +173,6 @@ fn Sessions.handle_events(edit self) -> Bool {
   }
 
   has_heard_peer
-}
-
-// Returns none, and closes the connection, if there's no room for it.
-fn Sessions.add(edit self, take connection: net.Conn, take dialed: RpId?) -> SessionId? {
-  id = @next_id
-  @next_id += 1
-  if not @connections.add(id, connection) { return none }
-  @sessions[id] = Session.new(dialed, Clock.monotonic())
-  id
-}
-
-// A real client speaks at once, so it's the oldest stranger that makes room for a new one.
-fn Sessions.accept(edit self, take connection: net.Conn) {
-  strangers =
-    @sessions.filter_map((id, session) => if session.role is :stranger { id } else { none })
-  if strangers.size >= max_strangers and strangers.min() is some(oldest) { @abort(oldest) }
-  _ = @add(connection, dialed: none)
-}
-
-fn Sessions.greet(edit self, take dialed: dialer.Dialed) {
-  // A peer's secret only goes to the new session that was dialed for that peer.
-  claim before Config.greeting(_, peer) { identical(peer, old dialed.peer) }
-  claim before Sessions.send(_, id, _) { Sessions.add returned some(id) }
-
-  dialer.Dialed { peer, connection } = take dialed
-  id = @add(connection, dialed: peer.id) else return
-  @send(id, @config.greeting(peer))
-}
-
-// Stops reading from a session, which is closed once its output has been handed over. Every way of
-// ending one goes through here.
-fn Sessions.close(edit self, id: SessionId) {
-  claim @only_closes_since(old self)
-
-  if @sessions[id].is_closing() { return }
-  @sessions[id].begin_closing()
-  :peer(peer, _) = @sessions[id].role else return
-  Log.line("peer {peer} is down")
-  @peers.swap_remove(peer)
-  owner.disconnect(peer)
-}
-
-fn Sessions.abort(edit self, id: SessionId) {
-  claim @only_closes_since(old self)
-
-  @close(id)
-  @sessions[id].end_closing()
-  @connections.abort(id)
-}
-
-fn Sessions.refuse(edit self, id: SessionId, reason: Str) {
-  claim @only_closes_since(old self)
-
-  @send(id, "ERR {reason}\n")
-  @close(id)
-}
-
-fn Sessions.send(edit self, id: SessionId, text: Str) {
-  claim @only_closes_since(old self)
-
-  @sessions[id].output.add(text)
-}
-
-// Whether each session is closing, or else was open before and has kept its role.
-spec fn Sessions.only_closes_since(self, before: Sessions) -> Bool {
-  every id, session in @sessions { session.is_closing() or before.open_role(id) == session.role }
-}
-
-spec fn Sessions.open_role(self, id: SessionId) -> Role? {
-  if @sessions.get(id) is some(session) and not session.is_closing() { session.role } else { none }
-}
-
-// The same, apart from the roles that `admit` has given.
-spec fn Sessions.only_admits_since(self, before: Sessions) -> Bool {
-  every id, session in @sessions {
-    session.is_closing()
-      or before.open_role(id) == session.role
-      or Sessions.admit(id: id, role: session.role) called
-  }
-}
-
-fn Sessions.send_to_peers(edit self, outgoing: Outgoing) {
-  claim @only_closes_since(old self)
-
-  for forward in outgoing.forwards {
-    line = "{forward.update.line()}\n"
-    for peer in forward.peers { @send(@peers[peer], line) }
-  }
-
-  for each in outgoing.solicits { @send(@peers[each.peer], "{each.solicit.line()}\n") }
-  if outgoing.tick_by is some(time) { @next_tick = min(@next_tick, time) }
 }
 
 fn Sessions.read_lines(edit self, id: SessionId) {
@@ -372,112 +233,52 @@ fn Sessions.refuse_long_line(edit self, id: SessionId) {
   @refuse(id, "line_too_long")
 }
 
-fn Sessions.identify(edit self, id: SessionId, line: Str) {
-  claim @only_admits_since(old self)
+// ## Sending
 
-  match line.words().list() {
-    ["LOGIN", secret] if @config.admits_operator(secret) => {
-      if @sessions.count((_, session) => session.role is :operator) >= max_operators {
-        return @refuse(id, "too_many_operators")
-      }
+fn Sessions.send(edit self, id: SessionId, text: Str) {
+  claim @only_closes_since(old self)
 
-      @admit(id, :operator)
-      @send(id, "OK\n")
-    }
-    ["HELLO", name, secret] if @config.admitted_peer(name, secret) is some(peer) => {
-      @send(id, "WELCOME {@config.id}\n")
-      @establish(id, peer)
-    }
-    else => @refuse(id, "denied")
-  }
+  @sessions[id].output.add(text)
 }
 
-fn Sessions.admit(edit self, id: SessionId, take role: Role) {
-  claim every other, session in @sessions {
-    before = (old @sessions)[other]
-    session.phase == before.phase
-      and session.role == if other == id { old role } else { before.role }
+fn Sessions.send_to_peers(edit self, outgoing: Outgoing) {
+  claim @only_closes_since(old self)
+
+  for forward in outgoing.forwards {
+    line = "{forward.update.line()}\n"
+    for peer in forward.peers { @send(@peers[peer], line) }
   }
 
-  @sessions[id].admit(role)
+  for each in outgoing.solicits { @send(@peers[each.peer], "{each.solicit.line()}\n") }
+  if outgoing.tick_by is some(time) { @next_tick = min(@next_tick, time) }
 }
 
-fn Sessions.expect_welcome(edit self, id: SessionId, peer: RpId, line: Str) {
-  if line == "WELCOME {peer}" { return @establish(id, peer) }
-  Log.line("peer {peer} didn't welcome us, so check its address, its id and the secret")
+// ## Ending a session
+
+// Stops reading from a session, which is closed once its output has been handed over. Every way of
+// ending one goes through here.
+fn Sessions.close(edit self, id: SessionId) {
+  claim @only_closes_since(old self)
+
+  if @sessions[id].is_closing() { return }
+  @sessions[id].begin_closing()
+  :peer(peer, _) = @sessions[id].role else return
+  Log.line("peer {peer} is down")
+  @peers.swap_remove(peer)
+  owner.disconnect(peer)
+}
+
+fn Sessions.abort(edit self, id: SessionId) {
+  claim @only_closes_since(old self)
+
   @close(id)
+  @sessions[id].end_closing()
+  @connections.abort(id)
 }
 
-// A peer has one session. It only opens another if it has lost the first, so the new one wins.
-fn Sessions.establish(edit self, id: SessionId, peer: RpId) {
-  claim @only_admits_since(old self)
+fn Sessions.refuse(edit self, id: SessionId, reason: Str) {
+  claim @only_closes_since(old self)
 
-  // That includes a session that's closing, which may still hold all the cached withdrawals.
-  for earlier in @sessions.keys() {
-    if earlier != id and @sessions[earlier].is_with(peer) { @abort(earlier) }
-  }
-
-  Log.line("peer {peer} is up")
-  catch_up = owner.connect(peer)
-  @admit(id, :peer(peer, catch_up.size))
-  @peers[peer] = id
-  @send(id, catch_up)
-}
-
-fn Sessions.run_command(edit self, id: SessionId, line: Str) {
-  words = line.words().list()
-  if commands.parse(words) is some(command) {
-    answer = owner.run_command(command)
-    @send_to_peers(answer.outgoing)
-    @send(id, answer.line)
-  } else if listings.parse(words) is some(query) {
-    // An operator who has left may have sent many more commands, but can't read any listing.
-    if not @sessions[id].has_reader_left { return @order_listing(id, query) }
-  } else {
-    @send(id, "ERR bad_command\n")
-  }
-
-  if @is_backed_up(id) { @pause(id) }
-}
-
-fn Sessions.order_listing(edit self, id: SessionId, query: Query) {
-  @sessions[id].await_listing()
-  @connections.pause(id, true)
-  @listings.add(Order { session: id, query })
-}
-
-fn Sessions.send_listing(edit self, take answer: lister.Answer, now: MonotonicTime) {
-  @listings.end(now, answer.time_taken)
-  edit session = @sessions.get(answer.session) else return  // The operator may have left.
-  session.output.append(take answer.text)
-  session.pause()
-}
-
-// Has an operator's connection refuse the answers that are ready if too many earlier ones are
-// unsent. Their own size doesn't count, since one listing may be far larger than the limit.
-fn Sessions.limit_unsent_answers(edit self, id: SessionId) {
-  @connections.set_max_unsent(id, max_unsent_to_operator + @sessions[id].output.ready.size)
-}
-
-// Whether so many of an operator's answers are unsent that its next command has to wait.
-fn Sessions.is_backed_up(self, id: SessionId) -> Bool {
-  // Some output has to be left here, since a connection only says that it has caught up if it has
-  // refused some.
-  held = @sessions[id].output.size()
-  held > 0 and held + @connections.unsent_bytes(id) > max_unsent_to_operator
-}
-
-fn Sessions.pause(edit self, id: SessionId) {
-  @sessions[id].pause()
-  @connections.pause(id, true)
-}
-
-fn Sessions.can_resume(self, id: SessionId) -> Bool {
-  @sessions[id].phase is :paused and not @is_backed_up(id)
-}
-
-fn Sessions.resume(edit self, id: SessionId) {
-  @sessions[id].resume()
-  @connections.pause(id, false)
-  @read_lines(id)
+  @send(id, "ERR {reason}\n")
+  @close(id)
 }
