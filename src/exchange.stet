@@ -1,10 +1,12 @@
 // The rules of the exchange: which updates are accepted, and who is told of them. Nothing here
-// waits or reads the clock.
+// waits or reads the clock. The terms that the claims use are defined in exchange/terms.stet.
 import ./cache { Arrival, Cache, Entry }
 import ./reason { Reason }
 import ./routes { Routes }
 import ./rp_id { RpId }
 import ./updates { Change, HoldMs, Sequence, Source, Update }
+
+part exchange/terms
 
 // A local source is announced three times in each hold time, so it survives a lost refresh.
 const refreshes_per_hold = 3
@@ -118,245 +120,7 @@ pub fn Exchange.new(id: RpId, hold: HoldMs, take routes: Routes, used: Map<RpId,
   Exchange { id, hold, routes, caches }
 }
 
-pub spec fn Exchange.latest(self, originator: RpId, source: Source) -> Int {
-  if @caches.get(originator) is some(known) { known.latest(source) } else { 0 }
-}
-
-// What's saved for the originator. None of its announcements has to exceed more than that.
-pub spec fn Exchange.highest(self, originator: RpId) -> Int {
-  claim every source: Source { @latest(originator, source) <= result }
-
-  @caches.get(originator)?.highest else 0
-}
-
-pub spec fn Exchange.entry(self, originator: RpId, source: Source) -> Entry? {
-  @caches.get(originator)?.entries.get(source)
-}
-
-pub spec fn Exchange.has_room(self, originator: RpId, source: Source) -> Bool {
-  @caches.get(originator)?.has_room_for(source) else true
-}
-
-// When the operator last withdrew the source, if that withdrawal is cached.
-pub spec fn Exchange.withdrawn_at(self, source: Source) -> MonotonicTime? {
-  if @entry(@id, source) is some(entry) and entry.state is :withdrawn {
-    entry.arrival.time
-  } else {
-    none
-  }
-}
-
-pub spec fn Exchange.is_recently_withdrawn(self, source: Source, now: MonotonicTime) -> Bool {
-  @withdrawn_at(source) is some(time) and now < time + @hold * 1ms
-}
-
-// Whether it's an update of our own, addressed to every connected peer.
-pub spec fn Exchange.is_local_forward(self, forward: Forward) -> Bool {
-  forward.update.originator == @id and every peer: RpId {
-    forward.peers.has(peer) == (@connected.has(peer) and peer != @id)
-  }
-}
-
-// Whether the update has just become its source's entry, as one from this sender.
-pub spec fn Exchange.has_new_entry(self, before: Exchange, update: Update, sender: RpId) -> Bool {
-  @entry(update.originator, update.source) is some(entry)
-    and before.entry(update.originator, update.source) != entry
-    and entry.sequence == update.sequence
-    and entry.arrival.sender == sender
-    and (entry.state is :withdrawn) == (update.change is :withdraw)
-}
-
-// Whether the peer is down, and has yet to be told of this entry.
-pub spec fn Exchange.owes(self, peer: RpId, entry: Entry) -> Bool {
-  not @connected.has(peer)
-    and entry.arrival.sender != peer
-    and entry.arrival.serial >= (@first_missed.get(peer) else 0)
-}
-
-// Whether the entry belongs at the start of the peer's next session. A withdrawal does even if it
-// has been sent before, since it may have been lost and no refresh would make up for that.
-pub spec fn Exchange.is_for_new_session(self, peer: RpId, entry: Entry) -> Bool {
-  @owes(peer, entry) or (entry.state is :withdrawn and entry.arrival.sender != peer)
-}
-
-// Whether the update is such an entry, with what's left of its hold time.
-pub spec fn Exchange.is_catch_up(self, peer: RpId, update: Update, now: MonotonicTime) -> Bool {
-  @entry(update.originator, update.source) is some(entry)
-    and @is_for_new_session(peer, entry)
-    and update.sequence == entry.sequence
-    and entry.late_change(now) == update.change
-}
-
-// Whether the list has this entry's update, if it's for the peer's new session and hasn't expired.
-spec fn Exchange.is_told(
-  self,
-  peer: RpId,
-  list: [Update],
-  originator: RpId,
-  source: Source,
-  entry: Entry,
-  now: MonotonicTime,
-) -> Bool {
-  if @is_for_new_session(peer, entry) and entry.late_change(now) is some(change) {
-    list.has(Update { originator, sequence: entry.sequence, source, change })
-  } else {
-    true
-  }
-}
-
-// Whether an announcement with this one's source and number can still be sent to the peer, either
-// because it has yet to be accepted or because the peer was down at the time.
-pub spec fn Exchange.may_tell(self, peer: RpId, update: Update) -> Bool {
-  update.sequence > @latest(update.originator, update.source)
-    or (@entry(update.originator, update.source) is some(entry)
-      and entry.sequence == update.sequence
-      and entry.state is :active(_)
-      and @owes(peer, entry))
-}
-
-// Whether an announcement could be sent to the peer before, and no longer can.
-pub spec fn Exchange.uses_up(self, before: Exchange, peer: RpId, update: Update) -> Bool {
-  update.change is :withdraw or (before.may_tell(peer, update) and not @may_tell(peer, update))
-}
-
-pub spec fn has_no_source_twice(list: [Update]) -> Bool {
-  every i in 0..list.size {
-    every j in 0..i {
-      list[i].originator != list[j].originator or list[i].source != list[j].source
-    }
-  }
-}
-
-// Whether each originator's updates come in the order of their numbers. A peer's floor may rise to
-// any number that it has been sent, and it would then refuse a lower one that came later.
-pub spec fn is_in_order(list: [Update]) -> Bool {
-  every i in 0..list.size {
-    every j in 0..i {
-      list[j].originator != list[i].originator or list[j].sequence <= list[i].sequence
-    }
-  }
-}
-
-pub fn Exchange.is_active(self, originator: RpId, source: Source, now: MonotonicTime) -> Bool {
-  @caches.get(originator) is some(known) and known.is_active(source, now)
-}
-
-// The most updates that a round of every originator can have had.
-pub fn Exchange.largest_rounds(self) -> Int { @caches.map((_, known) => known.largest_round).sum() }
-
-// From now on, each of the originator's sources is active for just as long as it would have been.
-pub spec fn Exchange.keeps_hold_times(
-  self,
-  before: Exchange,
-  originator: RpId,
-  now: MonotonicTime,
-) -> Bool {
-  every source: Source {
-    every time: MonotonicTime {
-      time < now
-        or @is_active(originator, source, time) == before.is_active(originator, source, time)
-    }
-  }
-}
-
-// Whether none of the originator's sources is active, now or later.
-pub spec fn Exchange.has_no_sources(self, originator: RpId, now: MonotonicTime) -> Bool {
-  every source: Source {
-    every time: MonotonicTime { time < now or not @is_active(originator, source, time) }
-  }
-}
-
-// Sources that came by an old route stay until they expire or are refreshed by the new one.
-pub fn Exchange.set_routes(edit self, take routes: Routes) {
-  claim identical(self, Exchange { ..old self, routes: old routes })
-
-  @routes = routes
-}
-
-// Returns what the peer's new session begins with: every cached withdrawal that it didn't send us,
-// and the announcements that were accepted while it was down and still stand. It has been sent the
-// other announcements already, so it doesn't get them again, even if it has restarted since.
-pub fn Exchange.connect(edit self, peer: RpId, now: MonotonicTime) -> List<Update> {
-  claim every other: RpId {
-    @connected.has(other) == (other == peer or (old @connected).has(other))
-  }
-
-  // The peer is told of all that it's owed and that hasn't expired or been cleared.
-  claim every originator, known in @caches {
-    every source, entry in known.entries {
-      if (old self).owes(peer, entry) and entry.late_change(now) is some(change) {
-        result.has(Update { originator, sequence: entry.sequence, source, change })
-      }
-    }
-  }
-
-  // Whatever it was sent before, it's told of every cached withdrawal that it didn't send us.
-  claim every originator, known in @caches {
-    every source, entry in known.entries {
-      if entry.state is :withdrawn and entry.arrival.sender != peer {
-        result.has(Update { originator, sequence: entry.sequence, source, change: :withdraw })
-      }
-    }
-  }
-
-  // It's told of nothing else, and of nothing twice.
-  claim every update in result { (old self).is_catch_up(peer, update, now) }
-  claim has_no_source_twice(result)
-  claim every update in result { @uses_up(old self, peer, update) }
-  claim is_in_order(result)
-
-  was_down = @connected.add(peer)
-  first_missed = if was_down { @first_missed.get(peer) else 0 } else { @next_serial }
-
-  var missed = List<Update>()
-  for originator, known in @caches {
-    invariant has_no_source_twice(missed)
-    invariant every update in missed {
-      (old self).is_catch_up(peer, update, now) and not _rest.has(update.originator)
-    }
-
-    // The invariants about `is_told` make it quick to prove that nothing is left out.
-    invariant every done, cache in @caches {
-      _rest.has(done) or every source, entry in cache.entries {
-        (old self).is_told(peer, missed, done, source, entry, now)
-      }
-    }
-
-    spec earlier = missed
-    for source, entry in known.entries {
-      invariant every update in earlier { missed.has(update) }
-      invariant every done, seen in known.entries {
-        _rest.has(done) or (old self).is_told(peer, missed, originator, done, seen, now)
-      }
-
-      invariant has_no_source_twice(missed)
-      invariant every update in missed {
-        (old self).is_catch_up(peer, update, now)
-          and if update.originator == originator {
-            not _rest.has(update.source)
-          } else {
-            earlier.has(update)
-          }
-      }
-
-      if entry.arrival.sender == peer { continue }
-      if entry.state is :active(_) and entry.arrival.serial < first_missed { continue }
-      change = entry.late_change(now) else continue
-      missed.push(Update { originator, sequence: entry.sequence, source, change })
-    }
-  }
-
-  missed.sort_by_int(update => update.sequence)
-  missed
-}
-
-pub fn Exchange.disconnect(edit self, peer: RpId) {
-  claim every other: RpId {
-    @connected.has(other) == (other != peer and (old @connected).has(other))
-  }
-
-  if @connected.swap_remove(peer) { @first_missed[peer] = @next_serial }
-}
+// ## Updates from peers
 
 // Accepts an update from a peer, or fails with the reason to drop it.
 pub fn Exchange.receive(
@@ -482,6 +246,102 @@ fn Exchange.accept(edit self, sender: RpId, update: Update, now: MonotonicTime) 
   peers.swap_remove(sender)
   Forward { update, peers }
 }
+
+// Sources that came by an old route stay until they expire or are refreshed by the new one.
+pub fn Exchange.set_routes(edit self, take routes: Routes) {
+  claim identical(self, Exchange { ..old self, routes: old routes })
+
+  @routes = routes
+}
+
+// ## Sessions
+
+// Returns what the peer's new session begins with: every cached withdrawal that it didn't send us,
+// and the announcements that were accepted while it was down and still stand. It has been sent the
+// other announcements already, so it doesn't get them again, even if it has restarted since.
+pub fn Exchange.connect(edit self, peer: RpId, now: MonotonicTime) -> List<Update> {
+  claim every other: RpId {
+    @connected.has(other) == (other == peer or (old @connected).has(other))
+  }
+
+  // The peer is told of all that it's owed and that hasn't expired or been cleared.
+  claim every originator, known in @caches {
+    every source, entry in known.entries {
+      if (old self).owes(peer, entry) and entry.late_change(now) is some(change) {
+        result.has(Update { originator, sequence: entry.sequence, source, change })
+      }
+    }
+  }
+
+  // Whatever it was sent before, it's told of every cached withdrawal that it didn't send us.
+  claim every originator, known in @caches {
+    every source, entry in known.entries {
+      if entry.state is :withdrawn and entry.arrival.sender != peer {
+        result.has(Update { originator, sequence: entry.sequence, source, change: :withdraw })
+      }
+    }
+  }
+
+  // It's told of nothing else, and of nothing twice.
+  claim every update in result { (old self).is_catch_up(peer, update, now) }
+  claim has_no_source_twice(result)
+  claim every update in result { @uses_up(old self, peer, update) }
+  claim is_in_order(result)
+
+  was_down = @connected.add(peer)
+  first_missed = if was_down { @first_missed.get(peer) else 0 } else { @next_serial }
+
+  var missed = List<Update>()
+  for originator, known in @caches {
+    invariant has_no_source_twice(missed)
+    invariant every update in missed {
+      (old self).is_catch_up(peer, update, now) and not _rest.has(update.originator)
+    }
+
+    // The invariants about `is_told` make it quick to prove that nothing is left out.
+    invariant every done, cache in @caches {
+      _rest.has(done) or every source, entry in cache.entries {
+        (old self).is_told(peer, missed, done, source, entry, now)
+      }
+    }
+
+    spec earlier = missed
+    for source, entry in known.entries {
+      invariant every update in earlier { missed.has(update) }
+      invariant every done, seen in known.entries {
+        _rest.has(done) or (old self).is_told(peer, missed, originator, done, seen, now)
+      }
+
+      invariant has_no_source_twice(missed)
+      invariant every update in missed {
+        (old self).is_catch_up(peer, update, now)
+          and if update.originator == originator {
+            not _rest.has(update.source)
+          } else {
+            earlier.has(update)
+          }
+      }
+
+      if entry.arrival.sender == peer { continue }
+      if entry.state is :active(_) and entry.arrival.serial < first_missed { continue }
+      change = entry.late_change(now) else continue
+      missed.push(Update { originator, sequence: entry.sequence, source, change })
+    }
+  }
+
+  missed.sort_by_int(update => update.sequence)
+  missed
+}
+
+pub fn Exchange.disconnect(edit self, peer: RpId) {
+  claim every other: RpId {
+    @connected.has(other) == (other != peer and (old @connected).has(other))
+  }
+
+  if @connected.swap_remove(peer) { @first_missed[peer] = @next_serial }
+}
+
+// ## Our own sources
 
 // Announces a local source, and goes on refreshing it until it's withdrawn.
 pub fn Exchange.announce(edit self, source: Source, now: MonotonicTime) -> Forward fails Reason {
@@ -724,6 +584,15 @@ fn Exchange.originate(edit self, source: Source, change: Change, now: MonotonicT
   sequence = Sequence((@caches.get(@id)?.highest else 0) + 1)
   @accept(@id, Update { originator: @id, sequence, source, change }, now)
 }
+
+// ## What the caches hold
+
+pub fn Exchange.is_active(self, originator: RpId, source: Source, now: MonotonicTime) -> Bool {
+  @caches.get(originator) is some(known) and known.is_active(source, now)
+}
+
+// The most updates that a round of every originator can have had.
+pub fn Exchange.largest_rounds(self) -> Int { @caches.map((_, known) => known.largest_round).sum() }
 
 // Ends another originator's sources here, without telling anyone, and returns how many were active.
 pub fn Exchange.clear(edit self, originator: RpId, now: MonotonicTime) -> Int fails Reason {
