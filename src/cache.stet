@@ -28,15 +28,14 @@ pub type Cache {
   // The greatest sequence number that the originator is known to have used.
   pub readonly highest: Int,
 
-  // The most updates that one of the originator's rounds can have had. It counts each entry that
-  // has ever been added, up to the room, since a peer may still be reading a discarded one's
-  // update.
-  pub readonly largest_round: Size = 0,
+  // How many entries have ever been added, up to the room. Those that have been discarded still
+  // count, since a peer may still be reading their updates.
+  pub readonly entries_added: Size = 0,
 
   // Every withdrawal that `apply` has ever been given.
   pub readonly withdrawals: ProofOnly<List<Update>> = proof_only([]),
 }
-  claim @entries.size <= @largest_round <= @room
+  claim @entries.size <= @entries_added <= @room
   claim @floor <= @highest and every _, entry in @entries { entry.sequence <= @highest }
 
   // So no announcement is refused for lack of the room that a cleared source has.
@@ -159,7 +158,7 @@ pub fn Cache.apply(edit self, update: Update, arrival: Arrival) fails Reason {
       size_before = @entries.size
       @entries[update.source] = Entry { sequence: update.sequence, state, arrival }
       if @entries.size > size_before {
-        if @largest_round < @room { @largest_round += 1 }
+        if @entries_added < @room { @entries_added += 1 }
         if @entries.size == @room { discard_cleared(edit @entries, edit @floor) }
       }
     } else {

@@ -114,14 +114,14 @@ test "cleared sources leave all their room to new ones, and still can't be repea
 type Host = u16 where 1 <= it <= 6
 type Step = announce(Host) | withdraw(Host) | clear | tick
 
-test "the largest round covers each source that was accepted, and a refresh doesn't add to it" (
+test "each source that was accepted counts as an added entry, and a refresh doesn't" (
   steps: List<Step>,
 ) {
   var cache = Cache.new(room: 4), accepted = Set<Source>()
   for i, step in steps {
     match step {
       :announce(host) | :withdraw(host) => {
-        before = cache.largest_round
+        before = cache.entries_added
         is_cached = cache.entries.has(source(host))
         update = if step is :announce(_) {
           announcement(i + 1, host)
@@ -131,12 +131,12 @@ test "the largest round covers each source that was accepted, and a refresh does
 
         cache.give(update) catch _ { continue }
         accepted.add(update.source)
-        expect cache.largest_round <= before + if is_cached { 0 } else { 1 }
+        expect cache.entries_added <= before + if is_cached { 0 } else { 1 }
       }
       :clear => { _ = cache.clear(at(0s)) }
       :tick => cache.forget_ended(at(0s))
     }
 
-    expect min(accepted.size, 4) <= cache.largest_round <= 4
+    expect min(accepted.size, 4) <= cache.entries_added <= 4
   }
 }

@@ -591,8 +591,9 @@ pub fn Exchange.is_active(self, originator: RpId, source: Source, now: Monotonic
   @caches.get(originator) is some(known) and known.is_active(source, now)
 }
 
-// The most updates that a round of every originator can have had.
-pub fn Exchange.largest_rounds(self) -> Int { @caches.map((_, known) => known.largest_round).sum() }
+// How many entries the caches have ever been given. A round of every originator has no more
+// updates.
+pub fn Exchange.entries_added(self) -> Int { @caches.map((_, known) => known.entries_added).sum() }
 
 // Ends another originator's sources here, without telling anyone, and returns how many were active.
 pub fn Exchange.clear(edit self, originator: RpId, now: MonotonicTime) -> Int fails Reason {

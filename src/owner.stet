@@ -25,7 +25,7 @@ pub type Request =
   | receive(peer: RpId, line: Text)
   | drop_long_line(peer: RpId)
   | tick
-  | measure_rounds
+  | count_entries_added
   | begin_save
   | end_save(changes: Numbers, failure: error.Error?)
 
@@ -35,7 +35,7 @@ pub type Reply =
   | listing(Frozen<Listing>)
   | catch_up(lines: Text)  // what a peer's new session begins with
   | outgoing(Outgoing)     // to a reload, a peer's line or a tick
-  | largest_rounds(Int)
+  | entries_added(Int)
   | unsaved(Numbers)  // what the save that's beginning is to write
   | done
 
@@ -129,8 +129,8 @@ fn ask_for_outgoing(take request: Request) -> Outgoing {
   outgoing
 }
 
-pub fn measure_rounds() -> Int {
-  :largest_rounds(count) = ask(:measure_rounds) else panic(wrong_reply)
+pub fn count_entries_added() -> Int {
+  :entries_added(count) = ask(:count_entries_added) else panic(wrong_reply)
   count
 }
 
@@ -178,7 +178,7 @@ fn State.handle_at(edit self, take request: Request, now: MonotonicTime) -> Repl
     :list(_) => result is :listing(_)
     :connect(_) => result is :catch_up(_)
     :set_routes(_) | :receive(_, _) | :tick => result is :outgoing(_)
-    :measure_rounds => result is :largest_rounds(_)
+    :count_entries_added => result is :entries_added(_)
     :begin_save => result is :unsaved(_)
     :disconnect(_) | :drop_long_line(_) | :end_save(_, _) => result is :done
   }
@@ -389,7 +389,7 @@ fn State.handle_at(edit self, take request: Request, now: MonotonicTime) -> Repl
       :done
     }
     :tick => :outgoing(@tick(now))
-    :measure_rounds => :largest_rounds(@exchange.largest_rounds())
+    :count_entries_added => :entries_added(@exchange.entries_added())
     :begin_save => :unsaved(@saver.unsaved(@exchange, now))
     :end_save(changes, failure) => {
       @saver.end_save(changes, failure, now)

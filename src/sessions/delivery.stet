@@ -41,10 +41,10 @@ fn Sessions.flush(edit self, id: SessionId) {
 }
 
 // Only what the connection has been handed already counts. A slow save lets go of a lot at once,
-// which the peer hasn't had a chance to read yet.
+// which the peer hasn't had a chance to read yet. A round has at most one update for each entry.
 fn Sessions.is_peer_too_far_behind(self, id: SessionId) -> Bool {
   :peer(_, catch_up_bytes) = @sessions[id].role else return false
   backlog = @connections.unsent_bytes(id) - catch_up_bytes
   backlog > min_peer_backlog
-    and backlog > max_rounds_behind * owner.measure_rounds() * bytes_per_update
+    and backlog > max_rounds_behind * owner.count_entries_added() * bytes_per_update
 }
