@@ -7,8 +7,8 @@ import ./rp_id { RpId }
 // peer, and those drops mustn't push out the rare ones.
 const max_drops_per_reason = 100_000
 
-// This is more than the longest update has.
-const max_line_bytes = 256
+// How much of a dropped line is kept. This is more than the longest update has.
+const max_shown_bytes = 256
 
 // Drops are numbered from 1, so a gap in a listing shows that some have been forgotten.
 pub data Drop { number: Int, time: Moment, sender: RpId, reason: Reason, line: Text }
@@ -48,10 +48,12 @@ fn shown(line: Str, reason: Reason) -> Text {
   if reason is :malformed {
     capitals = line.upper_ascii()
     ends = ["HELLO", "LOGIN"].filter_map(word => (try capitals.find_bytes(word)) + word.size)
-    if ends.min() is some(end) { return error.printable(line[..end], max_line_bytes) + " ..." }
+    if ends.min() is some(end) {
+      return error.printable(line[..end], max_shown_bytes) + " ..."
+    }
   }
 
-  error.printable(line, max_line_bytes)
+  error.printable(line, max_shown_bytes)
 }
 
 // Returns the drops that came after the one with this number, oldest first.

@@ -125,7 +125,7 @@ test "an originator that has used over half of its room gets back what has ended
   expect exchange.connect("b", at(0s)).is_empty()
 }
 
-test "a peer that clears its ended entries while it catches up still takes every source" {
+test "a peer that discards its ended entries while it catches up still takes every source" {
   var far = Exchange.new("far", 90_000, Map(), Map())
   var near = Exchange.new("m", 90_000, Map.of_pairs([("far", "far")]), Map())
   _ = far.connect("m", at(0s))
@@ -135,7 +135,7 @@ test "a peer that clears its ended entries while it catches up still takes every
     _ = near.receive("far", far.withdraw(host, at(0s)).update, at(0s), today)
   }
 
-  // The oldest entry gets the newest number, and the next new one makes the peer clear its cache.
+  // The oldest entry gets the newest number, and the next new one makes the peer discard entries.
   far.disconnect("m")
   _ = far.announce(source(2), at(0s))
   _ = far.announce(source(3), at(0s))
@@ -197,7 +197,7 @@ test "a peer that's down during a round is told of it when it connects" {
   expect round.size == 2 and exchange.connect("b", at(10s)) == round
 }
 
-test "a round doesn't repeat withdrawals that have been cleared from the cache" {
+test "a round doesn't repeat withdrawals that have been discarded from the cache" {
   var exchange = connected_exchange()
   _ = exchange.announce(source(1), at(0s))
   for i in 0..100_000 {

@@ -85,7 +85,7 @@ test "a source expires while its next hop is cut off, and comes back afterward" 
   })
 }
 
-test "a rendezvous point that restarts has its sources back by the next refresh" with scenarios {
+test "a rendezvous point that restarts asks for a round, and has its sources back" with scenarios {
   with_triangle(() => {
     host("b").kill()
     host("b").start()

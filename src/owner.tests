@@ -1,4 +1,4 @@
-// A plain model of rounds, from the ticket's words. The daemon is "m", with a hold time of 90
+// A plain model of rounds, from README.md's Catching up. The daemon is "m", with a hold time of 90
 // seconds.
 import server/mailbox
 import ./samples { at, source, test_config }

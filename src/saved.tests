@@ -35,6 +35,8 @@ fn Observations.see_heard(edit self, update: Update) { @heard.push(update) }
 
 fn Observations.summary(self) -> (Int, List<Update>) { (@runs, @heard) }
 
+// This forbids any repeat, although rule 7 repeats the cached withdrawals in a new session. z only
+// gets one of those after a restart, which has emptied the cache, and a's repeats can't refill it.
 fn Observations.keeps_what_was_heard(self) -> Bool {
   for at, update in @heard {
     if update.sequence > @saved { return false }
@@ -115,7 +117,7 @@ fn react(event: PeerEvent, edit received: List<u8>) -> List<Step> {
   steps
 }
 
-// NOTES.md only promises this while the disk works.
+// Rule 15 only promises this while the disk works.
 fn holds_while_saves_work() -> Bool {
   Watch.keeps_what_was_heard() or Log.lines.any(line => line.contains("weren't saved"))
 }

@@ -138,6 +138,8 @@ fn play(a: [(Int, Update)], b: [(Int, Update)]) -> Bool {
     ),
   )
 
+  // Rule 7 repeats withdrawals, but only in a peer's next session, and none that has heard an
+  // update gets one here. a and b dial once, and the faults that end z's session outlast the run.
   for peer in ["a", "b", "z"] {
     heard = Watch.heard_by(peer)
       .map(update => (update.source, update.sequence, update.change is :withdraw))
