@@ -60,9 +60,14 @@ pub type Exchange {
   }
 
   claim every method except [connect, disconnect] { identical(@connected, old @connected) }
-  claim every method except [announce, withdraw, refresh, round, repeat_withdrawals] {
-    identical(@local, old @local)
-  }
+  claim every method except [
+    announce,
+    withdraw,
+    refresh,
+    round,
+    announce_again,
+    repeat_withdrawals,
+  ] { identical(@local, old @local) }
 
   // Only a reload changes the routes.
   claim every method except [set_routes] { identical(@routes, old @routes) }
@@ -432,42 +437,7 @@ pub fn Exchange.refresh(edit self, now: MonotonicTime) -> List<Forward> {
     }
   }
 
-  var forwards = List<Forward>()
-  due_sources = @local.filter((_, due) => due < now + tick_interval).keys()
-  for at, source in due_sources {
-    invariant every i in 0..forwards.size {
-      every j in 0..i { forwards[j].update.sequence < forwards[i].update.sequence }
-    }
-
-    invariant every other: Source { @latest(@id, other) >= (old self).latest(@id, other) }
-    invariant every forward in forwards {
-      update = forward.update
-      (old self).latest(@id, update.source) < update.sequence <= @latest(@id, update.source)
-        and update.sequence <= (@caches.get(@id)?.highest else 0)
-        and @is_local_forward(forward)
-    }
-
-    invariant every other: Source { @local.has(other) == (old @local).has(other) }
-    invariant every other: Source { @withdrawn_at(other) == (old self).withdrawn_at(other) }
-    invariant every forward in forwards {
-      @local.get(forward.update.source) == now + @hold * 1ms / 3
-    }
-
-    invariant every due in due_sources { (old @local).has(due) }
-    invariant every other: Source {
-      (old self).entry(@id, other) is none or @entry(@id, other) is not none
-    }
-
-    invariant every done in due_sources[..at] {
-      (old self).entry(@id, done) is none
-        or any forward in forwards { forward.update.source == done }
-    }
-
-    // This only fails if the entry has expired and lost its room, and then the source stays due.
-    forwards.push(@announce(source, now) catch _ { continue })
-  }
-
-  forwards
+  @announce_again(@local.filter((_, due) => due < now + tick_interval).keys(), now)
 }
 
 // Says everything about our own sources again, under new numbers: first the recent withdrawals, and
@@ -520,15 +490,46 @@ pub fn Exchange.round(edit self, now: MonotonicTime) -> List<Forward> {
   claim every source: Source { @withdrawn_at(source) == (old self).withdrawn_at(source) }
 
   var forwards = @repeat_withdrawals(now)
-  for _, edit due in @local { due = MonotonicTime.distant_past() }
-  prove every source, _ in old @local { @local.get(source) is some(due) and due < now + 1s }
-  refreshes = @refresh(now)
-  prove every source, _ in old @local {
-    (old self).entry(@id, source) is none
-      or any forward in refreshes { forward.update.source == source }
+  forwards.append(@announce_again(@local.keys(), now))
+  forwards
+}
+
+fn Exchange.announce_again(edit self, sources: [Source], now: MonotonicTime) -> List<Forward> {
+  proved require every source in sources { @local.has(source) }
+
+  var forwards = List<Forward>()
+  for at, source in sources {
+    invariant every i in 0..forwards.size {
+      every j in 0..i { forwards[j].update.sequence < forwards[i].update.sequence }
+    }
+
+    invariant every other: Source { @latest(@id, other) >= (old self).latest(@id, other) }
+    invariant every forward in forwards {
+      update = forward.update
+      (old self).latest(@id, update.source) < update.sequence <= @latest(@id, update.source)
+        and update.sequence <= (@caches.get(@id)?.highest else 0)
+        and @is_local_forward(forward)
+    }
+
+    invariant every other: Source { @local.has(other) == (old @local).has(other) }
+    invariant every other: Source { @withdrawn_at(other) == (old self).withdrawn_at(other) }
+    invariant every forward in forwards {
+      @local.get(forward.update.source) == now + @hold * 1ms / 3
+    }
+
+    invariant every other: Source {
+      (old self).entry(@id, other) is none or @entry(@id, other) is not none
+    }
+
+    invariant every done in sources[..at] {
+      (old self).entry(@id, done) is none
+        or any forward in forwards { forward.update.source == done }
+    }
+
+    // This only fails if the entry has expired and lost its room, and then the source stays due.
+    forwards.push(@announce(source, now) catch _ { continue })
   }
 
-  forwards.append(refreshes)
   forwards
 }
 

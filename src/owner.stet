@@ -269,9 +269,7 @@ fn State.handle_at(edit self, take request: Request, now: MonotonicTime) -> Repl
   claim every Exchange.round returned forwards { identical(sent.forwards, forwards) }
   claim every State.announce returned answer { identical(sent.forwards, answer.outgoing.forwards) }
   claim every State.withdraw returned answer { identical(sent.forwards, answer.outgoing.forwards) }
-  claim if Exchange.round never called {
-    every Exchange.refresh returned forwards { identical(sent.forwards, forwards) }
-  }
+  claim every Exchange.refresh returned forwards { identical(sent.forwards, forwards) }
 
   claim sent.forwards.is_empty()
     or Exchange.receive returned _
@@ -325,7 +323,8 @@ fn State.handle_at(edit self, take request: Request, now: MonotonicTime) -> Repl
   claim match old request {
     :connect(peer) => Exchange.connect(peer: peer, now: now) called
     :disconnect(peer) => Exchange.disconnect(peer: peer) called
-    :tick => Exchange.forget_ended(now: now) called and Exchange.refresh(now: now) called
+    :tick => Exchange.forget_ended(now: now) called
+      and (Exchange.refresh(now: now) called or Exchange.round(now: now) called)
     :begin_save => result is :unsaved(numbers) and numbers == @saver.unsaved(@exchange, now)
     :command(:announce(source)) => State.announce(source: source, now: now) called
     :command(:withdraw(source)) => State.withdraw(source: source, now: now) called
