@@ -13,10 +13,10 @@ import ./reason { Reason }
 import ./routes { Routes }
 import ./rp_id { RpId }
 import ./saved { Numbers, Saver }
-import ./solicits { Addressed }
+import ./solicits { Addressed, Solicit }
 import ./updates { Source, Update }
 
-part owner/state
+part owner/rules, owner/state
 
 pub type Request =
   | command(Command)
@@ -31,14 +31,15 @@ pub type Request =
   | begin_save
   | end_save(changes: Numbers, failure: error.Error?)
 
-// `State.handle_at` is proved to give each request its own kind of reply.
+// A mailbox has one type of reply. `Handling.has_its_kind_of_reply` says which case each request
+// gets, and the functions below return just what's in it.
 pub type Reply =
-  | answer(Answer)  // to a command
+  | answer(Answer)
   | listing(Frozen<Listing>)
-  | catch_up(lines: Text)  // what a peer's new session begins with
-  | outgoing(Outgoing)     // to a reload, a peer's line or a tick
+  | catch_up(lines: Text)
+  | outgoing(Outgoing)
   | entries_added(Int)
-  | unsaved(Numbers)  // what the save that's beginning is to write
+  | unsaved(Numbers)
   | done
 
 // What's to be sent to the peers.
