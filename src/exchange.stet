@@ -494,8 +494,18 @@ pub fn Exchange.round(edit self, now: MonotonicTime) -> List<Forward> {
   forwards
 }
 
+// Refreshes these local sources, whether or not they're due.
 fn Exchange.announce_again(edit self, sources: [Source], now: MonotonicTime) -> List<Forward> {
   proved require every source in sources { @local.has(source) }
+  claim every forward in result {
+    @is_local_forward(forward)
+      and forward.update.change == :announce(@hold)
+      and sources.has(forward.update.source)
+  }
+
+  claim every i in 0..result.size {
+    every j in 0..i { result[j].update.sequence < result[i].update.sequence }
+  }
 
   var forwards = List<Forward>()
   for at, source in sources {

@@ -51,12 +51,14 @@ type Sessions {
 // Serves the listener's connections until this task is canceled, and then sends the peers the rest
 // of their updates. The owner has to keep running until this returns.
 pub fn run(config: Config, listener: net.ConnId) {
-  // Nobody hears of an update before it's saved: all output goes by way of these two functions.
+  // Rule 15: all output goes by way of `save` and then `flush`.
   claim never uses Conns.send except [Sessions.flush]
   claim never uses Output.begin_save except [Sessions.save]
   claim never uses Output.end_save except [Sessions.save]
   claim never uses owner.end_save except [Sessions.save]
   claim never uses network.io except [Conns.wait_and_accept, Conns.add, Conns.abort]
+
+  // Rule 6: a session only gets a role for one of its own lines.
   claim never uses Session.admit except [Sessions.admit]
   claim never uses Sessions.admit except [Sessions.handle_line]
 

@@ -7,6 +7,8 @@ part of sessions
 const max_unsent_to_operator = 1 << 20
 
 fn Sessions.run_command(edit self, id: SessionId, line: Str) {
+  claim @only_closes_since(old self)
+
   words = line.words().list()
   if commands.parse(words) is some(command) {
     answer = owner.run_command(command)
