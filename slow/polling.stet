@@ -1,10 +1,10 @@
 // Has 4 operators, and then 64, poll a built daemon whose 100,000 sources are held for 3 seconds.
 import net
-import settings
 import tasks
 import /test/daemons {
-  await_sessions, check, max_sources, originate, run_for_all_sources, sign_in, start, stop,
+  await_sessions, check, nth_port, originate, run_for_all_sources, sign_in, start, stop,
 }
+import /test/samples { max_sources, s }
 
 // Asks again as soon as it has read each answer.
 fn poll_sources(edit operator: daemons.Operator) {
@@ -20,8 +20,8 @@ fn poll_sources(edit operator: daemons.Operator) {
 }
 
 fn main() {
-  east_port = settings.port("PORT") else panic("PORT isn't set")
-  west_port = net.Port.of(east_port.number() + 1) else panic("there's no next port")
+  east_port = nth_port(0)
+  west_port = nth_port(1)
   var west = start("west", west_port, [("east", east_port)])
   var east = start("east", east_port, [("west", west_port)], hold_seconds: 3)
   await_sessions(edit east)
@@ -29,7 +29,7 @@ fn main() {
   west.await_size("SOURCES", max_sources)
 
   // A new session would repeat this withdrawal, which would be dropped.
-  _ = originate(edit west, "WITHDRAW 10.0.0.1 239.1.1.1")
+  _ = originate(edit west, "WITHDRAW {s}")
   Net.close(west.connection)
   for count in [4, 64] {
     _ = tasks.sleep(1s)  // The earlier operators have to make room.

@@ -1,10 +1,10 @@
 // Has a built daemon pass rounds from a to b, which reads nothing for a while, or ever.
 import io
 import net
-import settings
 import streams { LineReader }
 import tasks
-import ./daemons { Daemon, await_sessions, check, join, max_sources, start, stop }
+import ./daemons { Daemon, await_sessions, check, join, nth_port, start, stop }
+import ./samples { long_source, max_sources }
 
 type Hub { daemon: Daemon, a: net.Conn, b: net.Conn, sent: Int = 0 }
 
@@ -22,18 +22,12 @@ const shapes = [
 ]
 
 fn main() {
-  port = settings.port("PORT") else panic("PORT isn't set")
+  port = nth_port(0)
   for shape in shapes { fall_two_rounds_behind(port, shape) }
   fall_ever_further_behind(port)
 }
 
 fn originator(i: Int) -> Text { "{i}".pad_end(63, 'x') }
-
-fn long_source(i: Int) -> Text {
-  address =
-    "2001:db8:1111:2222:3333:4444:{(0x1000 + (i >> 8)).hex(4)}:{(0x1000 + (i & 255)).hex(4)}"
-  "{address} ff0e:1111:2222:3333:4444:5555:6666:7777"
-}
 
 fn Hub.new(port: net.Port, originators: Size) -> Hub {
   routes = List.filled_by(originators, i => "{originator(i)} a\n").join("")

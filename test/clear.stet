@@ -1,28 +1,23 @@
 // Runs built daemons whose operator clears a full cache, a half-full one, and a source that its
 // originator's restart forgot.
 import net
-import settings
 import tasks
-import ./daemons { Daemon, await_sessions, check, join, originate, start, stop }
+import ./daemons { Daemon, await_sessions, check, join, nth_port, originate, start, stop }
+import ./samples { hour, nth_source, s, t }
 
-const hour = 3600
 const room = 200_000
-const s = "10.0.0.1 239.1.1.1"
-const t = "10.0.0.2 239.1.1.1"
 
 fn main() {
-  port = settings.port("PORT") else panic("PORT isn't set")
-  next_port = net.Port.of(port.number() + 1) else panic("there's no next port")
+  port = nth_port(0)
+  next_port = nth_port(1)
   clear_a_full_cache(port, next_port)
   refill_after_clearing(port, next_port)
   cure_a_forgotten_source(port, next_port)
 }
 
-fn source(i: Int) -> Text { "10.{i >> 16}.{(i >> 8) & 255}.{i & 255} 239.1.1.1" }
-
 // Announces a source of x for each of these numbers.
 fn announcements(first: Int, count: Size) -> Text {
-  List.filled_by(count, i => "ANNOUNCE x {first + i} {source(first + i)} 3600000\n").join("")
+  List.filled_by(count, i => "ANNOUNCE x {first + i} {nth_source(first + i)} 3600000\n").join("")
 }
 
 fn start_hub(id: Literal, port: net.Port, unused_port: net.Port) -> Daemon {
@@ -42,9 +37,12 @@ fn clear_a_full_cache(port: net.Port, unused_port: net.Port) {
   check(daemon.ask("CLEAR x") == "OK 200000", "every source is cleared")
 
   _ = tasks.sleep(2s)
-  a.add("ANNOUNCE x 200002 {source(room + 1)} 3600000\n")
+  a.add("ANNOUNCE x 200002 {nth_source(room + 1)} 3600000\n")
   daemon.await_size("SOURCES", 1)
-  check(daemon.list("SOURCES")[0].starts_with("x {source(room + 1)} 200002 "), "it now has room")
+  check(
+    daemon.list("SOURCES")[0].starts_with("x {nth_source(room + 1)} 200002 "),
+    "it now has room",
+  )
   stop(edit daemon)
 }
 

@@ -2,16 +2,23 @@
 import exec
 import io
 import net
+import settings
 import streams { LineReader }
 import tasks
+import ./samples { max_sources, nth_source }
 
 pub const secret = "a-secret-for-tests"
-pub const max_sources = 100_000
 
 pub data Daemon {
   process: exec.Child,
   connection: net.Conn,
   lines: LineReader = LineReader.new(512),
+}
+
+// A script may use the port in PORT, and the next few.
+pub fn nth_port(i: Int) -> net.Port {
+  first = settings.port("PORT") else panic("PORT isn't set")
+  net.Port.of(first.number() + i) else panic("there's no such port")
 }
 
 // Each peer has an id and a port. Unless routes are given, each is the next hop toward itself. A
@@ -113,8 +120,7 @@ pub fn originate(edit daemon: Daemon, command: Str) -> Int {
 // Sends a command for each source without waiting for the answers, which all have to be OK.
 pub fn run_for_all_sources(edit daemon: Daemon, verb: Str) {
   socket = daemon.connection.id()
-  commands =
-    List.filled_by(max_sources, i => "{verb} 10.{i >> 16}.{(i >> 8) & 255}.{i & 255} 239.1.1.1\n")
+  commands = List.filled_by(max_sources, i => "{verb} {nth_source(i)}\n")
   _ = tasks.all(
     () => for _ in 0..max_sources { check(daemon.read_line().starts_with("OK "), "{verb} works") },
     () => socket.add(commands.join("")),

@@ -1,12 +1,12 @@
 // Times 100,000 routine drops and their listing, on built daemons with 2 peers and with 300.
 import net
-import settings
-import ./daemons { Daemon, check, join, max_sources, start, stop }
+import ./daemons { Daemon, check, join, nth_port, start, stop }
+import ./samples { max_sources }
 
 const absent_peers = 298
 
 fn main() {
-  port = settings.port("PORT") else panic("PORT isn't set")
+  port = nth_port(0)
   compare(port, i => "the-secret-of-peer-{i}")
 
   // These secrets have every size, and the second lot also begin as the sources' addresses do.
@@ -35,7 +35,7 @@ fn time_drops(edit daemon: Daemon, b: net.Conn, lines: Str, earlier: Int) -> Dur
 }
 
 fn compare(port: net.Port, secret_of: fn(Int) -> Text) {
-  next_port = net.Port.of(port.number() + 1) else panic("there's no next port")
+  next_port = nth_port(1)
   secrets = Map.of_pairs(List.filled_by(absent_peers, i => ("absent-{i}", secret_of(i))))
   ids: List<Text> = ["a", "b"] + secrets.keys()
   peers = ids.map(id => (id[..], port))

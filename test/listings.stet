@@ -1,10 +1,10 @@
 // Times a burst of updates through a built daemon, alone and then while operators keep asking for
 // each kind of listing.
 import net
-import settings
 import streams { LineReader }
 import tasks
-import ./daemons { check, join, max_sources, sign_in, start, stop }
+import ./daemons { check, join, nth_port, sign_in, start, stop }
+import ./samples { max_sources, nth_source }
 
 const operators = 16
 
@@ -15,12 +15,7 @@ const listings: List<Text> = ["SOURCES", "ROUTES", "DROPS", "DROPS 100000", "PEE
 type Peers { a: net.Conn, b: net.Conn, lines: LineReader = LineReader.new(512), sequence: Int = 0 }
 
 fn burst(after: Int) -> Text {
-  List
-    .filled_by(
-      max_sources,
-      i => "ANNOUNCE x {after + i + 1} 10.{i >> 16}.{(i >> 8) & 255}.{i & 255} 239.1.1.1 3600000\n",
-    )
-    .join("")
+  List.filled_by(max_sources, i => "ANNOUNCE x {after + i + 1} {nth_source(i)} 3600000\n").join("")
 }
 
 fn Peers.time_burst(edit self) -> Duration {
@@ -52,7 +47,7 @@ fn keep_asking(port: net.Port, command: Str, ahead: Size) {
 }
 
 fn main() {
-  port = settings.port("PORT") else panic("PORT isn't set")
+  port = nth_port(0)
   ids: List<Text> = ["a", "b"] + List.filled_by(300, i => "absent-{i}")
   routes = "x a\n" + List.filled_by(20_000, i => "far-{i} absent-0\n").join("")
   var daemon = start("m", port, ids.map(id => (id[..], port)), routes)

@@ -3,18 +3,12 @@
 import exec
 import io
 import net
-import settings
 import tasks
-import ./daemons { Daemon, await_sessions, check, originate, start, stop }
-
-const hour = 3600
-const max_sources = 100_000
-const s = "10.0.0.1 239.1.1.1"
-const t = "10.0.0.2 239.1.1.1"
+import ./daemons { Daemon, await_sessions, check, nth_port, originate, start, stop }
+import ./samples { hour, long_id, long_source, max_sources, s, t }
 
 fn main() {
-  first = settings.port("PORT") else panic("PORT isn't set")
-  ports = List.filled_by(3, i => net.Port.of(first.number() + i) else panic("there's no next port"))
+  ports = List.filled_by(3, i => nth_port(i))
   restart_at_the_end_of_a_line(ports)
   leave_a_routing_loop(ports)
   pass_the_largest_round(ports)
@@ -94,15 +88,6 @@ fn leave_a_routing_loop(ports: [net.Port]) {
   stop(edit p)
   stop(edit q)
   stop(edit r)
-}
-
-// With this name and these addresses, the lines are about as long as any can be.
-const long_id = "a-rendezvous-point-whose-id-is-about-as-long-as-any-id-can-be"
-
-fn long_source(i: Int) -> Text {
-  address =
-    "2001:db8:1111:2222:3333:4444:{(0x1000 + (i >> 8)).hex(4)}:{(0x1000 + (i & 255)).hex(4)}"
-  "{address} ff0e:1111:2222:3333:4444:5555:6666:7777"
 }
 
 fn pass_the_largest_round(ports: [net.Port]) {

@@ -5,18 +5,18 @@
 import exec
 import io
 import net
-import settings
 import streams { LineReader }
 import tasks
-import ./daemons { Daemon, check, join, max_sources, run_for_all_sources, start }
+import ./daemons { Daemon, check, join, nth_port, run_for_all_sources, start, stop }
+import ./samples { long_id, long_source, max_sources, s }
 
 fn main() {
-  port = settings.port("PORT") else panic("PORT isn't set")
-  next_port = net.Port.of(port.number() + 1) else panic("there's no next port")
+  port = nth_port(0)
+  next_port = nth_port(1)
   pass_the_most_sources(port, next_port)
   leave_a_peer_behind(port, next_port)
 
-  link_port = net.Port.of(port.number() + 2) else panic("there's no port for the link")
+  link_port = nth_port(2)
   lose_a_withdrawal(port, next_port, link_port)
 }
 
@@ -41,21 +41,16 @@ fn pass_the_most_sources(port: net.Port, next_port: net.Port) {
   check(b.list("DROPS").all(line => line.contains(" a no_route ")), "each drop has its reason")
   check(b.list("SOURCES").is_empty(), "nothing is cached without a route")
 
-  check(exec.stop(a.process, :term, 10s) is :exited(0), "a stops cleanly")
-  check(exec.stop(b.process, :term, 10s) is :exited(0), "b stops cleanly")
+  stop(edit a)
+  stop(edit b)
 }
-
-// With long names and addresses, it takes fewer updates to fill a buffer.
-const long_id = "a-rendezvous-point-whose-id-is-about-as-long-as-any-id-can-be"
-const long_group = "ff0e:1111:2222:3333:4444:5555:6666:7777"
-const long_source = "2001:db8:1111:2222:3333:4444:5555:6666 {long_group}"
 
 // Refreshes one source for just over a megabyte, and waits until the daemon has taken it all.
 fn feed_megabyte(edit daemon: Daemon, feeder: net.Conn, edit sequence: Int) {
   var text = ""
   while text.size < 1 << 20 {
     sequence += 1
-    text.add("ANNOUNCE {long_id} {sequence} {long_source} 90000\n")
+    text.add("ANNOUNCE {long_id} {sequence} {long_source(0)} 90000\n")
   }
 
   feeder.add(text)
@@ -69,8 +64,7 @@ fn leave_a_peer_behind(port: net.Port, unused_port: net.Port) {
   // What it misses before it connects, which is about 14 MB, doesn't count against it.
   for _ in 0..90_000 {
     sequence += 1
-    address = "2001:db8:1111:2222:3333:4444:{(sequence >> 16).hex(4)}:{(sequence & 0xffff).hex(4)}"
-    feeder.add("WITHDRAW {long_id} {sequence} {address} {long_group}\n")
+    feeder.add("WITHDRAW {long_id} {sequence} {long_source(sequence)}\n")
   }
 
   feed_megabyte(edit daemon, feeder, edit sequence)
@@ -102,7 +96,7 @@ fn leave_a_peer_behind(port: net.Port, unused_port: net.Port) {
     )
   }
 
-  check(exec.stop(daemon.process, :term, 10s) is :exited(0), "m stops cleanly")
+  stop(edit daemon)
 }
 
 // Passes lines from one end of a link to the other, up to the first that has this verb. That one is
@@ -132,11 +126,11 @@ fn lose_a_withdrawal(east_port: net.Port, west_port: net.Port, link_port: net.Po
   var east = start("east", east_port, [("west", link_port)])
 
   (from_east, to_west) = open_link(link, west_port)
-  check(east.ask("ANNOUNCE 10.0.0.1 239.1.1.1").starts_with("OK "), "ANNOUNCE works")
+  check(east.ask("ANNOUNCE {s}").starts_with("OK "), "ANNOUNCE works")
   pass_lines(from_east, to_west, "ANNOUNCE")
   west.await_size("SOURCES", 1)
 
-  check(east.ask("WITHDRAW 10.0.0.1 239.1.1.1").starts_with("OK "), "WITHDRAW works")
+  check(east.ask("WITHDRAW {s}").starts_with("OK "), "WITHDRAW works")
   pass_lines(from_east, to_west, "WITHDRAW", loses_last: true)
   _ = Net.close(from_east)
   _ = Net.close(to_west)
@@ -146,6 +140,6 @@ fn lose_a_withdrawal(east_port: net.Port, west_port: net.Port, link_port: net.Po
   pass_lines(from_east_again, to_west_again, "WITHDRAW")
   west.await_size("SOURCES", 0)
 
-  check(exec.stop(east.process, :term, 10s) is :exited(0), "east stops cleanly")
-  check(exec.stop(west.process, :term, 10s) is :exited(0), "west stops cleanly")
+  stop(edit east)
+  stop(edit west)
 }

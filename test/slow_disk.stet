@@ -1,10 +1,10 @@
 // Passes 100,000 short-lived sources to a built daemon whose syncs are slowed by strace.
 import exec
 import io
-import net
 import settings
 import tasks
-import ./daemons { await_sessions, check, max_sources, originate, run_for_all_sources, start, stop }
+import ./daemons { await_sessions, check, nth_port, originate, run_for_all_sources, start, stop }
+import ./samples { max_sources, s }
 
 const slow_syncs: List<Text> = [
   "strace", "-D", "-f", "--seccomp-bpf", "-o", "/dev/null",
@@ -28,8 +28,8 @@ fn main() {
     )
   }
 
-  east_port = settings.port("PORT") else panic("PORT isn't set")
-  west_port = net.Port.of(east_port.number() + 1) else panic("there's no next port")
+  east_port = nth_port(0)
+  west_port = nth_port(1)
   var west = start("west", west_port, [("east", east_port)], hold_seconds: 9, wrapper: slow_syncs)
   var east = start("east", east_port, [("west", west_port)], hold_seconds: 9)
   await_sessions(edit east)
@@ -37,7 +37,7 @@ fn main() {
   since = Clock.monotonic()
 
   // A new session would repeat this withdrawal, which would be dropped.
-  _ = originate(edit west, "WITHDRAW 10.0.0.1 239.1.1.1")
+  _ = originate(edit west, "WITHDRAW {s}")
   _ = tasks.sleep(5s)
   while Clock.monotonic() < since + 5s + 2 * 9s {
     check(west.list("SOURCES").size == max_sources, "west lists every source")
