@@ -30,7 +30,7 @@ fn main() {
 
   // A new session would repeat this withdrawal, which would be dropped.
   _ = originate(edit west, "WITHDRAW {s}")
-  Net.close(west.connection)
+  Net.close(west.operator.connection)
   for count in [4, 64] {
     _ = tasks.sleep(1s)  // The earlier operators have to make room.
     _ = tasks.map_index(count, _ => {

@@ -9,10 +9,8 @@ import ./samples { max_sources, nth_source }
 
 pub const secret = "a-secret-for-tests"
 
-pub data Daemon {
-  process: exec.Child,
-  connection: net.Conn,
-  lines: LineReader = LineReader.new(512),
+pub fn check(holds: Bool, rule: Str) {
+  if not holds { panic("it isn't true that {rule}") }
 }
 
 // A script may use the port in PORT, and the next few.
@@ -20,6 +18,63 @@ pub fn nth_port(i: Int) -> net.Port {
   first = settings.port("PORT") else panic("PORT isn't set")
   net.Port.of(first.number() + i) else panic("there's no such port")
 }
+
+// ## Operators
+
+pub data Operator { connection: net.Conn, lines: LineReader = LineReader.new(512) }
+
+pub fn sign_in(port: net.Port) -> Operator {
+  var operator = Operator { connection: net.connect("127.0.0.1", port) }
+  check(operator.ask("LOGIN {secret}") == "OK", "an operator signs in")
+  operator
+}
+
+pub fn Operator.read_line(edit self) -> Text {
+  check(
+    tasks.limit_waits(30s, () => @connection.next_line(edit @lines)),
+    "the connection stays open",
+  )
+  @lines.line().utf8_lossy()
+}
+
+pub fn Operator.ask(edit self, command: Str) -> Text {
+  @connection.add("{command}\n")
+  @read_line()
+}
+
+// Passes on each line of a listing that has been asked for, and returns how many it had.
+fn Operator.read_listing(edit self, time_limit: Duration, handle: fn([u8])) -> Int {
+  tasks.limit_waits(time_limit, () => {
+    check(@connection.next_line(edit @lines), "a listing is answered")
+    count = @lines.line().strip_prefix("OK ")?.to_int() else panic("a listing was refused")
+    for _ in 0..count {
+      check(
+        @connection.next_line(edit @lines) and not @lines.line().starts_with("OK "),
+        "a listing is whole",
+      )
+      handle(@lines.line())
+    }
+
+    count
+  })
+}
+
+pub fn Operator.list(edit self, command: Str) -> List<Text> {
+  @connection.add("{command}\n")
+  var lines = List<Text>()
+  _ = @read_listing(30s, line => lines.push(line.utf8_lossy()))
+  lines
+}
+
+// This is for a crowd of operators, whose listings wait for each other's.
+pub fn Operator.skip_listing(edit self) -> Int {
+  @read_listing(60s, _ => {})
+}
+
+// ## Daemons
+
+// A running daemon, and an operator who is signed in to it.
+pub data Daemon { process: exec.Child, operator: Operator }
 
 // Each peer has an id and a port. Unless routes are given, each is the next hop toward itself. A
 // wrapper is a command to run the daemon under.
@@ -61,33 +116,23 @@ pub fn start(
   :started(process) = exec.start(command, exec.Start { output: :pipe, error: :inherit })
     else panic("{id} didn't start")
   if Exec.stream(process, :output)?.next() is none { panic("{id} didn't listen") }
-
-  var daemon = Daemon { process, connection: net.connect("127.0.0.1", port) }
-  check(daemon.ask("LOGIN {secret}") == "OK", "the operator signs in")
-  daemon
+  Daemon { process, operator: sign_in(port) }
 }
 
-pub fn check(holds: Bool, rule: Str) {
-  if not holds { panic("it isn't true that {rule}") }
+pub fn stop(edit daemon: Daemon) {
+  check(exec.stop(daemon.process, :term, 10s) is :exited(0), "a daemon stops cleanly")
 }
 
-pub fn Daemon.read_line(edit self) -> Text {
-  has_line = tasks.limit_waits(30s, () => @connection.next_line(edit @lines))
-  check(has_line, "the connection stays open")
-  @lines.line().utf8_lossy()
+// Begins a session as the peer.
+pub fn join(port: net.Port, peer: Str) -> net.Conn {
+  connection = net.connect("127.0.0.1", port)
+  connection.add("HELLO {peer} {secret}\n")
+  connection
 }
 
-pub fn Daemon.ask(edit self, command: Str) -> Text {
-  @connection.add("{command}\n")
-  @read_line()
-}
+pub fn Daemon.ask(edit self, command: Str) -> Text { @operator.ask(command) }
 
-pub fn Daemon.list(edit self, command: Str) -> List<Text> {
-  count = @ask(command).strip_prefix("OK ")?.to_int() else panic("{command} was refused")
-  var lines = List<Text>()
-  for _ in 0..count { lines.push(@read_line()) }
-  lines
-}
+pub fn Daemon.list(edit self, command: Str) -> List<Text> { @operator.list(command) }
 
 pub fn Daemon.await_size(edit self, command: Str, size: Int) {
   deadline = Clock.monotonic() + 30s
@@ -119,49 +164,12 @@ pub fn originate(edit daemon: Daemon, command: Str) -> Int {
 
 // Sends a command for each source without waiting for the answers, which all have to be OK.
 pub fn run_for_all_sources(edit daemon: Daemon, verb: Str) {
-  socket = daemon.connection.id()
+  socket = daemon.operator.connection.id()
   commands = List.filled_by(max_sources, i => "{verb} {nth_source(i)}\n")
   _ = tasks.all(
-    () => for _ in 0..max_sources { check(daemon.read_line().starts_with("OK "), "{verb} works") },
+    () => for _ in 0..max_sources {
+      check(daemon.operator.read_line().starts_with("OK "), "{verb} works")
+    },
     () => socket.add(commands.join("")),
   )
-}
-
-pub fn stop(edit daemon: Daemon) {
-  check(exec.stop(daemon.process, :term, 10s) is :exited(0), "a daemon stops cleanly")
-}
-
-pub fn join(port: net.Port, peer: Str) -> net.Conn {
-  connection = net.connect("127.0.0.1", port)
-  connection.add("HELLO {peer} {secret}\n")
-  connection
-}
-
-// An operator besides the one that a Daemon has.
-pub data Operator { connection: net.Conn, lines: LineReader = LineReader.new(512) }
-
-pub fn sign_in(port: net.Port) -> Operator {
-  var operator = Operator { connection: net.connect("127.0.0.1", port) }
-  operator.connection.add("LOGIN {secret}\n")
-  check(
-    operator.connection.next_line(edit operator.lines) and operator.lines.line() == "OK",
-    "an operator signs in",
-  )
-  operator
-}
-
-// Reads a whole listing, and returns how many lines it had.
-pub fn Operator.skip_listing(edit self) -> Int {
-  tasks.limit_waits(60s, () => {
-    check(@connection.next_line(edit @lines), "a listing is answered")
-    count = @lines.line().strip_prefix("OK ")?.to_int() else panic("a listing was refused")
-    for _ in 0..count {
-      check(
-        @connection.next_line(edit @lines) and not @lines.line().starts_with("OK "),
-        "a listing is whole",
-      )
-    }
-
-    count
-  })
 }

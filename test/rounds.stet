@@ -99,9 +99,11 @@ fn pass_the_largest_round(ports: [net.Port]) {
   // A new session on either link would repeat this withdrawal, which would be dropped.
   _ = originate(edit hub, "WITHDRAW {s}")
   for from in 0..max_sources by 1000 {
-    origin.connection.add(List.filled_by(1000, i => "ANNOUNCE {long_source(from + i)}\n").join(""))
+    origin.operator.connection.add(
+      List.filled_by(1000, i => "ANNOUNCE {long_source(from + i)}\n").join("")
+    )
     for _ in 0..1000 {
-      check(origin.read_line().starts_with("OK "), "ANNOUNCE works")
+      check(origin.operator.read_line().starts_with("OK "), "ANNOUNCE works")
     }
   }
 
