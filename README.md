@@ -144,4 +144,4 @@ The numbers are those of the rules in NOTES.md. The proofs cover what the daemon
 | 12 and 13. `CLEAR` | `CLEAR x` answers with the number of x's active sources, and none of them is active again until an announcement of it is accepted. It keeps x's withdrawals and highest number, leaves the other originators alone, tells no peer, and adds no drop. For our own id it changes nothing. No cleared source takes up room in a full cache | The words `ERR own_source`, and that a late update is judged as it would have been without `CLEAR`. That only holds while x has at most 100,000 entries. Above that, a late withdrawal can be dropped as `stale` |
 | 14. Listings | A listing changes nothing. The schedule begins one at a time, oldest first, and only holds one back while it's resting and the peers are busy | That the peers' updates keep up, how long a rest is, and that each listing is answered, whole and in the order of its operator's commands |
 
-The tests compare the rules with a plain model, and run three daemons on simulated machines. They script peers on a faulty network, and on a disk that loses power, while checking at every step that nothing is restored and, with the disk, that nothing is heard before it's saved. The gate tries only a sample of those faults, and `stet test --for 5m` tries more. test/run.stet passes 100,000 sources between two real daemons, lets a peer fall 64 MB behind, and loses a withdrawal on a link that breaks. test/rounds.stet has three real daemons catch up after a restart and after a routing loop, and pass on a round of 100,000 sources. test/clear.stet clears a full cache of 200,000 sources, and a source that a restart forgot. test/slow_disk.stet refreshes 100,000 sources at a daemon whose saves are slow, if strace is there to slow them. test/backlog.stet lets a peer fall two rounds behind, and then ever further. test/listings.stet times bursts of updates while operators ask for each kind of listing. slow/polling.stet has up to 64 operators poll sources that are held for 3 seconds. It takes over a minute, so the gate leaves it out: build it, and run it in an empty folder with the daemon's path in `PROGRAM` and a free port in `PORT`. A daemon that's too old for `SOLICIT` has only been tried by hand.
+The tests compare the rules with a plain model, and run three daemons on simulated machines. They script peers on a faulty network, and on a disk that loses power, while checking at every step that nothing is restored and, with the disk, that nothing is heard before it's saved. The gate tries only a sample of those faults, and `stet test --for 5m` tries more. test/most_sources.stet passes 100,000 sources between two real daemons, and test/broken_link.stet loses a withdrawal on a link that breaks. test/rounds.stet has three real daemons catch up after a restart and after a routing loop, and pass on a round of 100,000 sources. test/clear.stet clears a full cache of 200,000 sources, and a source that a restart forgot. test/slow_disk.stet refreshes 100,000 sources at a daemon whose saves are slow, if strace is there to slow them. test/backlog.stet lets a peer fall 64 MB or two rounds behind, and then ever further. test/listings.stet times bursts of updates while operators ask for each kind of listing. slow/polling.stet has up to 64 operators poll sources that are held for 3 seconds. It takes over a minute, so the gate leaves it out: build it, and run it in an empty folder with the daemon's path in `PROGRAM` and a free port in `PORT`. A daemon that's too old for `SOLICIT` has only been tried by hand.

@@ -1,10 +1,10 @@
-// Has a built daemon pass rounds from a to b, which reads nothing for a while, or ever.
+// Has a built daemon pass updates to a peer that reads nothing for a while, or ever.
 import io
 import net
 import streams { LineReader }
 import tasks
 import ./daemons { Daemon, await_sessions, check, join, nth_port, start, stop }
-import ./samples { long_source, max_sources }
+import ./samples { long_id, long_source, max_sources }
 
 type Hub { daemon: Daemon, a: net.Conn, b: net.Conn, sent: Int = 0 }
 
@@ -25,7 +25,10 @@ fn main() {
   port = nth_port(0)
   for shape in shapes { fall_two_rounds_behind(port, shape) }
   fall_ever_further_behind(port)
+  fall_64_megabytes_behind(port)
 }
+
+// ## Two rounds of every originator
 
 fn originator(i: Int) -> Text { "{i}".pad_end(63, 'x') }
 
@@ -101,4 +104,60 @@ fn fall_ever_further_behind(port: net.Port) {
   for _ in 1..20 { hub.send_round(0, shapes[0]) }
   check(hub.peers() == ["a up", "b down"], "only b loses its session, before the twentieth round")
   hub.stop()
+}
+
+// ## The least that a peer may fall behind, which is 64 MB
+
+// Refreshes one source for just over a megabyte, and waits until the daemon has taken it all.
+fn feed_megabyte(edit daemon: Daemon, feeder: net.Conn, edit sequence: Int) {
+  var text = ""
+  while text.size < 1 << 20 {
+    sequence += 1
+    text.add("ANNOUNCE {long_id} {sequence} {long_source(0)} 90000\n")
+  }
+
+  feeder.add(text)
+  daemon.await_line("SOURCES", " {sequence} ")
+}
+
+fn fall_64_megabytes_behind(port: net.Port) {
+  var daemon = start("m", port, [(long_id, port), ("deaf", port)]), sequence = 0
+  feeder = join(port, long_id)
+
+  // What it misses before it connects, which is about 14 MB, doesn't count against it.
+  for _ in 0..90_000 {
+    sequence += 1
+    feeder.add("WITHDRAW {long_id} {sequence} {long_source(sequence)}\n")
+  }
+
+  feed_megabyte(edit daemon, feeder, edit sequence)
+  deaf = join(port, "deaf")
+  daemon.await_line("PEERS", "deaf up")
+
+  // It keeps talking, so that its session doesn't end for silence.
+  for _ in 0..63 {
+    deaf.add("KEEPALIVE\n")
+    feed_megabyte(edit daemon, feeder, edit sequence)
+  }
+
+  check(daemon.list("PEERS") == ["{long_id} up", "deaf up"], "a peer may be 63 MB behind")
+
+  // The sockets hold a few more megabytes than the daemon does.
+  for _ in 63..80 { feed_megabyte(edit daemon, feeder, edit sequence) }
+  check(daemon.list("PEERS") == ["{long_id} up", "deaf down"], "only that peer loses its session")
+
+  again = join(port, "deaf")
+  var lines = LineReader.new(512)
+  withdrawals = List.filled_by(90_000, i => "WITHDRAW {long_id} {i + 1} ")
+  for beginning in ["WELCOME m"]
+      + withdrawals
+      + ["ANNOUNCE {long_id} {sequence} ", "SOLICIT deaf 64"] {
+    has_line = tasks.limit_waits(30s, () => again.next_line(edit lines))
+    check(
+      has_line and lines.line().starts_with(beginning),
+      "it's told what it missed when it's back",
+    )
+  }
+
+  stop(edit daemon)
 }

@@ -1,4 +1,6 @@
 // Starts built daemons for the scripts, and speaks to them as an operator or a peer.
+//
+// A script starts in an empty folder, with the program's path in PROGRAM and a free port in PORT.
 import exec
 import io
 import net
