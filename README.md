@@ -179,26 +179,116 @@ A withdrawal that was dropped leaves its source listed until it expires or the s
 - A number can be too far off to wait for, if it was raised a day at a time or saved before there was a limit. Then give the originator a new id, in every config and routes file that names it. Or stop all the daemons that hold the number, remove their data folders and start them again, which makes them forget every originator's withdrawals.
 
 ## What's proved, and what's tested
-The numbers are those of the rules in NOTES.md. The proofs cover what the daemon decides: which updates it accepts, what it lists, and what it addresses to each peer. They assume that Stet's libraries work as they say, and don't rule out a panic. These gaps apply to every rule:
+The proofs cover what the daemon decides: which updates it accepts, what it lists, and what it addresses to each peer. They assume that Stet's libraries work as they say, and don't rule out a panic. These gaps apply to every rule:
 
 - **Input and output are only tested.** That includes reading and parsing lines, noticing that a session has started or ended, passing a listing between tasks, and writing updates and listings to the right sockets, even during a stop. So are timeouts, and the limits on lines, connections and unsent output.
 - **Nothing is proved about speed.** A hold time, or the wait for a round, counts from when the daemon handles a line, however long that line has waited. That its timer ticks every second is only tested.
 - **How long a withdrawal stays cached is only tested.** The proofs say what's done with a withdrawal while it's in the cache. They don't say that withdrawn, expired and cleared entries are kept until their originator has over 100,000 entries, or that they're then discarded to make room.
 
-| Rule | Proved | Only tested |
-|-|-|-|
-| 1. Next hop | An update from any peer but the next hop is refused, and changes no source. The next hop's announcement is accepted exactly when its number is new and not too high, and there's room. No originator's cache exceeds 200,000 entries. Only a reload changes the routes | Reading the routes file, at startup and on SIGHUP |
-| 2. Withdrawals | The next hop's withdrawal removes its source, unless the source has a greater number or the withdrawal's is too high. No announcement whose number is no greater restores it, even after `CLEAR` or once the withdrawal has left the cache. A withdrawn local source isn't refreshed | |
-| 15, and 2 and 4 across a restart | Whatever is addressed to a peer or an operator is held back until a save that began afterwards has ended, and each save is handed every originator's highest number that isn't saved yet. The exception is when a save fails or times out, and for a while afterwards. A run that starts from those numbers refuses every announcement that the last run would have refused as old | That the numbers reach the disk and are read back, and that saving resumes after a failure |
-| 3. Hold times | A peer's accepted announcement makes its source active for exactly its hold time. Only another accepted update of that source, or a `CLEAR` of its originator, changes that. `SOURCES` lists the active sources, and no others. Each tick refreshes the local sources that are due within a second, if they haven't already expired here | That this gives each local source three refreshes in a hold time, and the columns of a listing |
-| 4 and 7. Forwarding | An accepted update is addressed to just the connected peers other than its sender, and a local one to all of them. No announcement is addressed to a peer twice, in any number of sessions. A new session begins with just these updates, leaving out any that came from that peer: every cached withdrawal, and the announcements that it missed while it was down and that still stand, with what's left of their hold times. Each originator's are in the order of their numbers | |
-| 5. Drops | A peer's update or `SOLICIT` is either acted on, or recorded once with the reason in the table above. A line that's neither, and isn't a keepalive, is recorded as `malformed`. Only newer drops of the same reason push one out. `DROPS` lists just those that are kept and come after the given number | That 100,000 of each reason are kept, their order, what's shown of the line, and lines that are too long |
-| 6. Secrets | A line only signs its session in with the right secret (compared by SHA-256), or as a peer that we dialed, which needs none. Only an operator's line is run as a command, and a peer's line only counts as that peer's. Only src/config.stet can read a loaded secret, and the `HELLO` that carries one only goes to a connection that we dialed for that peer | That the right secret does get in, that a session starts signed out and keeps its role between lines, and that no reply, listing, log line or saved file quotes a secret |
-| 8. Numbers that are too high | The next hop's update is dropped as `too_high` exactly when it's over a day above both the date and its originator's highest number, which carries on from the saved one. Such an update changes nothing but the list of drops. The limit is on each update, so a series of them can still raise a number by years | |
-| 9. When rounds begin | A request that names this daemon begins a round at once, if none began in the last 5 seconds. Otherwise one falls due at most 5.1 seconds after the last, and has begun by the first tick from then. No round begins unasked, or less than 5 seconds after another of the same run | That the round is written out within the 6 seconds |
-| 10. What a round says | It withdraws again just those of our own sources whose withdrawal is cached and under a hold time old, without prolonging that time. Then it refreshes the local sources, leaving out none that hasn't already expired here. All of it is addressed to every connected peer. It never announces a withdrawn source or withdraws an active one | That the numbers rise by one, and that the largest round costs no session |
-| 11. Requests | A peer's line causes at most one `SOLICIT`, which goes to the next hop, for the same originator and with one hop less. If it can't go, it's dropped for the first reason that applies. Only a new session, a reload or an operator starts a request, and the first two ask for just the originators that Catching up names | That each is asked for once and in the order of `ROUTES`, and the answers to an operator's `SOLICIT` |
-| 12 and 13. `CLEAR` | `CLEAR x` answers with the number of x's active sources, and none of them is active again until an announcement of it is accepted. It keeps x's withdrawals and highest number, leaves the other originators alone, tells no peer, and adds no drop. For our own id it changes nothing. No cleared source takes up room in a full cache | The words `ERR own_source`, and that a late update is judged as it would have been without `CLEAR`. That only holds while x has at most 100,000 entries. Above that, a late withdrawal can be dropped as `stale` |
-| 14. Listings | A listing changes nothing. The schedule begins one at a time, oldest first, and only holds one back while it's resting and the peers are busy | That the peers' updates keep up, how long a rest is, and that each listing is answered, whole and in the order of its operator's commands |
+Under each heading below, the list is what's proved. The numbers are those of the rules in NOTES.md.
 
-The tests compare the rules with a plain model, and run three daemons on simulated machines. They script peers on a faulty network, and on a disk that loses power, while checking at every step that nothing is restored and, with the disk, that nothing is heard before it's saved. The gate tries only a sample of those faults, and `stet test --for 5m` tries more. test/most_sources.stet passes 100,000 sources between two real daemons, and test/broken_link.stet loses a withdrawal on a link that breaks. test/rounds.stet has three real daemons catch up after a restart and after a routing loop, and pass on a round of 100,000 sources. test/clear.stet clears a full cache of 200,000 sources, and a source that a restart forgot. test/slow_disk.stet refreshes 100,000 sources at a daemon whose saves are slow, if strace is there to slow them. test/backlog.stet lets a peer fall 64 MB or two rounds behind, and then ever further. test/listings.stet times bursts of updates while operators ask for each kind of listing. slow/polling.stet has up to 64 operators poll sources that are held for 3 seconds. It takes over a minute, so the gate leaves it out: build it, and run it in an empty folder with the daemon's path in `PROGRAM` and a free port in `PORT`. A daemon that's too old for `SOLICIT` has only been tried by hand.
+### The next hop (rule 1)
+- An update from any peer but the next hop is refused, and changes no source.
+- The next hop's announcement is accepted exactly when its number is new and not too high, and there's room.
+- No originator's cache exceeds 200,000 entries.
+- Only a reload changes the routes.
+
+Reading the routes file is only tested, both at startup and on SIGHUP.
+
+### Withdrawals (rule 2)
+- The next hop's withdrawal removes its source, unless the source has a greater number or the withdrawal's is too high.
+- No announcement whose number is no greater restores it, even after `CLEAR` or once the withdrawal has left the cache.
+- A withdrawn local source isn't refreshed.
+
+### Hold times (rule 3)
+- A peer's accepted announcement makes its source active for exactly its hold time. Only another accepted update of that source, or a `CLEAR` of its originator, changes that.
+- `SOURCES` lists the active sources, and no others.
+- Each tick refreshes the local sources that are due within a second, if they haven't already expired here.
+
+It's only tested that this gives each local source three refreshes in a hold time, and that a listing has the right columns.
+
+### Forwarding (rules 4 and 7)
+- An accepted update is addressed to just the connected peers other than its sender, and a local one to all of them.
+- No announcement is addressed to a peer twice, in any number of sessions.
+- A new session begins with every cached withdrawal, and with the announcements that the peer missed while it was down and that still stand. It leaves out any that came from that peer, and has no other updates.
+- Those announcements carry what's left of their hold times, and each originator's updates are in the order of their numbers.
+
+### Drops (rule 5)
+- A peer's update or `SOLICIT` is either acted on, or recorded once with the reason that the table of drops gives.
+- A line that's neither, and isn't a keepalive, is recorded as `malformed`.
+- Only newer drops of the same reason push one out.
+- `DROPS` lists just those that are kept and come after the given number.
+
+It's only tested that 100,000 of each reason are kept, and that they're listed in order. So are what's shown of the line, and what becomes of a line that's too long.
+
+### Secrets (rule 6)
+- A line only signs its session in with the right secret (compared by SHA-256), or as a peer that we dialed, which needs none.
+- Only an operator's line is run as a command, and a peer's line only counts as that peer's.
+- Only src/config.stet can read a loaded secret, and the `HELLO` that carries one only goes to a connection that we dialed for that peer.
+
+It's only tested that the right secret does get in, that a session starts signed out and keeps its role between lines, and that no reply, listing, log line or saved file quotes a secret.
+
+### Numbers that are too high (rule 8)
+- The next hop's update is dropped as `too_high` exactly when it's over a day above both the date and its originator's highest number, which carries on from the saved one.
+- Such an update changes nothing but the list of drops.
+
+That limit is on each update, so a series of them can still raise a number by years.
+
+### When rounds begin (rule 9)
+- A request that names this daemon begins a round at once, if none began in the last 5 seconds.
+- Otherwise one falls due at most 5.1 seconds after the last, and has begun by the first tick from then.
+- No round begins unasked, or less than 5 seconds after another of the same run.
+
+It's only tested that the round is written out within the 6 seconds.
+
+### What a round says (rule 10)
+- It withdraws again just those of our own sources whose withdrawal is cached and under a hold time old, without prolonging that time.
+- Then it refreshes the local sources, leaving out none that hasn't already expired here.
+- All of it is addressed to every connected peer.
+- It never announces a withdrawn source, or withdraws an active one.
+
+It's only tested that its numbers rise by one, and that the largest round costs no session.
+
+### Requests (rule 11)
+- A peer's line causes at most one `SOLICIT`, which goes to the next hop, for the same originator and with one hop less. If it can't go, it's dropped for the first reason that applies.
+- Only a new session, a reload or an operator starts a request, and the first two ask for just the originators that Catching up names.
+
+It's only tested that each is asked for once and in the order of `ROUTES`, and that an operator's `SOLICIT` gets the right answer.
+
+### CLEAR (rules 12 and 13)
+- `CLEAR x` answers with the number of x's active sources, and none of them is active again until an announcement of it is accepted.
+- It keeps x's withdrawals and highest number, leaves the other originators alone, tells no peer, and adds no drop.
+- For our own id it changes nothing.
+- No cleared source takes up room in a full cache.
+
+The words `ERR own_source` are only tested. So is that a late update is judged as it would have been without `CLEAR`, which only holds while x has at most 100,000 entries.
+
+### Listings (rule 14)
+- A listing changes nothing.
+- The schedule begins one at a time, oldest first, and only holds one back while it's resting and the peers are busy.
+
+It's only tested that the peers' updates keep up, that a rest leaves listings a tenth of the time, and that each listing is answered, whole and in the order of its operator's commands.
+
+### Saving (rule 15)
+- Whatever is addressed to a peer or an operator is held back until a save that began afterwards has ended, and each save is handed every originator's highest number that isn't saved yet. The exception is when a save fails or times out, and for a while afterwards.
+- A run that starts from those numbers refuses every announcement that the last run would have refused as old.
+
+It's only tested that the numbers reach the disk and are read back, and that saving resumes after a failure.
+
+### The tests
+To check it all, run `stet prove --thorough`, and then `stet test --thorough --scripts`.
+
+The tests compare the rules with plain models, and run the whole program, alone and as three daemons, on simulated machines. They script peers on a faulty network, and on a disk that loses power. There they check at every step that nothing is restored and, with the disk, that nothing is heard before it's saved. Those commands try only a sample of the faults, and `stet test --for 5m` tries more.
+
+These scripts run real daemons:
+- test/most_sources.stet passes 100,000 sources between two of them.
+- test/broken_link.stet loses a withdrawal on a link that breaks.
+- test/backlog.stet lets a peer fall 64 MB behind, two rounds behind, and ever further.
+- test/rounds.stet has three catch up after a restart and after a routing loop, and pass on a round of 100,000 sources.
+- test/clear.stet clears a full cache of 200,000 sources, and a source that a restart forgot.
+- test/drops.stet times 100,000 drops, with 2 peers and with 300.
+- test/listings.stet times bursts of updates while operators ask for each kind of listing.
+- test/slow_disk.stet refreshes 100,000 sources at a daemon whose saves are slow, if strace is there to slow them.
+- slow/polling.stet has up to 64 operators poll sources that are held for 3 seconds. It takes over a minute, so `--scripts` leaves it out. Build it, and run it in an empty folder, with the daemon's path in `PROGRAM` and a free port in `PORT`.
+
+A daemon that's too old for `SOLICIT` has only been tried by hand.
