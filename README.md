@@ -255,7 +255,7 @@ It's only tested that its numbers rise by one, and that the largest round costs 
 
 It's only tested that each is asked for once and in the order of `ROUTES`, and that an operator's `SOLICIT` gets the right answer.
 
-### CLEAR (rules 12 and 13)
+### CLEAR (rule 12)
 - `CLEAR x` answers with the number of x's active sources, and none of them is active again until an announcement of it is accepted.
 - It keeps x's withdrawals and highest number, leaves the other originators alone, tells no peer, and adds no drop.
 - For our own id it changes nothing.
@@ -263,17 +263,17 @@ It's only tested that each is asked for once and in the order of `ROUTES`, and t
 
 The words `ERR own_source` are only tested. So is that a late update is judged as it would have been without `CLEAR`, which only holds while x has at most 100,000 entries.
 
+### Saving (rule 13)
+- Whatever is addressed to a peer or an operator is held back until a save that began afterwards has ended, and each save is handed every originator's highest number that isn't saved yet. The exception is when a save fails or times out, and for a while afterwards.
+- A run that starts from those numbers refuses every announcement that the last run would have refused as old.
+
+It's only tested that the numbers reach the disk and are read back, and that saving resumes after a failure.
+
 ### Listings (rule 14)
 - A listing changes nothing.
 - The schedule begins one at a time, oldest first, and only holds one back while it's resting and the peers are busy.
 
 It's only tested that the peers' updates keep up, that a rest leaves listings a tenth of the time, and that each listing is answered, whole and in the order of its operator's commands.
-
-### Saving (rule 15)
-- Whatever is addressed to a peer or an operator is held back until a save that began afterwards has ended, and each save is handed every originator's highest number that isn't saved yet. The exception is when a save fails or times out, and for a while afterwards.
-- A run that starts from those numbers refuses every announcement that the last run would have refused as old.
-
-It's only tested that the numbers reach the disk and are read back, and that saving resumes after a failure.
 
 ### The tests
 To check it all, run `stet prove --thorough`, and then `stet test --thorough --scripts`.

@@ -117,7 +117,7 @@ fn react(event: PeerEvent, edit received: List<u8>) -> List<Step> {
   steps
 }
 
-// Rule 15 only promises this while the disk works.
+// Rule 13 only promises this while the disk works.
 fn holds_while_saves_work() -> Bool {
   Watch.keeps_what_was_heard() or Log.lines.any(line => line.contains("weren't saved"))
 }

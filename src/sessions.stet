@@ -51,7 +51,7 @@ type Sessions {
 // Serves the listener's connections until this task is canceled, and then sends the peers the rest
 // of their updates. The owner has to keep running until this returns.
 pub fn run(config: Config, listener: net.ConnId) {
-  // Rule 15: all output goes by way of `save` and then `flush`.
+  // Rule 13: all output goes by way of `save` and then `flush`.
   claim never uses Conns.send except [Sessions.flush]
   claim never uses Output.begin_save except [Sessions.save]
   claim never uses Output.end_save except [Sessions.save]

@@ -249,7 +249,7 @@ spec fn Handling.multiplies_no_request(self, after: State) -> Bool {
   }
 }
 
-// ## Rules 12 and 13: CLEAR
+// ## Rule 12: CLEAR
 
 // CLEAR leaves none of that originator's sources and all of the others', and tells no peer.
 spec fn Handling.clears_just_that_originator(self, after: State) -> Bool {
@@ -274,6 +274,15 @@ spec fn Handling.clears_just_that_originator(self, after: State) -> Bool {
   }
 }
 
+// ## Rule 13: saving
+
+// A save is handed what's unsaved, and nothing but its end changes what counts as saved.
+spec fn Handling.keeps_track_of_saves(self, after: State) -> Bool {
+  (identical(after.saver, @before.saver) or Saver.end_save called)
+    and (@request is not :begin_save
+      or (@reply is :unsaved(numbers) and numbers == after.saver.unsaved(after.exchange, @now)))
+}
+
 // ## Rule 14: listings
 
 spec fn Handling.lists_without_changing(self, after: State) -> Bool {
@@ -290,13 +299,4 @@ spec fn Handling.lists_what_is_held(self, after: State) -> Bool {
       and drops == after.drops.after(number)
     else => true
   }
-}
-
-// ## Rule 15: saving
-
-// A save is handed what's unsaved, and nothing but its end changes what counts as saved.
-spec fn Handling.keeps_track_of_saves(self, after: State) -> Bool {
-  (identical(after.saver, @before.saver) or Saver.end_save called)
-    and (@request is not :begin_save
-      or (@reply is :unsaved(numbers) and numbers == after.saver.unsaved(after.exchange, @now)))
 }

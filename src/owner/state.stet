@@ -82,18 +82,18 @@ fn State.handle_at(edit self, take request: Request, now: MonotonicTime) -> Repl
   claim handling.forgets_no_request(self)
   claim handling.multiplies_no_request(self)
 
-  // Rules 12 and 13: CLEAR.
+  // Rule 12: CLEAR.
   claim handling.clears_just_that_originator(self)
 
-  // Rule 14: listings.
-  claim handling.lists_without_changing(self)
-  claim handling.lists_what_is_held(self)
-
-  // Rule 15: saving.
+  // Rule 13: saving.
   claim handling.keeps_track_of_saves(self)
   claim before Saver.end_save(_, changes, failure, time) {
     identical(old request, :end_save(changes, failure)) and time == now
   }
+
+  // Rule 14: listings.
+  claim handling.lists_without_changing(self)
+  claim handling.lists_what_is_held(self)
 
   match take request {
     :command(command) => :answer(@run_command(command, now))

@@ -1,4 +1,4 @@
-// Rule 15: output is held back until what it may mention has been saved.
+// Rule 13: output is held back until what it may mention has been saved.
 part of sessions
 
 // Saves what has been accepted, and then lets go of the output so far.
