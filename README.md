@@ -271,7 +271,7 @@ It's only tested that the numbers reach the disk and are read back, and that sav
 
 ### Listings (rule 14)
 - A listing changes nothing.
-- The schedule begins one at a time, oldest first, and only holds one back while it's resting and the peers are busy.
+- Listings begin one at a time, oldest first. Each is followed by a rest, and the next is only held back during that rest, and while the peers are busy.
 
 It's only tested that the peers' updates keep up, that a rest leaves listings a tenth of the time, and that each listing is answered, whole and in the order of its operator's commands.
 

@@ -22,8 +22,7 @@ claim never uses Net.write except [sessions.run]
 // A secret only leaves src/config.stet to greet a peer that we've dialed.
 claim never uses Config.greeting except [sessions.Sessions.greet]
 
-// The exit code is 2 for a bad setting, 3 if the data folder is in use, 4 if it's damaged, and 1
-// for any other failure.
+// README.md gives the exit codes, which come from the library's failures.
 fn main() {
   options = cli.read<Options>("rpx")
   configured = config.load()
